@@ -1,0 +1,23 @@
+// What the routes have in common.
+import error
+import json { Json }
+import server/http
+
+// For a route that loads many rows at once.
+pub const bulk = http.Options { max_body: 4 << 20, cpu: 5s }
+
+pub const max_batch = 10_000
+
+pub data Loaded is Json { loaded: Int }
+
+// Refuses a batch that names one thing twice, since either row could be the one that's meant.
+pub fn check_distinct(list_name: Str, ids: [Text]) {
+  var seen = Set<Text>()
+  for index, id in ids {
+    if seen.has(id) {
+      fail error.with_field(error.bad_request("is in the list twice"), "{list_name}[{index}].id")
+    }
+
+    seen.add(id)
+  }
+}

@@ -2,11 +2,17 @@
 import error
 import json { Json }
 import server/http
+import server/store
 
 // For a route that loads many rows at once.
 pub const bulk = http.Options { max_body: 4 << 20, cpu: 5s }
 
 pub const max_batch = 10_000
+
+pub type PageSize = Int where 1 <= it <= 1_000
+
+// `from` is the `next` of the page before.
+pub data Paging is http.Query { from: Text = "", limit: PageSize = 100 }
 
 pub data Loaded is Json { loaded: Int }
 
@@ -20,4 +26,11 @@ pub fn check_distinct(list_name: Str, ids: [Text]) {
 
     seen.add(id)
   }
+}
+
+pub data Listing<Item: Owned> { items: List<Item>, next: Text? }
+pub Listing<Item: Json + Owned> is Json
+
+pub fn listing<Item: Owned>(take page: store.Page<Item>) -> Listing<Item> {
+  Listing { items: page.items, next: page.next }
 }

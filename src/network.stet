@@ -1,5 +1,7 @@
-// The county's map of its sewers.
+// The county's map of its sewers, and which way they flow.
+import graph
 import server/store
+import ./footage { Length }
 
 // The county's own name for a manhole or a pipe. It has to fit in a URL's path as it is.
 pub type AssetId = Text
@@ -17,5 +19,55 @@ pub type Remark = Text where 1 <= it.char_count() <= 200
 
 pub data Manhole { location: Remark? }
 
-pub type Network { pub manholes: store.Table<Text, Manhole> = store.Table() }
+// Sewage runs from the manhole `upstream` to the manhole `downstream`.
+pub data Pipe { upstream: Text, downstream: Text, length: Length }
+
+pub data PipeIndexes { leaving: store.Index<Text>, entering: store.Index<Text> }
+
+pub PipeIndexes is store.Indexes<Text, Pipe> {
+  fn add_keys(edit self, _id: Text, pipe: Pipe) {
+    @leaving.add(pipe.upstream)
+    @entering.add(pipe.downstream)
+  }
+}
+
+pub type Network {
+  pub manholes: store.Table<Text, Manhole> = store.Table(),
+  pub pipes: store.Table<Text, Pipe, store.InMemory, PipeIndexes> = store.Table(),
+}
+
 pub Network is store.Tables
+
+pub fn Network.pipes_leaving(self, manhole: Str) -> List<(Text, Pipe)> {
+  @pipes.all_with_key(it => it.leaving, manhole).to_list()
+}
+
+pub fn Network.pipes_entering(self, manhole: Str) -> List<(Text, Pipe)> {
+  @pipes.all_with_key(it => it.entering, manhole).to_list()
+}
+
+pub fn Network.has_pipes_at(self, manhole: Str) -> Bool {
+  @pipes.count_by(it => it.leaving, manhole) > 0 or @pipes.count_by(it => it.entering, manhole) > 0
+}
+
+// Returns these manholes, and every one that sewage from them can reach.
+pub fn Network.at_or_below(self, manholes: [Text]) -> Set<Text> {
+  graph.reachable(manholes, manhole => @pipes_leaving(manhole).map(((_, pipe)) => pipe.downstream))
+}
+
+// Sewage from this manhole would come back to it.
+pub data Loop { manhole: Text }
+
+// Returns `at_or_below(manholes)`, with each manhole after all of those that drain into it.
+pub fn Network.in_flow_order(self, manholes: [Text]) -> List<Text> {
+  reached = @at_or_below(manholes).keys()
+  var drains_from = List<(Text, Text)>()
+  for manhole in reached {
+    for (_, pipe) in @pipes_leaving(manhole) { drains_from.push((pipe.downstream, manhole)) }
+  }
+
+  match graph.dependency_order(reached, drains_from) {
+    :sorted(order) => order
+    :cycle(on_loop) => fail Loop { manhole: on_loop[0] }
+  }
+}

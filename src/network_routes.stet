@@ -1,14 +1,23 @@
-// The routes that load the map.
+// The routes that load and show the map.
+import error
 import json { Json }
-import server/http { Request, Response }
+import server/http { Request, Response, SignedIn }
 import server/verbs { Verbs }
 import ./access { Supervisor }
-import ./api { Loaded }
-import ./network { AssetId, Manhole, Remark }
-import ./state { database }
+import ./api { Listing, Loaded, Paging }
+import ./footage { Length }
+import ./network { AssetId, Loop, Manhole, Pipe, Remark }
+import ./state { database, State }
 
 pub fn add_routes(edit router: http.Router<Text>) {
-  router.with(api.bulk, group => group.write("POST /manholes", load_manholes))
+  router.read("GET /manholes", list_manholes)
+  router.read("GET /pipes", list_pipes)
+  router.write("DELETE /manholes/:id", remove_manhole)
+  router.write("DELETE /pipes/:id", remove_pipe)
+  router.with(api.bulk, group => {
+    group.write("POST /manholes", load_manholes)
+    group.write("POST /pipes", load_pipes)
+  })
 }
 
 data ManholeRow is Json { id: AssetId, location: Remark? }
@@ -23,5 +32,82 @@ fn load_manholes(caller: Supervisor, request: Request, batch: ManholeBatch) -> R
     }
 
     http.json_of(200, Loaded { loaded: batch.manholes.size })
+  })
+}
+
+data ManholeView is Json { id: Text, location: Text?, pipes_in: List<Text>, pipes_out: List<Text> }
+
+fn list_manholes(_: SignedIn<Text>, request: Request, paging: Paging) -> Listing<ManholeView> {
+  database.read(request, state => {
+    page = state.network.manholes.all().page(paging.from, paging.limit, (id, manhole) => {
+      pipes_in = state.network.pipes_entering(id).map(((pipe_id, _)) => pipe_id)
+      pipes_out = state.network.pipes_leaving(id).map(((pipe_id, _)) => pipe_id)
+      ManholeView { id, location: manhole.location, pipes_in, pipes_out }
+    })
+
+    api.listing(page)
+  })
+}
+
+fn remove_manhole(caller: Supervisor, request: Request, id: Str) -> Response {
+  database.write(request, caller, (state, _) => {
+    _ = error.found(state.network.manholes.get(id))
+    if state.network.has_pipes_at(id) {
+      fail error.conflict("a pipe ends at this manhole", code: "in_use")
+    }
+
+    state.network.manholes.remove(id)
+    http.empty(204)
+  })
+}
+
+data PipeRow is Json { id: AssetId, upstream: AssetId, downstream: AssetId, length_ft: Length }
+type PipeRows = List<PipeRow> where it.size <= api.max_batch
+data PipeBatch is Json { pipes: PipeRows }
+
+fn load_pipes(caller: Supervisor, request: Request, batch: PipeBatch) -> Response {
+  api.check_distinct("pipes", batch.pipes.map(row => row.id))
+  database.write(request, caller, (state, _) => {
+    for index, row in batch.pipes {
+      check_manhole(state, row.upstream, "pipes[{index}].upstream")
+      check_manhole(state, row.downstream, "pipes[{index}].downstream")
+      pipe = Pipe { upstream: row.upstream, downstream: row.downstream, length: row.length_ft }
+      state.network.pipes.put(row.id, pipe)
+    }
+
+    // The map had no loop before, so any loop now runs through one of these pipes.
+    _ = state.network.in_flow_order(batch.pipes.map<Text>(row => row.upstream)) catch Loop(found) {
+      refusal =
+        error.conflict("is on a loop, so nothing there could be cleaned first", code: "loop")
+      fail error.with_field(refusal, found.manhole)
+    }
+
+    http.json_of(200, Loaded { loaded: batch.pipes.size })
+  })
+}
+
+fn check_manhole(state: State, id: Str, field: Str) {
+  if not state.network.manholes.has(id) {
+    fail error.with_field(error.conflict("isn't on the map", code: "unknown_manhole"), field)
+  }
+}
+
+data PipeView is Json { id: Text, upstream: Text, downstream: Text, length_ft: Length }
+
+fn list_pipes(_: SignedIn<Text>, request: Request, paging: Paging) -> Listing<PipeView> {
+  database.read(request, state => {
+    page = state.network.pipes.all().page(paging.from, paging.limit, (id, pipe) => {
+      PipeView { id, upstream: pipe.upstream, downstream: pipe.downstream, length_ft: pipe.length }
+    })
+
+    api.listing(page)
+  })
+}
+
+fn remove_pipe(caller: Supervisor, request: Request, id: Str) -> Response {
+  database.write(request, caller, (state, _) => {
+    _ = error.found(state.network.pipes.get(id))
+    state.network.pipes.remove(id)
+    http.empty(204)
   })
 }

@@ -1,5 +1,5 @@
-import server/scenarios { anonymous, stored_rows }
-import ./scenes { supervisor, with_server }
+import server/scenarios { anonymous }
+import ./scenes { column, is_refused, load_map, post_pipes, supervisor, with_server }
 
 with scenarios
 
@@ -9,7 +9,7 @@ test "a supervisor loads manholes, and loading one again replaces it" {
     body = `{"manholes":[{"id":"A","location":"Elm St"},{"id":"B"}]}`
     expect anonymous().post("/manholes", body).status() == 401
     for _ in 0..2 { expect boss.post("/manholes", body).int_at("loaded") == 2 }
-    expect stored_rows("network.manholes").size == 2
+    expect column(boss.get("/manholes"), "items", "id") == ["A", "B"]
   })
 }
 
@@ -18,6 +18,45 @@ test "a batch with a bad or repeated id saves nothing" {
     id = each("A", "", "..", "a/b", "é", "x".repeat(65))
     reply = supervisor().post("/manholes", "\{\"manholes\":[\{\"id\":\"A\"},\{\"id\":\"{id}\"}]}")
     expect reply.status() == 400 and reply.text_at("field") == "manholes[1].id"
-    expect stored_rows("network.manholes").is_empty()
+    expect supervisor().get("/manholes").int_at("items.size") == 0
+  })
+}
+
+test "the map is listed in pages" {
+  with_server(() => {
+    boss = supervisor()
+    load_map(boss, "AC BC CD")
+    first = boss.get("/pipes?limit=2")
+    expect column(first, "items", "id") == ["AC", "BC"]
+    expect column(boss.get("/pipes?from={first.text_at("next")}"), "items", "id") == ["CD"]
+    expect boss.get("/manholes").json_at("items.2")
+      == `{"id":"C","pipes_in":["AC","BC"],"pipes_out":["CD"]}`
+  })
+}
+
+test "a batch that makes a loop, or has a missing manhole or no length, saves nothing" {
+  with_server(() => {
+    boss = supervisor()
+    load_map(boss, "AB BC")
+    expect is_refused(post_pipes(boss, each("CD DA", "CD DD", "EF FE")), "loop")
+    expect post_pipes(boss, "CD DZ").text_at("field") == "pipes[1].downstream"
+    expect post_pipes(boss, "CD", length_ft: 0).status() == 400
+    expect column(boss.get("/pipes"), "items", "id") == ["AB", "BC"]
+  })
+}
+
+test "sewers may split, rejoin and run side by side" {
+  with_server(() => load_map(supervisor(), "AB AC BD CD DE DE2"))
+}
+
+test "a manhole is removed only after its pipes" {
+  with_server(() => {
+    boss = supervisor()
+    load_map(boss, "AB")
+    manhole = each("A", "B")
+    expect is_refused(boss.delete("/manholes/{manhole}"), "in_use")
+    expect boss.delete("/pipes/AB").status() == 204
+    expect boss.delete("/manholes/{manhole}").status() == 204
+    expect boss.delete("/pipes/AB").status() == 404
   })
 }

@@ -1,5 +1,6 @@
 // Helpers for the tests that run the real server on a simulated network, disk and clock.
-import server/scenarios { TestClient, anonymous, as_user }
+import json
+import server/scenarios { Reply, TestClient, anonymous, as_user }
 import ./main
 
 pub fn with_server(scene: fn()) {
@@ -13,3 +14,34 @@ pub fn log_in(name: Str) -> TestClient {
 }
 
 pub fn supervisor() -> TestClient { log_in("boss") }
+
+// Whether this is a refusal with that code.
+pub fn is_refused(reply: Reply, code: Str) -> Bool {
+  400 <= reply.status() < 500 and reply.text_at("error") == code
+}
+
+// Returns one field of each item in a list.
+pub fn column(reply: Reply, list: Str, field: Str) -> List<Text> {
+  List.filled_by(reply.int_at("{list}.size"), i => reply.text_at("{list}.{i}.{field}"))
+}
+
+// A pipe in these tests is named for its manholes, so "AB" flows from A to B.
+pub fn post_pipes(boss: TestClient, names: Str, length_ft: Int = 300) -> Reply {
+  rows = names.words().map(name => {
+    json.object()
+      .put("id", name)
+      .put("upstream", name[..1])
+      .put("downstream", name[1..2])
+      .put("length_ft", length_ft)
+      .finish()
+  })
+
+  boss.post("/pipes", `{"pipes":[` + rows.join(",") + "]}")
+}
+
+// Loads the manholes A to H, and these pipes.
+pub fn load_map(boss: TestClient, pipes: Str) {
+  rows = "A B C D E F G H".words().map(id => json.object().put("id", id).finish())
+  expect boss.post("/manholes", `{"manholes":[` + rows.join(",") + "]}").status() == 200
+  expect post_pipes(boss, pipes).status() == 200
+}

@@ -1,6 +1,6 @@
 // These break each rule in `State.rules` on purpose. The routes never do, so nothing else would
 // notice if a rule were weakened.
-import ./network { Manhole }
+import ./network { Manhole, Pipe }
 
 data Actor { id: Text, role: Int = 0 }
 
@@ -20,12 +20,35 @@ fn add_manholes(edit state: State, count: Int) {
   }
 }
 
+fn add_pipes(edit state: State, count: Int) {
+  for i in 0..count {
+    state.network.pipes.put("P{i}", Pipe { upstream: "M0", downstream: "M1", length: 300 })
+  }
+}
+
+fn with_one_pipe() -> State {
+  var state = State {}
+  add_manholes(edit state, 2)
+  add_pipes(edit state, 1)
+  state
+}
+
 test "only a supervisor changes the map" {
+  expect is_allowed(with_one_pipe(), supervisor, state => add_pipes(edit state, 2))
+  expect not is_allowed(with_one_pipe(), washers, state => add_pipes(edit state, 2))
   expect is_allowed(State {}, supervisor, state => add_manholes(edit state, 1))
   expect not is_allowed(State {}, washers, state => add_manholes(edit state, 1))
 }
 
-test "the map holds 100,000 manholes" {
+test "a pipe has a manhole at each end" {
+  expect not is_allowed(State {}, supervisor, state => add_pipes(edit state, 1))
+  expect not is_allowed(with_one_pipe(), supervisor, state => state.network.manholes.remove("M1"))
+}
+
+test "the map holds 100,000 manholes and 100,000 pipes" {
+  set_time_limit(120s)
+  expect is_allowed(with_one_pipe(), supervisor, state => add_pipes(edit state, 100_000))
+  expect not is_allowed(with_one_pipe(), supervisor, state => add_pipes(edit state, 100_001))
   expect is_allowed(State {}, supervisor, state => add_manholes(edit state, 100_000))
   expect not is_allowed(State {}, supervisor, state => add_manholes(edit state, 100_001))
 }

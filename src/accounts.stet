@@ -1,14 +1,27 @@
-// Logging in and out. Nobody signs up: the supervisor's account comes from the server's settings.
-import server/http { Anyone, NoLimit, Request, Response, SignedIn }
+// Accounts. Nobody signs up: the supervisor's account comes from the server's settings, and the
+// supervisor makes one for each crew.
+import error
+import json { Json }
+import server/account
+import server/http { Anyone, Created, NoLimit, Reply, Request, Response, SignedIn }
 import server/members
 import server/verbs { Verbs }
+import ./access { Supervisor }
+import ./api { Listing, Paging }
+import ./crew { Crew, Trade }
 import ./state { database }
 
 pub fn add_routes(edit router: http.Router<Text>) {
   router.write("POST /logout", log_out)
+  router.read("GET /crews", list_crews)
+  router.write("DELETE /crews/:id", remove_crew)
 
-  // This hashes a password, so it gets a longer time limit.
-  router.with(members.slow, group => group.write("POST /login", log_in))
+  // These hash a password, so they get a longer time limit.
+  router.with(members.slow, group => {
+    group.write("POST /login", log_in)
+    group.write("POST /password", change_password)
+    group.write("POST /crews", add_crew)
+  })
 }
 
 // server/members limits the rate of this itself.
@@ -18,4 +31,48 @@ fn log_in(_: Anyone<NoLimit>, request: Request) -> Response {
 
 fn log_out(caller: SignedIn<Text>, request: Request) -> Response {
   members.log_out(request, caller, database)
+}
+
+data PasswordChange is Json { password: account.Password, new_password: account.Password }
+
+fn change_password(caller: SignedIn<Text>, request: Request, change: PasswordChange) -> Response {
+  members.new_password(
+    request,
+    caller,
+    change.password,
+    change.new_password,
+    database,
+    (_, member) => member.to_response(),
+  )
+}
+
+data NewCrew is Json { name: Text, password: Text, trade: Trade }
+data CrewView is Json { id: Text, name: Text, trade: Trade }
+
+fn add_crew(caller: Supervisor, request: Request, new: NewCrew) -> Response {
+  password = members.hash_password(new.password, database)
+  database.write(request, caller, (state, tx) => {
+    member = members.add_account(edit tx, new.name, password, database)
+    state.crews.insert(member.id, Crew { name: member.name, trade: new.trade })
+    Created(CrewView { id: member.id, name: member.name, trade: new.trade }).respond()
+  })
+}
+
+fn list_crews(_: Supervisor, request: Request, paging: Paging) -> Listing<CrewView> {
+  database.read(request, state => {
+    page = state.crews.all().page(paging.from, paging.limit, (id, crew) => {
+      CrewView { id, name: crew.name, trade: crew.trade }
+    })
+
+    api.listing(page)
+  })
+}
+
+fn remove_crew(caller: Supervisor, request: Request, id: Str) -> Response {
+  database.write(request, caller, (state, tx) => {
+    _ = error.found(state.crews.get(id))
+    state.crews.remove(id)
+    members.remove_account(edit tx, id, members.as_staff(caller), database)
+    http.empty(204)
+  })
 }

@@ -15,6 +15,16 @@ pub fn log_in(name: Str) -> TestClient {
 
 pub fn supervisor() -> TestClient { log_in("boss") }
 
+pub fn add_crew(boss: TestClient, name: Str, trade: Str) -> Reply {
+  body = json.object().put("name", name).put("password", "{name} password").put("trade", trade)
+  boss.post("/crews", body.finish())
+}
+
+pub fn new_crew(boss: TestClient, name: Str, trade: Str) -> TestClient {
+  expect add_crew(boss, name, trade).status() == 201
+  log_in(name)
+}
+
 // Whether this is a refusal with that code.
 pub fn is_refused(reply: Reply, code: Str) -> Bool {
   400 <= reply.status() < 500 and reply.text_at("error") == code

@@ -2,9 +2,14 @@
 import server/saved_state { Tx }
 import server/store
 import ./access
+import ./crew { Crew }
 import ./network { Network }
 
-pub type State { pub network: Network = Network {} }
+pub type State {
+  pub network: Network = Network {},
+  pub crews: store.Table<Text, Crew> = store.Table(),  // by the id of the crew's account
+}
+
 pub State is store.Tables
 
 pub const database = saved_state.Database<State>.new()
@@ -17,13 +22,16 @@ pub State is saved_state.Stored {
 
   fn rules(before: State, after: State, edit tx: Tx) {
     // A new table won't compile until it's listed here.
-    State { network } = after
+    State { network, crews } = after
     Network { manholes, pipes } = network
     by_supervisor = tx.role >= access.supervisor_role
 
     same_map = manholes.all_changes(before.network.manholes, (_, _, _) => false)
       and pipes.all_changes(before.network.pipes, (_, _, _) => false)
     tx.guard_rule("only a supervisor changes the map", by_supervisor or same_map)
+
+    same_crews = crews.all_changes(before.crews, (_, _, _) => false)
+    tx.guard_rule("only a supervisor changes the crews", by_supervisor or same_crews)
 
     ends_exist = pipes.all_changes(before.network.pipes, (_, _, new_pipe) => {
       pipe = new_pipe else return true

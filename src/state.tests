@@ -40,6 +40,12 @@ test "only a supervisor changes the map" {
   expect not is_allowed(State {}, washers, state => add_manholes(edit state, 1))
 }
 
+test "only a supervisor changes the crews" {
+  crew = Crew { name: "jet1", trade: :camera }
+  expect is_allowed(State {}, supervisor, state => state.crews.put("washers", crew))
+  expect not is_allowed(State {}, washers, state => state.crews.put("washers", crew))
+}
+
 test "a pipe has a manhole at each end" {
   expect not is_allowed(State {}, supervisor, state => add_pipes(edit state, 1))
   expect not is_allowed(with_one_pipe(), supervisor, state => state.network.manholes.remove("M1"))

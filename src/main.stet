@@ -12,11 +12,15 @@ import server/saved_state
 import ./access
 import ./accounts
 import ./network_routes
+import ./reports
+import ./season_routes
 import ./state { database }
 
 fn add_routes(edit router: http.Router<Text>) {
   accounts.add_routes(edit router)
   network_routes.add_routes(edit router)
+  season_routes.add_routes(edit router)
+  reports.add_routes(edit router)
   router.health("/healthz", () => true)
 }
 

@@ -72,6 +72,7 @@ fn load_pipes(caller: Supervisor, request: Request, batch: PipeBatch) -> Respons
       check_manhole(state, row.upstream, "pipes[{index}].upstream")
       check_manhole(state, row.downstream, "pipes[{index}].downstream")
       pipe = Pipe { upstream: row.upstream, downstream: row.downstream, length: row.length_ft }
+      _ = state.targets.update((state.current_season(), row.id), target => { target.pipe = pipe })
       state.network.pipes.put(row.id, pipe)
     }
 
@@ -107,6 +108,10 @@ fn list_pipes(_: SignedIn<Text>, request: Request, paging: Paging) -> Listing<Pi
 fn remove_pipe(caller: Supervisor, request: Request, id: Str) -> Response {
   database.write(request, caller, (state, _) => {
     _ = error.found(state.network.pipes.get(id))
+    if state.targets.has((state.current_season(), id)) {
+      fail error.conflict("this pipe is one of the season's targets", code: "in_use")
+    }
+
     state.network.pipes.remove(id)
     http.empty(204)
   })

@@ -55,3 +55,23 @@ pub fn load_map(boss: TestClient, pipes: Str) {
   expect boss.post("/manholes", `{"manholes":[` + rows.join(",") + "]}").status() == 200
   expect post_pipes(boss, pipes).status() == 200
 }
+
+pub fn post_targets(boss: TestClient, pipes: Str) -> Reply {
+  boss.post("/targets", json.object().put("pipes", pipes.words().map<Text>(id => id)).finish())
+}
+
+// Loads a map, starts a season with these targets, and returns the supervisor.
+pub fn plan(map: Str, targets: Str, season: Str = `{"name":"Spring"}`) -> TestClient {
+  boss = supervisor()
+  load_map(boss, map)
+  expect boss.post("/seasons", season).status() == 201
+  expect post_targets(boss, targets).status() == 200
+  boss
+}
+
+pub fn put_waiver(boss: TestClient, pipe: Str) -> Reply {
+  boss.put("/targets/{pipe}/waiver", `{"reason":"buried manhole"}`)
+}
+
+// Returns the pipes in a list, as in "AB BC".
+pub fn pipes_in(reply: Reply, list: Str = "items") -> Text { column(reply, list, "pipe").join(" ") }

@@ -1,18 +1,38 @@
 // The stored data, and the rules that every change to it has to pass.
+import error
 import server/saved_state { Tx }
 import server/store
 import ./access
 import ./crew { Crew }
 import ./network { Network }
+import ./season { AsOf, Season }
+import ./target { Target }
 
 pub type State {
   pub network: Network = Network {},
-  pub crews: store.Table<Text, Crew> = store.Table(),  // by the id of the crew's account
+  pub crews: store.Table<Text, Crew> = store.Table(),             // by the id of the crew's account
+  pub seasons: store.Table<Int, Season> = store.Table(),          // numbered from 1
+  pub targets: store.Table<(Int, Text), Target> = store.Table(),  // by season and pipe
 }
 
 pub State is store.Tables
 
 pub const database = saved_state.Database<State>.new()
+
+// The number of the season under way, or 0 before the first.
+pub fn State.current_season(self) -> Int { @seasons.size() }
+
+// Returns the season with this number, or else the one under way.
+pub fn State.as_of(self, now: Moment, number: Int? = none) -> AsOf {
+  if number is some(wanted) { return error.found(@seasons.get(wanted)).as_of(wanted, now) }
+  season = @seasons.get(@current_season())
+    else fail error.conflict("no season has been started", code: "no_season")
+  season.as_of(@current_season(), now)
+}
+
+pub fn State.target(self, as_of: AsOf, pipe: Str) -> Target {
+  @targets.get((as_of.season, pipe)) else fail error.not_found("that pipe isn't a target")
+}
 
 const max_manholes = 100_000
 const max_pipes = 100_000
@@ -22,7 +42,7 @@ pub State is saved_state.Stored {
 
   fn rules(before: State, after: State, edit tx: Tx) {
     // A new table won't compile until it's listed here.
-    State { network, crews } = after
+    State { network, crews, seasons, targets } = after
     Network { manholes, pipes } = network
     by_supervisor = tx.role >= access.supervisor_role
 
@@ -43,6 +63,29 @@ pub State is saved_state.Stored {
       (id, _, manhole) => manhole is not none or not network.has_pipes_at(id),
     )
     tx.guard_rule("a pipe has a manhole at each end", ends_exist and no_loose_ends)
+
+    season = after.current_season()
+    same_plan = seasons.all_changes(before.seasons, (_, _, _) => false)
+      and targets.all_changes(before.targets, (_, was, now) => {
+        was?.pipe == now?.pipe and was?.waiver == now?.waiver
+      })
+
+    tx.guard_rule("only a supervisor sets targets and waives them", by_supervisor or same_plan)
+
+    past_is_fixed = seasons.all_old_rows(before.seasons, was => was.ended is none)
+      and targets.all_changes(before.targets, ((number, _), _, _) => number == season)
+    tx.guard_rule("an ended season never changes", past_is_fixed)
+
+    targets_match = targets.all_changes(before.targets, ((_, id), _, target) => {
+      target is none or target?.pipe == pipes.get(id)
+    })
+
+    pipes_match = pipes.all_changes(before.network.pipes, (id, _, pipe) => {
+      target = targets.get((season, id)) else return true
+      pipe == some(target.pipe)
+    })
+
+    tx.guard_rule("this season's targets match the map", targets_match and pipes_match)
 
     tx.guard_rule(
       "the map is within its quota",

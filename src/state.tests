@@ -58,3 +58,52 @@ test "the map holds 100,000 manholes and 100,000 pipes" {
   expect is_allowed(State {}, supervisor, state => add_manholes(edit state, 100_000))
   expect not is_allowed(State {}, supervisor, state => add_manholes(edit state, 100_001))
 }
+
+fn start_season(edit state: State) {
+  _ = state.seasons.update(state.current_season(), season => { season.ended = Moment.epoch() })
+  state.seasons.insert(state.current_season() + 1, Season {
+    name: "Spring",
+    started: Moment.epoch(),
+  })
+}
+
+fn with_one_target() -> State {
+  var state = with_one_pipe()
+  start_season(edit state)
+  state.targets.put((1, "P0"), Target {
+    pipe: Pipe { upstream: "M0", downstream: "M1", length: 300 },
+  })
+
+  state
+}
+
+fn edit_target(edit state: State, change: fn(edit Target)) {
+  expect state.targets.update((1, "P0"), change)
+}
+
+fn waive(edit state: State) {
+  edit_target(edit state, target => { target.waiver = "buried" })
+}
+
+test "only a supervisor sets targets and waives them" {
+  expect is_allowed(with_one_target(), supervisor, state => waive(edit state))
+  expect not is_allowed(with_one_target(), washers, state => waive(edit state))
+  expect not is_allowed(with_one_target(), washers, state => state.targets.remove((1, "P0")))
+  expect not is_allowed(with_one_target(), washers, state => start_season(edit state))
+}
+
+test "an ended season never changes" {
+  var later = with_one_target()
+  start_season(edit later)
+  expect not is_allowed(later, supervisor, state => waive(edit state))
+  expect not is_allowed(later, supervisor, state => {
+    _ = state.seasons.update(1, season => { season.ended = none })
+  })
+}
+
+test "this season's targets match the map" {
+  expect not is_allowed(with_one_target(), supervisor, state => state.network.pipes.remove("P0"))
+  expect not is_allowed(with_one_target(), supervisor, state => {
+    edit_target(edit state, target => { target.pipe.length = 10 })
+  })
+}

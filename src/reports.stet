@@ -1,0 +1,52 @@
+// The routes that say how a season's work stands. Each takes `?season=` for an ended one.
+import json { Json }
+import server/http { Request, SignedIn }
+import server/verbs { Verbs }
+import ./api { Listing, Paging }
+import ./footage { Feet }
+import ./state { database }
+import ./target { Stage, Target }
+
+pub fn add_routes(edit router: http.Router<Text>) { router.read("GET /targets", list_targets) }
+
+data WhichSeason is http.Query { season: Int? }
+
+data TargetView is Json {
+  pipe: Text,
+  upstream: Text,
+  downstream: Text,
+  length_ft: Feet,
+  stage: Stage,
+  waiver: Text?,
+}
+
+fn target_view(id: Str, target: Target) -> TargetView {
+  TargetView {
+    pipe: id,
+    upstream: target.pipe.upstream,
+    downstream: target.pipe.downstream,
+    length_ft: target.pipe.length,
+    stage: target.stage(),
+    waiver: target.waiver,
+  }
+}
+
+data WhichStage is http.Query { stage: Stage? }
+
+fn list_targets(
+  _: SignedIn<Text>,
+  request: Request,
+  which: WhichSeason,
+  wanted: WhichStage,
+  paging: Paging,
+) -> Listing<TargetView> {
+  now = Clock.now()
+  database.read(request, state => {
+    as_of = state.as_of(now, which.season)
+    rows = state.targets.all().under(as_of.season)
+    api.listing(rows.page(paging.from, paging.limit, ((_, id), target) => {
+      if wanted.stage is some(stage) and target.stage() != stage { return none }
+      target_view(id, target)
+    }))
+  })
+}

@@ -11,6 +11,7 @@ import server/members
 import server/saved_state
 import ./access
 import ./accounts
+import ./job_routes
 import ./network_routes
 import ./reports
 import ./season_routes
@@ -20,6 +21,7 @@ fn add_routes(edit router: http.Router<Text>) {
   accounts.add_routes(edit router)
   network_routes.add_routes(edit router)
   season_routes.add_routes(edit router)
+  job_routes.add_routes(edit router)
   reports.add_routes(edit router)
   router.health("/healthz", () => true)
 }

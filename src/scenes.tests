@@ -75,3 +75,8 @@ pub fn put_waiver(boss: TestClient, pipe: Str) -> Reply {
 
 // Returns the pipes in a list, as in "AB BC".
 pub fn pipes_in(reply: Reply, list: Str = "items") -> Text { column(reply, list, "pipe").join(" ") }
+
+// Returns the pipes on offer to a "cleaning" or a "camera" crew.
+pub fn offered(client: TestClient, trade: Str) -> Text {
+  pipes_in(client.get("/jobs/{trade}"), "jobs")
+}

@@ -1,6 +1,22 @@
 // Who may do what. One server is one county, and everyone who is signed in may read all of it.
+import error
 import server/http
+import ./crew { Crew }
+import ./state { State }
+import ./target { Hold }
 
 pub const supervisor_role = 1
 
 pub type Supervisor = http.Staff<Text>
+
+pub fn is_supervisor(role: Int) -> Bool { role >= supervisor_role }
+
+pub fn crew(state: State, user_id: Str) -> Crew {
+  state.crews.get(user_id) else fail error.forbidden("only a crew can do this", code: "not_a_crew")
+}
+
+pub fn check_may_release(hold: Hold, user_id: Str, role: Int) {
+  if hold.crew != user_id and not is_supervisor(role) {
+    fail error.forbidden("this claim is another crew's", code: "not_yours")
+  }
+}

@@ -9,6 +9,7 @@ import server/verbs { Verbs }
 import ./access { Supervisor }
 import ./api { Listing, Paging }
 import ./crew { Crew, Trade }
+import ./dispatch
 import ./state { database }
 
 pub fn add_routes(edit router: http.Router<Text>) {
@@ -71,6 +72,7 @@ fn list_crews(_: Supervisor, request: Request, paging: Paging) -> Listing<CrewVi
 fn remove_crew(caller: Supervisor, request: Request, id: Str) -> Response {
   database.write(request, caller, (state, tx) => {
     _ = error.found(state.crews.get(id))
+    dispatch.release(edit state, dispatch.held_by(state, state.current_season(), id))
     state.crews.remove(id)
     members.remove_account(edit tx, id, members.as_staff(caller), database)
     http.empty(204)

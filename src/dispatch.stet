@@ -1,13 +1,20 @@
-// Which jobs are offered. Offers are worked out from the targets each time, and are never stored.
+// Which jobs are offered, and who holds them. Offers are worked out from the targets each time, and
+// are never stored.
+import error
+import ./crew { Trade }
 import ./season { AsOf }
 import ./state { State }
+import ./target { Hold, Target }
 
-// Returns the manholes that will get debris from a target that's still to be cleaned.
-fn awaiting_debris(state: State, as_of: AsOf) -> Set<Text> {
+// Returns the manholes that will get debris from a target that's still to be cleaned, leaving the
+// pipes in `except` out of account.
+pub fn awaiting_debris(state: State, as_of: AsOf, except: [Text] = []) -> Set<Text> {
   var outlets = List<Text>()
   for row in state.targets.all().under(as_of.season) {
     target = row.value()
-    if target.stage() is :to_clean { outlets.push(target.pipe.downstream) }
+    if target.stage() is :to_clean and not except.has(row.key().1) {
+      outlets.push(target.pipe.downstream)
+    }
   }
 
   state.network.at_or_below(outlets)
@@ -19,10 +26,87 @@ pub fn cleaning_offers(state: State, as_of: AsOf) -> List<Text> {
   var offers = List<Text>()
   for row in state.targets.all().under(as_of.season) {
     target = row.value()
-    if target.stage() is :to_clean and not waiting.has(target.pipe.upstream) {
+    if target.is_open_to(:cleaning) and not waiting.has(target.pipe.upstream) {
       offers.push(row.key().1)
     }
   }
 
   offers
+}
+
+pub type StretchSize = Int where 1 <= it <= 100
+
+// Returns the pipes that a crew would get by claiming from `start`, in the order of the flow.
+pub fn stretch(
+  state: State,
+  as_of: AsOf,
+  trade: Trade,
+  start: Str,
+  size: StretchSize,
+) -> List<Text> {
+  first = state.target(as_of, start)
+  if first.is_held() {
+    fail error.conflict("a crew already holds this pipe", code: "held")
+  }
+
+  if not first.is_open_to(trade) {
+    fail error.conflict("this pipe is {first.stage()}", code: "not_offered")
+  }
+
+  var pipes: List<Text> = [start], outlet = first.pipe.downstream
+  while pipes.size < size {
+    (id, target) = next_open(state, as_of, trade, outlet) else break
+    pipes.push(id)
+    outlet = target.pipe.downstream
+  }
+
+  // The crew works down the stretch, so its own pipes don't hold each other up.
+  if trade is :cleaning {
+    waiting = awaiting_debris(state, as_of, except: pipes)
+    if pipes.find_where(id => waiting.has(state.target(as_of, id).pipe.upstream)) is some(held_up) {
+      pipes.truncate(held_up)
+    }
+
+    if pipes.is_empty() {
+      fail error.conflict(
+        "a target above this pipe has to be cleaned or waived first",
+        code: "waiting",
+      )
+    }
+  }
+
+  pipes
+}
+
+// Where the sewer splits, this takes the open pipe with the first id.
+fn next_open(state: State, as_of: AsOf, trade: Trade, manhole: Str) -> (Text, Target)? {
+  for (id, _) in state.network.pipes_leaving(manhole) {
+    target = state.targets.get((as_of.season, id)) else continue
+    if target.is_open_to(trade) { return (id, target) }
+  }
+
+  none
+}
+
+pub fn hold(edit state: State, as_of: AsOf, pipes: [Text], claim_id: Str, crew: Str, trade: Trade) {
+  for position, id in pipes {
+    var target = state.target(as_of, id)
+    target.hold = Hold { claim_id, position, crew, trade }
+    state.targets.put((as_of.season, id), target)
+  }
+}
+
+// Returns the keys of the targets that are left in a claim, from the top down.
+pub fn left_in_claim(state: State, season: Int, claim_id: Str) -> List<(Int, Text)> {
+  state.targets.all_by(it => it.claims).under((season, claim_id)).keys()
+}
+
+pub fn held_by(state: State, season: Int, crew: Str) -> List<(Int, Text)> {
+  state.targets.all_by(it => it.crews).under((season, crew)).keys()
+}
+
+pub fn release(edit state: State, keys: [(Int, Text)]) {
+  for key in keys {
+    _ = state.targets.update(key, target => { target.hold = none })
+  }
 }

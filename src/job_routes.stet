@@ -1,15 +1,21 @@
-// The routes by which crews find work.
+// The routes by which crews find work and claim it.
+import error
 import json { Json }
-import server/http { Request, SignedIn }
+import server/http { Created, Reply, Request, Response, SignedIn }
 import server/verbs { Verbs }
-import ./api { PageSize }
-import ./dispatch
+import ./access
+import ./api { Listing, PageSize, Paging }
+import ./dispatch { StretchSize }
+import ./network { AssetId }
 import ./footage { Feet }
 import ./season { AsOf }
 import ./state { database, State }
 
 pub fn add_routes(edit router: http.Router<Text>) {
   router.read("GET /jobs/cleaning", list_cleaning_jobs)
+  router.read("GET /claims", list_held_jobs)
+  router.write("POST /claims", claim_stretch)
+  router.write("DELETE /claims/:id", release_claim)
 }
 
 data JobView is Json { pipe: Text, upstream: Text, downstream: Text, length_ft: Feet }
@@ -37,5 +43,54 @@ fn list_cleaning_jobs(_: SignedIn<Text>, request: Request, window: Window) -> Of
   database.read(request, state => {
     as_of = state.as_of(now)
     offers_view(state, as_of, dispatch.cleaning_offers(state, as_of), window)
+  })
+}
+
+data NewClaim is Json { start: AssetId, max_pipes: StretchSize = 1 }
+data ClaimView is Json { id: Text, jobs: List<JobView> }
+
+fn claim_stretch(caller: SignedIn<Text>, request: Request, new: NewClaim) -> Response {
+  database.write(request, caller, (state, tx) => {
+    trade = access.crew(state, tx.user_id).trade
+    as_of = state.as_of(tx.now)
+    pipes = dispatch.stretch(state, as_of, trade, new.start, new.max_pipes)
+    id = tx.new_id()
+    dispatch.hold(edit state, as_of, pipes, id, tx.user_id, trade)
+    Created(ClaimView { id, jobs: pipes.map(pipe => job_view(state, as_of, pipe)) }).respond()
+  })
+}
+
+type JobStatus = ready | waiting
+data HeldJob is Json { claim_id: Text, crew: Text, status: JobStatus, job: JobView }
+
+// A crew gets its own jobs, and a supervisor gets everyone's.
+fn list_held_jobs(caller: SignedIn<Text>, request: Request, paging: Paging) -> Listing<HeldJob> {
+  now = Clock.now()
+  database.read(request, state => {
+    as_of = state.as_of(now)
+    waiting = dispatch.awaiting_debris(state, as_of)
+    held = state.targets.all_by(it => it.crews)
+    rows = if access.is_supervisor(caller.role) {
+      held.under(as_of.season)
+    } else {
+      held.under((as_of.season, caller.id))
+    }
+
+    api.listing(rows.page(paging.from, paging.limit, ((_, id), target) => {
+      hold = target.hold else panic("the index has only targets with a hold")
+      crew = state.crews.get(hold.crew) else panic("a crew's holds end when it's removed")
+      status: JobStatus = if waiting.has(target.pipe.upstream) { :waiting } else { :ready }
+      HeldJob { claim_id: hold.claim_id, crew: crew.name, status, job: job_view(state, as_of, id) }
+    }))
+  })
+}
+
+fn release_claim(caller: SignedIn<Text>, request: Request, id: Str) -> Response {
+  database.write(request, caller, (state, tx) => {
+    keys = dispatch.left_in_claim(state, state.current_season(), id)
+    hold = error.found(state.targets.get(error.found(keys.first()))?.hold)
+    access.check_may_release(hold, tx.user_id, tx.role)
+    dispatch.release(edit state, keys)
+    http.empty(204)
   })
 }

@@ -8,6 +8,7 @@ import ./api { Listing, Loaded, Paging }
 import ./footage { Length }
 import ./network { AssetId, Loop, Manhole, Pipe, Remark }
 import ./state { database, State }
+import ./target { Target }
 
 pub fn add_routes(edit router: http.Router<Text>) {
   router.read("GET /manholes", list_manholes)
@@ -72,7 +73,10 @@ fn load_pipes(caller: Supervisor, request: Request, batch: PipeBatch) -> Respons
       check_manhole(state, row.upstream, "pipes[{index}].upstream")
       check_manhole(state, row.downstream, "pipes[{index}].downstream")
       pipe = Pipe { upstream: row.upstream, downstream: row.downstream, length: row.length_ft }
-      _ = state.targets.update((state.current_season(), row.id), target => { target.pipe = pipe })
+      _ = state.targets.update(
+        (state.current_season(), row.id),
+        target => correct(edit target, pipe, "pipes[{index}]"),
+      )
       state.network.pipes.put(row.id, pipe)
     }
 
@@ -85,6 +89,17 @@ fn load_pipes(caller: Supervisor, request: Request, batch: PipeBatch) -> Respons
 
     http.json_of(200, Loaded { loaded: batch.pipes.size })
   })
+}
+
+fn correct(edit target: Target, pipe: Pipe, field: Str) {
+  is_moved = (pipe.upstream, pipe.downstream) != (target.pipe.upstream, target.pipe.downstream)
+  if is_moved and target.is_begun() {
+    refusal =
+      error.conflict("can't be moved once this season's work on it has begun", code: "begun")
+    fail error.with_field(refusal, field)
+  }
+
+  target.pipe = pipe
 }
 
 fn check_manhole(state: State, id: Str, field: Str) {

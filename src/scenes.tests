@@ -80,3 +80,12 @@ pub fn pipes_in(reply: Reply, list: Str = "items") -> Text { column(reply, list,
 pub fn offered(client: TestClient, trade: Str) -> Text {
   pipes_in(client.get("/jobs/{trade}"), "jobs")
 }
+
+pub fn post_claim(crew: TestClient, start: Str, max_pipes: Int = 1) -> Reply {
+  crew.post("/claims", json.object().put("start", start).put("max_pipes", max_pipes).finish())
+}
+
+// Claims a stretch, and returns its pipes.
+pub fn claimed(crew: TestClient, start: Str, max_pipes: Int = 1) -> Text {
+  pipes_in(post_claim(crew, start, max_pipes), "jobs")
+}

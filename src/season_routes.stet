@@ -29,6 +29,10 @@ fn season_view(number: Int, season: Season) -> SeasonView {
 fn start_season(caller: Supervisor, request: Request, new: NewSeason) -> Response {
   database.write(request, caller, (state, tx) => {
     last = state.current_season()
+    if state.targets.all_by(it => it.claims).under(last).any(row => row.value().is_held()) {
+      fail error.conflict("crews still hold pipes, so release their claims first", code: "held")
+    }
+
     _ = state.seasons.update(last, season => { season.ended = tx.now })
     season = Season { name: new.name, started: tx.now }
     state.seasons.insert(last + 1, season)
@@ -66,7 +70,10 @@ fn load_targets(caller: Supervisor, request: Request, batch: TargetBatch) -> Res
 fn remove_target(caller: Supervisor, request: Request, id: Str) -> Response {
   database.write(request, caller, (state, tx) => {
     as_of = state.as_of(tx.now)
-    _ = state.target(as_of, id)
+    if state.target(as_of, id).is_begun() {
+      fail error.conflict("work on this pipe has begun, so it can only be waived", code: "begun")
+    }
+
     state.targets.remove((as_of.season, id))
     http.empty(204)
   })
@@ -78,6 +85,12 @@ fn waive(caller: Supervisor, request: Request, id: Str, waiver: Waiver) -> Respo
   database.write(request, caller, (state, tx) => {
     as_of = state.as_of(tx.now)
     var target = state.target(as_of, id)
+
+    // The crew may be washing it now, and a waiver would let others start on the pipes below.
+    if target.is_held() {
+      fail error.conflict("a crew holds this pipe, so release its claim first", code: "held")
+    }
+
     target.waiver = waiver.reason
     state.targets.put((as_of.season, id), target)
     http.empty(204)

@@ -8,11 +8,26 @@ import ./network { Network }
 import ./season { AsOf, Season }
 import ./target { Target }
 
+pub data TargetIndexes {
+  claims: store.Index<(Int, Text, Int)>,       // by season, claim and position
+  crews: store.Index<(Int, Text, Text, Int)>,  // by season, crew, claim and position
+}
+
+pub TargetIndexes is store.Indexes<(Int, Text), Target> {
+  fn add_keys(edit self, key: (Int, Text), target: Target) {
+    if target.hold is some(hold) {
+      @claims.add((key.0, hold.claim_id, hold.position))
+      @crews.add((key.0, hold.crew, hold.claim_id, hold.position))
+    }
+  }
+}
+
 pub type State {
   pub network: Network = Network {},
-  pub crews: store.Table<Text, Crew> = store.Table(),             // by the id of the crew's account
-  pub seasons: store.Table<Int, Season> = store.Table(),          // numbered from 1
-  pub targets: store.Table<(Int, Text), Target> = store.Table(),  // by season and pipe
+  pub crews: store.Table<Text, Crew> = store.Table(),     // by the id of the crew's account
+  pub seasons: store.Table<Int, Season> = store.Table(),  // numbered from 1
+  // By season and pipe.
+  pub targets: store.Table<(Int, Text), Target, store.InMemory, TargetIndexes> = store.Table(),
 }
 
 pub State is store.Tables
@@ -44,7 +59,7 @@ pub State is saved_state.Stored {
     // A new table won't compile until it's listed here.
     State { network, crews, seasons, targets } = after
     Network { manholes, pipes } = network
-    by_supervisor = tx.role >= access.supervisor_role
+    by_supervisor = access.is_supervisor(tx.role)
 
     same_map = manholes.all_changes(before.network.manholes, (_, _, _) => false)
       and pipes.all_changes(before.network.pipes, (_, _, _) => false)
@@ -86,6 +101,19 @@ pub State is saved_state.Stored {
     })
 
     tx.guard_rule("this season's targets match the map", targets_match and pipes_match)
+
+    holds_are_kept = targets.all_changes(before.targets, (_, was, now) => {
+      target = was else return true
+      hold = target.hold else return true
+      now?.hold == some(hold)
+        or not target.is_held()
+        or (now?.hold is none and (by_supervisor or hold.crew == tx.user_id))
+    })
+
+    tx.guard_rule(
+      "only its crew or a supervisor ends a hold, and nobody takes it over",
+      holds_are_kept,
+    )
 
     tx.guard_rule(
       "the map is within its quota",

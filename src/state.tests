@@ -1,6 +1,7 @@
 // These break each rule in `State.rules` on purpose. The routes never do, so nothing else would
 // notice if a rule were weakened.
 import ./network { Manhole, Pipe }
+import ./target { Hold }
 
 data Actor { id: Text, role: Int = 0 }
 
@@ -106,4 +107,18 @@ test "this season's targets match the map" {
   expect not is_allowed(with_one_target(), supervisor, state => {
     edit_target(edit state, target => { target.pipe.length = 10 })
   })
+}
+
+fn set_hold(edit state: State, crew: Str?) {
+  hold = crew.map(id => Hold { claim_id: id, position: 0, crew: id, trade: :cleaning })
+  edit_target(edit state, target => { target.hold = hold })
+}
+
+test "only its crew or a supervisor ends a hold, and nobody takes it over" {
+  var held = with_one_target()
+  set_hold(edit held, "washers")
+  rivals = Actor { id: "rivals" }
+  expect is_allowed(held, each(washers, supervisor), state => set_hold(edit state, none))
+  expect not is_allowed(held, rivals, state => set_hold(edit state, none))
+  expect not is_allowed(held, each(rivals, supervisor), state => set_hold(edit state, "rivals"))
 }

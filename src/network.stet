@@ -55,6 +55,16 @@ pub fn Network.at_or_below(self, manholes: [Text]) -> Set<Text> {
   graph.reachable(manholes, manhole => @pipes_leaving(manhole).map(((_, pipe)) => pipe.downstream))
 }
 
+// Returns the ids of the pipes that sewage from this manhole can run through, nearest first.
+pub fn Network.pipes_below(self, manhole: Str) -> List<Text> {
+  var ids = List<Text>()
+  for reached in @at_or_below([manhole]).keys() {
+    ids.append(@pipes.all_with_key(it => it.leaving, reached).keys())
+  }
+
+  ids
+}
+
 // Sewage from this manhole would come back to it.
 pub data Loop { manhole: Text }
 

@@ -7,7 +7,10 @@ import ./footage { Feet }
 import ./state { database }
 import ./target { Stage, Target }
 
-pub fn add_routes(edit router: http.Router<Text>) { router.read("GET /targets", list_targets) }
+pub fn add_routes(edit router: http.Router<Text>) {
+  router.read("GET /targets", list_targets)
+  router.read("GET /reports/repeats", list_repeats)
+}
 
 data WhichSeason is http.Query { season: Int? }
 
@@ -18,6 +21,8 @@ data TargetView is Json {
   length_ft: Feet,
   stage: Stage,
   waiver: Text?,
+  cleaned_at: Moment?,
+  cleaned_by: Text?,
 }
 
 fn target_view(id: Str, target: Target) -> TargetView {
@@ -28,6 +33,8 @@ fn target_view(id: Str, target: Target) -> TargetView {
     length_ft: target.pipe.length,
     stage: target.stage(),
     waiver: target.waiver,
+    cleaned_at: target.cleaned()?.at,
+    cleaned_by: target.cleaned()?.crew,
   }
 }
 
@@ -48,5 +55,27 @@ fn list_targets(
       if wanted.stage is some(stage) and target.stage() != stage { return none }
       target_view(id, target)
     }))
+  })
+}
+
+data Repeat is Json { pipe: Text, since: Moment, spoiled_by: Text }
+
+fn repeat_view(id: Str, target: Target) -> Repeat? {
+  if target.stage() is not :to_clean { return none }
+  :spoiled(spoiled) = target.cleaning else return none
+  Repeat { pipe: id, since: spoiled.at, spoiled_by: spoiled.by }
+}
+
+fn list_repeats(
+  _: SignedIn<Text>,
+  request: Request,
+  which: WhichSeason,
+  paging: Paging,
+) -> Listing<Repeat> {
+  now = Clock.now()
+  database.read(request, state => {
+    as_of = state.as_of(now, which.season)
+    rows = state.targets.all().under(as_of.season)
+    api.listing(rows.page(paging.from, paging.limit, ((_, id), target) => repeat_view(id, target)))
   })
 }

@@ -89,3 +89,15 @@ pub fn post_claim(crew: TestClient, start: Str, max_pipes: Int = 1) -> Reply {
 pub fn claimed(crew: TestClient, start: Str, max_pipes: Int = 1) -> Text {
   pipes_in(post_claim(crew, start, max_pipes), "jobs")
 }
+
+pub fn post_cleaning(crew: TestClient, pipe: Str) -> Reply {
+  crew.post("/targets/{pipe}/cleaning", "")
+}
+
+// Claims and cleans each of these pipes in turn.
+pub fn clean(crew: TestClient, pipes: Str) {
+  for pipe in pipes.words() {
+    expect claimed(crew, pipe) == pipe
+    expect post_cleaning(crew, pipe).status() == 200
+  }
+}

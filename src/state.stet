@@ -115,6 +115,14 @@ pub State is saved_state.Stored {
       holds_are_kept,
     )
 
+    cleaned_by_holder = targets.all_changes(before.targets, (_, was, now) => {
+      now?.cleaning is not some(:done(_))
+        or now?.cleaning == was?.cleaning
+        or (was?.hold is some(hold) and hold.crew == tx.user_id and hold.trade is :cleaning)
+    })
+
+    tx.guard_rule("a cleaning comes from the cleaning crew that held the pipe", cleaned_by_holder)
+
     tx.guard_rule(
       "the map is within its quota",
       manholes.size() <= max_manholes and pipes.size() <= max_pipes,

@@ -1,7 +1,7 @@
 // These break each rule in `State.rules` on purpose. The routes never do, so nothing else would
 // notice if a rule were weakened.
 import ./network { Manhole, Pipe }
-import ./target { Hold }
+import ./target { Cleaned, Hold }
 
 data Actor { id: Text, role: Int = 0 }
 
@@ -121,4 +121,17 @@ test "only its crew or a supervisor ends a hold, and nobody takes it over" {
   expect is_allowed(held, each(washers, supervisor), state => set_hold(edit state, none))
   expect not is_allowed(held, rivals, state => set_hold(edit state, none))
   expect not is_allowed(held, each(rivals, supervisor), state => set_hold(edit state, "rivals"))
+}
+
+fn mark_clean(edit state: State) {
+  cleaned = Cleaned { at: Moment.epoch(), crew: "jet1" }
+  edit_target(edit state, target => { target.cleaning = :done(cleaned) })
+}
+
+test "a cleaning comes from the cleaning crew that held the pipe" {
+  var held = with_one_target()
+  expect not is_allowed(held, washers, state => mark_clean(edit state))
+  set_hold(edit held, "washers")
+  expect is_allowed(held, washers, state => mark_clean(edit state))
+  expect not is_allowed(held, supervisor, state => mark_clean(edit state))
 }

@@ -1,0 +1,60 @@
+// Washing a pipe, and what that does to the pipes below it.
+import error
+import json { Json }
+import server/http { Request, Response, SignedIn }
+import server/verbs { Verbs }
+import ./access
+import ./dispatch
+import ./season { AsOf }
+import ./state { database, State }
+import ./target { Cleaned, Spoiled }
+
+pub fn add_routes(edit router: http.Router<Text>) {
+  router.write("POST /targets/:id/cleaning", report_cleaning)
+  router.write("POST /pipes/:id/washes", report_other_wash)
+}
+
+// Spoils every cleaning below the pipe that was washed, and returns the pipes that it spoiled.
+fn spoil_below(edit state: State, as_of: AsOf, washed: Str) -> List<Text> {
+  outlet = error.found(state.network.pipes.get(washed)).downstream
+  var spoiled = List<Text>()
+  for id in state.network.pipes_below(outlet) {
+    var target = state.targets.get((as_of.season, id)) else continue
+    if target.cleaning is not :done(_) { continue }
+    target.cleaning = :spoiled(Spoiled { at: as_of.now, by: washed })
+    state.targets.put((as_of.season, id), target)
+    spoiled.push(id)
+  }
+
+  spoiled
+}
+
+data WashResult is Json { spoiled: List<Text> }
+
+// This is accepted even if a target above has come up since the claim. The crew has washed the
+// pipe by now, and refusing would hide the debris that it pushed down.
+fn report_cleaning(caller: SignedIn<Text>, request: Request, id: Str) -> Response {
+  database.write(request, caller, (state, tx) => {
+    as_of = state.as_of(tx.now)
+    var target = state.target(as_of, id)
+    hold = access.hold_to_report(target, tx.user_id, :cleaning)
+    if dispatch.left_in_claim(state, as_of.season, hold.claim_id)[0].1 != id {
+      fail error.conflict("the stretch has to be cleaned from the top down", code: "out_of_order")
+    }
+
+    target.cleaning = :done(Cleaned { at: tx.now, crew: access.crew(state, tx.user_id).name })
+    target.hold = none
+    state.targets.put((as_of.season, id), target)
+    http.json_of(200, WashResult { spoiled: spoil_below(edit state, as_of, id) })
+  })
+}
+
+// A wash that wasn't a whole cleaning job, such as clearing a backup or a job that was given up
+// halfway. It pushes debris down, and doesn't count as the pipe's cleaning.
+fn report_other_wash(caller: SignedIn<Text>, request: Request, id: Str) -> Response {
+  database.write(request, caller, (state, tx) => {
+    access.check_may_wash(state, tx.user_id, tx.role)
+    as_of = state.as_of(tx.now)
+    http.json_of(200, WashResult { spoiled: spoil_below(edit state, as_of, id) })
+  })
+}

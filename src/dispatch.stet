@@ -21,7 +21,7 @@ pub fn awaiting_debris(state: State, as_of: AsOf, except: [Text] = []) -> Set<Te
 }
 
 // Returns the pipes that can be cleaned now. None of them is above another.
-pub fn cleaning_offers(state: State, as_of: AsOf) -> List<Text> {
+fn cleaning_offers(state: State, as_of: AsOf) -> List<Text> {
   waiting = awaiting_debris(state, as_of)
   var offers = List<Text>()
   for row in state.targets.all().under(as_of.season) {
@@ -32,6 +32,27 @@ pub fn cleaning_offers(state: State, as_of: AsOf) -> List<Text> {
   }
 
   offers
+}
+
+// Returns the pipes that can be filmed now, each before those below it.
+fn camera_offers(state: State, as_of: AsOf) -> List<Text> {
+  var open = Map<Text, List<Text>>()  // by upstream manhole
+  for row in state.targets.all().under(as_of.season) {
+    target = row.value()
+    if target.is_open_to(:camera) {
+      open.get_or_insert(target.pipe.upstream, []).push(row.key().1)
+    }
+  }
+
+  manholes = state.network.in_flow_order(open.keys()) catch _ { panic("the map has no loops") }
+  manholes.flat_map(manhole => open.get(manhole) else [])
+}
+
+pub fn offers(state: State, as_of: AsOf, trade: Trade) -> List<Text> {
+  match trade {
+    :cleaning => cleaning_offers(state, as_of)
+    :camera => camera_offers(state, as_of)
+  }
 }
 
 pub type StretchSize = Int where 1 <= it <= 100
@@ -50,7 +71,7 @@ pub fn stretch(
   }
 
   if not first.is_open_to(trade) {
-    fail error.conflict("this pipe is {first.stage()}", code: "not_offered")
+    fail error.conflict("this pipe's stage is {first.stage()}", code: "not_offered")
   }
 
   var pipes: List<Text> = [start], outlet = first.pipe.downstream

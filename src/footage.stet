@@ -33,6 +33,11 @@ pub data Survey {
 // The part of a pipe between two positions.
 pub data Span { from: Distance, to: Distance } where from < to
 
+pub Span is Json {
+  from as "from_ft"
+  to as "to_ft"
+}
+
 // Whether the camera passed through this tenth of a foot, counting from 0 at the upstream manhole.
 spec fn passed(survey: Survey, length: Length, tenth: Int) -> Bool {
   tenths_before = if survey.from is :upstream { tenth } else { length.units - 1 - tenth }

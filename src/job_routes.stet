@@ -5,44 +5,59 @@ import server/http { Created, Reply, Request, Response, SignedIn }
 import server/verbs { Verbs }
 import ./access
 import ./api { Listing, PageSize, Paging }
+import ./crew { Trade }
 import ./dispatch { StretchSize }
 import ./network { AssetId }
 import ./footage { Feet }
 import ./season { AsOf }
 import ./state { database, State }
+import ./target { Target }
 
 pub fn add_routes(edit router: http.Router<Text>) {
-  router.read("GET /jobs/cleaning", list_cleaning_jobs)
+  router.read("GET /jobs/:trade", list_offers)
   router.read("GET /claims", list_held_jobs)
   router.write("POST /claims", claim_stretch)
   router.write("DELETE /claims/:id", release_claim)
 }
 
-data JobView is Json { pipe: Text, upstream: Text, downstream: Text, length_ft: Feet }
+data JobView is Json {
+  pipe: Text,
+  upstream: Text,
+  downstream: Text,
+  length_ft: Feet,
+  filming: Filming?,
+}
 
-fn job_view(state: State, as_of: AsOf, id: Str) -> JobView {
+// Where the camera goes in, and how far it has to get from there to see all that's unseen.
+data Filming { from: Text, is_reversal: Bool, reach_ft: Feet }
+
+fn filming(target: Target) -> Filming? {
+  (end, gap) = (try target.next_end(), try target.unseen())
+  reach_ft = if end is :upstream { gap.to } else { target.pipe.length - gap.from }
+  Filming { from: target.pipe.manhole_at(end), is_reversal: end is :downstream, reach_ft }
+}
+
+fn job_view(state: State, as_of: AsOf, id: Str, trade: Trade) -> JobView {
   target = state.target(as_of, id)
   JobView {
     pipe: id,
     upstream: target.pipe.upstream,
     downstream: target.pipe.downstream,
     length_ft: target.pipe.length,
+    filming: if trade is :camera and target.needs(trade) { filming(target) } else { none },
   }
 }
 
 data Window is http.Query { offset: Size = 0, limit: PageSize = 100 }
 data Offers is Json { total: Int, jobs: List<JobView> }
 
-fn offers_view(state: State, as_of: AsOf, offers: [Text], window: Window) -> Offers {
-  shown = offers[min(window.offset, offers.size)..].first_items(window.limit)
-  Offers { total: offers.size, jobs: shown.map(id => job_view(state, as_of, id)) }
-}
-
-fn list_cleaning_jobs(_: SignedIn<Text>, request: Request, window: Window) -> Offers {
+fn list_offers(_: SignedIn<Text>, request: Request, trade: Trade, window: Window) -> Offers {
   now = Clock.now()
   database.read(request, state => {
     as_of = state.as_of(now)
-    offers_view(state, as_of, dispatch.cleaning_offers(state, as_of), window)
+    offers = dispatch.offers(state, as_of, trade)
+    shown = offers[min(window.offset, offers.size)..].first_items(window.limit)
+    Offers { total: offers.size, jobs: shown.map(id => job_view(state, as_of, id, trade)) }
   })
 }
 
@@ -56,11 +71,12 @@ fn claim_stretch(caller: SignedIn<Text>, request: Request, new: NewClaim) -> Res
     pipes = dispatch.stretch(state, as_of, trade, new.start, new.max_pipes)
     id = tx.new_id()
     dispatch.hold(edit state, as_of, pipes, id, tx.user_id, trade)
-    Created(ClaimView { id, jobs: pipes.map(pipe => job_view(state, as_of, pipe)) }).respond()
+    Created(ClaimView { id, jobs: pipes.map(pipe => job_view(state, as_of, pipe, trade)) })
+      .respond()
   })
 }
 
-type JobStatus = ready | waiting
+type JobStatus = ready | waiting | withdrawn
 data HeldJob is Json { claim_id: Text, crew: Text, status: JobStatus, job: JobView }
 
 // A crew gets its own jobs, and a supervisor gets everyone's.
@@ -79,8 +95,16 @@ fn list_held_jobs(caller: SignedIn<Text>, request: Request, paging: Paging) -> L
     api.listing(rows.page(paging.from, paging.limit, ((_, id), target) => {
       hold = target.hold else panic("the index has only targets with a hold")
       crew = state.crews.get(hold.crew) else panic("a crew's holds end when it's removed")
-      status: JobStatus = if waiting.has(target.pipe.upstream) { :waiting } else { :ready }
-      HeldJob { claim_id: hold.claim_id, crew: crew.name, status, job: job_view(state, as_of, id) }
+      status: JobStatus = if not target.is_held() {
+        :withdrawn
+      } else if hold.trade is :cleaning and waiting.has(target.pipe.upstream) {
+        :waiting
+      } else {
+        :ready
+      }
+
+      job = job_view(state, as_of, id, hold.trade)
+      HeldJob { claim_id: hold.claim_id, crew: crew.name, status, job }
     }))
   })
 }

@@ -11,6 +11,7 @@ import server/members
 import server/saved_state
 import ./access
 import ./accounts
+import ./filming
 import ./job_routes
 import ./network_routes
 import ./reports
@@ -24,6 +25,7 @@ fn add_routes(edit router: http.Router<Text>) {
   season_routes.add_routes(edit router)
   job_routes.add_routes(edit router)
   washing.add_routes(edit router)
+  filming.add_routes(edit router)
   reports.add_routes(edit router)
   router.health("/healthz", () => true)
 }

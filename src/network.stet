@@ -1,7 +1,7 @@
 // The county's map of its sewers, and which way they flow.
 import graph
 import server/store
-import ./footage { Length }
+import ./footage { End, Length }
 
 // The county's own name for a manhole or a pipe. It has to fit in a URL's path as it is.
 pub type AssetId = Text
@@ -21,6 +21,17 @@ pub data Manhole { location: Remark? }
 
 // Sewage runs from the manhole `upstream` to the manhole `downstream`.
 pub data Pipe { upstream: Text, downstream: Text, length: Length }
+
+pub fn Pipe.manhole_at(self, end: End) -> Str {
+  match end {
+    :upstream => @upstream
+    :downstream => @downstream
+  }
+}
+
+pub fn Pipe.end_at(self, manhole: Str) -> End? {
+  End.all.first_where(end => @manhole_at(end) == manhole)
+}
 
 pub data PipeIndexes { leaving: store.Index<Text>, entering: store.Index<Text> }
 

@@ -101,3 +101,19 @@ pub fn clean(crew: TestClient, pipes: Str) {
     expect post_cleaning(crew, pipe).status() == 200
   }
 }
+
+pub data Team { boss: TestClient, jetter: TestClient, camera: TestClient }
+
+// Plans a season in which every pipe is a target, and cleans them in the order given.
+pub fn all_cleaned(pipes: Str, season: Str = `{"name":"Spring"}`) -> Team {
+  boss = plan(pipes, targets: pipes, season: season)
+  jetter = new_crew(boss, "jet1", "cleaning")
+  clean(jetter, pipes)
+  Team { boss, jetter, camera: new_crew(boss, "cam1", "camera") }
+}
+
+// Claims a pipe, and reports this survey of it.
+pub fn film(crew: TestClient, pipe: Str, survey: Str) -> Reply {
+  expect claimed(crew, pipe) == pipe
+  crew.post("/targets/{pipe}/surveys", survey)
+}

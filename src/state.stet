@@ -123,6 +123,17 @@ pub State is saved_state.Stored {
 
     tx.guard_rule("a cleaning comes from the cleaning crew that held the pipe", cleaned_by_holder)
 
+    filmed_by_holder = targets.all_changes(before.targets, (_, was, now) => {
+      (now?.surveys.size else 0) <= (was?.surveys.size else 0)
+        or (was is some(target)
+          and target.needs(:camera)
+          and target.hold is some(hold)
+          and hold.crew == tx.user_id
+          and hold.trade is :camera)
+    })
+
+    tx.guard_rule("a survey comes from the camera crew that held a clean pipe", filmed_by_holder)
+
     tx.guard_rule(
       "the map is within its quota",
       manholes.size() <= max_manholes and pipes.size() <= max_pipes,

@@ -1,5 +1,7 @@
 // These break each rule in `State.rules` on purpose. The routes never do, so nothing else would
 // notice if a rule were weakened.
+import ./crew { Trade }
+import ./footage { Survey }
 import ./network { Manhole, Pipe }
 import ./target { Cleaned, Hold }
 
@@ -109,8 +111,8 @@ test "this season's targets match the map" {
   })
 }
 
-fn set_hold(edit state: State, crew: Str?) {
-  hold = crew.map(id => Hold { claim_id: id, position: 0, crew: id, trade: :cleaning })
+fn set_hold(edit state: State, crew: Str?, trade: Trade = :cleaning) {
+  hold = crew.map(id => Hold { claim_id: id, position: 0, crew: id, trade })
   edit_target(edit state, target => { target.hold = hold })
 }
 
@@ -134,4 +136,19 @@ test "a cleaning comes from the cleaning crew that held the pipe" {
   set_hold(edit held, "washers")
   expect is_allowed(held, washers, state => mark_clean(edit state))
   expect not is_allowed(held, supervisor, state => mark_clean(edit state))
+}
+
+fn add_survey(edit state: State) {
+  survey = Survey { id: "s", crew: "cam1", at: Moment.epoch(), from: :upstream, reached: 10 }
+  edit_target(edit state, target => target.surveys.push(survey))
+}
+
+test "a survey comes from the camera crew that held a clean pipe" {
+  filmers = Actor { id: "filmers" }
+  var held = with_one_target()
+  set_hold(edit held, "filmers", :camera)
+  expect not is_allowed(held, filmers, state => add_survey(edit state))
+  mark_clean(edit held)
+  expect is_allowed(held, filmers, state => add_survey(edit state))
+  expect not is_allowed(held, each(washers, supervisor), state => add_survey(edit state))
 }

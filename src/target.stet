@@ -1,6 +1,7 @@
 // A pipe that's to be cleaned and then filmed in one season, and how far that work has got.
 import json { Json }
 import ./crew { Trade }
+import ./footage { End, Feet, Span, Survey }
 import ./network { Pipe, Remark }
 
 // A crew's hold on one pipe of a stretch that it claimed. `position` counts from the top.
@@ -13,34 +14,49 @@ pub data Spoiled { at: Moment, by: Text }
 
 pub type Cleaning = not_done | done(Cleaned) | spoiled(Spoiled)
 
-// `pipe` is a copy of the map's, so that a later change to the map leaves ended seasons alone.
 pub data Target {
-  pipe: Pipe,
+  pipe: Pipe,  // a copy of the map's, so that a later change to the map leaves ended seasons alone
   waiver: Remark? = none,
   cleaning: Cleaning = :not_done,
   hold: Hold? = none,
-}
+  surveys: List<Survey> = [],  // oldest first
+} where surveys.all(survey => survey.reached <= pipe.length)
 
-// What a target needs next.
-pub type Stage = to_clean | to_film | waived
+// What a target needs next. One that's `blocked` has an obstruction at each end.
+pub type Stage = to_clean | to_film | blocked | done | waived
 pub Stage is Json
 
 pub fn Target.stage(self) -> Stage {
   if @waiver is not none { return :waived }
-  if @cleaning is :done(_) { :to_film } else { :to_clean }
+  if @cleaning is not :done(_) { return :to_clean }
+  if @unseen() is none { return :done }
+  if @next_end() is none { return :blocked }
+  :to_film
 }
 
-pub fn Target.is_held(self) -> Bool { @hold is not none }
+pub fn Target.needs(self, trade: Trade) -> Bool {
+  match trade {
+    :cleaning => @stage() is :to_clean
+    :camera => @stage() is :to_film
+  }
+}
+
+// A hold whose work is no longer wanted, as when a camera crew's pipe has been spoiled, has been
+// withdrawn. It's kept to tell that crew so, and stands in nobody's way.
+pub fn Target.is_held(self) -> Bool { @hold is some(hold) and @needs(hold.trade) }
+
+pub fn Target.is_open_to(self, trade: Trade) -> Bool { @needs(trade) and not @is_held() }
 
 // Whether a crew has begun on it, so that it can't be moved or dropped.
 pub fn Target.is_begun(self) -> Bool { @hold is not none or @cleaning is not :not_done }
-
-// Whether it needs this trade next, and no crew has it.
-pub fn Target.is_open_to(self, trade: Trade) -> Bool {
-  trade is :cleaning and @stage() is :to_clean and not @is_held()
-}
 
 // Returns its last cleaning, unless that has been spoiled.
 pub fn Target.cleaned(self) -> Cleaned? {
   if @cleaning is :done(cleaned) { cleaned } else { none }
 }
+
+pub fn Target.unseen(self) -> Span? { footage.unseen(@pipe.length, @surveys) }
+
+pub fn Target.unseen_feet(self) -> Feet { footage.unseen_feet(@pipe.length, @surveys) }
+
+pub fn Target.next_end(self) -> End? { footage.next_end(@surveys) }

@@ -1,0 +1,93 @@
+import server/scenarios
+import ./scenes {
+  all_cleaned, claimed, clean, column, film, is_refused, new_crew, offered, post_claim, post_pipes,
+  Team, with_server,
+}
+
+with scenarios
+
+test "clean pipes are offered to cameras along the flow, and claimed in stretches" {
+  with_server(() => {
+    Team { camera, .. } = all_cleaned("DC CB BA")
+    expect offered(camera, "camera") == "DC CB BA"
+    expect claimed(camera, "CB", max_pipes: 5) == "CB BA"
+    expect claimed(camera, "DC", max_pipes: 5) == "DC"
+    expect offered(camera, "camera") == ""
+    expect camera.get("/jobs/painting").status() == 404
+  })
+}
+
+test "an obstruction makes a job from the opposite manhole, which any camera crew can finish" {
+  with_server(() => {
+    Team { boss, camera, .. } = all_cleaned("AB")
+    expect camera.get("/jobs/camera").json_at("jobs.0.filming")
+      == `{"from":"A","is_reversal":false,"reach_ft":300.0}`
+
+    first = film(camera, "AB", `{"from":"A","reached_ft":120.5,"obstruction":"roots"}`)
+    expect first.text_at("stage") == "to_film" and first.json_at("unseen_ft") == "179.5"
+    expect camera.get("/jobs/camera").json_at("jobs.0.filming")
+      == `{"from":"B","is_reversal":true,"reach_ft":179.5}`
+
+    second = film(new_crew(boss, "cam2", "camera"), "AB", `{"from":"B","reached_ft":185}`)
+    expect second.text_at("stage") == "done" and second.json_at("unseen_ft") == "0.0"
+    expect offered(camera, "camera") == ""
+  })
+}
+
+test "a pipe that's blocked from both ends isn't offered again" {
+  with_server(() => {
+    Team { camera, .. } = all_cleaned("AB")
+    _ = film(camera, "AB", `{"from":"A","reached_ft":120,"obstruction":"roots"}`)
+    second = film(camera, "AB", `{"from":"B","reached_ft":100,"obstruction":"collapse"}`)
+    expect second.text_at("stage") == "blocked" and second.json_at("unseen_ft") == "80.0"
+    expect offered(camera, "camera") == "" and offered(camera, "cleaning") == ""
+  })
+}
+
+test "a wash above withdraws a camera's job, and the reversal waits for a new cleaning" {
+  with_server(() => {
+    Team { boss, jetter, camera } = all_cleaned("AB BC")
+    _ = film(camera, "BC", `{"from":"B","reached_ft":120,"obstruction":"roots"}`)
+    _ = claimed(camera, "BC")
+    _ = boss.post("/pipes/AB/washes", "")
+
+    expect column(camera.get("/claims"), "items", "status") == ["withdrawn"]
+    expect is_refused(
+      camera.post("/targets/BC/surveys", `{"from":"C","reached_ft":9}`),
+      "withdrawn",
+    )
+    expect offered(camera, "camera") == "AB" and is_refused(post_claim(camera, "BC"), "not_offered")
+
+    clean(jetter, "BC")
+    expect camera.get("/jobs/camera").text_at("jobs.1.filming.from") == "C"
+  })
+}
+
+test "a survey has to fit its pipe, and come from the crew that holds it" {
+  with_server(() => {
+    Team { boss, jetter, camera } = all_cleaned("AB")
+    _ = claimed(camera, "AB")
+    path = "/targets/AB/surveys"
+    expect is_refused(jetter.post(path, `{"from":"A","reached_ft":1}`), "not_held")
+    expect camera.post(path, `{"from":"C","reached_ft":1}`).text_at("field") == "from"
+    for reached in ["-1", "1.25", "300.1", "1e30"] {
+      expect camera.post(path, `{"from":"A","reached_ft":` + reached + "}").status() == 400
+    }
+
+    // The map was wrong, so the supervisor corrects it while the crew waits.
+    expect post_pipes(boss, "AB", length_ft: 303).status() == 200
+    expect camera.post(path, `{"from":"A","reached_ft":303}`).text_at("stage") == "done"
+    expect is_refused(post_pipes(boss, "AB", length_ft: 302), "too_short")
+  })
+}
+
+test "a pipe takes 50 surveys in a season" {
+  with_server(() => {
+    Team { camera, .. } = all_cleaned("AB")
+    for _ in 0..50 {
+      expect film(camera, "AB", `{"from":"A","reached_ft":1}`).status() == 201
+    }
+
+    expect is_refused(film(camera, "AB", `{"from":"A","reached_ft":1}`), "too_many")
+  })
+}

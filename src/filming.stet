@@ -4,19 +4,28 @@ import json { Json }
 import server/http { Created, Reply, Request, Response, SignedIn }
 import server/verbs { Verbs }
 import ./access
+import ./api
+import ./defects { Observation }
 import ./footage { Distance, Feet, Survey }
 import ./network { AssetId, Remark }
-import ./state { database }
+import ./state { database, Findings }
 import ./target { Stage }
 
 pub fn add_routes(edit router: http.Router<Text>) {
-  router.write("POST /targets/:id/surveys", report_survey)
+  router.with(api.bulk, group => group.write("POST /targets/:id/surveys", report_survey))
 }
 
 const max_surveys = 50
+type Observations = List<Observation> where it.size <= 500
 
 // `from` is the manhole where the camera went in.
-data NewSurvey is Json { from: AssetId, reached_ft: Distance, obstruction: Remark? }
+data NewSurvey is Json {
+  from: AssetId,
+  reached_ft: Distance,
+  obstruction: Remark?,
+  defects: Observations = [],
+}
+
 data SurveyResult is Json { id: Text, stage: Stage, unseen_ft: Feet }
 
 fn report_survey(caller: SignedIn<Text>, request: Request, id: Str, new: NewSurvey) -> Response {
@@ -41,6 +50,11 @@ fn report_survey(caller: SignedIn<Text>, request: Request, id: Str, new: NewSurv
       fail error.with_field(error.bad_request("is more than the pipe's length"), "reached_ft")
     }
 
+    if new.defects.find_where(defect => defect.distance_ft > new.reached_ft) is some(index) {
+      refusal = error.bad_request("is further than the camera reached")
+      fail error.with_field(refusal, "defects[{index}].distance_ft")
+    }
+
     survey = Survey {
       id: tx.new_id(),
       crew: access.crew(state, tx.user_id).name,
@@ -50,6 +64,7 @@ fn report_survey(caller: SignedIn<Text>, request: Request, id: Str, new: NewSurv
       obstruction: new.obstruction,
     }
 
+    state.findings.insert(survey.id, Findings { observations: new.defects })
     target.surveys.push(survey)
     target.hold = none
     state.targets.put((as_of.season, id), target)

@@ -3,12 +3,14 @@ import json { Json }
 import server/http { Request, SignedIn }
 import server/verbs { Verbs }
 import ./api { Listing, Paging }
+import ./defects { Defect, Sighting }
 import ./footage { Feet }
-import ./state { database }
+import ./state { database, State }
 import ./target { Stage, Target }
 
 pub fn add_routes(edit router: http.Router<Text>) {
   router.read("GET /targets", list_targets)
+  router.read("GET /reports/defects", list_defects)
   router.read("GET /reports/repeats", list_repeats)
 }
 
@@ -77,5 +79,48 @@ fn list_repeats(
     as_of = state.as_of(now, which.season)
     rows = state.targets.all().under(as_of.season)
     api.listing(rows.page(paging.from, paging.limit, ((_, id), target) => repeat_view(id, target)))
+  })
+}
+
+fn defect_list(state: State, target: Target) -> List<Defect> {
+  var sightings = List<Sighting>()
+  for survey in target.surveys {
+    findings = state.findings.get(survey.id) else panic("a survey is saved with its findings")
+    for seen in findings.observations {
+      position = footage.position(target.pipe.length, survey.from, seen.distance_ft)
+      sightings.push(Sighting {
+        survey: survey.id,
+        position,
+        code: seen.code,
+        grade: seen.grade,
+        note: seen.note,
+      })
+    }
+  }
+
+  defects.merge(sightings)
+}
+
+// It says what's unseen too, so that a short list isn't taken for a sound pipe.
+data PipeDefects is Json { pipe: Text, measured_from: Text, unseen_ft: Feet, defects: List<Defect> }
+
+fn list_defects(
+  _: SignedIn<Text>,
+  request: Request,
+  which: WhichSeason,
+  paging: Paging,
+) -> Listing<PipeDefects> {
+  now = Clock.now()
+  database.read(request, state => {
+    rows = state.targets.all().under(state.as_of(now, which.season).season)
+    api.listing(rows.page(paging.from, paging.limit, ((_, id), target) => {
+      if target.surveys.is_empty() { return none }
+      PipeDefects {
+        pipe: id,
+        measured_from: target.pipe.upstream,
+        unseen_ft: target.unseen_feet(),
+        defects: defect_list(state, target),
+      }
+    }))
   })
 }

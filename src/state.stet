@@ -4,6 +4,7 @@ import server/saved_state { Tx }
 import server/store
 import ./access
 import ./crew { Crew }
+import ./defects { Observation }
 import ./network { Network }
 import ./season { AsOf, Season }
 import ./target { Target }
@@ -22,12 +23,17 @@ pub TargetIndexes is store.Indexes<(Int, Text), Target> {
   }
 }
 
+pub data Findings { observations: List<Observation> }
+
 pub type State {
   pub network: Network = Network {},
   pub crews: store.Table<Text, Crew> = store.Table(),     // by the id of the crew's account
   pub seasons: store.Table<Int, Season> = store.Table(),  // numbered from 1
   // By season and pipe.
   pub targets: store.Table<(Int, Text), Target, store.InMemory, TargetIndexes> = store.Table(),
+
+  // By survey. These are kept apart from the targets, which are scanned and rewritten often.
+  pub findings: store.Table<Text, Findings> = store.Table(),
 }
 
 pub State is store.Tables
@@ -57,7 +63,7 @@ pub State is saved_state.Stored {
 
   fn rules(before: State, after: State, edit tx: Tx) {
     // A new table won't compile until it's listed here.
-    State { network, crews, seasons, targets } = after
+    State { network, crews, seasons, targets, findings } = after
     Network { manholes, pipes } = network
     by_supervisor = access.is_supervisor(tx.role)
 
@@ -133,6 +139,9 @@ pub State is saved_state.Stored {
     })
 
     tx.guard_rule("a survey comes from the camera crew that held a clean pipe", filmed_by_holder)
+
+    findings_are_fixed = findings.all_old_rows(before.findings, _ => false)
+    tx.guard_rule("a survey's defects are never changed", findings_are_fixed)
 
     tx.guard_rule(
       "the map is within its quota",

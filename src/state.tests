@@ -152,3 +152,12 @@ test "a survey comes from the camera crew that held a clean pipe" {
   expect is_allowed(held, filmers, state => add_survey(edit state))
   expect not is_allowed(held, each(washers, supervisor), state => add_survey(edit state))
 }
+
+test "a survey's defects are never changed" {
+  crack = Observation { distance_ft: 1, code: "CL", grade: 2, note: none }
+  var filmed = State {}
+  filmed.findings.put("s", Findings { observations: [crack] })
+  expect not is_allowed(filmed, supervisor, state => {
+    state.findings.put("s", Findings { observations: [] })
+  })
+}

@@ -1,0 +1,67 @@
+// Making one list of defects from all of a pipe's surveys.
+import json { Json }
+import ./footage { Distance, Feet }
+import ./network { Remark }
+
+// The county's code for a kind of defect, such as "CL" for a longitudinal crack.
+pub type Code = Text
+  where 1 <= it.size <= 16 and it.bytes.all(byte => byte is 'A'..='Z' | '0'..='9' | '_'),
+    "must be 1 to 16 capital letters, digits or underscores"
+
+pub type Grade = Int where 1 <= it <= 5  // 5 is the worst
+
+// A defect as its crew reported it, at a distance from where the camera went in.
+pub data Observation is Json { distance_ft: Distance, code: Code, grade: Grade, note: Remark? }
+
+// An observation at its position on the pipe's one scale.
+pub data Sighting { survey: Text, position: Distance, code: Text, grade: Grade, note: Text? }
+
+// It has the position of its first sighting, and the grade of its worst.
+pub data Defect { position: Distance, code: Text, grade: Grade, sightings: List<Sighting> }
+
+pub Sighting is Json { position as "position_ft" }
+pub Defect is Json { position as "position_ft" }
+
+// Two cameras' counters seldom agree exactly.
+const tolerance: Feet = 1
+
+// What one survey reports twice is two defects, however close they are.
+fn Defect.could_be(self, sighting: Sighting) -> Bool {
+  (@position - sighting.position).abs() <= tolerance
+    and @code == sighting.code
+    and @sightings.all(earlier => earlier.survey != sighting.survey)
+}
+
+fn nearest_match(defects: [Defect], sighting: Sighting) -> Size? {
+  claim if result is some(i) { i < defects.size and defects[i].could_be(sighting) }
+  claim if result is none {
+    every defect in defects { not defect.could_be(sighting) }
+  }
+
+  var nearest: (Size, Feet)? = none
+  for i, defect in defects {
+    if not defect.could_be(sighting) { continue }
+    gap = (defect.position - sighting.position).abs()
+    if nearest is some((_, least)) and least <= gap { continue }
+    nearest = (i, gap)
+  }
+
+  nearest.map(((i, _)) => i)
+}
+
+// Returns the defects from the upstream manhole down. `sightings` is oldest first.
+pub fn merge(sightings: [Sighting]) -> List<Defect> {
+  var defects = List<Defect>()
+  for sighting in sightings {
+    if nearest_match(defects, sighting) is some(i) {
+      defects[i].grade = max(defects[i].grade, sighting.grade)
+      defects[i].sightings.push(sighting)
+    } else {
+      Sighting { position, code, grade, .. } = sighting
+      defects.push(Defect { position, code, grade, sightings: [sighting] })
+    }
+  }
+
+  defects.sort_by(defect => defect.position.units)
+  defects
+}

@@ -1,0 +1,58 @@
+import server/scenarios
+import ./scenes { all_cleaned, film, pipes_in, post_pipes, Team, with_server }
+
+with scenarios
+
+const from_above = """
+  \{"from":"A","reached_ft":160,"obstruction":"roots","defects":[
+    \{"distance_ft":155,"code":"CL","grade":2},
+    \{"distance_ft":20,"code":"JOM","grade":3,"note":"offset joint"}]}
+  """
+
+const from_below = """
+  \{"from":"B","reached_ft":150,"defects":[
+    \{"distance_ft":20,"code":"JOM","grade":1},
+    \{"distance_ft":145.5,"code":"CL","grade":4}]}
+  """
+
+// Returns a pipe's defects, each as its position, code, grade and number of sightings.
+fn defects_in(pipe_json: Str) -> List<Text> {
+  json.parse(pipe_json).at("defects").decode<List<Defect>>().map<Text>(defect => {
+    "{defect.position} {defect.code} {defect.grade} x{defect.sightings.size}"
+  })
+}
+
+test "surveys from both ends make one list, in which the overlap's defect comes once" {
+  with_server(() => {
+    Team { boss, camera, .. } = all_cleaned("AB BC")
+    _ = film(camera, "AB", from_above)
+    _ = film(camera, "AB", from_below)
+    report = boss.get("/reports/defects")
+    expect pipes_in(report) == "AB" and report.text_at("items.0.measured_from") == "A"
+    expect defects_in(report.json_at("items.0"))
+      == ["20.0 JOM 3 x1", "155.0 CL 4 x2", "280.0 JOM 1 x1"]
+    expect report.text_at("items.0.defects.0.sightings.0.note") == "offset joint"
+  })
+}
+
+test "a corrected length moves what was measured from below" {
+  with_server(() => {
+    Team { boss, camera, .. } = all_cleaned("AB")
+    _ = film(camera, "AB", from_above)
+    _ = film(camera, "AB", from_below)
+    _ = post_pipes(boss, "AB", length_ft: 320)
+    report = boss.get("/reports/defects")
+    expect defects_in(report.json_at("items.0"))
+      == ["20.0 JOM 3 x1", "155.0 CL 2 x1", "174.5 CL 4 x1", "300.0 JOM 1 x1"]
+    expect report.json_at("items.0.unseen_ft") == "10.0"
+  })
+}
+
+test "a defect has to be where the camera has been" {
+  with_server(() => {
+    Team { camera, .. } = all_cleaned("AB")
+    reply = film(camera, "AB", from_above.replace("155", "160.1"))
+    expect reply.text_at("field") == "defects[0].distance_ft"
+    expect camera.post("/targets/AB/surveys", from_above.replace("155", "160")).status() == 201
+  })
+}

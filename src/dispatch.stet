@@ -20,6 +20,15 @@ pub fn awaiting_debris(state: State, as_of: AsOf, except: [Text] = []) -> Set<Te
   state.network.at_or_below(outlets)
 }
 
+// Returns the targets that hold up this one's cleaning, nearest first.
+pub fn waits_for(state: State, as_of: AsOf, target: Target) -> List<Text> {
+  // Nothing waits in an ended season, and the map may have changed since.
+  if as_of.season != state.current_season() or not target.needs(:cleaning) { return [] }
+  state.network.pipes_above(target.pipe.upstream).filter(id => {
+    state.targets.get((as_of.season, id)) is some(above) and above.needs(:cleaning)
+  })
+}
+
 // Returns the pipes that can be cleaned now. None of them is above another.
 fn cleaning_offers(state: State, as_of: AsOf) -> List<Text> {
   waiting = awaiting_debris(state, as_of)

@@ -1,15 +1,20 @@
 // The routes that say how a season's work stands. Each takes `?season=` for an ended one.
+import format
 import json { Json }
 import server/http { Request, SignedIn }
 import server/verbs { Verbs }
 import ./api { Listing, Paging }
 import ./defects { Defect, Sighting }
-import ./footage { Feet }
+import ./dispatch
+import ./footage { Feet, Span, Survey }
 import ./state { database, State }
 import ./target { Stage, Target }
 
 pub fn add_routes(edit router: http.Router<Text>) {
   router.read("GET /targets", list_targets)
+  router.read("GET /targets/:id", show_target)
+  router.read("GET /reports/summary", summarize)
+  router.read("GET /reports/unseen", list_unseen)
   router.read("GET /reports/defects", list_defects)
   router.read("GET /reports/repeats", list_repeats)
 }
@@ -25,6 +30,8 @@ data TargetView is Json {
   waiver: Text?,
   cleaned_at: Moment?,
   cleaned_by: Text?,
+  unseen_ft: Feet,
+  unseen: Span?,
 }
 
 fn target_view(id: Str, target: Target) -> TargetView {
@@ -37,6 +44,8 @@ fn target_view(id: Str, target: Target) -> TargetView {
     waiver: target.waiver,
     cleaned_at: target.cleaned()?.at,
     cleaned_by: target.cleaned()?.crew,
+    unseen_ft: target.unseen_feet(),
+    unseen: target.unseen(),
   }
 }
 
@@ -122,5 +131,102 @@ fn list_defects(
         defects: defect_list(state, target),
       }
     }))
+  })
+}
+
+// Waived pipes are listed too, since nobody has seen them either.
+fn list_unseen(
+  _: SignedIn<Text>,
+  request: Request,
+  which: WhichSeason,
+  paging: Paging,
+) -> Listing<TargetView> {
+  now = Clock.now()
+  database.read(request, state => {
+    as_of = state.as_of(now, which.season)
+    rows = state.targets.all().under(as_of.season)
+    api.listing(rows.page(paging.from, paging.limit, ((_, id), target) => {
+      if target.unseen() is none { return none }
+      target_view(id, target)
+    }))
+  })
+}
+
+data Summary is Json {
+  season: Int,
+  stages: Map<Text, Int>,
+  repeats: Int = 0,
+  length_ft: Feet = 0,
+  seen_ft: Feet = 0,
+  unseen_ft: Feet = 0,
+}
+
+fn summarize(_: SignedIn<Text>, request: Request, which: WhichSeason) -> Summary {
+  now = Clock.now()
+  database.read(request, state => {
+    as_of = state.as_of(now, which.season)
+    var summary = Summary {
+      season: as_of.season,
+      stages: Map.of(Stage.all, stage => (stage.name, 0)),
+    }
+
+    for row in state.targets.all().under(as_of.season) {
+      target = row.value()
+      summary.stages.increment(target.stage().name)
+      if repeat_view(row.key().1, target) is not none { summary.repeats += 1 }
+      summary.length_ft += target.pipe.length
+      summary.unseen_ft += target.unseen_feet()
+    }
+
+    summary.seen_ft = summary.length_ft - summary.unseen_ft
+    summary
+  })
+}
+
+data Obstruction { position_ft: Feet, what: Text, is_cleared: Bool }
+
+data SurveyView {
+  id: Text,
+  crew: Text,
+  at: Moment,
+  from: Text,
+  reached_ft: Feet,
+  obstruction: Obstruction?,
+}
+
+fn survey_view(target: Target, survey: Survey) -> SurveyView {
+  position_ft = footage.position(target.pipe.length, survey.from, survey.reached)
+  SurveyView {
+    id: survey.id,
+    crew: survey.crew,
+    at: survey.at,
+    from: target.pipe.manhole_at(survey.from),
+    reached_ft: survey.reached,
+    obstruction: survey.obstruction.map(what => Obstruction {
+      position_ft,
+      what,
+      is_cleared: survey.is_cleared,
+    }),
+  }
+}
+
+data TargetRecord is Json {
+  target: format.Flat<TargetView>,
+  waits_for: List<Text>,
+  surveys: List<SurveyView>,
+  defects: List<Defect>,
+}
+
+fn show_target(_: SignedIn<Text>, request: Request, id: Str, which: WhichSeason) -> TargetRecord {
+  now = Clock.now()
+  database.read(request, state => {
+    as_of = state.as_of(now, which.season)
+    target = state.target(as_of, id)
+    TargetRecord {
+      target: format.Flat(target_view(id, target)),
+      waits_for: dispatch.waits_for(state, as_of, target),
+      surveys: target.surveys.map(survey => survey_view(target, survey)),
+      defects: defect_list(state, target),
+    }
   })
 }

@@ -1,5 +1,5 @@
 import server/scenarios
-import ./scenes { all_cleaned, film, pipes_in, post_pipes, Team, with_server }
+import ./scenes { all_cleaned, film, pipes_in, plan, post_pipes, put_waiver, Team, with_server }
 
 with scenarios
 
@@ -54,5 +54,50 @@ test "a defect has to be where the camera has been" {
     reply = film(camera, "AB", from_above.replace("155", "160.1"))
     expect reply.text_at("field") == "defects[0].distance_ft"
     expect camera.post("/targets/AB/surveys", from_above.replace("155", "160")).status() == 201
+  })
+}
+
+test "the unseen footage is listed by pipe, and added up" {
+  with_server(() => {
+    Team { boss, camera, .. } = all_cleaned("AB BC CD DE")
+    _ = film(camera, "AB", from_above)
+    _ = film(camera, "AB", `{"from":"B","reached_ft":100,"obstruction":"collapse"}`)
+    _ = film(camera, "BC", `{"from":"C","reached_ft":300}`)
+    _ = put_waiver(boss, "CD")
+    _ = boss.post("/pipes/CD/washes", "")
+
+    unseen = boss.get("/reports/unseen")
+    expect pipes_in(unseen) == "AB CD DE"
+    expect unseen.json_at("items.0.unseen") == `{"from_ft":160.0,"to_ft":200.0}`
+    summary = boss.get("/reports/summary")
+    expect summary.json_at("stages") == `{"to_clean":1,"to_film":0,"blocked":1,"done":1,"waived":1}`
+    expect summary.body.ends_with(
+      `"repeats":1,"length_ft":1200.0,"seen_ft":560.0,"unseen_ft":640.0}`
+    )
+  })
+}
+
+test "a pipe's record has its surveys and defects, and outlasts its season and its crew" {
+  with_server(() => {
+    Team { boss, camera, .. } = all_cleaned("AB")
+    _ = film(camera, "AB", from_below.replace(`"defects"`, `"obstruction":"roots","defects"`))
+    record = boss.get("/targets/AB")
+    expect record.json_at("surveys.0.obstruction")
+      == `{"position_ft":150.0,"what":"roots","is_cleared":false}`
+    expect record.text_at("stage") == "to_film" and record.text_at("surveys.0.crew") == "cam1"
+    expect defects_in(record.body) == ["154.5 CL 4 x1", "280.0 JOM 1 x1"]
+
+    expect boss.post("/seasons", `{"name":"Fall"}`).status() == 201
+    expect boss.delete("/pipes/AB").status() == 204
+    expect boss.delete("/crews/{boss.get("/crews").text_at("items.1.id")}").status() == 204
+    expect boss.get("/targets/AB").status() == 404
+    expect boss.get("/targets/AB?season=1").body == record.body
+  })
+}
+
+test "a pipe's record says which targets it waits for" {
+  with_server(() => {
+    boss = plan("AB BC CD EC DF", targets: "AB CD EC DF")
+    expect boss.get("/targets/CD").json_at("waits_for") == `["EC","AB"]`
   })
 }

@@ -1,9 +1,9 @@
-// The routes by which camera crews report their surveys.
+// The routes by which camera crews report their surveys, and a supervisor follows them up.
 import error
 import json { Json }
 import server/http { Created, Reply, Request, Response, SignedIn }
 import server/verbs { Verbs }
-import ./access
+import ./access { Supervisor }
 import ./api
 import ./defects { Observation }
 import ./footage { Distance, Feet, Survey }
@@ -13,6 +13,8 @@ import ./target { Stage }
 
 pub fn add_routes(edit router: http.Router<Text>) {
   router.with(api.bulk, group => group.write("POST /targets/:id/surveys", report_survey))
+  router.write("DELETE /targets/:id/surveys/:survey", strike_survey)
+  router.write("DELETE /targets/:id/obstructions", clear_obstructions)
 }
 
 const max_surveys = 50
@@ -70,5 +72,28 @@ fn report_survey(caller: SignedIn<Text>, request: Request, id: Str, new: NewSurv
     state.targets.put((as_of.season, id), target)
     Created(SurveyResult { id: survey.id, stage: target.stage(), unseen_ft: target.unseen_feet() })
       .respond()
+  })
+}
+
+// For a survey that was reported wrongly. Its footage is unseen again, and its defects go with it.
+fn strike_survey(caller: Supervisor, request: Request, id: Str, survey: Str) -> Response {
+  database.write(request, caller, (state, tx) => {
+    as_of = state.as_of(tx.now)
+    var target = state.target(as_of, id)
+    _ = target.surveys.remove(error.found(target.surveys.find_where(it => it.id == survey)))
+    state.targets.put((as_of.season, id), target)
+    state.findings.remove(survey)
+    http.empty(204)
+  })
+}
+
+// For when the obstructions have been cut or dug out, so that a camera can be sent again.
+fn clear_obstructions(caller: Supervisor, request: Request, id: Str) -> Response {
+  database.write(request, caller, (state, tx) => {
+    as_of = state.as_of(tx.now)
+    var target = state.target(as_of, id)
+    for edit survey in target.surveys { survey.is_cleared = survey.obstruction is not none }
+    state.targets.put((as_of.season, id), target)
+    http.empty(204)
   })
 }

@@ -91,3 +91,32 @@ test "a pipe takes 50 surveys in a season" {
     expect is_refused(film(camera, "AB", `{"from":"A","reached_ft":1}`), "too_many")
   })
 }
+
+test "once its obstructions are cleared, a blocked pipe is offered again for just what's unseen" {
+  with_server(() => {
+    Team { boss, camera, .. } = all_cleaned("AB")
+    _ = film(camera, "AB", `{"from":"A","reached_ft":120,"obstruction":"roots"}`)
+    _ = film(camera, "AB", `{"from":"B","reached_ft":100,"obstruction":"roots"}`)
+    expect camera.delete("/targets/AB/obstructions").status() == 403
+    expect boss.delete("/targets/AB/obstructions").status() == 204
+    expect camera.get("/jobs/camera").json_at("jobs.0.filming")
+      == `{"from":"A","is_reversal":false,"reach_ft":200.0}`
+    expect film(camera, "AB", `{"from":"A","reached_ft":200}`).text_at("stage") == "done"
+  })
+}
+
+test "a survey that's struck leaves its footage unseen, and takes its defects with it" {
+  with_server(() => {
+    Team { boss, camera, .. } = all_cleaned("AB BC")
+    wrong = `{"from":"A","reached_ft":300,"defects":[{"distance_ft":5,"code":"CL","grade":1}]}`
+    _ = film(camera, "AB", `{"from":"B","reached_ft":100}`)
+    id = film(camera, "AB", wrong).text_at("id")
+    expect camera.delete("/targets/AB/surveys/{id}").status() == 403
+    expect boss.delete("/targets/BC/surveys/{id}").status() == 404
+    expect boss.delete("/targets/AB/surveys/{id}").status() == 204
+
+    record = boss.get("/targets/AB")
+    expect record.json_at("unseen_ft") == "200.0" and record.int_at("defects.size") == 0
+    expect offered(camera, "camera") == "AB BC"
+  })
+}

@@ -140,8 +140,21 @@ pub State is saved_state.Stored {
 
     tx.guard_rule("a survey comes from the camera crew that held a clean pipe", filmed_by_holder)
 
-    findings_are_fixed = findings.all_old_rows(before.findings, _ => false)
-    tx.guard_rule("a survey's defects are never changed", findings_are_fixed)
+    findings_are_fixed = findings.all_changes(before.findings, (_, was, now) => {
+      was is none or (now is none and by_supervisor)
+    })
+
+    tx.guard_rule(
+      "a survey's defects never change, unless a supervisor strikes it",
+      findings_are_fixed,
+    )
+
+    surveys_are_kept = targets.all_changes(before.targets, (_, was, now) => {
+      earlier = was?.surveys else return true
+      now is some(target) and target.surveys.first_items(earlier.size) == earlier
+    })
+
+    tx.guard_rule("only a supervisor amends a survey", by_supervisor or surveys_are_kept)
 
     tx.guard_rule(
       "the map is within its quota",

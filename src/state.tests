@@ -153,11 +153,25 @@ test "a survey comes from the camera crew that held a clean pipe" {
   expect not is_allowed(held, each(washers, supervisor), state => add_survey(edit state))
 }
 
-test "a survey's defects are never changed" {
+test "a survey's defects never change, unless a supervisor strikes it" {
   crack = Observation { distance_ft: 1, code: "CL", grade: 2, note: none }
   var filmed = State {}
   filmed.findings.put("s", Findings { observations: [crack] })
+  expect is_allowed(filmed, supervisor, state => state.findings.remove("s"))
+  expect not is_allowed(filmed, washers, state => state.findings.remove("s"))
   expect not is_allowed(filmed, supervisor, state => {
     state.findings.put("s", Findings { observations: [] })
   })
+}
+
+fn shorten_survey(edit state: State) {
+  edit_target(edit state, target => { target.surveys[0].reached = 5 })
+}
+
+test "only a supervisor amends a survey" {
+  var filmed = with_one_target()
+  add_survey(edit filmed)
+  expect is_allowed(filmed, supervisor, state => shorten_survey(edit state))
+  expect not is_allowed(filmed, washers, state => shorten_survey(edit state))
+  expect not is_allowed(filmed, washers, state => edit_target(edit state, it => it.surveys.clear()))
 }

@@ -12,7 +12,7 @@ pub fn awaiting_debris(state: State, as_of: AsOf, except: [Text] = []) -> Set<Te
   var outlets = List<Text>()
   for row in state.targets.all().under(as_of.season) {
     target = row.value()
-    if target.stage() is :to_clean and not except.has(row.key().1) {
+    if target.stage(as_of) is :to_clean and not except.has(row.key().1) {
       outlets.push(target.pipe.downstream)
     }
   }
@@ -23,9 +23,9 @@ pub fn awaiting_debris(state: State, as_of: AsOf, except: [Text] = []) -> Set<Te
 // Returns the targets that hold up this one's cleaning, nearest first.
 pub fn waits_for(state: State, as_of: AsOf, target: Target) -> List<Text> {
   // Nothing waits in an ended season, and the map may have changed since.
-  if as_of.season != state.current_season() or not target.needs(:cleaning) { return [] }
+  if as_of.season != state.current_season() or not target.needs(:cleaning, as_of) { return [] }
   state.network.pipes_above(target.pipe.upstream).filter(id => {
-    state.targets.get((as_of.season, id)) is some(above) and above.needs(:cleaning)
+    state.targets.get((as_of.season, id)) is some(above) and above.needs(:cleaning, as_of)
   })
 }
 
@@ -35,7 +35,7 @@ fn cleaning_offers(state: State, as_of: AsOf) -> List<Text> {
   var offers = List<Text>()
   for row in state.targets.all().under(as_of.season) {
     target = row.value()
-    if target.is_open_to(:cleaning) and not waiting.has(target.pipe.upstream) {
+    if target.is_open_to(:cleaning, as_of) and not waiting.has(target.pipe.upstream) {
       offers.push(row.key().1)
     }
   }
@@ -48,7 +48,7 @@ fn camera_offers(state: State, as_of: AsOf) -> List<Text> {
   var open = Map<Text, List<Text>>()  // by upstream manhole
   for row in state.targets.all().under(as_of.season) {
     target = row.value()
-    if target.is_open_to(:camera) {
+    if target.is_open_to(:camera, as_of) {
       open.get_or_insert(target.pipe.upstream, []).push(row.key().1)
     }
   }
@@ -75,12 +75,12 @@ pub fn stretch(
   size: StretchSize,
 ) -> List<Text> {
   first = state.target(as_of, start)
-  if first.is_held() {
+  if first.is_held(as_of) {
     fail error.conflict("a crew already holds this pipe", code: "held")
   }
 
-  if not first.is_open_to(trade) {
-    fail error.conflict("this pipe's stage is {first.stage()}", code: "not_offered")
+  if not first.is_open_to(trade, as_of) {
+    fail error.conflict("this pipe's stage is {first.stage(as_of)}", code: "not_offered")
   }
 
   var pipes: List<Text> = [start], outlet = first.pipe.downstream
@@ -112,7 +112,7 @@ pub fn stretch(
 fn next_open(state: State, as_of: AsOf, trade: Trade, manhole: Str) -> (Text, Target)? {
   for (id, _) in state.network.pipes_leaving(manhole) {
     target = state.targets.get((as_of.season, id)) else continue
-    if target.is_open_to(trade) { return (id, target) }
+    if target.is_open_to(trade, as_of) { return (id, target) }
   }
 
   none

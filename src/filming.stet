@@ -35,9 +35,9 @@ fn report_survey(caller: SignedIn<Text>, request: Request, id: Str, new: NewSurv
     as_of = state.as_of(tx.now)
     var target = state.target(as_of, id)
     _ = access.hold_to_report(target, tx.user_id, :camera)
-    if not target.needs(:camera) {
+    if not target.needs(:camera, as_of) {
       fail error.conflict(
-        "the job was withdrawn, as its stage is {target.stage()}",
+        "the job was withdrawn, as its stage is {target.stage(as_of)}",
         code: "withdrawn",
       )
     }
@@ -70,8 +70,11 @@ fn report_survey(caller: SignedIn<Text>, request: Request, id: Str, new: NewSurv
     target.surveys.push(survey)
     target.hold = none
     state.targets.put((as_of.season, id), target)
-    Created(SurveyResult { id: survey.id, stage: target.stage(), unseen_ft: target.unseen_feet() })
-      .respond()
+    Created(SurveyResult {
+      id: survey.id,
+      stage: target.stage(as_of),
+      unseen_ft: target.unseen_feet(),
+    }).respond()
   })
 }
 

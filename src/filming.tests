@@ -1,7 +1,7 @@
-import server/scenarios
+import server/scenarios { day, wait }
 import ./scenes {
-  all_cleaned, claimed, clean, column, film, is_refused, new_crew, offered, post_claim, post_pipes,
-  Team, with_server,
+  all_cleaned, claimed, clean, column, film, is_refused, new_crew, offered, pipes_in, post_claim,
+  post_pipes, Team, with_server,
 }
 
 with scenarios
@@ -118,5 +118,41 @@ test "a survey that's struck leaves its footage unseen, and takes its defects wi
     record = boss.get("/targets/AB")
     expect record.json_at("unseen_ft") == "200.0" and record.int_at("defects.size") == 0
     expect offered(camera, "camera") == "AB BC"
+  })
+}
+
+const week_season = `{"name":"Spring","cleaning_valid_days":7}`
+
+test "a stale cleaning is repeated only where there's more to film" {
+  with_server(() => {
+    Team { boss, jetter, camera } = all_cleaned("AB BC CD", week_season)
+    _ = film(camera, "AB", `{"from":"A","reached_ft":300}`)
+    _ = film(camera, "CD", `{"from":"C","reached_ft":300}`)
+    expect camera.get("/jobs/camera").is_time_near("jobs.0.filming.valid_until", day * 7)
+    wait(day * 7 - 1m)
+    expect claimed(camera, "BC") == "BC"
+    wait(1m)
+
+    expect is_refused(
+      camera.post("/targets/BC/surveys", `{"from":"B","reached_ft":9}`),
+      "withdrawn",
+    )
+    repeats = boss.get("/reports/repeats")
+    expect pipes_in(repeats) == "BC" and repeats.text_at("items.0.reason") == "stale"
+
+    clean(jetter, "BC")
+    expect offered(camera, "camera") == "BC" and pipes_in(boss.get("/reports/repeats")) == "CD"
+  })
+}
+
+test "nothing goes stale in a season with no limit, or in one that has ended" {
+  with_server(() => {
+    Team { boss, jetter, camera } = all_cleaned("AB", week_season)
+    _ = boss.post("/seasons", `{"name":"Fall"}`)
+    _ = scenes.post_targets(boss, "AB")
+    clean(jetter, "AB")
+    wait(day * 20)
+    expect offered(camera, "camera") == "AB"
+    expect boss.get("/targets/AB?season=1").text_at("stage") == "to_film"
   })
 }

@@ -29,12 +29,17 @@ data JobView is Json {
 }
 
 // Where the camera goes in, and how far it has to get from there to see all that's unseen.
-data Filming { from: Text, is_reversal: Bool, reach_ft: Feet }
+data Filming { from: Text, is_reversal: Bool, reach_ft: Feet, valid_until: Moment? }
 
-fn filming(target: Target) -> Filming? {
+fn filming(target: Target, as_of: AsOf) -> Filming? {
   (end, gap) = (try target.next_end(), try target.unseen())
   reach_ft = if end is :upstream { gap.to } else { target.pipe.length - gap.from }
-  Filming { from: target.pipe.manhole_at(end), is_reversal: end is :downstream, reach_ft }
+  Filming {
+    from: target.pipe.manhole_at(end),
+    is_reversal: end is :downstream,
+    reach_ft,
+    valid_until: target.valid_until(as_of),
+  }
 }
 
 fn job_view(state: State, as_of: AsOf, id: Str, trade: Trade) -> JobView {
@@ -44,7 +49,11 @@ fn job_view(state: State, as_of: AsOf, id: Str, trade: Trade) -> JobView {
     upstream: target.pipe.upstream,
     downstream: target.pipe.downstream,
     length_ft: target.pipe.length,
-    filming: if trade is :camera and target.needs(trade) { filming(target) } else { none },
+    filming: if trade is :camera and target.needs(trade, as_of) {
+      filming(target, as_of)
+    } else {
+      none
+    },
   }
 }
 
@@ -95,7 +104,7 @@ fn list_held_jobs(caller: SignedIn<Text>, request: Request, paging: Paging) -> L
     api.listing(rows.page(paging.from, paging.limit, ((_, id), target) => {
       hold = target.hold else panic("the index has only targets with a hold")
       crew = state.crews.get(hold.crew) else panic("a crew's holds end when it's removed")
-      status: JobStatus = if not target.is_held() {
+      status: JobStatus = if not target.is_held(as_of) {
         :withdrawn
       } else if hold.trade is :cleaning and waiting.has(target.pipe.upstream) {
         :waiting

@@ -7,6 +7,7 @@ import ./api { Listing, Paging }
 import ./defects { Defect, Sighting }
 import ./dispatch
 import ./footage { Feet, Span, Survey }
+import ./season { AsOf }
 import ./state { database, State }
 import ./target { Stage, Target }
 
@@ -34,13 +35,13 @@ data TargetView is Json {
   unseen: Span?,
 }
 
-fn target_view(id: Str, target: Target) -> TargetView {
+fn target_view(id: Str, target: Target, as_of: AsOf) -> TargetView {
   TargetView {
     pipe: id,
     upstream: target.pipe.upstream,
     downstream: target.pipe.downstream,
     length_ft: target.pipe.length,
-    stage: target.stage(),
+    stage: target.stage(as_of),
     waiver: target.waiver,
     cleaned_at: target.cleaned()?.at,
     cleaned_by: target.cleaned()?.crew,
@@ -63,18 +64,22 @@ fn list_targets(
     as_of = state.as_of(now, which.season)
     rows = state.targets.all().under(as_of.season)
     api.listing(rows.page(paging.from, paging.limit, ((_, id), target) => {
-      if wanted.stage is some(stage) and target.stage() != stage { return none }
-      target_view(id, target)
+      if wanted.stage is some(stage) and target.stage(as_of) != stage { return none }
+      target_view(id, target, as_of)
     }))
   })
 }
 
-data Repeat is Json { pipe: Text, since: Moment, spoiled_by: Text }
+type RepeatReason = spoiled | stale
+data Repeat is Json { pipe: Text, reason: RepeatReason, since: Moment, spoiled_by: Text? = none }
 
-fn repeat_view(id: Str, target: Target) -> Repeat? {
-  if target.stage() is not :to_clean { return none }
-  :spoiled(spoiled) = target.cleaning else return none
-  Repeat { pipe: id, since: spoiled.at, spoiled_by: spoiled.by }
+fn repeat_view(id: Str, target: Target, as_of: AsOf) -> Repeat? {
+  if not target.needs(:cleaning, as_of) { return none }
+  match target.cleaning {
+    :not_done => none
+    :spoiled(wash) => Repeat { pipe: id, reason: :spoiled, since: wash.at, spoiled_by: wash.by }
+    :done(_) => Repeat { pipe: id, reason: :stale, since: try target.valid_until(as_of) }
+  }
 }
 
 fn list_repeats(
@@ -87,7 +92,9 @@ fn list_repeats(
   database.read(request, state => {
     as_of = state.as_of(now, which.season)
     rows = state.targets.all().under(as_of.season)
-    api.listing(rows.page(paging.from, paging.limit, ((_, id), target) => repeat_view(id, target)))
+    api.listing(
+      rows.page(paging.from, paging.limit, ((_, id), target) => repeat_view(id, target, as_of))
+    )
   })
 }
 
@@ -147,7 +154,7 @@ fn list_unseen(
     rows = state.targets.all().under(as_of.season)
     api.listing(rows.page(paging.from, paging.limit, ((_, id), target) => {
       if target.unseen() is none { return none }
-      target_view(id, target)
+      target_view(id, target, as_of)
     }))
   })
 }
@@ -172,8 +179,8 @@ fn summarize(_: SignedIn<Text>, request: Request, which: WhichSeason) -> Summary
 
     for row in state.targets.all().under(as_of.season) {
       target = row.value()
-      summary.stages.increment(target.stage().name)
-      if repeat_view(row.key().1, target) is not none { summary.repeats += 1 }
+      summary.stages.increment(target.stage(as_of).name)
+      if repeat_view(row.key().1, target, as_of) is not none { summary.repeats += 1 }
       summary.length_ft += target.pipe.length
       summary.unseen_ft += target.unseen_feet()
     }
@@ -223,7 +230,7 @@ fn show_target(_: SignedIn<Text>, request: Request, id: Str, which: WhichSeason)
     as_of = state.as_of(now, which.season)
     target = state.target(as_of, id)
     TargetRecord {
-      target: format.Flat(target_view(id, target)),
+      target: format.Flat(target_view(id, target, as_of)),
       waits_for: dispatch.waits_for(state, as_of, target),
       surveys: target.surveys.map(survey => survey_view(target, survey)),
       defects: defect_list(state, target),

@@ -6,7 +6,7 @@ import server/verbs { Verbs }
 import ./access { Supervisor }
 import ./api { Listing, Loaded, Paging }
 import ./network { AssetId, Remark }
-import ./season { Season }
+import ./season { Season, ValidDays }
 import ./state { database }
 import ./target { Target }
 
@@ -19,22 +19,41 @@ pub fn add_routes(edit router: http.Router<Text>) {
   router.write("DELETE /targets/:id/waiver", reinstate)
 }
 
-data NewSeason is Json { name: Remark }
-data SeasonView is Json { season: Int, name: Text, started: Moment, ended: Moment? }
+data NewSeason is Json { name: Remark, cleaning_valid_days: ValidDays? }
+
+data SeasonView is Json {
+  season: Int,
+  name: Text,
+  started: Moment,
+  ended: Moment?,
+  cleaning_valid_days: Int?,
+}
 
 fn season_view(number: Int, season: Season) -> SeasonView {
-  SeasonView { season: number, name: season.name, started: season.started, ended: season.ended }
+  SeasonView {
+    season: number,
+    name: season.name,
+    started: season.started,
+    ended: season.ended,
+    cleaning_valid_days: season.cleaning_valid_days,
+  }
 }
 
 fn start_season(caller: Supervisor, request: Request, new: NewSeason) -> Response {
   database.write(request, caller, (state, tx) => {
-    last = state.current_season()
-    if state.targets.all_by(it => it.claims).under(last).any(row => row.value().is_held()) {
+    as_of = state.current(tx.now)
+    last = as_of.season
+    if state.targets.all_by(it => it.claims).under(last).any(row => row.value().is_held(as_of)) {
       fail error.conflict("crews still hold pipes, so release their claims first", code: "held")
     }
 
     _ = state.seasons.update(last, season => { season.ended = tx.now })
-    season = Season { name: new.name, started: tx.now }
+    season = Season {
+      name: new.name,
+      started: tx.now,
+      cleaning_valid_days: new.cleaning_valid_days,
+    }
+
     state.seasons.insert(last + 1, season)
     Created(season_view(last + 1, season)).respond()
   })
@@ -87,7 +106,7 @@ fn waive(caller: Supervisor, request: Request, id: Str, waiver: Waiver) -> Respo
     var target = state.target(as_of, id)
 
     // The crew may be washing it now, and a waiver would let others start on the pipes below.
-    if target.is_held() {
+    if target.is_held(as_of) {
       fail error.conflict("a crew holds this pipe, so release its claim first", code: "held")
     }
 

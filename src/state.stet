@@ -43,12 +43,20 @@ pub const database = saved_state.Database<State>.new()
 // The number of the season under way, or 0 before the first.
 pub fn State.current_season(self) -> Int { @seasons.size() }
 
+// Before the first season, this gives season 0, which has no targets.
+pub fn State.current(self, now: Moment) -> AsOf {
+  season = @seasons.get(@current_season()) else return AsOf { season: 0, now }
+  season.as_of(@current_season(), now)
+}
+
 // Returns the season with this number, or else the one under way.
 pub fn State.as_of(self, now: Moment, number: Int? = none) -> AsOf {
   if number is some(wanted) { return error.found(@seasons.get(wanted)).as_of(wanted, now) }
-  season = @seasons.get(@current_season())
-    else fail error.conflict("no season has been started", code: "no_season")
-  season.as_of(@current_season(), now)
+  if @current_season() == 0 {
+    fail error.conflict("no season has been started", code: "no_season")
+  }
+
+  @current(now)
 }
 
 pub fn State.target(self, as_of: AsOf, pipe: Str) -> Target {
@@ -108,11 +116,12 @@ pub State is saved_state.Stored {
 
     tx.guard_rule("this season's targets match the map", targets_match and pipes_match)
 
+    as_of = before.current(tx.now)
     holds_are_kept = targets.all_changes(before.targets, (_, was, now) => {
       target = was else return true
       hold = target.hold else return true
       now?.hold == some(hold)
-        or not target.is_held()
+        or not target.is_held(as_of)
         or (now?.hold is none and (by_supervisor or hold.crew == tx.user_id))
     })
 
@@ -132,7 +141,7 @@ pub State is saved_state.Stored {
     filmed_by_holder = targets.all_changes(before.targets, (_, was, now) => {
       (now?.surveys.size else 0) <= (was?.surveys.size else 0)
         or (was is some(target)
-          and target.needs(:camera)
+          and target.needs(:camera, as_of)
           and target.hold is some(hold)
           and hold.crew == tx.user_id
           and hold.trade is :camera)

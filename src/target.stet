@@ -3,6 +3,7 @@ import json { Json }
 import ./crew { Trade }
 import ./footage { End, Feet, Span, Survey }
 import ./network { Pipe, Remark }
+import ./season { AsOf }
 
 // A crew's hold on one pipe of a stretch that it claimed. `position` counts from the top.
 pub data Hold { claim_id: Text, position: Int, crew: Text, trade: Trade }
@@ -26,26 +27,40 @@ pub data Target {
 pub type Stage = to_clean | to_film | blocked | done | waived
 pub Stage is Json
 
-pub fn Target.stage(self) -> Stage {
+pub fn Target.stage(self, as_of: AsOf) -> Stage {
   if @waiver is not none { return :waived }
-  if @cleaning is not :done(_) { return :to_clean }
+
+  // Debris is on its way for as long as a cleaning crew has the pipe, whatever else has changed.
+  if @cleaning is not :done(_) or @hold?.trade == some(Trade.cleaning) { return :to_clean }
   if @unseen() is none { return :done }
   if @next_end() is none { return :blocked }
-  :to_film
+
+  // Age matters only to a camera. To wash a pipe for no other reason would spoil those below it.
+  if @valid_until(as_of) is some(limit) and as_of.now >= limit { :to_clean } else { :to_film }
 }
 
-pub fn Target.needs(self, trade: Trade) -> Bool {
+// Returns when its cleaning goes stale, if it has one and the season sets a limit.
+pub fn Target.valid_until(self, as_of: AsOf) -> Moment? {
+  (cleaned, days) = (try @cleaned(), try as_of.cleaning_valid_days)
+  cleaned.at + 24h * days
+}
+
+pub fn Target.needs(self, trade: Trade, as_of: AsOf) -> Bool {
   match trade {
-    :cleaning => @stage() is :to_clean
-    :camera => @stage() is :to_film
+    :cleaning => @stage(as_of) is :to_clean
+    :camera => @stage(as_of) is :to_film
   }
 }
 
 // A hold whose work is no longer wanted, as when a camera crew's pipe has been spoiled, has been
 // withdrawn. It's kept to tell that crew so, and stands in nobody's way.
-pub fn Target.is_held(self) -> Bool { @hold is some(hold) and @needs(hold.trade) }
+pub fn Target.is_held(self, as_of: AsOf) -> Bool {
+  @hold is some(hold) and @needs(hold.trade, as_of)
+}
 
-pub fn Target.is_open_to(self, trade: Trade) -> Bool { @needs(trade) and not @is_held() }
+pub fn Target.is_open_to(self, trade: Trade, as_of: AsOf) -> Bool {
+  @needs(trade, as_of) and not @is_held(as_of)
+}
 
 // Whether a crew has begun on it, so that it can't be moved or dropped.
 pub fn Target.is_begun(self) -> Bool { @hold is not none or @cleaning is not :not_done }

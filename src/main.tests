@@ -1,10 +1,130 @@
-import server/scenarios
-import ./scenes { supervisor, with_server }
+// Tests of the whole server: who may call what, races, crashes and generated requests.
+import tasks
+import server/access_test { Customer }
+import server/request_search
+import server/scenarios { Reply, TestClient }
+import ./scenes {
+  all_cleaned, claimed, clean, film, log_in, new_crew, offered, pipes_in, plan, post_claim,
+  post_cleaning, post_targets, put_waiver, supervisor, Team, with_server,
+}
 
-test "a session ends at logout" with scenarios {
+with scenarios
+
+test "a session ends at logout" {
   with_server(() => {
     boss = supervisor()
     expect boss.post("/logout", "").status() == 204
     expect boss.post("/manholes", `{"manholes":[]}`).status() == 401
   })
+}
+
+const survey = `{"from":"B","reached_ft":100,"defects":[{"distance_ft":5,"code":"CL","grade":1}]}`
+
+test "when a wash races a survey below it, the survey is either kept whole or refused" {
+  with_server(() => {
+    Team { boss, jetter, camera } = all_cleaned("AB BC")
+    _ = claimed(camera, "BC")
+    statuses = simulate(only: [], () => tasks.map_index(2, i => {
+      if i == 0 {
+        camera.post("/targets/BC/surveys", survey).status()
+      } else {
+        jetter.post("/pipes/AB/washes", "").status()
+      }
+    }))
+
+    record = boss.get("/targets/BC")
+    outcome = (statuses[0], record.json_at("unseen_ft"), record.int_at("defects.size"))
+    expect outcome == (201, "200.0", 1) or outcome == (409, "300.0", 0)
+    expect statuses[1] == 200 and record.text_at("stage") == "to_clean"
+  })
+}
+
+// Reports a cleaning or a survey, under a key that makes it safe to send again.
+fn report(team: Team, i: Int) -> Reply {
+  if i == 0 {
+    post_cleaning(team.jetter.with_header("idempotency-key", "wash"), "DE")
+  } else {
+    team.camera.with_header("idempotency-key", "survey").post("/targets/BC/surveys", survey)
+  }
+}
+
+test "whatever fails, an acknowledged report is kept whole, and a retry doesn't count twice" {
+  with_server(() => {
+    team = all_cleaned("BC EF")
+    _ = scenes.post_pipes(team.boss, "DE")
+    _ = post_targets(team.boss, "DE")
+    _ = (claimed(team.jetter, "DE"), claimed(team.camera, "BC"))
+    replies = simulate(() => tasks.map_index(2, i => report(team, i)))
+
+    // A cleaning is never saved without the spoiling that it caused.
+    is_cleaned = team.boss.get("/targets/DE").text_at("stage") == "to_film"
+    expect pipes_in(team.boss.get("/reports/repeats")) == if is_cleaned { "EF" } else { "" }
+    if replies[0].end is :status(200) { expect is_cleaned }
+    if replies[1].end is :status(201) {
+      expect team.boss.get("/targets/BC").int_at("defects.size") == 1
+    }
+
+    expect tasks.map_index(2, i => report(team, i).status()) == [200, 201]
+    record = team.boss.get("/targets/BC")
+    expect record.int_at("surveys.size") == 1 and record.int_at("defects.size") == 1
+  })
+}
+
+fn with_season(scene: fn()) {
+  with_server(() => {
+    _ = plan("AB", targets: "AB", season: `{"name":"Spring","cleaning_valid_days":2}`)
+    scene()
+  })
+}
+
+// Adds two crews, and takes a sewer of their own through every kind of work. The next two tests
+// find the routes by themselves, and start from these requests.
+fn set_up_crews(name: Str) -> Customer {
+  boss = supervisor()
+  (jetter, camera) =
+    (new_crew(boss, "{name}jet", "cleaning"), new_crew(boss, "{name}cam", "camera"))
+  _ = boss.post(
+    "/manholes",
+    `{"manholes":[{"id":"$1"},{"id":"$2"},{"id":"$3"},{"id":"$4"}]}`.replace("$", name),
+  )
+  pipes = `{"pipes":[{"id":"$top","upstream":"$1","downstream":"$2","length_ft":4},{"id":"$low","upstream":"$2","downstream":"$3","length_ft":4}]}`
+  _ = boss.post("/pipes", pipes.replace("$", name))
+  (top, low) = ("{name}top", "{name}low")
+  _ = post_targets(boss, "{top} {low}")
+  _ = boss.delete("/targets/{low}")
+  _ = post_targets(boss, low)
+  _ = put_waiver(boss, low)
+  _ = boss.delete("/targets/{low}/waiver")
+  _ = jetter.delete("/claims/{post_claim(jetter, top, 2).text_at("id")}")
+  clean(jetter, "{top} {low}")
+
+  blocked = `{"from":"$2","reached_ft":2,"obstruction":"roots","defects":[{"distance_ft":1,"code":"CL","grade":1}]}`.replace(
+    "$",
+    name,
+  )
+  _ = boss.delete("/targets/{top}/surveys/{film(camera, top, blocked).text_at("id")}")
+  _ = film(camera, low, blocked)
+  _ = boss.delete("/targets/{low}/obstructions")
+  _ = jetter.post("/pipes/{top}/washes", "")
+  _ = (claimed(jetter, low), claimed(camera, top))
+
+  spare = log_in("{name}jet")
+  Customer {
+    people: [jetter, camera],
+    staff: [boss],
+    refused: [(jetter, supervisor_routes), (camera, supervisor_routes)],
+    leavers: [(spare, spare.new_request("POST", "/logout", ""))],
+  }
+}
+
+const supervisor_routes = "POST PUT DELETE /* except /login /logout /password /claims/* /pipes/:id/washes /targets/:id/cleaning /targets/:id/surveys"
+
+test "only those who are signed in get anything, and crews can't do a supervisor's work" {
+  set_time_limit(5m)
+  access_test.run(with_season, set_up_crews, [:shared("/*")])
+}
+
+test "no sequence of requests breaks a rule" (seed: request_search.Seed) {
+  set_time_limit(5m)
+  request_search.run(with_season, seed, set_up_crews)
 }

@@ -15,7 +15,7 @@ import ./state { database }
 pub fn add_routes(edit router: http.Router<Text>) {
   router.write("POST /logout", log_out)
   router.read("GET /crews", list_crews)
-  router.write("DELETE /crews/:id", remove_crew)
+  router.with(api.far_reaching, group => group.write("DELETE /crews/:id", remove_crew))
 
   // These hash a password, so they get a longer time limit.
   router.with(members.slow, group => {

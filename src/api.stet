@@ -7,6 +7,9 @@ import server/store
 // For a route that loads many rows at once.
 pub const bulk = http.Options { max_body: 4 << 20, cpu: 5s }
 
+// For a change that may visit the whole map, which takes about half a second at its largest.
+pub const far_reaching = http.Options { cpu: 5s }
+
 pub const max_batch = 10_000
 
 pub type PageSize = Int where 1 <= it <= 1_000

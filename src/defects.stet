@@ -27,37 +27,46 @@ const tolerance: Feet = 1
 
 // What one survey reports twice is two defects, however close they are.
 fn Defect.could_be(self, sighting: Sighting) -> Bool {
-  (@position - sighting.position).abs() <= tolerance
-    and @code == sighting.code
-    and @sightings.all(earlier => earlier.survey != sighting.survey)
+  @code == sighting.code
+    and (@position - sighting.position).abs() <= tolerance
+    and @sightings.find_last_where(earlier => earlier.survey == sighting.survey) is none
 }
 
-fn nearest_match(defects: [Defect], sighting: Sighting) -> Size? {
+// Indexes into a list of defects, by code and by position in steps of the tolerance, so that a
+// sighting is compared only with its neighbors.
+type Neighbors = Map<(Text, Int), List<Size>>
+
+fn step_of(position: Distance) -> Int { position.units / tolerance.units }
+
+fn nearest_match(defects: [Defect], neighbors: Neighbors, sighting: Sighting) -> Size? {
   claim if result is some(i) { i < defects.size and defects[i].could_be(sighting) }
-  claim if result is none {
-    every defect in defects { not defect.could_be(sighting) }
+
+  var nearest: Size? = none, least_gap: Feet = 0
+  step = step_of(sighting.position)
+  for near in step - 1..step + 2 {
+    candidates = neighbors.get((sighting.code, near)) else continue
+    for i in candidates {
+      gap = (defects[i].position - sighting.position).abs()
+      if (nearest is none or gap < least_gap) and defects[i].could_be(sighting) {
+        nearest = i
+        least_gap = gap
+      }
+    }
   }
 
-  var nearest: (Size, Feet)? = none
-  for i, defect in defects {
-    if not defect.could_be(sighting) { continue }
-    gap = (defect.position - sighting.position).abs()
-    if nearest is some((_, least)) and least <= gap { continue }
-    nearest = (i, gap)
-  }
-
-  nearest.map(((i, _)) => i)
+  nearest
 }
 
 // Returns the defects from the upstream manhole down. `sightings` is oldest first.
 pub fn merge(sightings: [Sighting]) -> List<Defect> {
-  var defects = List<Defect>()
+  var defects = List<Defect>(), neighbors: Neighbors = Map()
   for sighting in sightings {
-    if nearest_match(defects, sighting) is some(i) {
+    if nearest_match(defects, neighbors, sighting) is some(i) {
       defects[i].grade = max(defects[i].grade, sighting.grade)
       defects[i].sightings.push(sighting)
     } else {
       Sighting { position, code, grade, .. } = sighting
+      neighbors.get_or_insert((code, step_of(position)), []).push(defects.size)
       defects.push(Defect { position, code, grade, sightings: [sighting] })
     }
   }

@@ -28,3 +28,24 @@ test "what one survey tells apart stays apart, and each pairs with its nearest" 
 test "a defect doesn't creep along the pipe from survey to survey" {
   expect listed([seen("a", 10), seen("b", 11), seen("c", 12)]) == [(10, 2), (12, 1)]
 }
+
+type Tenths = Int where 0 <= it < 40
+
+test "no defect is listed twice" (reports: [(Bool, Bool, Tenths)]) {
+  sightings = reports.sorted_by(report => report.0).map(((is_reversal, is_crack, tenths)) => {
+    seen(
+      if is_reversal { "b" } else { "a" },
+      Feet.units(tenths),
+      if is_crack { "CL" } else { "RB" },
+    )
+  })
+
+  defects = merge(sightings)
+  expect defects.map(defect => defect.position).is_sorted()
+  alone = defects.filter(defect => defect.sightings.size == 1).map(defect => defect.sightings[0])
+  expect every a in alone {
+    every b in alone {
+      a.survey == b.survey or a.code != b.code or (a.position - b.position).abs() > 1
+    }
+  }
+}

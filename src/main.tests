@@ -90,6 +90,8 @@ fn set_up_crews(name: Str) -> Customer {
   pipes = `{"pipes":[{"id":"$top","upstream":"$1","downstream":"$2","length_ft":4},{"id":"$low","upstream":"$2","downstream":"$3","length_ft":4}]}`
   _ = boss.post("/pipes", pipes.replace("$", name))
   (top, low) = ("{name}top", "{name}low")
+  _ = boss.delete("/pipes/{low}")
+  _ = boss.post("/pipes", pipes.replace("$", name))
   _ = post_targets(boss, "{top} {low}")
   _ = boss.delete("/targets/{low}")
   _ = post_targets(boss, low)

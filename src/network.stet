@@ -61,9 +61,14 @@ pub fn Network.has_pipes_at(self, manhole: Str) -> Bool {
   @pipes.count_by(it => it.leaving, manhole) > 0 or @pipes.count_by(it => it.entering, manhole) > 0
 }
 
+// Returns the manhole at the far end of each pipe that leaves this one.
+fn Network.next_manholes(self, manhole: Str) -> List<Text> {
+  @pipes.all_with_key(it => it.leaving, manhole).values().map(pipe => pipe.downstream)
+}
+
 // Returns these manholes, and every one that sewage from them can reach.
 pub fn Network.at_or_below(self, manholes: [Text]) -> Set<Text> {
-  graph.reachable(manholes, manhole => @pipes_leaving(manhole).map(((_, pipe)) => pipe.downstream))
+  graph.reachable(manholes, manhole => @next_manholes(manhole))
 }
 
 // Returns the ids of the pipes that sewage from this manhole can run through, nearest first.
@@ -88,14 +93,22 @@ pub data Loop { manhole: Text }
 
 // Returns `at_or_below(manholes)`, with each manhole after all of those that drain into it.
 pub fn Network.in_flow_order(self, manholes: [Text]) -> List<Text> {
-  reached = @at_or_below(manholes).keys()
-  var drains_from = List<(Text, Text)>()
-  for manhole in reached {
-    for (_, pipe) in @pipes_leaving(manhole) { drains_from.push((pipe.downstream, manhole)) }
+  // Manholes are numbered as they're reached, so that each one's pipes are looked up only once.
+  var reached = Set.of(manholes).keys()
+  var numbers = Map<Text, Int>(), flows_to = List<List<Int>>()
+  for number, manhole in reached { numbers[manhole] = number }
+  while flows_to.size < reached.size {
+    flows_to.push(@next_manholes(reached[flows_to.size]).map<Int>(next => {
+      if numbers.get(next) is some(number) { return number }
+      numbers[next] = reached.size
+      reached.push(next)
+      reached.size - 1
+    }))
   }
 
-  match graph.dependency_order(reached, drains_from) {
-    :sorted(order) => order
-    :cycle(on_loop) => fail Loop { manhole: on_loop[0] }
+  outfalls_first = graph.Graph.of_lists(flows_to).reverse_toposort() catch cycle {
+    fail Loop { manhole: reached[cycle.nodes[0]] }
   }
+
+  outfalls_first.reversed().map(number => reached[number])
 }

@@ -4,14 +4,17 @@ import json { Json }
 import server/http { Request, Response, SignedIn }
 import server/verbs { Verbs }
 import ./access
+import ./api
 import ./dispatch
 import ./season { AsOf }
 import ./state { database, State }
 import ./target { Cleaned, Spoiled }
 
 pub fn add_routes(edit router: http.Router<Text>) {
-  router.write("POST /targets/:id/cleaning", report_cleaning)
-  router.write("POST /pipes/:id/washes", report_other_wash)
+  router.with(api.far_reaching, group => {
+    group.write("POST /targets/:id/cleaning", report_cleaning)
+    group.write("POST /pipes/:id/washes", report_other_wash)
+  })
 }
 
 // Spoils every cleaning below the pipe that was washed, and returns the pipes that it spoiled.

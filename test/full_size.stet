@@ -1,0 +1,121 @@
+// Runs the built server on the largest map that it takes, as one long trunk, which is the worst
+// shape for its walks. Then it kills the server, and checks that the work is still there.
+import exec
+import json { Json }
+import settings
+import web
+
+const manhole_count = 100_000
+const batch = 10_000
+
+data Token is Json { token: Text }
+
+// Starts the server, and waits until it says that it's ready.
+fn start() -> exec.Child {
+  program = settings.program("PROGRAM") else panic("PROGRAM isn't set")
+  options = exec.Start {
+    output: :pipe,
+    error: :inherit,
+    overrides: exec.any_environment(),
+    settings: [
+      exec.EnvVar { name: "SUPERVISOR_NAME", value: "boss" },
+      exec.EnvVar { name: "SUPERVISOR_PASSWORD", value: "boss password" },
+    ],
+  }
+
+  :started(server) = exec.start(program, options) else panic("the server didn't start")
+  if Exec.stream(server, :output)?.next() is none { panic("the server didn't start") }
+  server
+}
+
+fn log_in(name: Str) -> web.Client {
+  url = settings.url("URL") else panic("URL isn't set")
+  var client = web.Client { site: web.site(url), timeout: 60s }
+  login = json.object().put("name", name).put("password", "{name} password").finish()
+  client.auth = web.bearer_from_secret(client.post_json<Token>("/login", login).token, url)
+  client
+}
+
+fn new_crew(boss: web.Client, trade: Str) -> web.Client {
+  crew = json.object().put("name", trade).put("password", "{trade} password").put("trade", trade)
+  _ = boss.post_json<json.Tree>("/crews", crew.finish())
+  log_in(trade)
+}
+
+data Manhole is Json { id: Text }
+data Pipe is Json { id: Text, upstream: Text, downstream: Text, length_ft: Int = 300 }
+
+fn load_trunk(boss: web.Client) {
+  _ = boss.post_json<json.Tree>("/seasons", `{"name":"Spring"}`)
+  for first in 0..manhole_count by batch {
+    manholes = List.filled_by(batch, i => Manhole { id: "M{first + i}" })
+    _ = boss.post_json<json.Tree>("/manholes", json.object().put("manholes", manholes).finish())
+  }
+
+  // From the outfall up, so that each batch's check for loops covers all that's loaded.
+  for done in 0..manhole_count by batch {
+    first = manhole_count - batch - done
+    pipes = List.filled_by(min(batch, manhole_count - 1 - first), i => {
+      Pipe { id: "P{first + i}", upstream: "M{first + i}", downstream: "M{first + i + 1}" }
+    })
+
+    _ = boss.post_json<json.Tree>("/pipes", json.object().put("pipes", pipes).finish())
+    ids = pipes.map(pipe => pipe.id)
+    _ = boss.post_json<json.Tree>("/targets", json.object().put("pipes", ids).finish())
+  }
+}
+
+data Observation is Json { distance_ft: Int, code: Text = "CL", grade: Int = 3, note: Text }
+
+// The most surveys that a pipe takes, each with the most defects, which all lie together.
+fn film_at_length(camera: web.Client) {
+  defects = List.filled(500, Observation { distance_ft: 150, note: "n".repeat(200) })
+  survey = json.object().put("from", "M0").put("reached_ft", 200).put("defects", defects).finish()
+  for _ in 0..50 {
+    _ = camera.post_json<json.Tree>("/claims", `{"start":"P0"}`)
+    _ = camera.post_json<json.Tree>("/targets/P0/surveys", survey)
+  }
+}
+
+data Jobs is Json { jobs: List<json.Tree> }
+data Items is Json { items: List<json.Tree> }
+data Washed is Json { spoiled: List<Text> }
+data Record is Json { waits_for: List<Text>, defects: List<json.Tree> }
+type Feet = Decimal(1)
+data Summary is Json { repeats: Int, seen_ft: Feet }
+
+fn verify(what: Literal, holds: Bool) {
+  if not holds { panic("wrong: {what}") }
+}
+
+fn main() {
+  var server = start()
+  boss = log_in("boss")
+  (jetter, camera) = (new_crew(boss, "cleaning"), new_crew(boss, "camera"))
+  load_trunk(boss)
+
+  verify("the cleaning offers", jetter.get_json<Jobs>("/jobs/cleaning").jobs.size == 1)
+  verify("the last pipe's wait", boss.get_json<Record>("/targets/P99998").waits_for.size == 99_998)
+  stretch = jetter.post_json<Jobs>("/claims", `{"start":"P0","max_pipes":100}`)
+  verify("the longest stretch", stretch.jobs.size == 100)
+  verify("the held jobs", jetter.get_json<Items>("/claims").items.size == 100)
+  for i in 0..10 {
+    _ = jetter.post_json<Washed>("/targets/P{i}/cleaning", "\{}")
+  }
+
+  verify("the camera offers", camera.get_json<Jobs>("/jobs/camera").jobs.size == 10)
+  film_at_length(camera)
+  verify("the wash", boss.post_json<Washed>("/pipes/P0/washes", "\{}").spoiled.size == 9)
+
+  _ = exec.stop(server, :kill, 0s)
+  server = start()
+  verify("the defects", boss.get_json<Record>("/targets/P0").defects.size == 500)
+  verify("the defect report", boss.get_json<Items>("/reports/defects").items.size == 1)
+  verify("the repeats", boss.get_json<Items>("/reports/repeats").items.size == 9)
+  verify("the unseen", boss.get_json<Items>("/reports/unseen?limit=1000").items.size == 1_000)
+  verify(
+    "the totals",
+    boss.get_json<Summary>("/reports/summary") == Summary { repeats: 9, seen_ft: 200 },
+  )
+  verify("the shutdown", exec.stop(server, :term, 20s) is :exited(0))
+}

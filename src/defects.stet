@@ -57,8 +57,22 @@ fn nearest_match(defects: [Defect], neighbors: Neighbors, sighting: Sighting) ->
   nearest
 }
 
+spec fn shows(defect: Defect, sighting: Sighting) -> Bool {
+  defect.sightings.has(sighting)
+    and defect.code == sighting.code
+    and defect.grade >= sighting.grade
+    and -10 <= defect.position.units - sighting.position.units <= 10
+}
+
 // Returns the defects from the upstream manhole down. `sightings` is oldest first.
 pub fn merge(sightings: [Sighting]) -> List<Defect> {
+  // No sighting is lost, moved by more than a foot or made to look milder.
+  claim every sighting in sightings {
+    any defect in result { shows(defect, sighting) }
+  }
+
+  claim result.sum(defect => defect.sightings.size) == sightings.size
+
   var defects = List<Defect>(), neighbors: Neighbors = Map()
   for sighting in sightings {
     if nearest_match(defects, neighbors, sighting) is some(i) {

@@ -9,8 +9,26 @@ import ./target { Hold, Target }
 // Returns the manholes that will get debris from a target that's still to be cleaned, leaving the
 // pipes in `except` out of account.
 pub fn awaiting_debris(state: State, as_of: AsOf, except: [Text] = []) -> Set<Text> {
+  claim every id: Text {
+    if state.targets.row((as_of.season, id)) is some(above)
+        and above.needs(:cleaning, as_of)
+        and not except.has(id) {
+      every manhole: Text {
+        if state.network.drains_to(above.pipe.downstream, manhole) { result.has(manhole) }
+      }
+    }
+  }
+
   var outlets = List<Text>()
   for row in state.targets.all().under(as_of.season) {
+    invariant every id: Text {
+      if state.targets.row((as_of.season, id)) is some(above)
+          and above.needs(:cleaning, as_of)
+          and not except.has(id) {
+        _rest.rows_left().get((as_of.season, id)) is not none or outlets.has(above.pipe.downstream)
+      }
+    }
+
     target = row.value()
     if target.stage(as_of) is :to_clean and not except.has(row.key().1) {
       outlets.push(target.pipe.downstream)
@@ -29,8 +47,24 @@ pub fn waits_for(state: State, as_of: AsOf, target: Target) -> List<Text> {
   })
 }
 
+// Whether every target that drains into this one is waived, or has a cleaning that isn't spoiled.
+spec fn is_clear_above(state: State, as_of: AsOf, target: Target) -> Bool {
+  every id: Text {
+    if state.targets.row((as_of.season, id)) is some(above)
+        and state.network.drains_to(above.pipe.downstream, target.pipe.upstream) {
+      above.waiver is not none or above.cleaning is :done(_)
+    }
+  }
+}
+
 // Returns the pipes that can be cleaned now. None of them is above another.
 fn cleaning_offers(state: State, as_of: AsOf) -> List<Text> {
+  claim every id in result {
+    state.targets.row((as_of.season, id)) is some(target)
+      and target.is_open_to(:cleaning, as_of)
+      and is_clear_above(state, as_of, target)
+  }
+
   waiting = awaiting_debris(state, as_of)
   var offers = List<Text>()
   for row in state.targets.all().under(as_of.season) {
@@ -45,8 +79,18 @@ fn cleaning_offers(state: State, as_of: AsOf) -> List<Text> {
 
 // Returns the pipes that can be filmed now, each before those below it.
 fn camera_offers(state: State, as_of: AsOf) -> List<Text> {
+  claim every id in result {
+    state.targets.row((as_of.season, id)) is some(target) and target.is_open_to(:camera, as_of)
+  }
+
   var open = Map<Text, List<Text>>()  // by upstream manhole
   for row in state.targets.all().under(as_of.season) {
+    invariant every _, ids in open {
+      every id in ids {
+        state.targets.row((as_of.season, id)) is some(target) and target.is_open_to(:camera, as_of)
+      }
+    }
+
     target = row.value()
     if target.is_open_to(:camera, as_of) {
       open.get_or_insert(target.pipe.upstream, []).push(row.key().1)
@@ -74,6 +118,12 @@ pub fn stretch(
   start: Str,
   size: StretchSize,
 ) -> List<Text> {
+  claim if succeeds {
+    every id in result {
+      state.targets.row((as_of.season, id)) is some(target) and target.is_open_to(trade, as_of)
+    }
+  }
+
   first = state.target(as_of, start)
   if first.is_held(as_of) {
     fail error.conflict("a crew already holds this pipe", code: "held")

@@ -108,6 +108,7 @@ spec fn blocks(surveys: [Survey], i: Int, from: End) -> Bool {
 
 // Returns the end that the next survey should start from. A camera goes with the flow if it can.
 pub fn next_end(surveys: [Survey]) -> End? {
+  claim if not is_blocked(surveys, :upstream) { result == End.upstream }
   claim if result is some(end) { not is_blocked(surveys, end) }
   claim (result is none) == (is_blocked(surveys, :upstream) and is_blocked(surveys, :downstream))
 

@@ -61,20 +61,100 @@ pub fn Network.has_pipes_at(self, manhole: Str) -> Bool {
   @pipes.count_by(it => it.leaving, manhole) > 0 or @pipes.count_by(it => it.entering, manhole) > 0
 }
 
+// Whether these pipes lead, one after another, from one manhole to the other.
+pub spec fn Network.is_route(self, from: Str, route: [Text], to: Str) -> Bool {
+  last = route.last() else return from == to
+  @pipes.row(last) is some(pipe)
+    and pipe.downstream == to
+    and @is_route(from, route[..route.size - 1], pipe.upstream)
+}
+
+pub spec fn Network.drains_to(self, from: Str, to: Str) -> Bool {
+  any route: [Text] { @is_route(from, route, to) }
+}
+
+spec fn Network.no_pipe_leaves(self, manholes: Set<Text>) -> Bool {
+  every id: Text {
+    if @pipes.row(id) is some(pipe) and manholes.has(pipe.upstream) {
+      manholes.has(pipe.downstream)
+    }
+  }
+}
+
+proof fn route_stays_inside(
+  network: Network,
+  manholes: Set<Text>,
+  from: Str,
+  route: [Text],
+  to: Str,
+) {
+  require network.no_pipe_leaves(manholes), manholes.has(from)
+  claim if network.is_route(from, route, to) { manholes.has(to) }
+
+  if route.last() is some(last) and network.pipes.row(last) is some(pipe) {
+    route_stays_inside(network, manholes, from, route[..route.size - 1], pipe.upstream)
+  }
+}
+
 // Returns the manhole at the far end of each pipe that leaves this one.
 fn Network.next_manholes(self, manhole: Str) -> List<Text> {
+  claim every id: Text {
+    if @pipes.row(id) is some(pipe) and pipe.upstream == manhole { result.has(pipe.downstream) }
+  }
+
   @pipes.all_with_key(it => it.leaving, manhole).values().map(pipe => pipe.downstream)
 }
 
 // Returns these manholes, and every one that sewage from them can reach.
 pub fn Network.at_or_below(self, manholes: [Text]) -> Set<Text> {
-  graph.reachable(manholes, manhole => @next_manholes(manhole))
+  claim every from in manholes {
+    every to: Text {
+      if @drains_to(from, to) { result.has(to) }
+    }
+  }
+
+  var reached = Set.of(manholes), unvisited = copy manholes
+  while not unvisited.is_empty() {
+    invariant every from in manholes { reached.has(from) }
+    invariant every id: Text {
+      if @pipes.row(id) is some(pipe) and reached.has(pipe.upstream) {
+        reached.has(pipe.downstream) or unvisited.has(pipe.upstream)
+      }
+    }
+
+    manhole = unvisited.remove(unvisited.size - 1)
+    found = @next_manholes(manhole).filter(next => not reached.has(next))
+    reached.extend(found)
+    unvisited.append(found)
+  }
+
+  prove @no_pipe_leaves(reached)
+  prove every from in manholes {
+    every route: [Text] {
+      every to: Text {
+        if @is_route(from, route, to) { reached.has(to) }
+      }
+    }
+  } by {
+    route_stays_inside(self, reached, from, route, to)
+  }
+
+  reached
 }
 
-// Returns the ids of the pipes that sewage from this manhole can run through, nearest first.
+// Returns the ids of the pipes that sewage from this manhole can run through.
 pub fn Network.pipes_below(self, manhole: Str) -> List<Text> {
+  claim every id: Text {
+    if @pipes.row(id) is some(pipe) and @drains_to(manhole, pipe.upstream) { result.has(id) }
+  }
+
   var ids = List<Text>()
-  for reached in @at_or_below([manhole]).keys() {
+  manholes = @at_or_below([manhole]).keys()
+  for done, reached in manholes {
+    invariant every id: Text {
+      if @pipes.row(id) is some(pipe) and manholes[..done].has(pipe.upstream) { ids.has(id) }
+    }
+
     ids.append(@pipes.all_with_key(it => it.leaving, reached).keys())
   }
 

@@ -27,7 +27,27 @@ pub data Target {
 pub type Stage = to_clean | to_film | blocked | done | waived
 pub Stage is Json
 
+// Whether it has been cleaned, nothing has spoiled that, and the season's days haven't run out.
+spec fn Target.is_fit_to_film(self, as_of: AsOf) -> Bool {
+  :done(cleaned) = @cleaning else return false
+  days = as_of.cleaning_valid_days else return true
+  as_of.now.ms() - cleaned.at.ms() <= days * 86_400_000
+}
+
 pub fn Target.stage(self, as_of: AsOf) -> Stage {
+  claim if result is :to_film { @is_fit_to_film(as_of) }
+  claim if result is :to_film { @unseen() is not none and @next_end() is not none }
+
+  // No work is forgotten. A target is done only when it's clean and wholly seen, and it's given up
+  // only when it's waived, or blocked from both ends.
+  claim if @waiver is none and @cleaning is not :done(_) { result is :to_clean }
+  claim if result is :done { @cleaning is :done(_) and @unseen() is none }
+  claim if result is :blocked {
+    footage.is_blocked(@surveys, :upstream) and footage.is_blocked(@surveys, :downstream)
+  }
+
+  claim (result is :waived) == (@waiver is not none)
+
   if @waiver is not none { return :waived }
 
   // Debris is on its way for as long as a cleaning crew has the pipe, whatever else has changed.
@@ -59,6 +79,8 @@ pub fn Target.is_held(self, as_of: AsOf) -> Bool {
 }
 
 pub fn Target.is_open_to(self, trade: Trade, as_of: AsOf) -> Bool {
+  claim if result and trade is :camera { @is_fit_to_film(as_of) }
+
   @needs(trade, as_of) and not @is_held(as_of)
 }
 

@@ -19,6 +19,17 @@ pub fn add_routes(edit router: http.Router<Text>) {
 
 // Spoils every cleaning below the pipe that was washed, and returns the pipes that it spoiled.
 fn spoil_below(edit state: State, as_of: AsOf, washed: Str) -> List<Text> {
+  // No cleaning is left standing below the wash, however far down.
+  claim if succeeds and (old state).network.pipes.row(washed) is some(source) {
+    every id: Text {
+      if state.network.pipes.row(id) is some(pipe)
+          and state.network.drains_to(source.downstream, pipe.upstream)
+          and state.targets.row((as_of.season, id)) is some(target) {
+        target.cleaning is not :done(_)
+      }
+    }
+  }
+
   outlet = error.found(state.network.pipes.get(washed)).downstream
   var spoiled = List<Text>()
   for id in state.network.pipes_below(outlet) {

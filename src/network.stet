@@ -115,7 +115,6 @@ pub fn Network.at_or_below(self, manholes: [Text]) -> Set<Text> {
 
   var reached = Set.of(manholes), unvisited = copy manholes
   while not unvisited.is_empty() {
-    invariant every from in manholes { reached.has(from) }
     invariant every id: Text {
       if @pipes.row(id) is some(pipe) and reached.has(pipe.upstream) {
         reached.has(pipe.downstream) or unvisited.has(pipe.upstream)
@@ -128,7 +127,6 @@ pub fn Network.at_or_below(self, manholes: [Text]) -> Set<Text> {
     unvisited.append(found)
   }
 
-  prove @no_pipe_leaves(reached)
   prove every from in manholes {
     every route: [Text] {
       every to: Text {

@@ -63,112 +63,130 @@ pub fn State.target(self, as_of: AsOf, pipe: Str) -> Target {
   @targets.get((as_of.season, pipe)) else fail error.not_found("that pipe isn't a target")
 }
 
-const max_manholes = 100_000
-const max_pipes = 100_000
-
 pub State is saved_state.Stored {
   keeps_members = true
 
   fn rules(before: State, after: State, edit tx: Tx) {
-    // A new table won't compile until it's listed here.
-    State { network, crews, seasons, targets, findings } = after
-    Network { manholes, pipes } = network
-    by_supervisor = access.is_supervisor(tx.role)
-
-    same_map = manholes.all_changes(before.network.manholes, (_, _, _) => false)
-      and pipes.all_changes(before.network.pipes, (_, _, _) => false)
-    tx.guard_rule("only a supervisor changes the map", by_supervisor or same_map)
-
-    same_crews = crews.all_changes(before.crews, (_, _, _) => false)
-    tx.guard_rule("only a supervisor changes the crews", by_supervisor or same_crews)
-
-    ends_exist = pipes.all_changes(before.network.pipes, (_, _, new_pipe) => {
-      pipe = new_pipe else return true
-      manholes.has(pipe.upstream) and manholes.has(pipe.downstream)
-    })
-
-    no_loose_ends = manholes.all_changes(
-      before.network.manholes,
-      (id, _, manhole) => manhole is not none or not network.has_pipes_at(id),
-    )
-    tx.guard_rule("a pipe has a manhole at each end", ends_exist and no_loose_ends)
-
-    season = after.current_season()
-    same_plan = seasons.all_changes(before.seasons, (_, _, _) => false)
-      and targets.all_changes(before.targets, (_, was, now) => {
-        was?.pipe == now?.pipe and was?.waiver == now?.waiver
-      })
-
-    tx.guard_rule("only a supervisor sets targets and waives them", by_supervisor or same_plan)
-
-    past_is_fixed = seasons.all_old_rows(before.seasons, was => was.ended is none)
-      and targets.all_changes(before.targets, ((number, _), _, _) => number == season)
-    tx.guard_rule("an ended season never changes", past_is_fixed)
-
-    targets_match = targets.all_changes(before.targets, ((_, id), _, target) => {
-      target is none or target?.pipe == pipes.get(id)
-    })
-
-    pipes_match = pipes.all_changes(before.network.pipes, (id, _, pipe) => {
-      target = targets.get((season, id)) else return true
-      pipe == some(target.pipe)
-    })
-
-    tx.guard_rule("this season's targets match the map", targets_match and pipes_match)
-
-    as_of = before.current(tx.now)
-    holds_are_kept = targets.all_changes(before.targets, (_, was, now) => {
-      target = was else return true
-      hold = target.hold else return true
-      now?.hold == some(hold)
-        or not target.is_held(as_of)
-        or (now?.hold is none and (by_supervisor or hold.crew == tx.user_id))
-    })
-
-    tx.guard_rule(
-      "only its crew or a supervisor ends a hold, and nobody takes it over",
-      holds_are_kept,
-    )
-
-    cleaned_by_holder = targets.all_changes(before.targets, (_, was, now) => {
-      now?.cleaning is not some(:done(_))
-        or now?.cleaning == was?.cleaning
-        or (was?.hold is some(hold) and hold.crew == tx.user_id and hold.trade is :cleaning)
-    })
-
-    tx.guard_rule("a cleaning comes from the cleaning crew that held the pipe", cleaned_by_holder)
-
-    filmed_by_holder = targets.all_changes(before.targets, (_, was, now) => {
-      (now?.surveys.size else 0) <= (was?.surveys.size else 0)
-        or (was is some(target)
-          and target.needs(:camera, as_of)
-          and target.hold is some(hold)
-          and hold.crew == tx.user_id
-          and hold.trade is :camera)
-    })
-
-    tx.guard_rule("a survey comes from the camera crew that held a clean pipe", filmed_by_holder)
-
-    findings_are_fixed = findings.all_changes(before.findings, (_, was, now) => {
-      was is none or (now is none and by_supervisor)
-    })
-
-    tx.guard_rule(
-      "a survey's defects never change, unless a supervisor strikes it",
-      findings_are_fixed,
-    )
-
-    surveys_are_kept = targets.all_changes(before.targets, (_, was, now) => {
-      earlier = was?.surveys else return true
-      now is some(target) and target.surveys.first_items(earlier.size) == earlier
-    })
-
-    tx.guard_rule("only a supervisor amends a survey", by_supervisor or surveys_are_kept)
-
-    tx.guard_rule(
-      "the map is within its quota",
-      manholes.size() <= max_manholes and pipes.size() <= max_pipes,
-      message: "The map can hold 100,000 manholes and 100,000 pipes.",
-    )
+    // A new table won't compile until it's listed here. Give it a rule below.
+    State { network: _, crews: _, seasons: _, targets: _, findings: _ } = after
+    guard_map(before, after, edit tx)
+    guard_plan(before, after, edit tx)
+    guard_work(before, after, edit tx)
   }
+}
+
+const max_manholes = 100_000
+const max_pipes = 100_000
+
+fn guard_map(before: State, after: State, edit tx: Tx) {
+  network = after.network
+  Network { manholes, pipes } = network
+  by_supervisor = access.is_supervisor(tx.role)
+
+  same_map = manholes.all_changes(before.network.manholes, (_, _, _) => false)
+    and pipes.all_changes(before.network.pipes, (_, _, _) => false)
+  tx.guard_rule("only a supervisor changes the map", by_supervisor or same_map)
+
+  ends_exist = pipes.all_changes(before.network.pipes, (_, _, new_pipe) => {
+    pipe = new_pipe else return true
+    manholes.has(pipe.upstream) and manholes.has(pipe.downstream)
+  })
+
+  no_loose_ends = manholes.all_changes(
+    before.network.manholes,
+    (id, _, manhole) => manhole is not none or not network.has_pipes_at(id),
+  )
+  tx.guard_rule("a pipe has a manhole at each end", ends_exist and no_loose_ends)
+
+  tx.guard_rule(
+    "the map is within its quota",
+    manholes.size() <= max_manholes and pipes.size() <= max_pipes,
+    message: "The map can hold 100,000 manholes and 100,000 pipes.",
+  )
+}
+
+fn guard_plan(before: State, after: State, edit tx: Tx) {
+  State { crews, seasons, targets, .. } = after
+  pipes = after.network.pipes
+  by_supervisor = access.is_supervisor(tx.role)
+
+  same_crews = crews.all_changes(before.crews, (_, _, _) => false)
+  tx.guard_rule("only a supervisor changes the crews", by_supervisor or same_crews)
+
+  season = after.current_season()
+  same_plan = seasons.all_changes(before.seasons, (_, _, _) => false)
+    and targets.all_changes(before.targets, (_, was, now) => {
+      was?.pipe == now?.pipe and was?.waiver == now?.waiver
+    })
+
+  tx.guard_rule("only a supervisor sets targets and waives them", by_supervisor or same_plan)
+
+  past_is_fixed = seasons.all_old_rows(before.seasons, was => was.ended is none)
+    and targets.all_changes(before.targets, ((number, _), _, _) => number == season)
+  tx.guard_rule("an ended season never changes", past_is_fixed)
+
+  targets_match = targets.all_changes(before.targets, ((_, id), _, target) => {
+    target is none or target?.pipe == pipes.get(id)
+  })
+
+  pipes_match = pipes.all_changes(before.network.pipes, (id, _, pipe) => {
+    target = targets.get((season, id)) else return true
+    pipe == some(target.pipe)
+  })
+
+  tx.guard_rule("this season's targets match the map", targets_match and pipes_match)
+}
+
+fn guard_work(before: State, after: State, edit tx: Tx) {
+  State { targets, findings, .. } = after
+  by_supervisor = access.is_supervisor(tx.role)
+
+  as_of = before.current(tx.now)
+  holds_are_kept = targets.all_changes(before.targets, (_, was, now) => {
+    target = was else return true
+    hold = target.hold else return true
+    now?.hold == some(hold)
+      or not target.is_held(as_of)
+      or (now?.hold is none and (by_supervisor or hold.crew == tx.user_id))
+  })
+
+  tx.guard_rule(
+    "only its crew or a supervisor ends a hold, and nobody takes it over",
+    holds_are_kept,
+  )
+
+  cleaned_by_holder = targets.all_changes(before.targets, (_, was, now) => {
+    now?.cleaning is not some(:done(_))
+      or now?.cleaning == was?.cleaning
+      or (was?.hold is some(hold) and hold.crew == tx.user_id and hold.trade is :cleaning)
+  })
+
+  tx.guard_rule("a cleaning comes from the cleaning crew that held the pipe", cleaned_by_holder)
+
+  filmed_by_holder = targets.all_changes(before.targets, (_, was, now) => {
+    (now?.surveys.size else 0) <= (was?.surveys.size else 0)
+      or (was is some(target)
+        and target.needs(:camera, as_of)
+        and target.hold is some(hold)
+        and hold.crew == tx.user_id
+        and hold.trade is :camera)
+  })
+
+  tx.guard_rule("a survey comes from the camera crew that held a clean pipe", filmed_by_holder)
+
+  findings_are_fixed = findings.all_changes(before.findings, (_, was, now) => {
+    was is none or (now is none and by_supervisor)
+  })
+
+  tx.guard_rule(
+    "a survey's defects never change, unless a supervisor strikes it",
+    findings_are_fixed,
+  )
+
+  surveys_are_kept = targets.all_changes(before.targets, (_, was, now) => {
+    earlier = was?.surveys else return true
+    now is some(target) and target.surveys.first_items(earlier.size) == earlier
+  })
+
+  tx.guard_rule("only a supervisor amends a survey", by_supervisor or surveys_are_kept)
 }

@@ -15,7 +15,11 @@ SPEC.md leaves these open. Each has the answer that the program gives today.
 - **What if a cleaning is spoiled or goes stale while a camera crew holds the pipe?** The job is
   withdrawn and its survey is refused, since nothing says whether it was filmed before or after.
 - **When are two sightings one defect?** When they come from different surveys, have the same code,
-  and lie within 1 ft of each other. The list keeps both sightings, and the worse grade.
+  and lie within 1 ft of each other. The defect stays at its first sighting, which later ones are
+  compared with. It keeps every sighting, and the worst grade.
+- **What if the camera's counter and the map disagree about a pipe's length?** The map wins. A
+  longer survey is refused, and a shorter one leaves footage unseen, until the supervisor corrects
+  the length. That moves whatever was measured from the downstream end.
 
 ## Rules that must always hold
 1. No crew is offered a pipe to clean while a targeted pipe above it is neither done nor waived.
@@ -26,4 +30,29 @@ SPEC.md leaves these open. Each has the answer that the program gives today.
    camera came from.
 6. A blocked survey leads to a job from the opposite manhole, unless that end is blocked too or
    nothing is left unseen.
-7. Every defect that a crew reports is in its pipe's list, at its distance from the upstream manhole.
+7. Every defect that a crew reports is in its pipe's list, placed from the upstream manhole, unless
+   a supervisor strikes its survey.
+
+## Other rules
+- One server is one county. Every target is both cleaned and filmed.
+- A map that flows in a loop is refused. Splits and parallel pipes are allowed.
+- A wash spoils what's below it on the map at that time. A pipe that's loaded later spoils nothing.
+- A pipe whose cleaning has to be repeated holds up the cleaning below it, as a new target does.
+- Filming doesn't wait for the targets above, and a camera crew's claim doesn't hold up a wash.
+- At a split, a stretch takes the open pipe whose id sorts first.
+- A claim has no time limit. It ends when it's reported or released, or its crew is removed.
+- If a target above comes up after a pipe was claimed, the job shows as `waiting`. Its cleaning is
+  still accepted, since the debris has moved, and is spoiled when the pipe above is washed.
+- A wash that isn't a cleaning job neither cleans nor spoils its own pipe.
+- A survey may start from either end, whichever the job named. It ends the crew's hold, so any
+  camera crew may take the reversal.
+- A survey that stops short with no obstruction makes no reversal.
+- An obstruction stands until a supervisor clears it, or a later survey from that end passes it. A
+  new cleaning doesn't clear it.
+- A waived pipe gets no jobs and isn't listed as a repeat, but its footage still counts as unseen.
+- A held pipe can't be waived, and a season can't be started while any pipe is held.
+- Once a target is claimed or cleaned, it can't be removed or given other manholes. Its length can
+  be corrected, but not to less than a survey reached.
+- A pipe stays on the map while it's one of this season's targets, and a manhole while it has pipes.
+- A new season starts with no targets, cleanings or footage. An ended one can't be reopened.
+- A crew that forgets its password is removed and added again. Its past work keeps its name.

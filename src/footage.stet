@@ -39,7 +39,7 @@ pub Span is Json {
 }
 
 // Whether the camera passed through this tenth of a foot, counting from 0 at the upstream manhole.
-spec fn passed(survey: Survey, length: Length, tenth: Int) -> Bool {
+pub spec fn passed(survey: Survey, length: Length, tenth: Int) -> Bool {
   tenths_before = if survey.from is :upstream { tenth } else { length.units - 1 - tenth }
   tenths_before < survey.reached.units
 }

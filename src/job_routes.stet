@@ -32,6 +32,26 @@ data JobView is Json {
 data Filming { from: Text, is_reversal: Bool, reach_ft: Feet, valid_until: Moment? }
 
 fn filming(target: Target, as_of: AsOf) -> Filming? {
+  claim (result is not none) == target.has_footage_to_reach()
+
+  // The camera goes in upstream, unless it would meet an obstruction that way.
+  claim if result is some(job) {
+    job.is_reversal == footage.is_blocked(target.surveys, :upstream)
+      and job.from == if job.is_reversal { target.pipe.downstream } else { target.pipe.upstream }
+  }
+
+  // A camera that goes as far as it's told passes all that's unseen, and stops just after that.
+  claim if result is some(job) {
+    (length, reach) = (target.pipe.length.units, job.reach_ft.units)
+    0 < reach <= length
+      and target.is_unseen_at(if job.is_reversal { length - reach } else { reach - 1 })
+      and every tenth in 0..length {
+        if target.is_unseen_at(tenth) {
+          if job.is_reversal { tenth >= length - reach } else { tenth < reach }
+        }
+      }
+  }
+
   (end, gap) = (try target.next_end(), try target.unseen())
   reach_ft = if end is :upstream { gap.to } else { target.pipe.length - gap.from }
   Filming {
@@ -43,6 +63,16 @@ fn filming(target: Target, as_of: AsOf) -> Filming? {
 }
 
 fn job_view(state: State, as_of: AsOf, id: Str, trade: Trade) -> JobView {
+  claim if state.targets.row((as_of.season, id)) is some(target) {
+    succeeds
+      and result.pipe == id
+      and if trade is :camera and target.is_due_filming(as_of) {
+        result.filming is not none and result.filming == filming(target, as_of)
+      } else {
+        result.filming is none
+      }
+  }
+
   target = state.target(as_of, id)
   JobView {
     pipe: id,

@@ -28,25 +28,53 @@ pub type Stage = to_clean | to_film | blocked | done | waived
 pub Stage is Json
 
 // Whether it has been cleaned, nothing has spoiled that, and the season's days haven't run out.
-spec fn Target.is_fit_to_film(self, as_of: AsOf) -> Bool {
+pub spec fn Target.has_valid_cleaning(self, as_of: AsOf) -> Bool {
   :done(cleaned) = @cleaning else return false
   days = as_of.cleaning_valid_days else return true
-  as_of.now.ms() - cleaned.at.ms() <= days * 86_400_000
+  last_moment = 1 << 59  // The clock stops here, in 18,000 years.
+  as_of.now.micros() < min(cleaned.at.micros() + days * 86_400_000_000, last_moment)
+}
+
+// Whether some of it is unseen, and a camera could still go in at one end.
+pub spec fn Target.has_footage_to_reach(self) -> Bool {
+  @unseen() is not none
+    and not (footage.is_blocked(@surveys, :upstream) and footage.is_blocked(@surveys, :downstream))
+}
+
+// Whether it's still to be washed: for the first time, by the crew that has it now, or again
+// because its cleaning is spoiled, or too stale for the filming that's left.
+pub spec fn Target.is_due_cleaning(self, as_of: AsOf) -> Bool {
+  @waiver is none
+    and (@cleaning is not :done(_)
+      or (@hold is some(hold) and hold.trade is :cleaning)
+      or (@has_footage_to_reach() and not @has_valid_cleaning(as_of)))
+}
+
+pub spec fn Target.is_due_filming(self, as_of: AsOf) -> Bool {
+  @waiver is none
+    and @has_valid_cleaning(as_of)
+    and @has_footage_to_reach()
+    and not @is_due_cleaning(as_of)
+}
+
+pub spec fn Target.is_due(self, trade: Trade, as_of: AsOf) -> Bool {
+  if trade is :cleaning { @is_due_cleaning(as_of) } else { @is_due_filming(as_of) }
 }
 
 pub fn Target.stage(self, as_of: AsOf) -> Stage {
-  claim if result is :to_film { @is_fit_to_film(as_of) }
-  claim if result is :to_film { @unseen() is not none and @next_end() is not none }
+  claim (result is :to_clean) == @is_due_cleaning(as_of)
+  claim (result is :to_film) == @is_due_filming(as_of)
+  claim (result is :waived) == (@waiver is not none)
 
   // No work is forgotten. A target is done only when it's clean and wholly seen, and it's given up
-  // only when it's waived, or blocked from both ends.
+  // only when it's waived, or blocked from both ends with footage between them.
   claim if @waiver is none and @cleaning is not :done(_) { result is :to_clean }
   claim if result is :done { @cleaning is :done(_) and @unseen() is none }
   claim if result is :blocked {
-    footage.is_blocked(@surveys, :upstream) and footage.is_blocked(@surveys, :downstream)
+    footage.is_blocked(@surveys, :upstream)
+      and footage.is_blocked(@surveys, :downstream)
+      and @unseen() is not none
   }
-
-  claim (result is :waived) == (@waiver is not none)
 
   if @waiver is not none { return :waived }
 
@@ -66,6 +94,8 @@ pub fn Target.valid_until(self, as_of: AsOf) -> Moment? {
 }
 
 pub fn Target.needs(self, trade: Trade, as_of: AsOf) -> Bool {
+  claim result == @is_due(trade, as_of)
+
   match trade {
     :cleaning => @stage(as_of) is :to_clean
     :camera => @stage(as_of) is :to_film
@@ -75,11 +105,14 @@ pub fn Target.needs(self, trade: Trade, as_of: AsOf) -> Bool {
 // A hold whose work is no longer wanted, as when a camera crew's pipe has been spoiled, has been
 // withdrawn. It's kept to tell that crew so, and stands in nobody's way.
 pub fn Target.is_held(self, as_of: AsOf) -> Bool {
+  claim result == (@hold is some(hold) and @is_due(hold.trade, as_of))
+
   @hold is some(hold) and @needs(hold.trade, as_of)
 }
 
 pub fn Target.is_open_to(self, trade: Trade, as_of: AsOf) -> Bool {
-  claim if result and trade is :camera { @is_fit_to_film(as_of) }
+  claim result == (@is_due(trade, as_of) and not (@hold is some(hold) and hold.trade == trade))
+  claim if result and trade is :camera { @has_valid_cleaning(as_of) }
 
   @needs(trade, as_of) and not @is_held(as_of)
 }
@@ -92,8 +125,24 @@ pub fn Target.cleaned(self) -> Cleaned? {
   if @cleaning is :done(cleaned) { cleaned } else { none }
 }
 
-pub fn Target.unseen(self) -> Span? { footage.unseen(@pipe.length, @surveys) }
+// Whether no camera has passed this tenth of a foot, counting from 0 at the upstream manhole.
+pub spec fn Target.is_unseen_at(self, tenth: Int) -> Bool {
+  every survey in @surveys { not footage.passed(survey, @pipe.length, tenth) }
+}
 
-pub fn Target.unseen_feet(self) -> Feet { footage.unseen_feet(@pipe.length, @surveys) }
+pub fn Target.unseen(self) -> Span? {
+  claim if result is some(gap) { gap.to <= @pipe.length }
+  claim every tenth in 0..@pipe.length.units {
+    (result is some(gap) and gap.from.units <= tenth < gap.to.units) == @is_unseen_at(tenth)
+  }
+
+  footage.unseen(@pipe.length, @surveys)
+}
+
+pub fn Target.unseen_feet(self) -> Feet {
+  claim if @unseen() is some(gap) { result == gap.to - gap.from } else { result == 0 }
+
+  footage.unseen_feet(@pipe.length, @surveys)
+}
 
 pub fn Target.next_end(self) -> End? { footage.next_end(@surveys) }

@@ -6,26 +6,47 @@ import ./season { AsOf }
 import ./state { State }
 import ./target { Hold, Target }
 
+// Whether no target that drains to this manhole is due for cleaning, apart from those in `except`.
+// A cleaning that has to be repeated counts, whether it's spoiled or stale.
+pub spec fn is_clear_above(state: State, as_of: AsOf, manhole: Str, except: [Text]) -> Bool {
+  every id: Text {
+    if state.targets.row((as_of.season, id)) is some(above)
+        and state.network.drains_to(above.pipe.downstream, manhole) {
+      not above.is_due_cleaning(as_of) or except.has(id)
+    }
+  }
+}
+
+// Whether a crew of this trade may have the pipe, once it has worked through those in `earlier`.
+pub spec fn may_take(state: State, as_of: AsOf, trade: Trade, id: Text, earlier: [Text]) -> Bool {
+  state.targets.row((as_of.season, id)) is some(target)
+    and target.is_open_to(trade, as_of)
+    and (trade is :camera or is_clear_above(state, as_of, target.pipe.upstream, earlier))
+}
+
 // Returns the manholes that will get debris from a target that's still to be cleaned, leaving the
 // pipes in `except` out of account.
 pub fn awaiting_debris(state: State, as_of: AsOf, except: [Text] = []) -> Set<Text> {
-  claim every id: Text {
-    if state.targets.row((as_of.season, id)) is some(above)
-        and above.needs(:cleaning, as_of)
-        and not except.has(id) {
-      every manhole: Text {
-        if state.network.drains_to(above.pipe.downstream, manhole) { result.has(manhole) }
-      }
-    }
+  claim every manhole: Text {
+    result.has(manhole) == not is_clear_above(state, as_of, manhole, except)
   }
 
   var outlets = List<Text>()
   for row in state.targets.all().under(as_of.season) {
     invariant every id: Text {
       if state.targets.row((as_of.season, id)) is some(above)
-          and above.needs(:cleaning, as_of)
+          and above.is_due_cleaning(as_of)
           and not except.has(id) {
         _rest.rows_left().get((as_of.season, id)) is not none or outlets.has(above.pipe.downstream)
+      }
+    }
+
+    invariant every outlet in outlets {
+      any id: Text {
+        state.targets.row((as_of.season, id)) is some(above)
+          and above.is_due_cleaning(as_of)
+          and not except.has(id)
+          and above.pipe.downstream == outlet
       }
     }
 
@@ -47,27 +68,20 @@ pub fn waits_for(state: State, as_of: AsOf, target: Target) -> List<Text> {
   })
 }
 
-// Whether every target that drains into this one is waived, or has a cleaning that isn't spoiled.
-spec fn is_clear_above(state: State, as_of: AsOf, target: Target) -> Bool {
-  every id: Text {
-    if state.targets.row((as_of.season, id)) is some(above)
-        and state.network.drains_to(above.pipe.downstream, target.pipe.upstream) {
-      above.waiver is not none or above.cleaning is :done(_)
-    }
-  }
-}
-
 // Returns the pipes that can be cleaned now. None of them is above another.
 fn cleaning_offers(state: State, as_of: AsOf) -> List<Text> {
-  claim every id in result {
-    state.targets.row((as_of.season, id)) is some(target)
-      and target.is_open_to(:cleaning, as_of)
-      and is_clear_above(state, as_of, target)
-  }
+  claim every id: Text { result.has(id) == may_take(state, as_of, :cleaning, id, []) }
 
   waiting = awaiting_debris(state, as_of)
   var offers = List<Text>()
   for row in state.targets.all().under(as_of.season) {
+    invariant every id in offers { may_take(state, as_of, :cleaning, id, []) }
+    invariant every id: Text {
+      if may_take(state, as_of, :cleaning, id, []) {
+        _rest.rows_left().get((as_of.season, id)) is not none or offers.has(id)
+      }
+    }
+
     target = row.value()
     if target.is_open_to(:cleaning, as_of) and not waiting.has(target.pipe.upstream) {
       offers.push(row.key().1)
@@ -79,8 +93,9 @@ fn cleaning_offers(state: State, as_of: AsOf) -> List<Text> {
 
 // Returns the pipes that can be filmed now, each before those below it.
 fn camera_offers(state: State, as_of: AsOf) -> List<Text> {
-  claim every id in result {
-    state.targets.row((as_of.season, id)) is some(target) and target.is_open_to(:camera, as_of)
+  claim every id in result { may_take(state, as_of, :camera, id, []) }
+  claim every id: Text {
+    if may_take(state, as_of, :camera, id, []) { result.has(id) }
   }
 
   var open = Map<Text, List<Text>>()  // by upstream manhole
@@ -88,6 +103,14 @@ fn camera_offers(state: State, as_of: AsOf) -> List<Text> {
     invariant every _, ids in open {
       every id in ids {
         state.targets.row((as_of.season, id)) is some(target) and target.is_open_to(:camera, as_of)
+      }
+    }
+
+    invariant every id: Text {
+      if state.targets.row((as_of.season, id)) is some(target)
+          and target.is_open_to(:camera, as_of) {
+        _rest.rows_left().get((as_of.season, id)) is not none
+          or (open.get(target.pipe.upstream) is some(ids) and ids.has(id))
       }
     }
 
@@ -102,6 +125,8 @@ fn camera_offers(state: State, as_of: AsOf) -> List<Text> {
 }
 
 pub fn offers(state: State, as_of: AsOf, trade: Trade) -> List<Text> {
+  claim every id: Text { result.has(id) == may_take(state, as_of, trade, id, []) }
+
   match trade {
     :cleaning => cleaning_offers(state, as_of)
     :camera => camera_offers(state, as_of)

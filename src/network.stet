@@ -64,13 +64,17 @@ pub fn Network.has_pipes_at(self, manhole: Str) -> Bool {
 // Whether these pipes lead, one after another, from one manhole to the other.
 pub spec fn Network.is_route(self, from: Str, route: [Text], to: Str) -> Bool {
   last = route.last() else return from == to
-  @pipes.row(last) is some(pipe)
+  last.size <= Size.max_items()  // as every stored id is
+    and @pipes.row(last) is some(pipe)
     and pipe.downstream == to
     and @is_route(from, route[..route.size - 1], pipe.upstream)
 }
 
+// In a record, a route has no limit on its length, so there's always room for one more pipe.
+pub spec data Route { pipes: List<Text> }
+
 pub spec fn Network.drains_to(self, from: Str, to: Str) -> Bool {
-  any route: [Text] { @is_route(from, route, to) }
+  any route: Route { @is_route(from, route.pipes, to) }
 }
 
 spec fn Network.no_pipe_leaves(self, manholes: Set<Text>) -> Bool {
@@ -91,8 +95,37 @@ proof fn route_stays_inside(
   require network.no_pipe_leaves(manholes), manholes.has(from)
   claim if network.is_route(from, route, to) { manholes.has(to) }
 
-  if route.last() is some(last) and network.pipes.row(last) is some(pipe) {
+  if route.last() is some(last)
+      and last.size <= Size.max_items()
+      and network.pipes.row(last) is some(pipe) {
     route_stays_inside(network, manholes, from, route[..route.size - 1], pipe.upstream)
+  }
+}
+
+proof fn shows_drainage(network: Network, from: Str, route: Route, to: Str) {
+  claim if network.is_route(from, route.pipes, to) { network.drains_to(from, to) }
+}
+
+proof fn drains_to_itself(network: Network, manhole: Str) {
+  claim network.drains_to(manhole, manhole)
+
+  shows_drainage(network, manhole, Route { pipes: [] }, manhole)
+}
+
+// Sewage that reaches a pipe runs through it.
+pub proof fn drains_through(network: Network, from: Str, id: Text) {
+  claim if network.pipes.row(id) is some(pipe) and network.drains_to(from, pipe.upstream) {
+    network.drains_to(from, pipe.downstream)
+  }
+
+  if network.pipes.row(id) is some(pipe) {
+    prove every route: Route {
+      if network.is_route(from, route.pipes, pipe.upstream) {
+        network.drains_to(from, pipe.downstream)
+      }
+    } by {
+      shows_drainage(network, from, Route { pipes: route.pipes + [id] }, pipe.downstream)
+    }
   }
 }
 
@@ -100,6 +133,12 @@ proof fn route_stays_inside(
 fn Network.next_manholes(self, manhole: Str) -> List<Text> {
   claim every id: Text {
     if @pipes.row(id) is some(pipe) and pipe.upstream == manhole { result.has(pipe.downstream) }
+  }
+
+  claim every next in result {
+    any id: Text {
+      @pipes.row(id) is some(pipe) and pipe.upstream == manhole and pipe.downstream == next
+    }
   }
 
   @pipes.all_with_key(it => it.leaving, manhole).values().map(pipe => pipe.downstream)
@@ -113,8 +152,18 @@ pub fn Network.at_or_below(self, manholes: [Text]) -> Set<Text> {
     }
   }
 
+  claim every to in result {
+    any from in manholes { @drains_to(from, to) }
+  }
+
+  prove every from in manholes { @drains_to(from, from) } by { drains_to_itself(self, from) }
   var reached = Set.of(manholes), unvisited = copy manholes
   while not unvisited.is_empty() {
+    invariant every to in unvisited { reached.has(to) }
+    invariant every to in reached {
+      any from in manholes { @drains_to(from, to) }
+    }
+
     invariant every id: Text {
       if @pipes.row(id) is some(pipe) and reached.has(pipe.upstream) {
         reached.has(pipe.downstream) or unvisited.has(pipe.upstream)
@@ -123,18 +172,28 @@ pub fn Network.at_or_below(self, manholes: [Text]) -> Set<Text> {
 
     manhole = unvisited.remove(unvisited.size - 1)
     found = @next_manholes(manhole).filter(next => not reached.has(next))
+    prove every from in manholes {
+      every id: Text {
+        if @pipes.row(id) is some(pipe) and @drains_to(from, pipe.upstream) {
+          @drains_to(from, pipe.downstream)
+        }
+      }
+    } by {
+      drains_through(self, from, id)
+    }
+
     reached.extend(found)
     unvisited.append(found)
   }
 
   prove every from in manholes {
-    every route: [Text] {
+    every route: Route {
       every to: Text {
-        if @is_route(from, route, to) { reached.has(to) }
+        if @is_route(from, route.pipes, to) { reached.has(to) }
       }
     }
   } by {
-    route_stays_inside(self, reached, from, route, to)
+    route_stays_inside(self, reached, from, route.pipes, to)
   }
 
   reached
@@ -144,6 +203,10 @@ pub fn Network.at_or_below(self, manholes: [Text]) -> Set<Text> {
 pub fn Network.pipes_below(self, manhole: Str) -> List<Text> {
   claim every id: Text {
     if @pipes.row(id) is some(pipe) and @drains_to(manhole, pipe.upstream) { result.has(id) }
+  }
+
+  claim every id in result {
+    @pipes.row(id) is some(pipe) and @drains_to(manhole, pipe.upstream)
   }
 
   var ids = List<Text>()
@@ -171,11 +234,17 @@ pub data Loop { manhole: Text }
 
 // Returns `at_or_below(manholes)`, with each manhole after all of those that drain into it.
 pub fn Network.in_flow_order(self, manholes: [Text]) -> List<Text> {
+  claim if succeeds {
+    every manhole in manholes { result.has(manhole) }
+  }
+
   // Manholes are numbered as they're reached, so that each one's pipes are looked up only once.
   var reached = Set.of(manholes).keys()
   var numbers = Map<Text, Int>(), flows_to = List<List<Int>>()
   for number, manhole in reached { numbers[manhole] = number }
   while flows_to.size < reached.size {
+    invariant every manhole in manholes { reached.has(manhole) }
+
     flows_to.push(@next_manholes(reached[flows_to.size]).map<Int>(next => {
       if numbers.get(next) is some(number) { return number }
       numbers[next] = reached.size

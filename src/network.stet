@@ -1,4 +1,6 @@
 // The county's map of its sewers, and which way they flow.
+part proofs/network
+
 import graph
 import server/store
 import ./footage { End, Length }
@@ -77,56 +79,13 @@ pub spec fn Network.drains_to(self, from: Str, to: Str) -> Bool {
   any route: Route { @is_route(from, route.pipes, to) }
 }
 
-spec fn Network.no_pipe_leaves(self, manholes: Set<Text>) -> Bool {
-  every id: Text {
-    if @pipes.row(id) is some(pipe) and manholes.has(pipe.upstream) {
-      manholes.has(pipe.downstream)
-    }
-  }
+// Whether what leaves this pipe would come back into it.
+pub spec fn Network.is_on_loop(self, id: Text) -> Bool {
+  @pipes.row(id) is some(pipe) and @drains_to(pipe.downstream, pipe.upstream)
 }
 
-proof fn route_stays_inside(
-  network: Network,
-  manholes: Set<Text>,
-  from: Str,
-  route: [Text],
-  to: Str,
-) {
-  require network.no_pipe_leaves(manholes), manholes.has(from)
-  claim if network.is_route(from, route, to) { manholes.has(to) }
-
-  if route.last() is some(last)
-      and last.size <= Size.max_items()
-      and network.pipes.row(last) is some(pipe) {
-    route_stays_inside(network, manholes, from, route[..route.size - 1], pipe.upstream)
-  }
-}
-
-proof fn shows_drainage(network: Network, from: Str, route: Route, to: Str) {
-  claim if network.is_route(from, route.pipes, to) { network.drains_to(from, to) }
-}
-
-proof fn drains_to_itself(network: Network, manhole: Str) {
-  claim network.drains_to(manhole, manhole)
-
-  shows_drainage(network, manhole, Route { pipes: [] }, manhole)
-}
-
-// Sewage that reaches a pipe runs through it.
-pub proof fn drains_through(network: Network, from: Str, id: Text) {
-  claim if network.pipes.row(id) is some(pipe) and network.drains_to(from, pipe.upstream) {
-    network.drains_to(from, pipe.downstream)
-  }
-
-  if network.pipes.row(id) is some(pipe) {
-    prove every route: Route {
-      if network.is_route(from, route.pipes, pipe.upstream) {
-        network.drains_to(from, pipe.downstream)
-      }
-    } by {
-      shows_drainage(network, from, Route { pipes: route.pipes + [id] }, pipe.downstream)
-    }
-  }
+pub spec fn Network.has_no_loops(self) -> Bool {
+  every id: Text { not @is_on_loop(id) }
 }
 
 // Returns the manhole at the far end of each pipe that leaves this one.
@@ -232,30 +191,86 @@ pub fn Network.pipes_above(self, manhole: Str) -> List<Text> {
 // Sewage from this manhole would come back to it.
 pub data Loop { manhole: Text }
 
+// Manholes, numbered from 0 in the order that they were first met.
+type Numbering { names: List<Text> = [], numbers: Map<Text, Size> = Map() }
+  claim every name, number in @numbers { number < @names.size and @names[number] == name }
+
+// Returns each manhole's number, giving the next one to any that's new.
+fn Numbering.number_all(edit self, manholes: [Text]) -> List<Int> {
+  claim (old @names).is_prefix_of(@names) and result.size == manholes.size
+  claim every i, number in result { 0 <= number < @names.size and @names[number] == manholes[i] }
+
+  var numbers = List<Int>()
+  for done, manhole in manholes {
+    invariant (old @names).is_prefix_of(@names) and numbers.size == done
+    invariant every i, number in numbers {
+      0 <= number < @names.size and @names[number] == manholes[i]
+    }
+
+    invariant every name, number in @numbers { number < @names.size and @names[number] == name }
+
+    if @numbers.get(manhole) is some(number) {
+      numbers.push(number)
+    } else {
+      numbers.push(@names.size)
+      @numbers[manhole] = @names.size
+      @names.push(manhole)
+    }
+  }
+
+  numbers
+}
+
 // Returns `at_or_below(manholes)`, with each manhole after all of those that drain into it.
 pub fn Network.in_flow_order(self, manholes: [Text]) -> List<Text> {
   claim if succeeds {
     every manhole in manholes { result.has(manhole) }
   }
 
+  claim if succeeds { @flows_forward(result) }
+
   // Manholes are numbered as they're reached, so that each one's pipes are looked up only once.
-  var reached = Set.of(manholes).keys()
-  var numbers = Map<Text, Int>(), flows_to = List<List<Int>>()
-  for number, manhole in reached { numbers[manhole] = number }
-  while flows_to.size < reached.size {
-    invariant every manhole in manholes { reached.has(manhole) }
+  var reached = Numbering {}, flows_to = List<List<Int>>()
+  _ = reached.number_all(manholes)
+  while flows_to.size < reached.names.size {
+    invariant every manhole in manholes { reached.names.has(manhole) }
+    invariant flows_to.size <= reached.names.size
+    invariant every i in 0..flows_to.size {
+      @leads_only_to(reached.names[i], reached.names, flows_to[i])
+    }
 
-    flows_to.push(@next_manholes(reached[flows_to.size]).map<Int>(next => {
-      if numbers.get(next) is some(number) { return number }
-      numbers[next] = reached.size
-      reached.push(next)
-      reached.size - 1
-    }))
+    flows_to.push(reached.number_all(@next_manholes(reached.names[flows_to.size])))
   }
 
-  outfalls_first = graph.Graph.of_lists(flows_to).reverse_toposort() catch cycle {
-    fail Loop { manhole: reached[cycle.nodes[0]] }
+  numbers = sources_first(flows_to) catch cycle {
+    fail Loop { manhole: reached.names[cycle.nodes[0]] }
   }
 
-  outfalls_first.reversed().map(number => reached[number])
+  numbers.map(number => reached.names[number])
+}
+
+// Returns every node of the graph, each before those that it flows to.
+fn sources_first(flows_to: [List<Int>]) -> List<u32> {
+  claim if succeeds {
+    every node in 0..flows_to.size {
+      any i in 0..result.size { result[i] == node }
+    }
+  }
+
+  claim if succeeds {
+    every i, node in result {
+      node < flows_to.size and every next in flows_to[node] {
+        any j in i + 1..result.size { result[j] == next }
+      }
+    }
+  }
+
+  flows = graph.Graph.of_lists(flows_to)
+  prove every node, nexts in flows_to {
+    every k, next in nexts {
+      flows.successors(node).size == nexts.size and flows.successors(node)[k] == next
+    }
+  }
+
+  flows.reverse_toposort().reversed()
 }

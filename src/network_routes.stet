@@ -69,26 +69,36 @@ data PipeBatch is Json { pipes: PipeRows }
 fn load_pipes(caller: Supervisor, request: Request, batch: PipeBatch) -> Response {
   api.check_distinct("pipes", batch.pipes.map(row => row.id))
   database.write(request, caller, (state, _) => {
-    for index, row in batch.pipes {
-      check_manhole(state, row.upstream, "pipes[{index}].upstream")
-      check_manhole(state, row.downstream, "pipes[{index}].downstream")
-      pipe = Pipe { upstream: row.upstream, downstream: row.downstream, length: row.length_ft }
-      _ = state.targets.update(
-        (state.current_season(), row.id),
-        target => correct(edit target, pipe, "pipes[{index}]"),
-      )
-      state.network.pipes.put(row.id, pipe)
-    }
-
-    // The map had no loop before, so any loop now runs through one of these pipes.
-    _ = state.network.in_flow_order(batch.pipes.map<Text>(row => row.upstream)) catch Loop(found) {
-      refusal =
-        error.conflict("is on a loop, so nothing there could be cleaned first", code: "loop")
-      fail error.with_field(refusal, found.manhole)
-    }
-
+    put_pipes(edit state, batch.pipes)
     http.json_of(200, Loaded { loaded: batch.pipes.size })
   })
+}
+
+fn put_pipes(edit state: State, rows: [PipeRow]) {
+  claim if succeeds and (old state).network.has_no_loops() { state.network.has_no_loops() }
+
+  spec older = state.network
+  starts = rows.map<Text>(row => row.upstream)
+  for index, row in rows {
+    invariant state.network.is_new_only_at(older, starts)
+
+    check_manhole(state, row.upstream, "pipes[{index}].upstream")
+    check_manhole(state, row.downstream, "pipes[{index}].downstream")
+    pipe = Pipe { upstream: row.upstream, downstream: row.downstream, length: row.length_ft }
+    _ = state.targets.update(
+      (state.current_season(), row.id),
+      target => correct(edit target, pipe, "pipes[{index}]"),
+    )
+    state.network.pipes.put(row.id, pipe)
+  }
+
+  // The map had no loop before, so any loop now runs through one of these pipes.
+  _order = state.network.in_flow_order(starts) catch Loop(found) {
+    refusal = error.conflict("is on a loop, so nothing there could be cleaned first", code: "loop")
+    fail error.with_field(refusal, found.manhole)
+  }
+
+  proof network.gains_no_loop(older, state.network, _order)
 }
 
 fn correct(edit target: Target, pipe: Pipe, field: Str) {

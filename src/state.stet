@@ -63,6 +63,25 @@ pub fn State.target(self, as_of: AsOf, pipe: Str) -> Target {
   @targets.get((as_of.season, pipe)) else fail error.not_found("that pipe isn't a target")
 }
 
+// Each of this season's targets is a pipe on the map, as the map has it now, and no later season
+// has any yet.
+pub spec fn State.targets_match_map(self) -> Bool {
+  every season: Int {
+    every id: Text {
+      if @targets.row((season, id)) is some(target) {
+        season < @current_season()
+          or (season == @current_season() and @network.pipes.row(id) == some(target.pipe))
+      }
+    }
+  }
+}
+
+// What the proofs about stretches and washes rely on. A new server starts out so, and every change
+// is proved to keep it so.
+pub spec fn State.is_valid(self) -> Bool { @network.has_no_loops() and @targets_match_map() }
+
+pub proof fn new_state_is_valid() { claim State {}.is_valid() }
+
 pub State is saved_state.Stored {
   keeps_members = true
 
@@ -72,6 +91,12 @@ pub State is saved_state.Stored {
     guard_map(before, after, edit tx)
     guard_plan(before, after, edit tx)
     guard_work(before, after, edit tx)
+
+    proof network.gains_no_loop(before.network, after.network, [])
+    if not tx.skips_proof {
+      proved require if before.is_valid() { after.network.has_no_loops() }
+      proved require if before.is_valid() { after.targets_match_map() }
+    }
   }
 }
 

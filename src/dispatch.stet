@@ -5,6 +5,7 @@ import ./crew { Trade }
 import ./season { AsOf }
 import ./state { State }
 import ./target { Hold, Target }
+import ./network
 
 // Whether no target that drains to this manhole is due for cleaning, apart from those in `except`.
 // A cleaning that has to be repeated counts, whether it's spoiled or stale.
@@ -143,9 +144,26 @@ pub fn stretch(
   start: Str,
   size: StretchSize,
 ) -> List<Text> {
+  claim if succeeds { 1 <= result.size <= size and result[0] == start }
   claim if succeeds {
     every id in result {
       state.targets.row((as_of.season, id)) is some(target) and target.is_open_to(trade, as_of)
+    }
+  }
+
+  // A pipe is handed out only if all that's to be cleaned above it comes earlier in the stretch.
+  claim if succeeds and state.is_under_way(as_of) {
+    state.network.is_stretch(result)
+      and every i, id in result { may_take(state, as_of, trade, id, result[..i]) }
+  }
+
+  // Every offer can be claimed, and a stretch ends early only if no pipe can be added to it.
+  claim if may_take(state, as_of, trade, start, []) { succeeds }
+  claim if succeeds and state.is_under_way(as_of) and result.size < size {
+    every id: Text {
+      if state.network.leads_to(result[result.size - 1], id) {
+        not may_take(state, as_of, trade, id, result)
+      }
     }
   }
 
@@ -158,20 +176,9 @@ pub fn stretch(
     fail error.conflict("this pipe's stage is {first.stage(as_of)}", code: "not_offered")
   }
 
-  var pipes: List<Text> = [start], outlet = first.pipe.downstream
-  while pipes.size < size {
-    (id, target) = next_open(state, as_of, trade, outlet) else break
-    pipes.push(id)
-    outlet = target.pipe.downstream
-  }
-
-  // The crew works down the stretch, so its own pipes don't hold each other up.
+  var pipes = open_run(state, as_of, trade, start, first, size)
   if trade is :cleaning {
-    waiting = awaiting_debris(state, as_of, except: pipes)
-    if pipes.find_where(id => waiting.has(state.target(as_of, id).pipe.upstream)) is some(held_up) {
-      pipes.truncate(held_up)
-    }
-
+    pipes = ready_to_clean(state, as_of, pipes)
     if pipes.is_empty() {
       fail error.conflict(
         "a target above this pipe has to be cleaned or waived first",
@@ -183,8 +190,114 @@ pub fn stretch(
   pipes
 }
 
+// Returns the pipes of a run that come before the first to wait for a target outside it. The crew
+// works down the stretch, so its own pipes don't hold each other up.
+fn ready_to_clean(state: State, as_of: AsOf, run: [Text]) -> List<Text> {
+  proved require every id in run {
+    state.targets.row((as_of.season, id)) is some(target) and target.is_open_to(:cleaning, as_of)
+  }
+
+  claim result.is_prefix_of(run)
+  claim if result.size < run.size {
+    not may_take(state, as_of, :cleaning, run[result.size], result)
+  }
+
+  claim if state.is_under_way(as_of) and state.network.is_stretch(run) {
+    every i, id in result { may_take(state, as_of, :cleaning, id, result[..i]) }
+  }
+
+  waiting = awaiting_debris(state, as_of, except: run)
+  held_up = run.find_where(id => {
+    target = state.targets.get((as_of.season, id)) else panic("a run has only targets")
+    waiting.has(target.pipe.upstream)
+  })
+
+  ready = run[..held_up else run.size]
+  prove every id in ready { may_take(state, as_of, :cleaning, id, run) }
+  prove every i, id in ready {
+    if state.is_under_way(as_of) and state.network.is_stretch(run) {
+      may_take(state, as_of, :cleaning, id, ready[..i])
+    }
+  } by {
+    waits_only_for_earlier(state, as_of, run, i)
+    prove ready[..i] == run[..i]
+  }
+
+  ready
+}
+
+// Leaving a whole run out of account is safe, since no later pipe is above an earlier one.
+proof fn waits_only_for_earlier(state: State, as_of: AsOf, pipes: [Text], i: Int) {
+  require state.is_under_way(as_of), state.network.is_stretch(pipes), 0 <= i < pipes.size
+  claim if may_take(state, as_of, :cleaning, pipes[i], pipes) {
+    may_take(state, as_of, :cleaning, pipes[i], pipes[..i])
+  }
+
+  prove every j in i..pipes.size { not state.network.is_above(pipes[j], pipes[i]) } by {
+    network.stretch_runs_down(state.network, pipes, i, j)
+  }
+}
+
+// Follows the flow from `start`, whose target is `first`, for as long as the pipes are open.
+fn open_run(
+  state: State,
+  as_of: AsOf,
+  trade: Trade,
+  start: Str,
+  first: Target,
+  size: StretchSize,
+) -> List<Text> {
+  proved require state.targets.row((as_of.season, start)) == some(first)
+    and first.is_open_to(trade, as_of)
+  claim 1 <= result.size <= size and result[0] == start
+  claim every id in result {
+    state.targets.row((as_of.season, id)) is some(target) and target.is_open_to(trade, as_of)
+  }
+
+  claim if state.is_under_way(as_of) { state.network.is_stretch(result) }
+  claim if state.is_under_way(as_of) and result.size < size {
+    every id: Text {
+      if state.network.leads_to(result[result.size - 1], id)
+          and state.targets.row((as_of.season, id)) is some(target) {
+        not target.is_open_to(trade, as_of)
+      }
+    }
+  }
+
+  var pipes: List<Text> = [start], outlet = first.pipe.downstream
+  while pipes.size < size {
+    invariant 1 <= pipes.size <= size and pipes[0] == start
+    invariant state.targets.row((as_of.season, pipes[pipes.size - 1])) is some(last)
+      and last.pipe.downstream == outlet
+    invariant if state.is_under_way(as_of) { state.network.is_stretch(pipes) }
+
+    (id, target) = next_open(state, as_of, trade, outlet) else break
+    pipes.push(id)
+    outlet = target.pipe.downstream
+  }
+
+  pipes
+}
+
 // Where the sewer splits, this takes the open pipe with the first id.
 fn next_open(state: State, as_of: AsOf, trade: Trade, manhole: Str) -> (Text, Target)? {
+  claim if result is some((id, target)) {
+    state.network.pipes.row(id) is some(pipe)
+      and pipe.upstream == manhole
+      and state.targets.row((as_of.season, id)) == some(target)
+      and target.is_open_to(trade, as_of)
+  }
+
+  claim if result is none {
+    every id: Text {
+      if state.network.pipes.row(id) is some(pipe)
+          and pipe.upstream == manhole
+          and state.targets.row((as_of.season, id)) is some(target) {
+        not target.is_open_to(trade, as_of)
+      }
+    }
+  }
+
   for (id, _) in state.network.pipes_leaving(manhole) {
     target = state.targets.get((as_of.season, id)) else continue
     if target.is_open_to(trade, as_of) { return (id, target) }

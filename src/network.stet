@@ -79,13 +79,26 @@ pub spec fn Network.drains_to(self, from: Str, to: Str) -> Bool {
   any route: Route { @is_route(from, route.pipes, to) }
 }
 
-// Whether what leaves this pipe would come back into it.
-pub spec fn Network.is_on_loop(self, id: Text) -> Bool {
-  @pipes.row(id) is some(pipe) and @drains_to(pipe.downstream, pipe.upstream)
+// Whether what leaves the pipe `upper` can run into the pipe `lower`, by any route.
+pub spec fn Network.is_above(self, upper: Text, lower: Text) -> Bool {
+  @pipes.row(upper) is some(source)
+    and @pipes.row(lower) is some(pipe)
+    and @drains_to(source.downstream, pipe.upstream)
 }
 
 pub spec fn Network.has_no_loops(self) -> Bool {
-  every id: Text { not @is_on_loop(id) }
+  every id: Text { not @is_above(id, id) }
+}
+
+// Whether the pipe `lower` starts where the pipe `upper` ends.
+pub spec fn Network.leads_to(self, upper: Text, lower: Text) -> Bool {
+  @pipes.row(upper) is some(source)
+    and @pipes.row(lower) is some(pipe)
+    and source.downstream == pipe.upstream
+}
+
+pub spec fn Network.is_stretch(self, pipes: [Text]) -> Bool {
+  every i in 1..pipes.size { @leads_to(pipes[i - 1], pipes[i]) }
 }
 
 // Returns the manhole at the far end of each pipe that leaves this one.

@@ -80,6 +80,10 @@ pub spec fn State.targets_match_map(self) -> Bool {
 // is proved to keep it so.
 pub spec fn State.is_valid(self) -> Bool { @network.has_no_loops() and @targets_match_map() }
 
+pub spec fn State.is_under_way(self, as_of: AsOf) -> Bool {
+  @is_valid() and as_of.season == @current_season()
+}
+
 pub proof fn new_state_is_valid() { claim State {}.is_valid() }
 
 pub State is saved_state.Stored {

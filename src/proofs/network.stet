@@ -53,6 +53,24 @@ pub proof fn drains_through(network: Network, from: Str, id: Text) {
   }
 }
 
+// What's above one pipe of a stretch is above the later ones too.
+proof fn above_the_rest(network: Network, upper: Text, pipes: [Text], i: Int, j: Int) {
+  require network.is_stretch(pipes), 0 <= i <= j < pipes.size
+  claim if network.is_above(upper, pipes[i]) { network.is_above(upper, pipes[j]) }
+
+  if i < j and network.pipes.row(upper) is some(source) {
+    above_the_rest(network, upper, pipes, i, j - 1)
+    drains_through(network, source.downstream, pipes[j - 1])
+  }
+}
+
+pub proof fn stretch_runs_down(network: Network, pipes: [Text], i: Int, j: Int) {
+  require network.has_no_loops(), network.is_stretch(pipes), 0 <= i <= j < pipes.size
+  claim not network.is_above(pipes[j], pipes[i])
+
+  above_the_rest(network, pipes[j], pipes, i, j)
+}
+
 // Where the manhole last comes in the order, or -1.
 spec fn place_in(order: [Text], manhole: Str) -> Int {
   order.find_last_where(it => it == manhole) else -1
@@ -94,7 +112,7 @@ proof fn route_runs_forward(network: Network, order: [Text], from: Str, route: [
 proof fn order_rules_out_loop(network: Network, order: [Text], id: Text) {
   require network.flows_forward(order)
   claim if network.pipes.row(id) is some(pipe) and order.has(pipe.upstream) {
-    not network.is_on_loop(id)
+    not network.is_above(id, id)
   }
 
   if network.pipes.row(id) is some(pipe) and order.has(pipe.upstream) {
@@ -144,10 +162,10 @@ pub proof fn gains_no_loop(older: Network, newer: Network, order: [Text]) {
   }
 
   if older.has_no_loops() and newer.flows_forward(order) and newer.is_new_only_at(older, order) {
-    prove every id: Text { not newer.is_on_loop(id) } by {
+    prove every id: Text { not newer.is_above(id, id) } by {
       order_rules_out_loop(newer, order, id)
       if newer.pipes.row(id) is some(pipe) and not order.has(pipe.upstream) {
-        prove not older.is_on_loop(id)
+        prove not older.is_above(id, id)
         prove every route: Route {
           not newer.is_route(pipe.downstream, route.pipes, pipe.upstream)
         } by {

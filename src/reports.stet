@@ -74,6 +74,25 @@ type RepeatReason = spoiled | stale
 data Repeat is Json { pipe: Text, reason: RepeatReason, since: Moment, spoiled_by: Text? = none }
 
 fn repeat_view(id: Str, target: Target, as_of: AsOf) -> Repeat? {
+  claim if target.waiver is none and target.cleaning is :spoiled(wash) {
+    result == Repeat { pipe: id, reason: :spoiled, since: wash.at, spoiled_by: wash.by }
+  }
+
+  claim if target.waiver is none
+      and target.cleaning is :done(_)
+      and target.has_footage_to_reach()
+      and not target.has_valid_cleaning(as_of) {
+    result is some(repeat)
+      and repeat.pipe == id
+      and repeat.reason is :stale
+      and repeat.since <= as_of.now
+  }
+
+  // No crew is sent back to a pipe that doesn't need it.
+  claim if result is not none {
+    target.is_due_cleaning(as_of) and target.cleaning is not :not_done
+  }
+
   if not target.needs(:cleaning, as_of) { return none }
   match target.cleaning {
     :not_done => none

@@ -45,6 +45,14 @@ pub fn State.current_season(self) -> Int { @seasons.size() }
 
 // Before the first season, this gives season 0, which has no targets.
 pub fn State.current(self, now: Moment) -> AsOf {
+  claim if @seasons.row(@current_season()) is some(season) {
+    result == AsOf {
+      season: @current_season(),
+      now: season.ended else now,
+      cleaning_valid_days: season.cleaning_valid_days,
+    }
+  }
+
   season = @seasons.get(@current_season()) else return AsOf { season: 0, now }
   season.as_of(@current_season(), now)
 }

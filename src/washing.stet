@@ -8,7 +8,7 @@ import ./api
 import ./dispatch
 import ./season { AsOf }
 import ./state { database, State }
-import ./target { Cleaned, Spoiled }
+import ./target { Cleaned, Spoiled, Target }
 
 pub fn add_routes(edit router: http.Router<Text>) {
   router.with(api.far_reaching, group => {
@@ -17,8 +17,32 @@ pub fn add_routes(edit router: http.Router<Text>) {
   })
 }
 
+// Whether the pipe has a cleaning this season that a wash of `washed` would spoil.
+spec fn is_exposed(state: State, as_of: AsOf, washed: Text, id: Text) -> Bool {
+  state.network.is_above(washed, id)
+    and state.targets.row((as_of.season, id)) is some(target)
+    and target.cleaning is :done(_)
+}
+
+// Whether the targets are as they were, except that these have been spoiled by the wash.
+spec fn spoils_just(before: State, after: State, as_of: AsOf, washed: Text, pipes: [Text]) -> Bool {
+  every season: Int {
+    every id: Text {
+      was = before.targets.row((season, id))
+      after.targets.row((season, id))
+        == if season == as_of.season and pipes.has(id) and was is some(target) {
+          some(Target { ..target, cleaning: :spoiled(Spoiled { at: as_of.now, by: washed }) })
+        } else {
+          was
+        }
+    }
+  }
+}
+
 // Spoils every cleaning below the pipe that was washed, and returns the pipes that it spoiled.
 fn spoil_below(edit state: State, as_of: AsOf, washed: Str) -> List<Text> {
+  claim succeeds == (old state).network.pipes.has(washed)
+
   // No cleaning is left standing below the wash, however far down.
   claim if succeeds and (old state).network.pipes.row(washed) is some(source) {
     every id: Text {
@@ -30,9 +54,24 @@ fn spoil_below(edit state: State, as_of: AsOf, washed: Str) -> List<Text> {
     }
   }
 
+  // It names just those cleanings, and changes nothing else.
+  claim if succeeds {
+    every id: Text { result.has(id) == is_exposed(old state, as_of, washed, id) }
+  }
+
+  claim if succeeds { spoils_just(old state, state, as_of, washed, result) }
+  claim identical(state, State { ..old state, targets: state.targets })
+
   outlet = error.found(state.network.pipes.get(washed)).downstream
   var spoiled = List<Text>()
-  for id in state.network.pipes_below(outlet) {
+  below = state.network.pipes_below(outlet)
+  for done, id in below {
+    invariant spoils_just(old state, state, as_of, washed, spoiled)
+    invariant every other in spoiled { is_exposed(old state, as_of, washed, other) }
+    invariant every other in below[..done] {
+      if is_exposed(old state, as_of, washed, other) { spoiled.has(other) }
+    }
+
     var target = state.targets.get((as_of.season, id)) else continue
     if target.cleaning is not :done(_) { continue }
     target.cleaning = :spoiled(Spoiled { at: as_of.now, by: washed })
@@ -49,6 +88,10 @@ data WashResult is Json { spoiled: List<Text> }
 // pipe by now, and refusing would hide the debris that it pushed down.
 fn report_cleaning(caller: SignedIn<Text>, request: Request, id: Str) -> Response {
   database.write(request, caller, (state, tx) => {
+    claim if succeeds {
+      any spoil_below(_, when, washed) returned _ { washed == id and when == state.current(tx.now) }
+    }
+
     as_of = state.as_of(tx.now)
     var target = state.target(as_of, id)
     hold = access.hold_to_report(target, tx.user_id, :cleaning)
@@ -67,6 +110,10 @@ fn report_cleaning(caller: SignedIn<Text>, request: Request, id: Str) -> Respons
 // halfway. It pushes debris down, and doesn't count as the pipe's cleaning.
 fn report_other_wash(caller: SignedIn<Text>, request: Request, id: Str) -> Response {
   database.write(request, caller, (state, tx) => {
+    claim if succeeds {
+      any spoil_below(_, when, washed) returned _ { washed == id and when == state.current(tx.now) }
+    }
+
     access.check_may_wash(state, tx.user_id, tx.role)
     as_of = state.as_of(tx.now)
     http.json_of(200, WashResult { spoiled: spoil_below(edit state, as_of, id) })

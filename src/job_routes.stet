@@ -151,8 +151,11 @@ fn list_held_jobs(caller: SignedIn<Text>, request: Request, paging: Paging) -> L
 fn release_claim(caller: SignedIn<Text>, request: Request, id: Str) -> Response {
   database.write(request, caller, (state, tx) => {
     keys = dispatch.left_in_claim(state, state.current_season(), id)
-    hold = error.found(state.targets.get(error.found(keys.first()))?.hold)
-    access.check_may_release(hold, tx.user_id, tx.role)
+    _ = error.found(keys.first())
+    for key in keys {
+      access.check_may_release(error.found(state.targets.get(key)?.hold), tx.user_id, tx.role)
+    }
+
     dispatch.release(edit state, keys)
     http.empty(204)
   })

@@ -84,9 +84,18 @@ pub spec fn State.targets_match_map(self) -> Bool {
   }
 }
 
-// What the proofs about stretches and washes rely on. A new server starts out so, and every change
-// is proved to keep it so.
-pub spec fn State.is_valid(self) -> Bool { @network.has_no_loops() and @targets_match_map() }
+// The seasons are numbered from 1, and the last hasn't ended.
+pub spec fn State.seasons_are_in_order(self) -> Bool {
+  every number: Int {
+    (@seasons.row(number) is not none) == (1 <= number <= @current_season())
+  } and @seasons.row(@current_season())?.ended is none
+}
+
+// What the proofs rely on of the saved rows. A new server starts out so, and every change is proved
+// to keep it so.
+pub spec fn State.is_valid(self) -> Bool {
+  @network.has_no_loops() and @targets_match_map() and @seasons_are_in_order()
+}
 
 pub spec fn State.is_under_way(self, as_of: AsOf) -> Bool {
   @is_valid() and as_of.season == @current_season()
@@ -108,6 +117,7 @@ pub State is saved_state.Stored {
     if not tx.skips_proof {
       proved require if before.is_valid() { after.network.has_no_loops() }
       proved require if before.is_valid() { after.targets_match_map() }
+      proved require if before.is_valid() { after.seasons_are_in_order() }
     }
   }
 }
@@ -122,7 +132,8 @@ fn guard_map(before: State, after: State, edit tx: Tx) {
 
   same_map = manholes.all_changes(before.network.manholes, (_, _, _) => false)
     and pipes.all_changes(before.network.pipes, (_, _, _) => false)
-  tx.guard_rule("only a supervisor changes the map", by_supervisor or same_map)
+  kept_map = tx.keeps_rule("only a supervisor changes the map", by_supervisor or same_map)
+  proved require kept_map
 
   ends_exist = pipes.all_changes(before.network.pipes, (_, _, new_pipe) => {
     pipe = new_pipe else return true
@@ -133,7 +144,8 @@ fn guard_map(before: State, after: State, edit tx: Tx) {
     before.network.manholes,
     (id, _, manhole) => manhole is not none or not network.has_pipes_at(id),
   )
-  tx.guard_rule("a pipe has a manhole at each end", ends_exist and no_loose_ends)
+  kept_ends = tx.keeps_rule("a pipe has a manhole at each end", ends_exist and no_loose_ends)
+  proved require kept_ends
 
   tx.guard_rule(
     "the map is within its quota",
@@ -148,7 +160,8 @@ fn guard_plan(before: State, after: State, edit tx: Tx) {
   by_supervisor = access.is_supervisor(tx.role)
 
   same_crews = crews.all_changes(before.crews, (_, _, _) => false)
-  tx.guard_rule("only a supervisor changes the crews", by_supervisor or same_crews)
+  kept_crews = tx.keeps_rule("only a supervisor changes the crews", by_supervisor or same_crews)
+  proved require kept_crews
 
   season = after.current_season()
   same_plan = seasons.all_changes(before.seasons, (_, _, _) => false)
@@ -156,11 +169,16 @@ fn guard_plan(before: State, after: State, edit tx: Tx) {
       was?.pipe == now?.pipe and was?.waiver == now?.waiver
     })
 
-  tx.guard_rule("only a supervisor sets targets and waives them", by_supervisor or same_plan)
+  kept_plan =
+    tx.keeps_rule("only a supervisor sets targets and waives them", by_supervisor or same_plan)
+  proved require kept_plan
 
   past_is_fixed = seasons.all_old_rows(before.seasons, was => was.ended is none)
     and targets.all_changes(before.targets, ((number, _), _, _) => number == season)
   tx.guard_rule("an ended season never changes", past_is_fixed)
+  if not tx.skips_proof {
+    proved require if before.is_valid() { past_is_fixed }
+  }
 
   targets_match = targets.all_changes(before.targets, ((_, id), _, target) => {
     target is none or target?.pipe == pipes.get(id)
@@ -171,6 +189,7 @@ fn guard_plan(before: State, after: State, edit tx: Tx) {
     pipe == some(target.pipe)
   })
 
+  // This one is proved as `targets_match_map`.
   tx.guard_rule("this season's targets match the map", targets_match and pipes_match)
 }
 
@@ -187,10 +206,11 @@ fn guard_work(before: State, after: State, edit tx: Tx) {
       or (now?.hold is none and (by_supervisor or hold.crew == tx.user_id))
   })
 
-  tx.guard_rule(
+  kept_holds = tx.keeps_rule(
     "only its crew or a supervisor ends a hold, and nobody takes it over",
     holds_are_kept,
   )
+  proved require kept_holds
 
   cleaned_by_holder = targets.all_changes(before.targets, (_, was, now) => {
     now?.cleaning is not some(:done(_))
@@ -198,7 +218,9 @@ fn guard_work(before: State, after: State, edit tx: Tx) {
       or (was?.hold is some(hold) and hold.crew == tx.user_id and hold.trade is :cleaning)
   })
 
-  tx.guard_rule("a cleaning comes from the cleaning crew that held the pipe", cleaned_by_holder)
+  kept_cleaner =
+    tx.keeps_rule("a cleaning comes from the cleaning crew that held the pipe", cleaned_by_holder)
+  proved require kept_cleaner
 
   filmed_by_holder = targets.all_changes(before.targets, (_, was, now) => {
     (now?.surveys.size else 0) <= (was?.surveys.size else 0)
@@ -209,21 +231,26 @@ fn guard_work(before: State, after: State, edit tx: Tx) {
         and hold.trade is :camera)
   })
 
-  tx.guard_rule("a survey comes from the camera crew that held a clean pipe", filmed_by_holder)
+  kept_filmer =
+    tx.keeps_rule("a survey comes from the camera crew that held a clean pipe", filmed_by_holder)
+  proved require kept_filmer
 
   findings_are_fixed = findings.all_changes(before.findings, (_, was, now) => {
     was is none or (now is none and by_supervisor)
   })
 
-  tx.guard_rule(
+  kept_findings = tx.keeps_rule(
     "a survey's defects never change, unless a supervisor strikes it",
     findings_are_fixed,
   )
+  proved require kept_findings
 
   surveys_are_kept = targets.all_changes(before.targets, (_, was, now) => {
     earlier = was?.surveys else return true
     now is some(target) and target.surveys.first_items(earlier.size) == earlier
   })
 
-  tx.guard_rule("only a supervisor amends a survey", by_supervisor or surveys_are_kept)
+  kept_surveys =
+    tx.keeps_rule("only a supervisor amends a survey", by_supervisor or surveys_are_kept)
+  proved require kept_surveys
 }

@@ -306,11 +306,70 @@ fn next_open(state: State, as_of: AsOf, trade: Trade, manhole: Str) -> (Text, Ta
   none
 }
 
+// Whether the targets are as they were, except that the crew holds these, each at its position.
+pub spec fn holds_just(
+  before: State,
+  after: State,
+  season: Int,
+  pipes: [Text],
+  claim_id: Str,
+  crew: Str,
+  trade: Trade,
+) -> Bool {
+  every key: (Int, Text) {
+    if key.0 == season and pipes.has(key.1) {
+      before.targets.row(key) is some(was)
+        and after.targets.row(key) is some(target)
+        and target == Target { ..was, hold: target.hold }
+        and target.hold is some(hold)
+        and hold.claim_id == claim_id
+        and hold.crew == crew
+        and hold.trade == trade
+        and 0 <= hold.position < pipes.size
+        and pipes[hold.position] == key.1
+    } else {
+      after.targets.row(key) == before.targets.row(key)
+    }
+  }
+}
+
 pub fn hold(edit state: State, as_of: AsOf, pipes: [Text], claim_id: Str, crew: Str, trade: Trade) {
+  claim if succeeds {
+    holds_just(old state, state, as_of.season, pipes, claim_id, crew, trade)
+  }
+
   for position, id in pipes {
+    invariant holds_just(old state, state, as_of.season, pipes[..position], claim_id, crew, trade)
+
     var target = state.target(as_of, id)
     target.hold = Hold { claim_id, position, crew, trade }
     state.targets.put((as_of.season, id), target)
+  }
+}
+
+pub proof fn claim_is_in_order(
+  before: State,
+  after: State,
+  as_of: AsOf,
+  pipes: [Text],
+  claim_id: Str,
+  crew: Str,
+  trade: Trade,
+) {
+  require holds_just(before, after, as_of.season, pipes, claim_id, crew, trade)
+  require if before.is_under_way(as_of) {
+    before.network.is_stretch(pipes)
+      and every i, id in pipes { may_take(before, as_of, trade, id, pipes[..i]) }
+  }
+
+  claim if before.is_under_way(as_of) { state.claims_in_order(before, after, as_of) }
+
+  if before.is_under_way(as_of) {
+    prove every i in 0..pipes.size {
+      every j in i..pipes.size { not before.network.is_above(pipes[j], pipes[i]) }
+    } by {
+      network.stretch_runs_down(before.network, pipes, i, j)
+    }
   }
 }
 
@@ -324,6 +383,16 @@ pub fn held_by(state: State, season: Int, crew: Str) -> List<(Int, Text)> {
 }
 
 pub fn release(edit state: State, keys: [(Int, Text)]) {
+  claim every key: (Int, Text) {
+    was = (old state).targets.row(key)
+    state.targets.row(key)
+      == if keys.has(key) and was is some(target) {
+        some(Target { ..target, hold: none })
+      } else {
+        was
+      }
+  }
+
   for key in keys {
     _ = state.targets.update(key, target => { target.hold = none })
   }

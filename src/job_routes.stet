@@ -109,7 +109,9 @@ fn claim_stretch(caller: SignedIn<Text>, request: Request, new: NewClaim) -> Res
     as_of = state.as_of(tx.now)
     pipes = dispatch.stretch(state, as_of, trade, new.start, new.max_pipes)
     id = tx.new_id()
+    spec before = state
     dispatch.hold(edit state, as_of, pipes, id, tx.user_id, trade)
+    proof dispatch.claim_is_in_order(before, state, as_of, pipes, id, tx.user_id, trade)
     Created(ClaimView { id, jobs: pipes.map(pipe => job_view(state, as_of, pipe, trade)) })
       .respond()
   })

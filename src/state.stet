@@ -112,6 +112,7 @@ pub State is saved_state.Stored {
     guard_map(before, after, edit tx)
     guard_plan(before, after, edit tx)
     guard_work(before, after, edit tx)
+    guard_flow(before, after, edit tx)
 
     proof network.gains_no_loop(before.network, after.network, [])
     if not tx.skips_proof {
@@ -253,4 +254,93 @@ fn guard_work(before: State, after: State, edit tx: Tx) {
   kept_surveys =
     tx.keeps_rule("only a supervisor amends a survey", by_supervisor or surveys_are_kept)
   proved require kept_surveys
+}
+
+fn guard_flow(before: State, after: State, edit tx: Tx) {
+  targets = after.targets
+  as_of = before.current(tx.now)
+
+  claimed_when_open = targets.all_changes(before.targets, (_, was, now) => {
+    hold = now?.hold else return true
+    target = was else return false
+    target.hold == some(hold)
+      or (hold.crew == tx.user_id
+        and before.crews.get(hold.crew)?.trade == some(hold.trade)
+        and target.is_open_to(hold.trade, as_of))
+  })
+
+  kept_claims = tx.keeps_rule(
+    "a crew claims only for itself, and only what's open to its trade",
+    claimed_when_open,
+  )
+  proved require kept_claims
+
+  work_is_kept = targets.all_changes(before.targets, (_, was, now) => {
+    earlier = was else return true
+    if earlier.hold is none and earlier.cleaning is :not_done { return true }
+    now is some(target)
+      and target.pipe.upstream == earlier.pipe.upstream
+      and target.pipe.downstream == earlier.pipe.downstream
+      and (earlier.cleaning is :not_done or target.cleaning is not :not_done)
+  })
+
+  kept_work = tx.keeps_rule(
+    "a claimed or cleaned target stays where it is, and keeps its cleaning",
+    work_is_kept,
+  )
+  proved require kept_work
+
+  // To check these would take a second walk of the map, so they're only proved.
+  if not tx.skips_proof {
+    proved require if before.is_valid() { claims_in_order(before, after, as_of) }
+    proved require if before.is_valid() { cleanings_spoil_below(before, after, as_of.season) }
+    proved require if before.is_valid() { spoils_only_from_above(before, after, as_of.season) }
+  }
+}
+
+// A cleaning crew gets a pipe only if each target above it that's due for cleaning comes earlier in
+// the same claim.
+pub spec fn claims_in_order(before: State, after: State, as_of: AsOf) -> Bool {
+  every id: Text {
+    if after.targets.row((as_of.season, id))?.hold is some(hold)
+        and hold.trade is :cleaning
+        and before.targets.row((as_of.season, id))?.hold != some(hold) {
+      every upper: Text {
+        if before.network.is_above(upper, id)
+            and before.targets.row((as_of.season, upper)) is some(above)
+            and above.is_due_cleaning(as_of) {
+          after.targets.row((as_of.season, upper))?.hold is some(earlier)
+            and earlier.claim_id == hold.claim_id
+            and earlier.position < hold.position
+        }
+      }
+    }
+  }
+}
+
+// A change that records a cleaning leaves none standing below it.
+spec fn cleanings_spoil_below(before: State, after: State, season: Int) -> Bool {
+  every id: Text {
+    if after.targets.row((season, id)) is some(target)
+        and target.cleaning is :done(_)
+        and before.targets.row((season, id))?.cleaning != some(target.cleaning) {
+      every lower: Text {
+        if before.network.is_above(id, lower)
+            and after.targets.row((season, lower)) is some(below) {
+          below.cleaning is not :done(_)
+        }
+      }
+    }
+  }
+}
+
+// A target is spoiled only if it was clean, and the wash that it names is above it.
+spec fn spoils_only_from_above(before: State, after: State, season: Int) -> Bool {
+  every id: Text {
+    if after.targets.row((season, id)) is some(target) and target.cleaning is :spoiled(wash) {
+      before.targets.row((season, id)) is some(was)
+        and (was.cleaning == target.cleaning
+          or (was.cleaning is :done(_) and before.network.is_above(wash.by, id)))
+    }
+  }
 }

@@ -10,11 +10,21 @@ data Actor { id: Text, role: Int = 0 }
 const supervisor = Actor { id: "supervisor", role: 1 }
 const washers = Actor { id: "washers" }
 
-fn is_allowed(before: State, actor: Actor, make_edit: fn(edit State)) -> Bool {
+// Returns the first rule that the edit breaks.
+fn broken_rule(before: State, actor: Actor, make_edit: fn(edit State)) -> Text? {
   var after = copy before, tx = saved_state.fake_tx(actor.id, Moment.epoch(), role: actor.role)
   make_edit(edit after)
   saved_state.run_rules(before, after, edit tx)
-  tx.broken_rule is none
+  tx.broken_rule.map<Text>(name => "{name}")
+}
+
+fn is_allowed(before: State, actor: Actor, make_edit: fn(edit State)) -> Bool {
+  broken_rule(before, actor, make_edit) is none
+}
+
+// This names the rule, so that one rule can't cover for another that was weakened.
+fn breaks(rule: Str, before: State, actor: Actor, make_edit: fn(edit State)) -> Bool {
+  broken_rule(before, actor, make_edit) is some(name) and name == rule
 }
 
 fn add_manholes(edit state: State, count: Int) {
@@ -37,29 +47,33 @@ fn with_one_pipe() -> State {
 }
 
 test "only a supervisor changes the map" {
+  rule = "only a supervisor changes the map"
   expect is_allowed(with_one_pipe(), supervisor, state => add_pipes(edit state, 2))
-  expect not is_allowed(with_one_pipe(), washers, state => add_pipes(edit state, 2))
+  expect breaks(rule, with_one_pipe(), washers, state => add_pipes(edit state, 2))
   expect is_allowed(State {}, supervisor, state => add_manholes(edit state, 1))
-  expect not is_allowed(State {}, washers, state => add_manholes(edit state, 1))
+  expect breaks(rule, State {}, washers, state => add_manholes(edit state, 1))
 }
 
 test "only a supervisor changes the crews" {
+  rule = "only a supervisor changes the crews"
   crew = Crew { name: "jet1", trade: :camera }
   expect is_allowed(State {}, supervisor, state => state.crews.put("washers", crew))
-  expect not is_allowed(State {}, washers, state => state.crews.put("washers", crew))
+  expect breaks(rule, State {}, washers, state => state.crews.put("washers", crew))
 }
 
 test "a pipe has a manhole at each end" {
-  expect not is_allowed(State {}, supervisor, state => add_pipes(edit state, 1))
-  expect not is_allowed(with_one_pipe(), supervisor, state => state.network.manholes.remove("M1"))
+  rule = "a pipe has a manhole at each end"
+  expect breaks(rule, State {}, supervisor, state => add_pipes(edit state, 1))
+  expect breaks(rule, with_one_pipe(), supervisor, state => state.network.manholes.remove("M1"))
 }
 
 test "the map holds 100,000 manholes and 100,000 pipes" {
   set_time_limit(120s)
+  rule = "The map can hold 100,000 manholes and 100,000 pipes."  // A rule goes by its message.
   expect is_allowed(with_one_pipe(), supervisor, state => add_pipes(edit state, 100_000))
-  expect not is_allowed(with_one_pipe(), supervisor, state => add_pipes(edit state, 100_001))
+  expect breaks(rule, with_one_pipe(), supervisor, state => add_pipes(edit state, 100_001))
   expect is_allowed(State {}, supervisor, state => add_manholes(edit state, 100_000))
-  expect not is_allowed(State {}, supervisor, state => add_manholes(edit state, 100_001))
+  expect breaks(rule, State {}, supervisor, state => add_manholes(edit state, 100_001))
 }
 
 fn start_season(edit state: State) {
@@ -89,24 +103,27 @@ fn waive(edit state: State) {
 }
 
 test "only a supervisor sets targets and waives them" {
+  rule = "only a supervisor sets targets and waives them"
   expect is_allowed(with_one_target(), supervisor, state => waive(edit state))
-  expect not is_allowed(with_one_target(), washers, state => waive(edit state))
-  expect not is_allowed(with_one_target(), washers, state => state.targets.remove((1, "P0")))
-  expect not is_allowed(with_one_target(), washers, state => start_season(edit state))
+  expect breaks(rule, with_one_target(), washers, state => waive(edit state))
+  expect breaks(rule, with_one_target(), washers, state => state.targets.remove((1, "P0")))
+  expect breaks(rule, with_one_target(), washers, state => start_season(edit state))
 }
 
 test "an ended season never changes" {
+  rule = "an ended season never changes"
   var later = with_one_target()
   start_season(edit later)
-  expect not is_allowed(later, supervisor, state => waive(edit state))
-  expect not is_allowed(later, supervisor, state => {
+  expect breaks(rule, later, supervisor, state => waive(edit state))
+  expect breaks(rule, later, supervisor, state => {
     _ = state.seasons.update(1, season => { season.ended = none })
   })
 }
 
 test "this season's targets match the map" {
-  expect not is_allowed(with_one_target(), supervisor, state => state.network.pipes.remove("P0"))
-  expect not is_allowed(with_one_target(), supervisor, state => {
+  rule = "this season's targets match the map"
+  expect breaks(rule, with_one_target(), supervisor, state => state.network.pipes.remove("P0"))
+  expect breaks(rule, with_one_target(), supervisor, state => {
     edit_target(edit state, target => { target.pipe.length = 10 })
   })
 }
@@ -117,12 +134,13 @@ fn set_hold(edit state: State, crew: Str?, trade: Trade = :cleaning) {
 }
 
 test "only its crew or a supervisor ends a hold, and nobody takes it over" {
+  rule = "only its crew or a supervisor ends a hold, and nobody takes it over"
   var held = with_one_target()
   set_hold(edit held, "washers")
   rivals = Actor { id: "rivals" }
   expect is_allowed(held, each(washers, supervisor), state => set_hold(edit state, none))
-  expect not is_allowed(held, rivals, state => set_hold(edit state, none))
-  expect not is_allowed(held, each(rivals, supervisor), state => set_hold(edit state, "rivals"))
+  expect breaks(rule, held, rivals, state => set_hold(edit state, none))
+  expect breaks(rule, held, each(rivals, supervisor), state => set_hold(edit state, "rivals"))
 }
 
 fn mark_clean(edit state: State) {
@@ -131,11 +149,12 @@ fn mark_clean(edit state: State) {
 }
 
 test "a cleaning comes from the cleaning crew that held the pipe" {
+  rule = "a cleaning comes from the cleaning crew that held the pipe"
   var held = with_one_target()
-  expect not is_allowed(held, washers, state => mark_clean(edit state))
+  expect breaks(rule, held, washers, state => mark_clean(edit state))
   set_hold(edit held, "washers")
   expect is_allowed(held, washers, state => mark_clean(edit state))
-  expect not is_allowed(held, supervisor, state => mark_clean(edit state))
+  expect breaks(rule, held, supervisor, state => mark_clean(edit state))
 }
 
 fn add_survey(edit state: State) {
@@ -144,22 +163,24 @@ fn add_survey(edit state: State) {
 }
 
 test "a survey comes from the camera crew that held a clean pipe" {
+  rule = "a survey comes from the camera crew that held a clean pipe"
   filmers = Actor { id: "filmers" }
   var held = with_one_target()
   set_hold(edit held, "filmers", :camera)
-  expect not is_allowed(held, filmers, state => add_survey(edit state))
+  expect breaks(rule, held, filmers, state => add_survey(edit state))
   mark_clean(edit held)
   expect is_allowed(held, filmers, state => add_survey(edit state))
-  expect not is_allowed(held, each(washers, supervisor), state => add_survey(edit state))
+  expect breaks(rule, held, each(washers, supervisor), state => add_survey(edit state))
 }
 
 test "a survey's defects never change, unless a supervisor strikes it" {
+  rule = "a survey's defects never change, unless a supervisor strikes it"
   crack = Observation { distance_ft: 1, code: "CL", grade: 2, note: none }
   var filmed = State {}
   filmed.findings.put("s", Findings { observations: [crack] })
   expect is_allowed(filmed, supervisor, state => state.findings.remove("s"))
-  expect not is_allowed(filmed, washers, state => state.findings.remove("s"))
-  expect not is_allowed(filmed, supervisor, state => {
+  expect breaks(rule, filmed, washers, state => state.findings.remove("s"))
+  expect breaks(rule, filmed, supervisor, state => {
     state.findings.put("s", Findings { observations: [] })
   })
 }
@@ -169,9 +190,47 @@ fn shorten_survey(edit state: State) {
 }
 
 test "only a supervisor amends a survey" {
+  rule = "only a supervisor amends a survey"
   var filmed = with_one_target()
   add_survey(edit filmed)
   expect is_allowed(filmed, supervisor, state => shorten_survey(edit state))
-  expect not is_allowed(filmed, washers, state => shorten_survey(edit state))
-  expect not is_allowed(filmed, washers, state => edit_target(edit state, it => it.surveys.clear()))
+  expect breaks(rule, filmed, washers, state => shorten_survey(edit state))
+  expect breaks(rule, filmed, washers, state => edit_target(edit state, it => it.surveys.clear()))
+}
+
+test "a crew claims only for itself, and only what's open to its trade" {
+  rule = "a crew claims only for itself, and only what's open to its trade"
+  filmers = Actor { id: "filmers" }
+  var open = with_one_target()
+  open.crews.put("washers", Crew { name: "jet1", trade: :cleaning })
+  open.crews.put("filmers", Crew { name: "cam1", trade: :camera })
+  expect is_allowed(open, washers, state => set_hold(edit state, "washers"))
+  expect breaks(rule, open, supervisor, state => set_hold(edit state, "washers"))
+  expect breaks(rule, open, filmers, state => set_hold(edit state, "filmers", each(Trade.all)))
+
+  mark_clean(edit open)
+  expect is_allowed(open, filmers, state => set_hold(edit state, "filmers", :camera))
+  expect breaks(rule, open, washers, state => set_hold(edit state, "washers"))
+}
+
+fn turn_around(edit state: State) {
+  pipe = Pipe { upstream: "M1", downstream: "M0", length: 300 }
+  state.network.pipes.put("P0", pipe)
+  edit_target(edit state, target => { target.pipe = pipe })
+}
+
+test "a claimed or cleaned target stays where it is, and keeps its cleaning" {
+  rule = "a claimed or cleaned target stays where it is, and keeps its cleaning"
+  var begun = with_one_target()
+  expect is_allowed(begun, supervisor, state => turn_around(edit state))
+  expect is_allowed(begun, supervisor, state => state.targets.remove((1, "P0")))
+
+  if each(true, false) { set_hold(edit begun, "washers") } else { mark_clean(edit begun) }
+  expect breaks(rule, begun, supervisor, state => turn_around(edit state))
+  expect breaks(rule, begun, supervisor, state => state.targets.remove((1, "P0")))
+
+  mark_clean(edit begun)
+  expect breaks(rule, begun, supervisor, state => {
+    edit_target(edit state, target => { target.cleaning = :not_done })
+  })
 }

@@ -4,9 +4,9 @@ import json { Json }
 import server/http { Request, SignedIn }
 import server/verbs { Verbs }
 import ./api { Listing, Paging }
-import ./defects { Defect, Sighting }
+import ./defects { Defect, Observation, Sighting }
 import ./dispatch
-import ./footage { Feet, Span, Survey }
+import ./footage { Feet, Length, Span, Survey }
 import ./season { AsOf }
 import ./state { database, State }
 import ./target { Stage, Target }
@@ -117,7 +117,48 @@ fn list_repeats(
   })
 }
 
-fn defect_list(state: State, target: Target) -> List<Defect> {
+// Whether the sighting is what the survey saw, measured from the upstream manhole.
+spec fn is_sighting_of(
+  sighting: Sighting,
+  seen: Observation,
+  survey: Survey,
+  length: Length,
+) -> Bool {
+  sighting.survey == survey.id
+    and sighting.code == seen.code
+    and sighting.grade == seen.grade
+    and sighting.note == seen.note
+    and sighting.position.units
+      == if survey.from is :upstream {
+        seen.distance_ft.units
+      } else {
+        length.units - seen.distance_ft.units
+      }
+}
+
+// What the crew reported with the survey.
+spec fn reported(state: State, survey: Survey) -> [Observation] {
+  state.findings.row(survey.id)?.observations else []
+}
+
+// Returns what the target's surveys saw, oldest first.
+fn sightings_of(state: State, target: Target) -> List<Sighting> {
+  claim every survey in target.surveys {
+    every seen in reported(state, survey) {
+      any sighting in result { is_sighting_of(sighting, seen, survey, target.pipe.length) }
+    }
+  }
+
+  claim every sighting in result {
+    any survey in target.surveys {
+      any seen in reported(state, survey) {
+        is_sighting_of(sighting, seen, survey, target.pipe.length)
+      }
+    }
+  }
+
+  claim result.size == target.surveys.sum(survey => reported(state, survey).size)
+
   var sightings = List<Sighting>()
   for survey in target.surveys {
     findings = state.findings.get(survey.id) else panic("a survey is saved with its findings")
@@ -133,7 +174,36 @@ fn defect_list(state: State, target: Target) -> List<Defect> {
     }
   }
 
-  defects.merge(sightings)
+  sightings
+}
+
+fn defect_list(state: State, target: Target) -> List<Defect> {
+  // Each defect that a crew reported is listed at its place on the pipe, once, and nothing else is.
+  claim every survey in target.surveys {
+    every seen in reported(state, survey) {
+      any defect in result {
+        any sighting in defect.sightings {
+          is_sighting_of(sighting, seen, survey, target.pipe.length)
+        }
+      }
+    }
+  }
+
+  claim every defect in result {
+    every sighting in defect.sightings {
+      any survey in target.surveys {
+        any seen in reported(state, survey) {
+          is_sighting_of(sighting, seen, survey, target.pipe.length)
+        }
+      }
+    }
+  }
+
+  claim result.sum(defect => defect.sightings.size)
+    == target.surveys.sum(survey => reported(state, survey).size)
+  claim defects.has_none_twice(result) and every defect in result { defects.is_well_merged(defect) }
+
+  defects.merge(sightings_of(state, target))
 }
 
 // It says what's unseen too, so that a short list isn't taken for a sound pipe.

@@ -6,10 +6,11 @@ import server/verbs { Verbs }
 import ./access { Supervisor }
 import ./api
 import ./defects { Observation }
-import ./footage { Distance, Feet, Survey }
+import ./footage { Distance, End, Feet, Survey }
 import ./network { AssetId, Remark }
+import ./season { AsOf }
 import ./state { database, Findings }
-import ./target { Stage }
+import ./target { Stage, Target }
 
 pub fn add_routes(edit router: http.Router<Text>) {
   router.with(api.bulk, group => group.write("POST /targets/:id/surveys", report_survey))
@@ -32,50 +33,100 @@ data SurveyResult is Json { id: Text, stage: Stage, unseen_ft: Feet }
 
 fn report_survey(caller: SignedIn<Text>, request: Request, id: Str, new: NewSurvey) -> Response {
   database.write(request, caller, (state, tx) => {
+    // The pipe's newest survey is this one, with all of its defects.
+    claim if succeeds and (old state).is_valid() {
+      state.targets.row((state.current_season(), id)) is some(saved)
+        and saved.surveys.last() is some(survey)
+        and saved.pipe.manhole_at(survey.from) == new.from
+        and survey.reached == new.reached_ft
+        and survey.obstruction == new.obstruction
+        and state.findings.row(survey.id) is some(findings)
+        and findings.observations == new.defects
+    }
+
     as_of = state.as_of(tx.now)
     var target = state.target(as_of, id)
     _ = access.hold_to_report(target, tx.user_id, :camera)
-    if not target.needs(:camera, as_of) {
-      fail error.conflict(
-        "the job was withdrawn, as its stage is {target.stage(as_of)}",
-        code: "withdrawn",
-      )
-    }
-
-    if target.surveys.size >= max_surveys {
-      fail error.conflict("a pipe can have {max_surveys} surveys a season", code: "too_many")
-    }
-
-    from =
-      error.check_field("from", target.pipe.end_at(new.from), "isn't at either end of this pipe")
-    if new.reached_ft > target.pipe.length {
-      fail error.with_field(error.bad_request("is more than the pipe's length"), "reached_ft")
-    }
-
-    if new.defects.find_where(defect => defect.distance_ft > new.reached_ft) is some(index) {
-      refusal = error.bad_request("is further than the camera reached")
-      fail error.with_field(refusal, "defects[{index}].distance_ft")
-    }
-
-    survey = Survey {
-      id: tx.new_id(),
-      crew: access.crew(state, tx.user_id).name,
-      at: tx.now,
-      from,
-      reached: new.reached_ft,
-      obstruction: new.obstruction,
-    }
-
-    state.findings.insert(survey.id, Findings { observations: new.defects })
-    target.surveys.push(survey)
-    target.hold = none
+    survey_id = tx.new_id()
+    add_survey(edit target, as_of, new, survey_id, access.crew(state, tx.user_id).name)
+    state.findings.insert(survey_id, Findings { observations: new.defects })
     state.targets.put((as_of.season, id), target)
     Created(SurveyResult {
-      id: survey.id,
+      id: survey_id,
       stage: target.stage(as_of),
       unseen_ft: target.unseen_feet(),
     }).respond()
   })
+}
+
+// Adds the survey to the target, and ends the crew's hold.
+fn add_survey(edit target: Target, as_of: AsOf, new: NewSurvey, id: Str, crew: Str) {
+  spec was = old target
+  spec from_above = new.from == was.pipe.upstream
+
+  claim succeeds
+    == (was.is_due_filming(as_of)
+      and was.surveys.size < 50
+      and (from_above or new.from == was.pipe.downstream)
+      and new.reached_ft <= was.pipe.length
+      and every defect in new.defects { defect.distance_ft <= new.reached_ft })
+
+  // It's saved as it was reported, after the earlier ones.
+  claim if succeeds {
+    target == Target { ..was, hold: none, surveys: target.surveys }
+      and target.surveys
+        == was.surveys + [
+          Survey {
+            id,
+            crew,
+            at: as_of.now,
+            from: if from_above { :upstream } else { :downstream },
+            reached: new.reached_ft,
+            obstruction: new.obstruction,
+          },
+        ]
+  }
+
+  // A blocked survey opens a job from the opposite end, if a camera can see more from there.
+  spec opposite = if from_above { End.downstream } else { End.upstream }
+  claim if succeeds
+      and new.obstruction is not none
+      and target.unseen() is not none
+      and not footage.is_blocked(target.surveys, opposite) {
+    target.is_open_to(:camera, as_of) and target.next_end() == opposite
+  }
+
+  if not target.needs(:camera, as_of) {
+    fail error.conflict(
+      "the job was withdrawn, as its stage is {target.stage(as_of)}",
+      code: "withdrawn",
+    )
+  }
+
+  if target.surveys.size >= max_surveys {
+    fail error.conflict("a pipe can have {max_surveys} surveys a season", code: "too_many")
+  }
+
+  from = error.check_field("from", target.pipe.end_at(new.from), "isn't at either end of this pipe")
+  if new.reached_ft > target.pipe.length {
+    fail error.with_field(error.bad_request("is more than the pipe's length"), "reached_ft")
+  }
+
+  if new.defects.find_where(defect => defect.distance_ft > new.reached_ft) is some(index) {
+    refusal = error.bad_request("is further than the camera reached")
+    fail error.with_field(refusal, "defects[{index}].distance_ft")
+  }
+
+  target.surveys.push(Survey {
+    id,
+    crew,
+    at: as_of.now,
+    from,
+    reached: new.reached_ft,
+    obstruction: new.obstruction,
+  })
+
+  target.hold = none
 }
 
 // For a survey that was reported wrongly. Its footage is unseen again, and its defects go with it.

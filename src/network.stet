@@ -25,6 +25,8 @@ pub data Manhole { location: Remark? }
 pub data Pipe { upstream: Text, downstream: Text, length: Length }
 
 pub fn Pipe.manhole_at(self, end: End) -> Str {
+  claim result == if end is :upstream { @upstream } else { @downstream }
+
   match end {
     :upstream => @upstream
     :downstream => @downstream

@@ -91,10 +91,41 @@ pub spec fn State.seasons_are_in_order(self) -> Bool {
   } and @seasons.row(@current_season())?.ended is none
 }
 
+// Every survey has its defects, and none of them is further in than the camera went.
+pub spec fn State.surveys_have_findings(self) -> Bool {
+  every key: (Int, Text) {
+    if @targets.row(key) is some(target) {
+      every survey in target.surveys {
+        @findings.row(survey.id) is some(findings)
+          and every seen in findings.observations { seen.distance_ft <= survey.reached }
+      }
+    }
+  }
+}
+
+// So striking one survey can't take another's defects.
+pub spec fn State.survey_ids_differ(self) -> Bool {
+  every key: (Int, Text) {
+    every other_key: (Int, Text) {
+      if @targets.row(key) is some(target) and @targets.row(other_key) is some(other) {
+        every i, survey in target.surveys {
+          every j, other_survey in other.surveys {
+            if survey.id == other_survey.id { key == other_key and i == j }
+          }
+        }
+      }
+    }
+  }
+}
+
 // What the proofs rely on of the saved rows. A new server starts out so, and every change is proved
 // to keep it so.
 pub spec fn State.is_valid(self) -> Bool {
-  @network.has_no_loops() and @targets_match_map() and @seasons_are_in_order()
+  @network.has_no_loops()
+    and @targets_match_map()
+    and @seasons_are_in_order()
+    and @surveys_have_findings()
+    and @survey_ids_differ()
 }
 
 pub spec fn State.is_under_way(self, as_of: AsOf) -> Bool {
@@ -119,6 +150,8 @@ pub State is saved_state.Stored {
       proved require if before.is_valid() { after.network.has_no_loops() }
       proved require if before.is_valid() { after.targets_match_map() }
       proved require if before.is_valid() { after.seasons_are_in_order() }
+      proved require if before.is_valid() { after.surveys_have_findings() }
+      proved require if before.is_valid() { after.survey_ids_differ() }
     }
   }
 }

@@ -1,24 +1,24 @@
 // Runs generated seasons on the server and on a plain model, and compares them after each action.
-// The model calls nothing of the server's. It keeps each pipe foot by foot, and finds spoiled
+// The model calls nothing of the server's. It looks at each pipe foot by foot, and finds spoiled
 // cleanings from a log of washes.
-import json
-import server/scenarios { TestClient, day, kill, start, wait }
+import json { Json }
+import server/scenarios { Reply, TestClient, day, kill, start, wait }
 import ./scenes {
-  column, new_crew, offered, pipes_in, plan, post_claim, post_cleaning, post_pipes, post_targets,
-  put_waiver, with_server,
+  column, is_refused, load_map, new_crew, offered, pipes_in, post_claim, post_cleaning,
+  post_targets, put_waiver, supervisor, with_server,
 }
 
-// A trunk that splits, rejoins and takes a side branch, in the order of the pipes' ids.
-const map = "AB BC BD CE DE EG FC"
-const feet = 4
-
+// The pipes are P0 to P6, and the manholes A to H.
 type PipeNumber = Int where 0 <= it < 7
+type ManholeNumber = Int where 0 <= it < 8
 type CrewNumber = Int where 0 <= it < 4  // Crews 0 and 1 clean, and the others film.
-type Reach = Int where 0 <= it <= feet
 type Few = Int where 1 <= it <= 4
+type PipeFeet = Int where 3 <= it <= 5
+type Reach = Int where 0 <= it <= 5
 
-// How a survey goes, if the job is one.
-data Trip { reach: Reach, meets_obstruction: Bool }
+// How a survey goes, if the job is one. The camera sees the flaws that it reaches.
+data Trip { reach: Reach, meets_obstruction: Bool, way_in: Few, flaws: [Flaw; 3] }
+data Flaw { distance: Reach, is_crack: Bool, grade: Few }
 
 type Action =
   | add_target(PipeNumber)
@@ -26,40 +26,94 @@ type Action =
   | emergency_wash(PipeNumber)
   | claim_any(CrewNumber, PipeNumber, Few)
   | claim_and_work(CrewNumber, PipeNumber, Few, Trip)
+  | film_twice(PipeNumber, Trip, Trip)
   | work(CrewNumber, Trip)
   | let_a_day_pass
   | crash
+  | amend(Amendment)
+
+// These undo work, so together they come up only as often as one other action.
+type Amendment =
+  | strike_survey(PipeNumber, Few)
+  | clear_obstructions(PipeNumber)
+  | correct_length(PipeNumber, PipeFeet)
+  | lay_pipe(PipeNumber, ManholeNumber, ManholeNumber)
+  | remove_target_and_pipe(PipeNumber, Bool)
 
 // A season has to be long to get as far as overlapping reversals.
-type Actions = [Action; 100]
+type Actions = [Action; 120]
+
+data ModelSurvey { id: Text, from: Text, reach: Int, is_obstructed: Bool, flaws: List<Flaw> }
 
 data ModelPipe {
   id: Text,
-  is_target: Bool,
+  upstream: Text,
+  downstream: Text,
+  feet: Int,
+  is_on_map: Bool = true,
+  is_target: Bool = false,
   is_waived: Bool = false,
   cleaned: (Int, Int)? = none,  // the size of the wash log just afterward, and the day
   holder: Int? = none,
-  seen: [Bool; feet] = [false; feet],
-  blocked_ends: List<Text> = [],
+  surveys: List<ModelSurvey> = [],
 }
+
+// `below` is the pipes that were below it at the time.
+data Wash { pipe: Text, below: List<Text> }
 
 data Model {
   pipes: List<ModelPipe>,
-  washes: List<Text> = [],
+  washes: List<Wash> = [],
   today: Int = 0,
   claims: List<(Int, Text)> = [],  // each crew's jobs, in the order that it got them
 }
 
-fn is_above(upper: Str, lower: Str) -> Bool {
-  upper[1] == lower[0] or map.words().any(next => next[0] == upper[1] and is_above(next, lower))
+// Counts each foot from the upstream manhole, starting at 0.
+fn ModelPipe.unseen(self) -> List<Int> {
+  List.filled_by(@feet, foot => foot).filter(foot => not @surveys.any(survey => {
+    survey.reach > if survey.from == @upstream { foot } else { @feet - 1 - foot }
+  }))
+}
+
+fn ModelPipe.is_blocked_from(self, manhole: Str) -> Bool {
+  var obstructions = List<Int>()
+  for survey in @surveys.filter(survey => survey.from == manhole) {
+    obstructions.retain(distance => distance >= survey.reach)
+    if survey.is_obstructed { obstructions.push(survey.reach) }
+  }
+
+  not obstructions.is_empty()
+}
+
+fn ModelPipe.way_in(self) -> Text {
+  if @is_blocked_from(@upstream) { @downstream } else { @upstream }
+}
+
+fn ModelPipe.is_begun(self) -> Bool { @holder is not none or @cleaned is not none }
+
+fn Model.flows(self, from: Str, to: Str) -> Bool {
+  from == to
+    or @pipes.any(pipe => pipe.is_on_map and pipe.upstream == from and @flows(pipe.downstream, to))
+}
+
+fn Model.is_above(self, upper: ModelPipe, lower: ModelPipe) -> Bool {
+  @flows(upper.downstream, lower.upstream)
+}
+
+fn Model.spoiled_by(self, pipe: ModelPipe) -> Text? {
+  (washes_then, _) = try pipe.cleaned
+  @washes[washes_then..].first_where(wash => wash.below.has(pipe.id))?.pipe
 }
 
 fn Model.stage(self, pipe: ModelPipe) -> Str {
   if pipe.is_waived { return "waived" }
-  (washes_then, cleaned_on) = pipe.cleaned else return "to_clean"
-  if @washes[washes_then..].any(washed => is_above(washed, pipe.id)) { return "to_clean" }
-  if pipe.seen.all(foot => foot) { return "done" }
-  if pipe.blocked_ends.size == 2 { return "blocked" }
+  (_, cleaned_on) = pipe.cleaned else return "to_clean"
+  if @spoiled_by(pipe) is not none or pipe.holder is some(0 | 1) { return "to_clean" }
+  if pipe.unseen().is_empty() { return "done" }
+  if pipe.is_blocked_from(pipe.upstream) and pipe.is_blocked_from(pipe.downstream) {
+    return "blocked"
+  }
+
   if @today - cleaned_on >= 2 { "to_clean" } else { "to_film" }
 }
 
@@ -69,20 +123,29 @@ fn Model.wants(self, pipe: ModelPipe, crew: Int) -> Bool {
 
 fn Model.is_held(self, pipe: ModelPipe) -> Bool { pipe.holder is some(crew) and @wants(pipe, crew) }
 
+fn Model.waits_for(self, pipe: ModelPipe) -> List<Text> {
+  @pipes.filter(other => @wants(other, 0) and @is_above(other, pipe)).map(other => other.id)
+}
+
 // Whether the crew may have this pipe, after the ones in `stretch`.
 fn Model.may_take(self, pipe: ModelPipe, crew: Int, stretch: [Text]) -> Bool {
-  waits = @pipes.any(
-    other => is_above(other.id, pipe.id) and @wants(other, 0) and not stretch.has(other.id)
-  )
-  @wants(pipe, crew) and not @is_held(pipe) and (crew >= 2 or not waits)
+  @wants(pipe, crew)
+    and not @is_held(pipe)
+    and (crew >= 2 or @waits_for(pipe).all(id => stretch.has(id)))
 }
 
 fn Model.offers(self, crew: Int) -> List<Text> {
   @pipes.filter(pipe => @may_take(pipe, crew, [])).map(pipe => pipe.id)
 }
 
-fn Model.number_of(self, id: Str) -> Int {
-  @pipes.find_where(pipe => pipe.id == id) else panic("it's on the map")
+fn number_of(id: Str) -> Int {
+  id[1..].to_int() else panic("a pipe is named for its number")
+}
+
+// Counts round the pipes that pass the test, since a blind pick would seldom be one of them.
+fn Model.pick(self, count: Int, is_wanted: fn(ModelPipe) -> Bool) -> Int? {
+  wanted = @pipes.filter(is_wanted)
+  if wanted.is_empty() { none } else { number_of(wanted[count % wanted.size].id) }
 }
 
 fn Model.claim_from(edit self, client: TestClient, crew: Int, first: Int, size: Int) {
@@ -90,7 +153,9 @@ fn Model.claim_from(edit self, client: TestClient, crew: Int, first: Int, size: 
   var next: ModelPipe? = if @may_take(@pipes[first], crew, []) { @pipes[first] } else { none }
   while stretch.size < size and next is some(taken) {
     stretch.push(taken.id)
-    next = @pipes.first_where(pipe => pipe.id[0] == taken.id[1] and @may_take(pipe, crew, stretch))
+    next = @pipes.first_where(
+      pipe => pipe.upstream == taken.downstream and @may_take(pipe, crew, stretch)
+    )
   }
 
   reply = post_claim(client, @pipes[first].id, size)
@@ -101,42 +166,92 @@ fn Model.claim_from(edit self, client: TestClient, crew: Int, first: Int, size: 
 
   expect column(reply, "jobs", "pipe") == stretch
   for id in stretch {
-    @pipes[@number_of(id)].holder = crew
+    @pipes[number_of(id)].holder = crew
     @claims.retain(((_, held)) => held != id)
     @claims.push((crew, id))
   }
+}
+
+// Claims one of the offers, which gets a season further than blind claims do, and works through it.
+fn Model.claim_and_work(
+  edit self,
+  client: TestClient,
+  crew: Int,
+  count: Int,
+  size: Int,
+  trip: Trip,
+) {
+  first = @pick(count, pipe => @may_take(pipe, crew, [])) else return
+  @claim_from(client, crew, first, size)
+  while @work(client, crew, trip) {}
 }
 
 // Does the crew's oldest job, and returns false if it has none.
 fn Model.work(edit self, client: TestClient, crew: Int, trip: Trip) -> Bool {
   job = @claims.find_where(((holder, _)) => holder == crew) else return false
   id = @claims.remove(job).1
-  var pipe = copy @pipes[@number_of(id)]
+  number = number_of(id)
   if crew < 2 {
-    expect post_cleaning(client, id).status() == 200
-    @washes.push(id)
-    pipe.cleaned = (@washes.size, @today)
+    @log_wash(number, post_cleaning(client, id))
+    @pipes[number].cleaned = (@washes.size, @today)
   } else {
-    from = start_of(pipe)
-    survey = json.object().put("from", from).put("reached_ft", trip.reach)
-    body = if trip.meets_obstruction { survey.put("obstruction", "roots") } else { survey }
-    status = client.post("/targets/{id}/surveys", body.finish()).status()
-    expect status == if @wants(pipe, crew) { 201 } else { 409 }
-    if status == 409 { return true }
-    for foot in 0..trip.reach {
-      pipe.seen[if from == id[..1] { foot } else { feet - 1 - foot }] = true
+    var survey = survey_of(@pipes[number], trip)
+    reply = client.post("/targets/{id}/surveys", survey_json(survey))
+    if not @wants(@pipes[number], crew) {
+      expect is_refused(reply, "withdrawn")
+      return true
     }
 
-    if trip.meets_obstruction { pipe.blocked_ends.push(from) }
+    survey.id = reply.text_at("id")
+    @pipes[number].surveys.push(survey)
   }
 
-  pipe.holder = none
-  @pipes[@number_of(id)] = pipe
+  @pipes[number].holder = none
   true
 }
 
-fn start_of(pipe: ModelPipe) -> Text {
-  if pipe.blocked_ends.has(pipe.id[..1]) { pipe.id[1..] } else { pipe.id[..1] }
+// Now and then, the crew goes in at the other end than the job named.
+fn survey_of(pipe: ModelPipe, trip: Trip) -> ModelSurvey {
+  from_above = (pipe.way_in() == pipe.upstream) != (trip.way_in == 3)
+  reach = min(trip.reach, pipe.feet)
+  ModelSurvey {
+    id: "",
+    from: if from_above { pipe.upstream } else { pipe.downstream },
+    reach,
+    is_obstructed: trip.meets_obstruction,
+    flaws: trip.flaws.filter(flaw => flaw.distance <= reach),
+  }
+}
+
+fn Flaw.code(self) -> Text {
+  if @is_crack { "CL" } else { "RB" }
+}
+
+data ReportedDefect is Json { distance_ft: Int, code: Text, grade: Int }
+
+fn survey_json(survey: ModelSurvey) -> Text {
+  defects = survey.flaws.map(flaw => ReportedDefect {
+    distance_ft: flaw.distance,
+    code: flaw.code(),
+    grade: flaw.grade,
+  })
+
+  body =
+    json.object().put("from", survey.from).put("reached_ft", survey.reach).put("defects", defects)
+  (if survey.is_obstructed { body.put("obstruction", "roots") } else { body }).finish()
+}
+
+fn Model.log_wash(edit self, number: Int, reply: Reply) {
+  below = @pipes.filter(pipe => pipe.is_on_map and @is_above(@pipes[number], pipe))
+  spoiled = below.filter(pipe => pipe.cleaned is not none and @spoiled_by(pipe) is none)
+  expect json.decode<List<Text>>(reply.json_at("spoiled")).sorted() == spoiled.map(pipe => pipe.id)
+  @washes.push(Wash { pipe: @pipes[number].id, below: below.map(pipe => pipe.id) })
+}
+
+fn Model.add_target(edit self, boss: TestClient, number: Int) {
+  is_on_map = @pipes[number].is_on_map
+  expect post_targets(boss, @pipes[number].id).status() == if is_on_map { 200 } else { 409 }
+  @pipes[number].is_target = is_on_map
 }
 
 fn Model.toggle_waiver(edit self, boss: TestClient, number: Int) {
@@ -151,76 +266,272 @@ fn Model.toggle_waiver(edit self, boss: TestClient, number: Int) {
   if reply.status() == 204 { @pipes[number].is_waived = not pipe.is_waived }
 }
 
-fn Model.compare(self, boss: TestClient) {
-  targets = @pipes.filter(pipe => pipe.is_target)
-  listed = boss.get("/targets")
-  expect column(listed, "items", "stage") == targets.map<Text>(pipe => @stage(pipe))
-  for i, pipe in targets {
-    expect listed.json_at("items.{i}.unseen_ft") == "{pipe.seen.count(foot => not foot)}.0"
-  }
+data PipeRow is Json { id: Text, upstream: Text, downstream: Text, length_ft: Int }
 
+// Adds the pipe to the map, or corrects the one that has its id.
+fn Model.load(edit self, boss: TestClient, pipe: ModelPipe) {
+  ModelPipe { id, upstream, downstream, feet, .. } = pipe
+  row = PipeRow { id, upstream, downstream, length_ft: feet }
+  reply = boss.post("/pipes", json.object().put("pipes", [row][..]).finish())
+
+  number = number_of(id)
+  was = copy @pipes[number]
+  @pipes[number].is_on_map = false
+  makes_loop = @flows(downstream, upstream)
+  @pipes[number] = was
+  if was.is_begun() and (upstream, downstream) != (was.upstream, was.downstream) {
+    expect is_refused(reply, "begun")
+  } else if was.surveys.any(survey => survey.reach > feet) {
+    expect is_refused(reply, "too_short")
+  } else if makes_loop {
+    expect is_refused(reply, "loop")
+  } else {
+    expect reply.status() == 200
+    @pipes[number] = ModelPipe { ..pipe, is_on_map: true }
+  }
+}
+
+fn manhole(number: Int) -> Text { "ABCDEFGH"[number..number + 1] }
+
+fn Model.amend(edit self, boss: TestClient, amendment: Amendment) {
+  match amendment {
+    :strike_survey(count, which) => {
+      number = @pick(count, pipe => not pipe.surveys.is_empty()) else return
+      edit pipe = @pipes[number]
+      survey = pipe.surveys.remove(which % pipe.surveys.size)
+      expect boss.delete("/targets/{pipe.id}/surveys/{survey.id}").status() == 204
+    }
+    :clear_obstructions(count) => {
+      number = @pick(count, pipe => not pipe.surveys.is_empty()) else return
+      expect boss.delete("/targets/P{number}/obstructions").status() == 204
+      for edit survey in @pipes[number].surveys { survey.is_obstructed = false }
+    }
+    :correct_length(count, feet) => {
+      number = @pick(count, pipe => not pipe.surveys.is_empty()) else count
+      @load(boss, ModelPipe { ..@pipes[number], feet })
+    }
+    :lay_pipe(number, from, to) => {
+      @load(boss, ModelPipe { ..@pipes[number], upstream: manhole(from), downstream: manhole(to) })
+    }
+    :remove_target_and_pipe(number, takes_pipe) => {
+      edit pipe = @pipes[number]
+      status = boss.delete("/targets/{pipe.id}").status()
+      expect status == if not pipe.is_target { 404 } else if pipe.is_begun() { 409 } else { 204 }
+      if status == 204 {
+        pipe = ModelPipe { ..pipe, is_target: false, is_waived: false }
+      }
+
+      if not takes_pipe { return }
+      expect boss.delete("/pipes/{pipe.id}").status()
+        == if not pipe.is_on_map { 404 } else if pipe.is_target { 409 } else { 204 }
+      pipe.is_on_map = pipe.is_target
+    }
+  }
+}
+
+fn Model.compare_offers(self, boss: TestClient) {
   expect offered(boss, "cleaning") == @offers(0).join(" ")
-  repeats = targets.filter(pipe => pipe.cleaned is not none and @wants(pipe, 0))
-  expect pipes_in(boss.get("/reports/repeats")) == repeats.map(pipe => pipe.id).join(" ")
 
   camera_jobs = boss.get("/jobs/camera")
   ids = column(camera_jobs, "jobs", "pipe")
   expect ids.sorted() == @offers(2)
   for i, id in ids {
-    expect camera_jobs.text_at("jobs.{i}.filming.from") == start_of(@pipes[@number_of(id)])
-    expect not ids[i..].any(later => is_above(later, id))
+    pipe = @pipes[number_of(id)]
+    unseen = pipe.unseen()
+    reach = if pipe.way_in() == pipe.upstream {
+      unseen[unseen.size - 1] + 1
+    } else {
+      pipe.feet - unseen[0]
+    }
+
+    expect camera_jobs.text_at("jobs.{i}.filming.from") == pipe.way_in()
+    expect camera_jobs.json_at("jobs.{i}.filming.reach_ft") == "{reach}.0"
+    expect not ids[i..].any(later => @is_above(@pipes[number_of(later)], pipe))
+  }
+}
+
+data ListedRepeat is Json { pipe: Text, reason: Text, spoiled_by: Text? }
+
+fn Model.compare_reports(self, boss: TestClient) {
+  targets = @pipes.filter(pipe => pipe.is_target)
+  listed = boss.get("/targets")
+  expect column(listed, "items", "stage") == targets.map<Text>(pipe => @stage(pipe))
+  for i, pipe in targets {
+    expect listed.json_at("items.{i}.unseen_ft") == "{pipe.unseen().size}.0"
+  }
+
+  repeats = targets.filter(pipe => pipe.cleaned is not none and @wants(pipe, 0)).map(pipe => {
+    spoiled_by = @spoiled_by(pipe)
+    ListedRepeat {
+      pipe: pipe.id,
+      reason: if spoiled_by is none { "stale" } else { "spoiled" },
+      spoiled_by,
+    }
+  })
+
+  expect json.decode<List<ListedRepeat>>(boss.get("/reports/repeats").json_at("items")) == repeats
+  @compare_defects(boss)
+}
+
+type Tenths = Decimal(1)
+data ListedSighting is Json { survey: Text, position_ft: Tenths, code: Text, grade: Int }
+
+data ListedDefect is Json {
+  position_ft: Tenths,
+  code: Text,
+  grade: Int,
+  sightings: List<ListedSighting>,
+}
+
+data ListedPipe is Json { pipe: Text, measured_from: Text, defects: List<ListedDefect> }
+
+// NOTES.md doesn't say which of two defects a sighting joins, so this takes any fair grouping.
+fn Model.compare_defects(self, boss: TestClient) {
+  filmed = @pipes.filter(pipe => not pipe.surveys.is_empty())
+  lists = json.decode<List<ListedPipe>>(boss.get("/reports/defects").json_at("items"))
+  expect lists.map(list => (list.pipe, list.measured_from))
+    == filmed.map(pipe => (pipe.id, pipe.upstream))
+  for i, pipe in filmed {
+    reported = pipe.surveys.flat_map(survey => survey.flaws.map<Text>(flaw => {
+      position = if survey.from == pipe.upstream {
+        flaw.distance
+      } else {
+        pipe.feet - flaw.distance
+      }
+
+      "{survey.id} {position}.0 {flaw.code()} {flaw.grade}"
+    }))
+
+    defects = lists[i].defects
+    listed = defects.flat_map(defect => defect.sightings.map<Text>(sighting => {
+      "{sighting.survey} {sighting.position_ft} {defect.code} {sighting.grade}"
+    }))
+
+    expect listed.sorted() == reported.sorted()
+    for at, defect in defects {
+      expect defect.sightings.map(sighting => sighting.grade).max() == defect.grade
+      expect defect.sightings.all(
+        sighting => (sighting.position_ft - defect.position_ft).abs() <= 1
+      )
+      for earlier in defects[..at] {
+        if earlier.code != defect.code or defect.position_ft - earlier.position_ft > 1 { continue }
+        expect earlier.sightings.any(
+          one => defect.sightings.any(other => one.survey == other.survey)
+        )
+      }
+    }
+  }
+}
+
+// These follow from what's compared after each action, so they're looked at less often.
+fn Model.compare_details(self, boss: TestClient) {
+  targets = @pipes.filter(pipe => pipe.is_target)
+  with_unseen = targets.filter(pipe => not pipe.unseen().is_empty())
+  report = boss.get("/reports/unseen")
+  expect pipes_in(report) == with_unseen.map(pipe => pipe.id).join(" ")
+  for i, pipe in with_unseen {
+    unseen = pipe.unseen()
+    expect report.json_at("items.{i}.unseen.from_ft") == "{unseen[0]}.0"
+    expect report.json_at("items.{i}.unseen.to_ft") == "{unseen[unseen.size - 1] + 1}.0"
+  }
+
+  summary = boss.get("/reports/summary")
+  expect summary.json_at("unseen_ft") == "{targets.sum(pipe => pipe.unseen().size)}.0"
+  expect summary.json_at("seen_ft") == "{targets.sum(pipe => pipe.feet - pipe.unseen().size)}.0"
+  expect summary.int_at("repeats")
+    == targets.count(pipe => pipe.cleaned is not none and @wants(pipe, 0))
+  for pipe in targets {
+    waits_for = json.decode<List<Text>>(boss.get("/targets/{pipe.id}").json_at("waits_for"))
+    expect waits_for.sorted() == if @wants(pipe, 0) { @waits_for(pipe) } else { [] }
+  }
+}
+
+fn run_season(map: [ModelPipe], is_target: [Bool], actions: Actions) {
+  var boss = supervisor()
+  load_map(boss, "")
+  var model = Model { pipes: map.map(pipe => ModelPipe { ..pipe, is_on_map: false }) }
+  expect boss.post("/seasons", `{"name":"Spring","cleaning_valid_days":2}`).status() == 201
+  for number, pipe in map {
+    model.load(boss, pipe)
+    if is_target[number] { model.add_target(boss, number) }
+  }
+
+  var crews =
+    List.filled_by(4, i => new_crew(boss, "crew{i}", if i < 2 { "cleaning" } else { "camera" }))
+
+  for step, action in actions {
+    match action {
+      :add_target(number) => model.add_target(boss, number)
+      :toggle_waiver(number) => model.toggle_waiver(boss, number)
+      :emergency_wash(number) => {
+        reply = boss.post("/pipes/P{number}/washes", "")
+        if model.pipes[number].is_on_map {
+          model.log_wash(number, reply)
+        } else {
+          expect reply.status() == 404
+        }
+      }
+      :claim_any(crew, number, size) => model.claim_from(crews[crew], crew, number, size)
+      :claim_and_work(crew, count, size, trip) =>
+        model.claim_and_work(crews[crew], crew, count, size, trip)
+      :film_twice(count, first, second) => {
+        model.claim_and_work(crews[2], 2, count, 1, first)
+        model.claim_and_work(crews[3], 3, count, 1, second)
+      }
+      :work(crew, trip) => _ = model.work(crews[crew], crew, trip)
+      :let_a_day_pass => {
+        wait(day)
+        model.today += 1
+
+        // A session lasts 30 days.
+        if model.today % 25 == 0 {
+          boss = supervisor()
+          crews = List.filled_by(4, i => scenes.log_in("crew{i}"))
+        }
+      }
+      :crash => {
+        kill()
+        start([])
+      }
+      :amend(amendment) => model.amend(boss, amendment)
+    }
+
+    model.compare_offers(boss)
+    model.compare_reports(boss)
+    if step % 10 == 9 { model.compare_details(boss) }
   }
 }
 
 test "the server agrees with a plain model of a season" (is_target: [Bool; 7], actions: Actions)
     with scenarios {
   set_time_limit(5m)
-  with_server(() => {
-    var model = Model { pipes: [] }
-    for i, id in map.words().list() { model.pipes.push(ModelPipe { id, is_target: is_target[i] }) }
-    targets = model.pipes.filter(pipe => pipe.is_target).map(pipe => pipe.id).join(" ")
-    var boss = plan(map, targets, `{"name":"Spring","cleaning_valid_days":2}`)
-    expect post_pipes(boss, map, length_ft: feet).status() == 200
-    var crews =
-      List.filled_by(4, i => new_crew(boss, "crew{i}", if i < 2 { "cleaning" } else { "camera" }))
 
-    for action in actions {
-      match action {
-        :add_target(number) => {
-          expect post_targets(boss, model.pipes[number].id).status() == 200
-          model.pipes[number].is_target = true
-        }
-        :toggle_waiver(number) => model.toggle_waiver(boss, number)
-        :emergency_wash(number) => {
-          expect boss.post("/pipes/{model.pipes[number].id}/washes", "").status() == 200
-          model.washes.push(model.pipes[number].id)
-        }
-        :claim_any(crew, number, size) => model.claim_from(crews[crew], crew, number, size)
-        // Picking among the offers gets a season further than blind claims do.
-        :claim_and_work(crew, pick, size, trip) => {
-          offers = model.offers(crew)
-          if offers.is_empty() { continue }
-          model.claim_from(crews[crew], crew, model.number_of(offers[pick % offers.size]), size)
-          while model.work(crews[crew], crew, trip) {}
-        }
-        :work(crew, trip) => _ = model.work(crews[crew], crew, trip)
-        :let_a_day_pass => {
-          wait(day)
-          model.today += 1
+  // A trunk that splits, rejoins and takes a side branch.
+  var map = List<ModelPipe>()
+  for i, ends in "AB BC BD CE DE EG FC".words().list() {
+    map.push(ModelPipe { id: "P{i}", upstream: ends[..1], downstream: ends[1..], feet: 4 })
+  }
 
-          // A session lasts 30 days.
-          if model.today % 25 == 0 {
-            boss = scenes.supervisor()
-            crews = List.filled_by(4, i => scenes.log_in("crew{i}"))
-          }
-        }
-        :crash => {
-          kill()
-          start([])
-        }
-      }
+  with_server(() => run_season(map, is_target, actions))
+}
 
-      model.compare(boss)
-    }
-  })
+// A pipe starts at a level, and drops by up to three.
+type Level = Int where 0 <= it < 5
+type Drop = Int where 1 <= it <= 3
+
+test "the server agrees with a plain model on any map" (
+  courses: [(Level, Drop, PipeFeet); 7],
+  actions: Actions,
+) with scenarios {
+  set_time_limit(5m)
+
+  // The manholes' names don't follow the flow.
+  by_level = "DAGBHCFE"
+  var map = List<ModelPipe>()
+  for i, (level, drop, feet) in courses {
+    (upstream, downstream) = (by_level[level..level + 1], by_level[level + drop..level + drop + 1])
+    map.push(ModelPipe { id: "P{i}", upstream, downstream, feet })
+  }
+
+  with_server(() => run_season(map, [true; 7], actions))
 }

@@ -31,6 +31,8 @@ type Action =
   | let_a_day_pass
   | crash
   | amend(Amendment)
+  | give_up(Withdrawal)
+  | report_out_of_turn(CrewNumber, PipeNumber)
 
 // These undo work, so together they come up only as often as one other action.
 type Amendment =
@@ -40,8 +42,14 @@ type Amendment =
   | lay_pipe(PipeNumber, ManholeNumber, ManholeNumber)
   | remove_target_and_pipe(PipeNumber, Bool)
 
+type Releaser = own_crew | other_crew | boss
+type Withdrawal = release(PipeNumber, Releaser) | replace_crew(CrewNumber)
+
 // A season has to be long to get as far as overlapping reversals.
-type Actions = [Action; 120]
+type Actions = [Action; 130]
+
+// The season after it, in which a cleaning lasts for `days`, or for good if that's 4.
+data NextSeason { days: Few, is_target: [Bool; 7], actions: [Action; 30] }
 
 data ModelSurvey { id: Text, from: Text, reach: Int, is_obstructed: Bool, flaws: List<Flaw> }
 
@@ -55,6 +63,7 @@ data ModelPipe {
   is_waived: Bool = false,
   cleaned: (Int, Int)? = none,  // the size of the wash log just afterward, and the day
   holder: Int? = none,
+  claim_id: Text = "",
   surveys: List<ModelSurvey> = [],
 }
 
@@ -65,6 +74,7 @@ data Model {
   pipes: List<ModelPipe>,
   washes: List<Wash> = [],
   today: Int = 0,
+  valid_days: Int? = 2,
   claims: List<(Int, Text)> = [],  // each crew's jobs, in the order that it got them
 }
 
@@ -114,7 +124,7 @@ fn Model.stage(self, pipe: ModelPipe) -> Str {
     return "blocked"
   }
 
-  if @today - cleaned_on >= 2 { "to_clean" } else { "to_film" }
+  if @valid_days is some(days) and @today - cleaned_on >= days { "to_clean" } else { "to_film" }
 }
 
 fn Model.wants(self, pipe: ModelPipe, crew: Int) -> Bool {
@@ -167,6 +177,7 @@ fn Model.claim_from(edit self, client: TestClient, crew: Int, first: Int, size: 
   expect column(reply, "jobs", "pipe") == stretch
   for id in stretch {
     @pipes[number_of(id)].holder = crew
+    @pipes[number_of(id)].claim_id = reply.text_at("id")
     @claims.retain(((_, held)) => held != id)
     @claims.push((crew, id))
   }
@@ -329,6 +340,108 @@ fn Model.amend(edit self, boss: TestClient, amendment: Amendment) {
   }
 }
 
+data Team { boss: TestClient, crews: List<TestClient> }
+
+fn hire(boss: TestClient, crew: Int) -> TestClient {
+  new_crew(boss, "crew{crew}", if crew < 2 { "cleaning" } else { "camera" })
+}
+
+fn Model.end_holds(edit self, should_end: fn(ModelPipe) -> Bool) {
+  for edit pipe in @pipes {
+    if should_end(pipe) { pipe.holder = none }
+  }
+
+  held = @pipes.filter(pipe => pipe.holder is not none).map(pipe => pipe.id)
+  @claims.retain(((_, id)) => held.has(id))
+}
+
+fn Model.release(edit self, team: Team, count: Int, releaser: Releaser) {
+  number = @pick(count, pipe => pipe.holder is not none) else return
+  claim_id = copy @pipes[number].claim_id
+  holder = @pipes[number].holder else panic("it was picked for its holder")
+  client = match releaser {
+    :own_crew => team.crews[holder]
+    :other_crew => team.crews[holder ^ 1]
+    :boss => team.boss
+  }
+
+  reply = client.delete("/claims/{claim_id}")
+  if releaser is :other_crew {
+    expect is_refused(reply, "not_yours")
+  } else {
+    expect reply.status() == 204
+    @end_holds(pipe => pipe.claim_id == claim_id)
+  }
+}
+
+fn Model.replace_crew(edit self, edit team: Team, crew: Int) {
+  crews = team.boss.get("/crews")
+  row = column(crews, "items", "name").find("crew{crew}") else panic("every crew is listed")
+  expect team.boss.delete("/crews/{crews.text_at("items.{row}.id")}").status() == 204
+  expect team.crews[crew].get("/claims").status() == 401
+  team.crews[crew] = hire(team.boss, crew)
+  @end_holds(pipe => pipe.holder == crew)
+}
+
+// Reports a pipe that the crew doesn't hold, or one that comes later in its cleaning stretch.
+fn Model.report_out_of_turn(self, client: TestClient, crew: Int, count: Int) {
+  pipe = @pipes[@pick(count, pipe => pipe.holder is not none) else return]
+  if pipe.holder != crew {
+    survey = json.object().put("from", pipe.upstream).put("reached_ft", 1).finish()
+    expect is_refused(post_cleaning(client, pipe.id), "not_held")
+    expect is_refused(client.post("/targets/{pipe.id}/surveys", survey), "not_held")
+  } else if crew >= 2 {
+    expect is_refused(post_cleaning(client, pipe.id), "not_held")
+  } else if @pipes.any(
+    other => other.holder == crew and other.claim_id == pipe.claim_id and @is_above(other, pipe)
+  ) {
+    expect is_refused(post_cleaning(client, pipe.id), "out_of_order")
+  }
+}
+
+// Releases the claims that stand in its way, and returns the reports that the last one ended with.
+fn Model.start_season(edit self, team: Team, next: NextSeason) -> List<Text> {
+  valid_days: Int? = if next.days == 4 { none } else { next.days }
+  season = json.object().put("name", "Fall").put("cleaning_valid_days", valid_days).finish()
+  while @pipes.any(pipe => @is_held(pipe)) {
+    expect is_refused(team.boss.post("/seasons", season), "held")
+    @release(team, 0, :boss)
+  }
+
+  record = first_season_reports(team.boss)
+  expect team.boss.post("/seasons", season).status() == 201
+  pipes = @pipes.map(pipe => {
+    ModelPipe { id, upstream, downstream, feet, is_on_map, .. } = pipe
+    ModelPipe { id, upstream, downstream, feet, is_on_map }
+  })
+
+  self = Model { pipes, today: @today, valid_days }
+  for number, is_target in next.is_target {
+    if is_target { @add_target(team.boss, number) }
+  }
+
+  record
+}
+
+fn Model.compare_jobs(self, boss: TestClient) {
+  var expected = List<Text>()
+  for pipe in @pipes {
+    crew = pipe.holder else continue
+    is_waiting = crew < 2 and not @waits_for(pipe).is_empty()
+    status = if not @is_held(pipe) { "withdrawn" } else if is_waiting { "waiting" } else { "ready" }
+    expected.push("{pipe.id} crew{crew} {pipe.claim_id} {status}")
+  }
+
+  held = boss.get("/claims")
+  listed = List.filled_by(held.int_at("items.size"), i => {
+    ["job.pipe", "crew", "claim_id", "status"]
+      .map(field => held.text_at("items.{i}.{field}"))
+      .join(" ")
+  })
+
+  expect listed.sorted() == expected
+}
+
 fn Model.compare_offers(self, boss: TestClient) {
   expect offered(boss, "cleaning") == @offers(0).join(" ")
 
@@ -446,8 +559,59 @@ fn Model.compare_details(self, boss: TestClient) {
   }
 }
 
-fn run_season(map: [ModelPipe], is_target: [Bool], actions: Actions) {
-  var boss = supervisor()
+fn Model.act(edit self, edit team: Team, action: Action) {
+  match action {
+    :add_target(number) => @add_target(team.boss, number)
+    :toggle_waiver(number) => @toggle_waiver(team.boss, number)
+    :emergency_wash(number) => {
+      reply = team.boss.post("/pipes/P{number}/washes", "")
+      if @pipes[number].is_on_map { @log_wash(number, reply) } else { expect reply.status() == 404 }
+    }
+    :claim_any(crew, number, size) => @claim_from(team.crews[crew], crew, number, size)
+    :claim_and_work(crew, count, size, trip) =>
+      @claim_and_work(team.crews[crew], crew, count, size, trip)
+    :film_twice(count, first, second) => {
+      @claim_and_work(team.crews[2], 2, count, 1, first)
+      @claim_and_work(team.crews[3], 3, count, 1, second)
+    }
+    :work(crew, trip) => _ = @work(team.crews[crew], crew, trip)
+    :let_a_day_pass => {
+      wait(day)
+      @today += 1
+
+      // A session lasts 30 days.
+      if @today % 25 == 0 {
+        team = Team { boss: supervisor(), crews: List.filled_by(4, i => scenes.log_in("crew{i}")) }
+      }
+    }
+    :crash => {
+      kill()
+      start([])
+    }
+    :amend(amendment) => @amend(team.boss, amendment)
+    :give_up(:release(count, releaser)) => @release(team, count, releaser)
+    :give_up(:replace_crew(crew)) => @replace_crew(edit team, crew)
+    :report_out_of_turn(crew, count) => @report_out_of_turn(team.crews[crew], crew, count)
+  }
+}
+
+fn Model.play(edit self, edit team: Team, actions: [Action]) {
+  for step, action in actions {
+    @act(edit team, action)
+    @compare_offers(team.boss)
+    @compare_jobs(team.boss)
+    @compare_reports(team.boss)
+    if step % 10 == 9 { @compare_details(team.boss) }
+  }
+}
+
+fn first_season_reports(boss: TestClient) -> List<Text> {
+  paths = "targets reports/defects reports/unseen reports/repeats reports/summary"
+  paths.words().map(path => boss.get("/{path}?season=1").body)
+}
+
+fn run_seasons(map: [ModelPipe], is_target: [Bool], actions: Actions, next: NextSeason) {
+  boss = supervisor()
   load_map(boss, "")
   var model = Model { pipes: map.map(pipe => ModelPipe { ..pipe, is_on_map: false }) }
   expect boss.post("/seasons", `{"name":"Spring","cleaning_valid_days":2}`).status() == 201
@@ -456,54 +620,20 @@ fn run_season(map: [ModelPipe], is_target: [Bool], actions: Actions) {
     if is_target[number] { model.add_target(boss, number) }
   }
 
-  var crews =
-    List.filled_by(4, i => new_crew(boss, "crew{i}", if i < 2 { "cleaning" } else { "camera" }))
+  var team = Team { boss, crews: List.filled_by(4, i => hire(boss, i)) }
+  model.play(edit team, actions)
 
-  for step, action in actions {
-    match action {
-      :add_target(number) => model.add_target(boss, number)
-      :toggle_waiver(number) => model.toggle_waiver(boss, number)
-      :emergency_wash(number) => {
-        reply = boss.post("/pipes/P{number}/washes", "")
-        if model.pipes[number].is_on_map {
-          model.log_wash(number, reply)
-        } else {
-          expect reply.status() == 404
-        }
-      }
-      :claim_any(crew, number, size) => model.claim_from(crews[crew], crew, number, size)
-      :claim_and_work(crew, count, size, trip) =>
-        model.claim_and_work(crews[crew], crew, count, size, trip)
-      :film_twice(count, first, second) => {
-        model.claim_and_work(crews[2], 2, count, 1, first)
-        model.claim_and_work(crews[3], 3, count, 1, second)
-      }
-      :work(crew, trip) => _ = model.work(crews[crew], crew, trip)
-      :let_a_day_pass => {
-        wait(day)
-        model.today += 1
-
-        // A session lasts 30 days.
-        if model.today % 25 == 0 {
-          boss = supervisor()
-          crews = List.filled_by(4, i => scenes.log_in("crew{i}"))
-        }
-      }
-      :crash => {
-        kill()
-        start([])
-      }
-      :amend(amendment) => model.amend(boss, amendment)
-    }
-
-    model.compare_offers(boss)
-    model.compare_reports(boss)
-    if step % 10 == 9 { model.compare_details(boss) }
-  }
+  // Nothing that happens in the next season changes the record of this one.
+  record = model.start_season(team, next)
+  model.play(edit team, next.actions)
+  expect first_season_reports(team.boss) == record
 }
 
-test "the server agrees with a plain model of a season" (is_target: [Bool; 7], actions: Actions)
-    with scenarios {
+test "the server agrees with a plain model of a season" (
+  is_target: [Bool; 7],
+  actions: Actions,
+  next: NextSeason,
+) with scenarios {
   set_time_limit(5m)
 
   // A trunk that splits, rejoins and takes a side branch.
@@ -512,7 +642,7 @@ test "the server agrees with a plain model of a season" (is_target: [Bool; 7], a
     map.push(ModelPipe { id: "P{i}", upstream: ends[..1], downstream: ends[1..], feet: 4 })
   }
 
-  with_server(() => run_season(map, is_target, actions))
+  with_server(() => run_seasons(map, is_target, actions, next))
 }
 
 // A pipe starts at a level, and drops by up to three.
@@ -522,6 +652,7 @@ type Drop = Int where 1 <= it <= 3
 test "the server agrees with a plain model on any map" (
   courses: [(Level, Drop, PipeFeet); 7],
   actions: Actions,
+  next: NextSeason,
 ) with scenarios {
   set_time_limit(5m)
 
@@ -533,5 +664,5 @@ test "the server agrees with a plain model on any map" (
     map.push(ModelPipe { id: "P{i}", upstream, downstream, feet })
   }
 
-  with_server(() => run_season(map, [true; 7], actions))
+  with_server(() => run_seasons(map, [true; 7], actions, next))
 }

@@ -53,12 +53,6 @@ fn nearest_match(defects: [Defect], neighbors: Neighbors, sighting: Sighting) ->
   var nearest: Size? = none, least_gap: Feet = 0
   step = step_of(sighting.position)
   for near in step - 1..step + 2 {
-    invariant if nearest is none and is_index_of(neighbors, defects) {
-      every defect in defects {
-        if step_of(defect.position) < near { not defect.could_be(sighting) }
-      }
-    }
-
     candidates = neighbors.get((sighting.code, near)) else continue
     for done, i in candidates {
       invariant if nearest is none {

@@ -266,10 +266,8 @@ fn open_run(
 
   var pipes: List<Text> = [start], outlet = first.pipe.downstream
   while pipes.size < size {
-    invariant 1 <= pipes.size <= size and pipes[0] == start
     invariant state.targets.row((as_of.season, pipes[pipes.size - 1])) is some(last)
       and last.pipe.downstream == outlet
-    invariant if state.is_under_way(as_of) { state.network.is_stretch(pipes) }
 
     (id, target) = next_open(state, as_of, trade, outlet) else break
     pipes.push(id)

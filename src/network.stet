@@ -130,13 +130,14 @@ pub fn Network.at_or_below(self, manholes: [Text]) -> Set<Text> {
     any from in manholes { @drains_to(from, to) }
   }
 
-  prove every from in manholes { @drains_to(from, from) } by { drains_to_itself(self, from) }
   var reached = Set.of(manholes), unvisited = copy manholes
   while not unvisited.is_empty() {
-    invariant every to in unvisited { reached.has(to) }
+    // The walk never strays from what's below its starts.
     invariant every to in reached {
       any from in manholes { @drains_to(from, to) }
     }
+
+    invariant every to in unvisited { reached.has(to) }
 
     invariant every id: Text {
       if @pipes.row(id) is some(pipe) and reached.has(pipe.upstream) {
@@ -216,14 +217,7 @@ fn Numbering.number_all(edit self, manholes: [Text]) -> List<Int> {
   claim every i, number in result { 0 <= number < @names.size and @names[number] == manholes[i] }
 
   var numbers = List<Int>()
-  for done, manhole in manholes {
-    invariant (old @names).is_prefix_of(@names) and numbers.size == done
-    invariant every i, number in numbers {
-      0 <= number < @names.size and @names[number] == manholes[i]
-    }
-
-    invariant every name, number in @numbers { number < @names.size and @names[number] == name }
-
+  for manhole in manholes {
     if @numbers.get(manhole) is some(number) {
       numbers.push(number)
     } else {
@@ -249,7 +243,6 @@ pub fn Network.in_flow_order(self, manholes: [Text]) -> List<Text> {
   _ = reached.number_all(manholes)
   while flows_to.size < reached.names.size {
     invariant every manhole in manholes { reached.names.has(manhole) }
-    invariant flows_to.size <= reached.names.size
     invariant every i in 0..flows_to.size {
       @leads_only_to(reached.names[i], reached.names, flows_to[i])
     }

@@ -64,13 +64,8 @@ fn spoil_below(edit state: State, as_of: AsOf, washed: Str) -> List<Text> {
 
   outlet = error.found(state.network.pipes.get(washed)).downstream
   var spoiled = List<Text>()
-  below = state.network.pipes_below(outlet)
-  for done, id in below {
+  for id in state.network.pipes_below(outlet) {
     invariant spoils_just(old state, state, as_of, washed, spoiled)
-    invariant every other in spoiled { is_exposed(old state, as_of, washed, other) }
-    invariant every other in below[..done] {
-      if is_exposed(old state, as_of, washed, other) { spoiled.has(other) }
-    }
 
     var target = state.targets.get((as_of.season, id)) else continue
     if target.cleaning is not :done(_) { continue }

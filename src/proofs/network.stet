@@ -30,12 +30,6 @@ proof fn shows_drainage(network: Network, from: Str, route: Route, to: Str) {
   claim if network.is_route(from, route.pipes, to) { network.drains_to(from, to) }
 }
 
-proof fn drains_to_itself(network: Network, manhole: Str) {
-  claim network.drains_to(manhole, manhole)
-
-  shows_drainage(network, manhole, Route { pipes: [] }, manhole)
-}
-
 // Sewage that reaches a pipe runs through it.
 pub proof fn drains_through(network: Network, from: Str, id: Text) {
   claim if network.pipes.row(id) is some(pipe) and network.drains_to(from, pipe.upstream) {
@@ -116,6 +110,7 @@ proof fn order_rules_out_loop(network: Network, order: [Text], id: Text) {
   }
 
   if network.pipes.row(id) is some(pipe) and order.has(pipe.upstream) {
+    // The pipe leads forward in the order, and no route leads back.
     prove place_in(order, pipe.upstream) < place_in(order, pipe.downstream)
     prove every route: Route {
       not network.is_route(pipe.downstream, route.pipes, pipe.upstream)
@@ -165,12 +160,10 @@ pub proof fn gains_no_loop(older: Network, newer: Network, order: [Text]) {
     prove every id: Text { not newer.is_above(id, id) } by {
       order_rules_out_loop(newer, order, id)
       if newer.pipes.row(id) is some(pipe) and not order.has(pipe.upstream) {
-        prove not older.is_above(id, id)
         prove every route: Route {
           not newer.is_route(pipe.downstream, route.pipes, pipe.upstream)
         } by {
           route_is_old(older, newer, order, pipe.downstream, route.pipes, pipe.upstream)
-          shows_drainage(older, pipe.downstream, route, pipe.upstream)
         }
       }
     }

@@ -156,3 +156,20 @@ test "nothing goes stale in a season with no limit, or in one that has ended" {
     expect boss.get("/targets/AB?season=1").text_at("stage") == "to_film"
   })
 }
+
+test "a stale cleaning holds up those below, and so does its repeat once a crew has it" {
+  with_server(() => {
+    Team { boss, jetter, camera } = all_cleaned("AB BC", week_season)
+    _ = film(camera, "AB", `{"from":"A","reached_ft":290}`)
+    wait(day * 7)
+    expect offered(jetter, "cleaning") == "AB" and is_refused(post_claim(jetter, "BC"), "waiting")
+    expect claimed(jetter, "AB") == "AB"
+
+    // Now nothing in AB is left to film, but the crew may be washing it already.
+    expect post_pipes(boss, "AB", length_ft: 290).status() == 200
+    expect offered(jetter, "cleaning") == ""
+    expect boss.delete("/claims/{jetter.get("/claims").text_at("items.0.claim_id")}").status()
+      == 204
+    expect offered(jetter, "cleaning") == "BC"
+  })
+}

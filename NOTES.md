@@ -16,7 +16,9 @@ SPEC.md leaves these open. Each has the answer that the program gives today.
   withdrawn and its survey is refused, since nothing says whether it was filmed before or after.
 - **When are two sightings one defect?** When they come from different surveys, have the same code,
   and lie within 1 ft of each other. The defect stays at its first sighting, which later ones are
-  compared with. It keeps every sighting, and the worst grade.
+  compared with. It keeps every sighting, and the worst grade. Each sighting in turn joins the
+  nearest defect that has none from its survey, so if two defects of one code lie close together and
+  the counters disagree, they can be paired wrongly and listed as three.
 - **What if the camera's counter and the map disagree about a pipe's length?** The map wins. A
   longer survey is refused, and a shorter one leaves footage unseen, until the supervisor corrects
   the length. That moves whatever was measured from the downstream end.
@@ -46,6 +48,8 @@ SPEC.md leaves these open. Each has the answer that the program gives today.
 - A wash that isn't a cleaning job neither cleans nor spoils its own pipe.
 - A survey may start from either end, whichever the job named. It ends the crew's hold, so any
   camera crew may take the reversal.
+- A pipe that has had its 50 surveys is still offered, but its next survey is refused until a
+  supervisor strikes one.
 - A survey that stops short with no obstruction makes no reversal.
 - An obstruction stands until a supervisor clears it, or a later survey from that end passes it. A
   new cleaning doesn't clear it.

@@ -91,29 +91,69 @@ Everyone who is logged in may use the reads, except `GET /crews`. A `?` marks an
   has up to 100 pipes, a survey up to 500 defects, and a pipe up to 50 surveys a season.
 
 ## What's proved, and what isn't
-The proofs take the store's word for its tables. Proved, for every map:
-- A pipe is offered for cleaning only if every target that drains into it, by any route, is waived
-  or has a cleaning that isn't spoiled.
-- The step that spoils cleanings leaves none standing below the washed pipe. A target that isn't
-  waived, and has no cleaning or a spoiled one, is always at the stage `to_clean`.
-- A pipe is offered to a camera crew, or put in its stretch, only if it has a cleaning that's
-  neither spoiled nor past the season's limit.
-- The unseen part of a pipe is exactly the part that none of its surveys passed, from either end.
-- The end that's chosen for the next survey is never a blocked one, and there's one unless both are.
-- Merging a pipe's sightings keeps their number, and puts each under a defect that has its code, is
-  within a foot of it, and has a grade that's at least as bad.
+A target is *due for cleaning* if it isn't waived, and it has no cleaning, a spoiled one, a stale
+one with footage that a camera could still reach, or a cleaning crew that holds it now. It's *due
+for filming* if it isn't waived or due for cleaning, its cleaning is valid, and there is such
+footage.
 
-Checked on every write, which is undone if the check fails:
-- Nobody takes over another crew's hold. A cleaning or a survey comes only from the crew that held
-  the job, and a survey only while the cleaning is valid.
+Proved of the functions that make each decision, for every map:
+- **Offers.** A pipe is offered for cleaning exactly when it's due, nobody holds it, and no target
+  that drains into it, by any route, is due for cleaning. It's offered for filming exactly when it's
+  due and nobody holds it.
+- **Stretches.** Every offer can start a stretch, which is connected and has only pipes that are due
+  and not held. A cleaning stretch has a pipe only after every target above it that's due. A stretch
+  is shorter than was asked only if no pipe could be added.
+- **Washes.** A reported cleaning and any other wash each spoil every cleaning below the pipe,
+  however far down. The spoiling changes nothing else, and names just those pipes. A spoiled target
+  that isn't waived has an entry for the repeats, as does one that's due because it's stale, and no
+  target has one unless it's due again.
+- **Surveys.** The holder's survey is accepted exactly when the pipe is due for filming, has fewer
+  than 50, and the manhole and distances fit it. It's saved as reported, with all of its defects. A
+  blocked one opens a job from the opposite end, unless that end is blocked too or nothing is
+  unseen.
+- **Camera jobs.** A job names the upstream manhole unless that end is blocked, and never a blocked
+  one. Its `reach_ft` is just enough to pass all that's unseen.
+- **Footage.** The unseen part of a pipe is exactly the part that none of its surveys passed, from
+  either end.
+- **Defects.** A pipe's list has a sighting for each reported defect, at its distance from the
+  upstream manhole, and no others. Each is under a defect that has its code, is within a foot of it,
+  and has the worst grade of its sightings. However many surveys there are, two defects with one
+  code are within a foot of each other only if one survey saw both.
+
+Proved of every route that saves, including any that's added later:
+- A cleaning crew gets a pipe only if each target above it that's due is earlier in the same claim.
+- A change that records a cleaning leaves none standing below it, and a cleaning is spoiled only in
+  the name of a pipe above it.
+- The map has no loops, and every survey keeps its defects, none of them beyond its reach.
+
+Proved of every such route, and also checked on each write, which is undone if the check fails:
+- A crew claims only for itself, and only what's due for its trade. Nobody takes over a hold that
+  hasn't been withdrawn. A cleaning or a survey comes only from the crew that held the job, and a
+  survey only while the cleaning is valid.
+- A claimed or cleaned target isn't removed or moved. This season's targets match the map, and a
+  pipe has a manhole at each end.
 - Only a supervisor changes the map, the crews, the targets, the waivers or a saved survey, and an
   ended season never changes.
 
+Where the proofs stop:
+- They're about calls that return, and take the word of the store and the graph library, of sign-in
+  for who is calling, and of the clock.
+- Several rely on `State.is_valid`, in src/state.stet. It's proved of a new server and after every
+  change, but isn't checked of the rows that are on disk at startup.
+- They end before a reply's pages and JSON. That a read route sends what these functions return is
+  only tested.
+- A wash that isn't a cleaning job leaves no record of its own, so its spoiling is proved for
+  today's route alone.
+- The limit of 100,000 manholes and pipes is only checked on each write.
+
 Only tested:
-- Against a plain model of whole seasons: that every job that's due is offered, which pipes a
-  stretch gets, that each wash spoils what's below it and nothing else, that a camera job names the
-  right manhole, and that the reports of repeats and unseen footage are right.
-- By examples and generated input: refusing loops, gathering a pipe's sightings, listing a defect
-  that two surveys saw only once, who may call each route, races, and crashes.
+- Against a plain model of two seasons, on one fixed map and on generated ones: the replies that
+  list offers, targets, repeats, defects and unseen footage, and the totals; that loading a pipe
+  takes effect, and is refused as a loop only if it makes one; the order of the camera offers; which
+  side of a split a stretch takes; that a stretch is reported from the top; a held job's status;
+  `waits_for`; and what releasing a claim, removing a crew, waiving, striking a survey, clearing
+  obstructions, correcting a pipe and starting a season each do.
+- By examples and generated input: that a sighting joins the nearest defect, who may call each
+  route, races, and crashes.
 - On the built program: the largest map, as one trunk. There, each request took under a second, and
   the server used under 200 MB.

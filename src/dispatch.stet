@@ -2,10 +2,10 @@
 // are never stored.
 import error
 import ./crew { Trade }
+import ./network
 import ./season { AsOf }
 import ./state { State }
 import ./target { Hold, Target }
-import ./network
 
 // Whether no target that drains to this manhole is due for cleaning, apart from those in `except`.
 // A cleaning that has to be repeated counts, whether it's spoiled or stale.

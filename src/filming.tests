@@ -92,6 +92,23 @@ test "a pipe takes 50 surveys in a season" {
   })
 }
 
+test "no crew is sent to a pipe that has had its 50 surveys, until one is struck" {
+  with_server(() => {
+    Team { boss, jetter, camera } = all_cleaned("AB", week_season)
+    ids = List.filled_by(50, _ => film(camera, "AB", `{"from":"A","reached_ft":1}`).text_at("id"))
+    expect offered(camera, "camera") == "" and is_refused(post_claim(camera, "AB"), "not_offered")
+    expect pipes_in(boss.get("/targets?stage=blocked")) == "AB"
+
+    // Nor is it washed again for a camera that can't come.
+    wait(day * 7)
+    expect offered(jetter, "cleaning") == "" and pipes_in(boss.get("/reports/repeats")) == ""
+
+    expect boss.delete("/targets/AB/surveys/{ids[0]}").status() == 204
+    clean(jetter, "AB")
+    expect film(camera, "AB", `{"from":"A","reached_ft":300}`).text_at("stage") == "done"
+  })
+}
+
 test "once its obstructions are cleared, a blocked pipe is offered again for just what's unseen" {
   with_server(() => {
     Team { boss, camera, .. } = all_cleaned("AB")

@@ -64,9 +64,9 @@ fn add_survey(edit target: Target, as_of: AsOf, new: NewSurvey, id: Str, crew: S
   spec was = old target
   spec from_above = new.from == was.pipe.upstream
 
+  // No crew makes a wasted trip. If the pipe is due, only a fault in the report can get it refused.
   claim succeeds
     == (was.is_due_filming(as_of)
-      and was.surveys.size < 50
       and (from_above or new.from == was.pipe.downstream)
       and new.reached_ft <= was.pipe.length
       and every defect in new.defects { defect.distance_ft <= new.reached_ft })

@@ -27,11 +27,12 @@ SPEC.md leaves these open. Each has the answer that the program gives today.
 1. No crew is offered a pipe to clean while a targeted pipe above it is neither done nor waived.
 2. A wash spoils every cleaning below it, and each of those is listed to be done again.
 3. No crew is offered a pipe to film unless its cleaning is still valid.
-4. No two crews hold the same pipe, and only the crew that holds a job can report it.
+4. No two crews hold the same pipe, and only the crew that holds a job can report it. A job that's
+   ready takes any report that fits its pipe.
 5. A foot of pipe counts as seen only if a camera passed it, and counts once, whichever end the
    camera came from.
-6. A blocked survey leads to a job from the opposite manhole, unless that end is blocked too or
-   nothing is left unseen.
+6. A blocked survey leads to a job from the opposite manhole, unless that end is blocked too,
+   nothing is left unseen or the pipe has had its 50 surveys.
 7. Every defect that a crew reports is in its pipe's list, placed from the upstream manhole, unless
    a supervisor strikes its survey.
 
@@ -48,8 +49,8 @@ SPEC.md leaves these open. Each has the answer that the program gives today.
 - A wash that isn't a cleaning job neither cleans nor spoils its own pipe.
 - A survey may start from either end, whichever the job named. It ends the crew's hold, so any
   camera crew may take the reversal.
-- A pipe that has had its 50 surveys is still offered, but its next survey is refused until a
-  supervisor strikes one.
+- A pipe that has had its 50 surveys and still has unseen footage is `blocked`, until a supervisor
+  strikes one.
 - A survey that stops short with no obstruction makes no reversal.
 - An obstruction stands until a supervisor clears it, or a later survey from that end passes it. A
   new cleaning doesn't clear it.

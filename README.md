@@ -94,7 +94,7 @@ Everyone who is logged in may use the reads, except `GET /crews`. A `?` marks an
 A target is *due for cleaning* if it isn't waived, and it has no cleaning, a spoiled one, a stale
 one with footage that a camera could still reach, or a cleaning crew that holds it now. It's *due
 for filming* if it isn't waived or due for cleaning, its cleaning is valid, and there is such
-footage.
+footage. No camera can reach any once the pipe is blocked at both ends, or has had its 50 surveys.
 
 Proved of the functions that make each decision, for every map:
 - **Offers.** A pipe is offered for cleaning exactly when it's due, nobody holds it, and no target
@@ -107,10 +107,9 @@ Proved of the functions that make each decision, for every map:
   however far down. The spoiling changes nothing else, and names just those pipes. A spoiled target
   that isn't waived has an entry for the repeats, as does one that's due because it's stale, and no
   target has one unless it's due again.
-- **Surveys.** The holder's survey is accepted exactly when the pipe is due for filming, has fewer
-  than 50, and the manhole and distances fit it. It's saved as reported, with all of its defects. A
-  blocked one opens a job from the opposite end, unless that end is blocked too or nothing is
-  unseen.
+- **Surveys.** The holder's survey is accepted exactly when the pipe is due for filming, and the
+  manhole and distances fit it. It's saved as reported, with all of its defects. A blocked one opens
+  a job from the opposite end, if a camera could reach more from there.
 - **Camera jobs.** A job names the upstream manhole unless that end is blocked, and never a blocked
   one. Its `reach_ft` is just enough to pass all that's unseen.
 - **Footage.** The unseen part of a pipe is exactly the part that none of its surveys passed, from

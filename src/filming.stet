@@ -18,7 +18,6 @@ pub fn add_routes(edit router: http.Router<Text>) {
   router.write("DELETE /targets/:id/obstructions", clear_obstructions)
 }
 
-const max_surveys = 50
 type Observations = List<Observation> where it.size <= 500
 
 // `from` is the manhole where the camera went in.
@@ -71,6 +70,8 @@ fn add_survey(edit target: Target, as_of: AsOf, new: NewSurvey, id: Str, crew: S
       and new.reached_ft <= was.pipe.length
       and every defect in new.defects { defect.distance_ft <= new.reached_ft })
 
+  claim if succeeds { target.surveys.size <= 50 }
+
   // It's saved as it was reported, after the earlier ones.
   claim if succeeds {
     target == Target { ..was, hold: none, surveys: target.surveys }
@@ -92,6 +93,7 @@ fn add_survey(edit target: Target, as_of: AsOf, new: NewSurvey, id: Str, crew: S
   claim if succeeds
       and new.obstruction is not none
       and target.unseen() is not none
+      and target.surveys.size < 50
       and not footage.is_blocked(target.surveys, opposite) {
     target.is_open_to(:camera, as_of) and target.next_end() == opposite
   }
@@ -101,10 +103,6 @@ fn add_survey(edit target: Target, as_of: AsOf, new: NewSurvey, id: Str, crew: S
       "the job was withdrawn, as its stage is {target.stage(as_of)}",
       code: "withdrawn",
     )
-  }
-
-  if target.surveys.size >= max_surveys {
-    fail error.conflict("a pipe can have {max_surveys} surveys a season", code: "too_many")
   }
 
   from = error.check_field("from", target.pipe.end_at(new.from), "isn't at either end of this pipe")

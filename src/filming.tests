@@ -88,7 +88,7 @@ test "a pipe takes 50 surveys in a season" {
       expect film(camera, "AB", `{"from":"A","reached_ft":1}`).status() == 201
     }
 
-    expect is_refused(film(camera, "AB", `{"from":"A","reached_ft":1}`), "too_many")
+    expect is_refused(post_claim(camera, "AB"), "not_offered")
   })
 }
 

@@ -23,7 +23,10 @@ pub data Target {
   surveys: List<Survey> = [],  // oldest first
 } where surveys.all(survey => survey.reached <= pipe.length)
 
-// What a target needs next. One that's `blocked` has an obstruction at each end.
+const max_surveys = 50
+
+// What a target needs next. One that's `blocked` has an obstruction at each end, or has had all the
+// surveys that a season allows.
 pub type Stage = to_clean | to_film | blocked | done | waived
 pub Stage is Json
 
@@ -38,6 +41,7 @@ pub spec fn Target.has_valid_cleaning(self, as_of: AsOf) -> Bool {
 // Whether some of it is unseen, and a camera could still go in at one end.
 pub spec fn Target.has_footage_to_reach(self) -> Bool {
   @unseen() is not none
+    and @surveys.size < 50
     and not (footage.is_blocked(@surveys, :upstream) and footage.is_blocked(@surveys, :downstream))
 }
 
@@ -67,14 +71,10 @@ pub fn Target.stage(self, as_of: AsOf) -> Stage {
   claim (result is :waived) == (@waiver is not none)
 
   // No work is forgotten. A target is done only when it's clean and wholly seen, and it's given up
-  // only when it's waived, or blocked from both ends with footage between them.
+  // only when it's waived, or no camera can be sent to see the rest.
   claim if @waiver is none and @cleaning is not :done(_) { result is :to_clean }
   claim if result is :done { @cleaning is :done(_) and @unseen() is none }
-  claim if result is :blocked {
-    footage.is_blocked(@surveys, :upstream)
-      and footage.is_blocked(@surveys, :downstream)
-      and @unseen() is not none
-  }
+  claim if result is :blocked { @unseen() is not none and not @has_footage_to_reach() }
 
   if @waiver is not none { return :waived }
 
@@ -145,4 +145,7 @@ pub fn Target.unseen_feet(self) -> Feet {
   footage.unseen_feet(@pipe.length, @surveys)
 }
 
-pub fn Target.next_end(self) -> End? { footage.next_end(@surveys) }
+// Returns the end that the next survey should start from, or none if no camera can be sent.
+pub fn Target.next_end(self) -> End? {
+  if @surveys.size < max_surveys { footage.next_end(@surveys) } else { none }
+}

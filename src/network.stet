@@ -130,23 +130,24 @@ pub fn Network.at_or_below(self, manholes: [Text]) -> Set<Text> {
     any from in manholes { @drains_to(from, to) }
   }
 
-  var reached = Set.of(manholes), unvisited = copy manholes
-  while not unvisited.is_empty() {
+  // The set is its own queue, so a manhole is visited once, however many pipes enter it.
+  var reached = Set.of(manholes), visited: Size = 0
+  while visited < reached.size {
     // The walk never strays from what's below its starts.
     invariant every to in reached {
       any from in manholes { @drains_to(from, to) }
     }
 
-    invariant every to in unvisited { reached.has(to) }
-
+    invariant visited <= reached.size
     invariant every id: Text {
-      if @pipes.row(id) is some(pipe) and reached.has(pipe.upstream) {
-        reached.has(pipe.downstream) or unvisited.has(pipe.upstream)
+      every i in 0..visited {
+        if @pipes.row(id) is some(pipe) and pipe.upstream == reached.key_at(i) {
+          reached.has(pipe.downstream)
+        }
       }
     }
 
-    manhole = unvisited.remove(unvisited.size - 1)
-    found = @next_manholes(manhole).filter(next => not reached.has(next))
+    found = @next_manholes(reached.key_at(visited))
     prove every from in manholes {
       every id: Text {
         if @pipes.row(id) is some(pipe) and @drains_to(from, pipe.upstream) {
@@ -158,7 +159,7 @@ pub fn Network.at_or_below(self, manholes: [Text]) -> Set<Text> {
     }
 
     reached.extend(found)
-    unvisited.append(found)
+    visited += 1
   }
 
   prove every from in manholes {

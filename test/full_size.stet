@@ -1,5 +1,5 @@
-// Runs the built server on the largest map that it takes, as one long trunk, which is the worst
-// shape for its walks. Then it kills the server, and checks that the work is still there.
+// Runs the built server on the largest map that it takes, as one long trunk, which makes for the
+// longest walks. Then it kills the server, and checks that the work is still there.
 import exec
 import json { Json }
 import settings

@@ -35,6 +35,26 @@ test "surveys from both ends make one list, in which the overlap's defect comes 
   })
 }
 
+test "two close cracks are listed as two, though the cameras' counters disagree" {
+  with_server(() => {
+    Team { boss, camera, .. } = all_cleaned("AB")
+    _ = film(
+      camera,
+      "AB",
+      `{"from":"A","reached_ft":120,"obstruction":"roots","defects":[{"distance_ft":100,"code":"CL","grade":1},{"distance_ft":101,"code":"CL","grade":5}]}`,
+    )
+
+    // From below, each seems 0.6 ft further down.
+    _ = film(
+      camera,
+      "AB",
+      `{"from":"B","reached_ft":210,"defects":[{"distance_ft":199.4,"code":"CL","grade":1},{"distance_ft":198.4,"code":"CL","grade":5}]}`,
+    )
+
+    expect defects_in(boss.get("/targets/AB").body) == ["100.0 CL 1 x2", "101.0 CL 5 x2"]
+  })
+}
+
 test "a corrected length moves what was measured from below" {
   with_server(() => {
     Team { boss, camera, .. } = all_cleaned("AB")

@@ -49,3 +49,73 @@ test "no defect is listed twice" (reports: [(Bool, Bool, Tenths)]) {
     }
   }
 }
+
+// A flaw in the pipe: how far it is past the last one, whether it's a crack, and its grade.
+type Spacing = Int where 1 <= it <= 15
+type Flaw = (Spacing, Bool, Grade)
+type Drift = Int where -10 <= it <= 10
+
+// Each survey lists the flaws in an order of its own.
+test "flaws that every survey saw are listed as they are, whatever each counter's drift" (
+  flaws: [Flaw; 6],
+  surveys: [(Drift, [u8; 6]); 3],
+) {
+  var truth = List<Sighting>(), at = 100
+  for (spacing, is_crack, grade) in flaws {
+    at += spacing
+    truth.push(seen("", Feet.units(at), if is_crack { "CL" } else { "RB" }, grade))
+  }
+
+  var sightings = List<Sighting>()
+  for number, (drift, ranks) in surveys {
+    off_by = Feet.units(if number == 0 { 0 } else { drift })
+    for i in List.filled_by(6, i => i).sorted_by(i => ranks[i]) {
+      sightings.push(Sighting {
+        ..truth[i],
+        survey: "{number}",
+        position: truth[i].position + off_by,
+      })
+    }
+  }
+
+  expect merge(sightings).map(defect => (defect.position, defect.code, defect.grade))
+    == truth.map(flaw => (flaw.position, flaw.code, flaw.grade))
+}
+
+// Tries every way to pair them, and returns the fewest that are left over, then the least sum of
+// gaps.
+fn best_pairing(first: [Sighting], second: [Sighting]) -> (Int, Int) {
+  one = first.first() else return (second.size, 0)
+  (left_over, gaps) = best_pairing(first[1..], second)
+  var best = (left_over + 1, gaps)
+  for i, other in second {
+    gap = (one.position - other.position).abs().units
+    if one.code != other.code or gap > 10 { continue }
+    rest = best_pairing(first[1..], second[..i] + second[i + 1..])
+    best = min(best, (rest.0, rest.1 + gap))
+  }
+
+  best
+}
+
+type Reports = List<(Bool, Tenths)> where it.size <= 6
+
+fn survey(id: Str, reports: Reports) -> List<Sighting> {
+  reports.map(((is_crack, tenths)) => {
+    seen(id, Feet.units(tenths), if is_crack { "CL" } else { "RB" })
+  })
+}
+
+test "no way of pairing two surveys gives a shorter list, or one as short with closer pairs" (
+  from_above: Reports,
+  from_below: Reports,
+) {
+  (first, second) = (survey("a", from_above), survey("b", from_below))
+  defects = merge(first + second)
+  left_over = defects.count(defect => defect.sightings.size == 1)
+  gaps = defects.sum(defect => {
+    defect.sightings.sum(sighting => (sighting.position - defect.position).abs().units)
+  })
+
+  expect (left_over, gaps) == best_pairing(first, second)
+}

@@ -16,9 +16,10 @@ SPEC.md leaves these open. Each has the answer that the program gives today.
   withdrawn and its survey is refused, since nothing says whether it was filmed before or after.
 - **When are two sightings one defect?** When they come from different surveys, have the same code,
   and lie within 1 ft of each other. The defect stays at its first sighting, which later ones are
-  compared with. It keeps every sighting, and the worst grade. Each sighting in turn joins the
-  nearest defect that has none from its survey, so if two defects of one code lie close together and
-  the counters disagree, they can be paired wrongly and listed as three.
+  compared with. It keeps every sighting, and the worst grade. Where there's a choice, a survey is
+  paired with as many known defects as it can be, in their order along the pipe, and then with the
+  nearest. So cracks at 10 and 11 ft in one survey, and at 11 and 12 ft in the next, are listed as
+  two and not three.
 - **What if the camera's counter and the map disagree about a pipe's length?** The map wins. A
   longer survey is refused, and a shorter one leaves footage unseen, until the supervisor corrects
   the length. That moves whatever was measured from the downstream end.

@@ -117,7 +117,8 @@ Proved of the functions that make each decision, for every map:
 - **Defects.** A pipe's list has a sighting for each reported defect, at its distance from the
   upstream manhole, and no others. Each is under a defect that has its code, is within a foot of it,
   and has the worst grade of its sightings. However many surveys there are, two defects with one
-  code are within a foot of each other only if one survey saw both.
+  code are within a foot of each other only if one survey saw both. That alone doesn't make the list
+  as short as it can be, which is only tested.
 
 Proved of every route that saves, including any that's added later:
 - A cleaning crew gets a pipe only if each target above it that's due is earlier in the same claim.
@@ -152,7 +153,7 @@ Only tested:
   side of a split a stretch takes; that a stretch is reported from the top; a held job's status;
   `waits_for`; and what releasing a claim, removing a crew, waiving, striking a survey, clearing
   obstructions, correcting a pipe and starting a season each do.
-- By examples and generated input: that a sighting joins the nearest defect, who may call each
-  route, races, and crashes.
+- By examples and generated input: that a survey is paired with as many known defects as it can be,
+  and then with the nearest; who may call each route; races; and crashes.
 - On the built program: the largest map, as one trunk. There, each request took under a second, and
   the server used under 200 MB.

@@ -1,7 +1,8 @@
 // Making one list of defects from all of a pipe's surveys.
 import json { Json }
-import ./footage { Distance, Feet }
+import ./footage { Distance }
 import ./network { Remark }
+import ./pairing { Mark }
 
 // The county's code for a kind of defect, such as "CL" for a longitudinal crack.
 pub type Code = Text
@@ -21,62 +22,6 @@ pub data Defect { position: Distance, code: Text, grade: Grade, sightings: List<
 
 pub Sighting is Json { position as "position_ft" }
 pub Defect is Json { position as "position_ft" }
-
-// Two cameras' counters seldom agree exactly.
-const tolerance: Feet = 1
-
-// What one survey reports twice is two defects, however close they are.
-fn Defect.could_be(self, sighting: Sighting) -> Bool {
-  @code == sighting.code
-    and (@position - sighting.position).abs() <= tolerance
-    and @sightings.find_last_where(earlier => earlier.survey == sighting.survey) is none
-}
-
-// Indexes into a list of defects, by code and by position in steps of the tolerance, so that a
-// sighting is compared only with its neighbors.
-type Neighbors = Map<(Text, Int), List<Size>>
-
-fn step_of(position: Distance) -> Int { position.units / tolerance.units }
-
-spec fn is_index_of(neighbors: Neighbors, defects: [Defect]) -> Bool {
-  every i, defect in defects {
-    neighbors.get((defect.code, step_of(defect.position))) is some(listed) and listed.has(i)
-  }
-}
-
-fn nearest_match(defects: [Defect], neighbors: Neighbors, sighting: Sighting) -> Size? {
-  claim if result is some(i) { i < defects.size and defects[i].could_be(sighting) }
-  claim if result is none and is_index_of(neighbors, defects) {
-    every defect in defects { not defect.could_be(sighting) }
-  }
-
-  var nearest: Size? = none, least_gap: Feet = 0
-  step = step_of(sighting.position)
-  for near in step - 1..step + 2 {
-    candidates = neighbors.get((sighting.code, near)) else continue
-    for done, i in candidates {
-      invariant if nearest is none {
-        every tried in candidates[..done] {
-          tried < defects.size and not defects[tried].could_be(sighting)
-        }
-      }
-
-      invariant if nearest is none and is_index_of(neighbors, defects) {
-        every defect in defects {
-          if step_of(defect.position) < near { not defect.could_be(sighting) }
-        }
-      }
-
-      gap = (defects[i].position - sighting.position).abs()
-      if (nearest is none or gap < least_gap) and defects[i].could_be(sighting) {
-        nearest = i
-        least_gap = gap
-      }
-    }
-  }
-
-  nearest
-}
 
 pub spec fn shows(defect: Defect, sighting: Sighting) -> Bool {
   defect.sightings.has(sighting)
@@ -130,22 +75,91 @@ pub fn merge(sightings: [Sighting]) -> List<Defect> {
   claim has_none_twice(result)
   claim every i in 1..result.size { result[i - 1].position <= result[i].position }
 
-  var defects = List<Defect>(), neighbors: Neighbors = Map()
-  for sighting in sightings {
-    invariant is_index_of(neighbors, defects)
-    invariant every defect in defects { is_well_merged(defect) }
-    invariant has_none_twice(defects)
-
-    if nearest_match(defects, neighbors, sighting) is some(i) {
-      defects[i].grade = max(defects[i].grade, sighting.grade)
-      defects[i].sightings.push(sighting)
-    } else {
-      Sighting { position, code, grade, .. } = sighting
-      neighbors.get_or_insert((code, step_of(position)), []).push(defects.size)
-      defects.push(Defect { position, code, grade, sightings: [sighting] })
+  var defects = List<Defect>()
+  by_survey = sightings.group_by(sighting => sighting.survey)
+  surveys = by_survey.entry_list()
+  proof sum_by_groups(sightings, sighting => sighting.survey, by_survey, _ => 1)
+  for done, survey in surveys {
+    invariant has_none_twice(defects) and every defect in defects { is_well_merged(defect) }
+    invariant defects.sum(defect => defect.sightings.size)
+      == surveys[..done].sum(entry => entry.value.sum(_ => 1))
+    invariant every sighting: Sighting {
+      lists(defects, sighting) == any earlier in surveys[..done] { earlier.value.has(sighting) }
     }
+
+    // The grade settles ties, so that the order in which a crew lists its defects doesn't matter.
+    defects.sort_by(defect => (defect.code, defect.position.units, defect.grade))
+    in_order = survey.value.sorted_by(seen => (seen.code, seen.position.units, seen.grade))
+    add_survey(edit defects, in_order)
   }
 
   defects.sort_by(defect => defect.position.units)
   defects
+}
+
+spec fn lists(defects: [Defect], sighting: Sighting) -> Bool {
+  any defect in defects { defect.sightings.has(sighting) }
+}
+
+spec fn was_seen_by(defect: Defect, survey: Text) -> Bool {
+  any sighting in defect.sightings { sighting.survey == survey }
+}
+
+fn Sighting.mark(self) -> Mark { (@code, @position.units) }
+fn Defect.mark(self) -> Mark { (@code, @position.units) }
+
+// What one survey reports twice is two defects, however close they are.
+fn add_survey(edit defects: List<Defect>, sightings: [Sighting]) {
+  spec id = sightings.first()?.survey else ""
+  proved require pairing.is_in_order(sightings.map(sighting => sighting.mark()))
+  proved require pairing.is_in_order(defects.map(defect => defect.mark()))
+  proved require sightings.size > 0 and every sighting in sightings { sighting.survey == id }
+  proved require every defect in defects { is_well_merged(defect) and not was_seen_by(defect, id) }
+  proved require has_none_twice(defects)
+  claim every defect in defects { is_well_merged(defect) }
+  claim has_none_twice(defects)
+  claim every sighting: Sighting {
+    lists(defects, sighting) == (lists(old defects, sighting) or sightings.has(sighting))
+  }
+
+  claim defects.sum(defect => defect.sightings.size)
+    == (old defects).sum(defect => defect.sightings.size) + sightings.size
+
+  spec known = defects
+  partners =
+    pairing.pair(sightings.map(sighting => sighting.mark()), defects.map(defect => defect.mark()))
+
+  for at, sighting in sightings {
+    invariant defects.size >= known.size
+    invariant every k, was in known {
+      defects[k].code == was.code
+        and defects[k].position == was.position
+        and was.sightings.is_prefix_of(defects[k].sightings)
+    }
+
+    invariant every k in 0..known.size { was_seen_by(defects[k], id) == partners[..at].has(k) }
+    invariant every k in known.size..defects.size {
+      was_seen_by(defects[k], id) and any a in 0..at {
+        partners[a] is none
+          and sightings[a].code == defects[k].code
+          and sightings[a].position == defects[k].position
+      }
+    }
+
+    invariant every defect in defects { is_well_merged(defect) }
+    invariant every seen: Sighting {
+      lists(defects, seen) == (lists(known, seen) or sightings[..at].has(seen))
+    }
+
+    invariant defects.sum(defect => defect.sightings.size)
+      == known.sum(defect => defect.sightings.size) + at
+
+    if partners[at] is some(i) {
+      defects[i].grade = max(defects[i].grade, sighting.grade)
+      defects[i].sightings.push(sighting)
+    } else {
+      Sighting { position, code, grade, .. } = sighting
+      defects.push(Defect { position, code, grade, sightings: [sighting] })
+    }
+  }
 }

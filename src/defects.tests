@@ -1,3 +1,5 @@
+import ./footage { Feet }
+
 fn seen(survey: Str, position: Distance, code: Str = "CL", grade: Grade = 2) -> Sighting {
   Sighting { survey, position, code, grade, note: none }
 }

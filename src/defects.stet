@@ -130,7 +130,6 @@ fn add_survey(edit defects: List<Defect>, sightings: [Sighting]) {
     pairing.pair(sightings.map(sighting => sighting.mark()), defects.map(defect => defect.mark()))
 
   for at, sighting in sightings {
-    invariant defects.size >= known.size
     invariant every k, was in known {
       defects[k].code == was.code
         and defects[k].position == was.position
@@ -146,13 +145,9 @@ fn add_survey(edit defects: List<Defect>, sightings: [Sighting]) {
       }
     }
 
-    invariant every defect in defects { is_well_merged(defect) }
     invariant every seen: Sighting {
       lists(defects, seen) == (lists(known, seen) or sightings[..at].has(seen))
     }
-
-    invariant defects.sum(defect => defect.sightings.size)
-      == known.sum(defect => defect.sightings.size) + at
 
     if partners[at] is some(i) {
       defects[i].grade = max(defects[i].grade, sighting.grade)

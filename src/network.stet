@@ -138,7 +138,6 @@ pub fn Network.at_or_below(self, manholes: [Text]) -> Set<Text> {
       any from in manholes { @drains_to(from, to) }
     }
 
-    invariant visited <= reached.size
     invariant every id: Text {
       every i in 0..visited {
         if @pipes.row(id) is some(pipe) and pipe.upstream == reached.key_at(i) {

@@ -45,7 +45,6 @@ pub fn pair(seen: [Mark], known: [Mark]) -> List<Size?> {
   rows = score_rows(seen, known)
   var partners = List<Size?>.filled(seen.size, none), i = seen.size, j = known.size
   while i > 0 {
-    invariant 0 <= i <= seen.size and 0 <= j <= known.size
     invariant pairs_from(seen, known, partners, i, j)
     invariant every at in i..seen.size {
       if partners[at] is none { seen_cannot_gain(seen, known, i, j, seen[at]) }
@@ -63,7 +62,6 @@ pub fn pair(seen: [Mark], known: [Mark]) -> List<Size?> {
 
     spec from_i = i
     spec from_j = j
-    prove is_row(rows[i], seen, known, i) and is_row(rows[i - 1], seen, known, i - 1)
     proof if j <= rows[i].first { far_seen_mark_adds_nothing(seen, known, i - 1, j) }
     if j <= rows[i].first or rows[i].score(j) == rows[i - 1].score(j) {
       i -= 1
@@ -108,11 +106,7 @@ fn score_rows(seen: [Mark], known: [Mark]) -> List<Row> {
   claim result.size == seen.size + 1 and every i, row in result { is_row(row, seen, known, i) }
 
   var rows: List<Row> = [Row { first: 0, scores: [0] }]
-  for i in 0..seen.size {
-    invariant rows.size == i + 1 and every l, row in rows { is_row(row, seen, known, l) }
-
-    rows.push(next_row(seen, known, i, rows[i]))
-  }
+  for i in 0..seen.size { rows.push(next_row(seen, known, i, rows[i])) }
 
   rows
 }
@@ -129,11 +123,6 @@ fn next_row(seen: [Mark], known: [Mark], i: Size, last: Row) -> Row {
   prove every k in 0..first { is_well_before(known[k], seen[i]) }
   prove every k in end..known.size { is_well_before(seen[i], known[k]) }
   prove every k in first..known.size { not (known[k] < (code, tenths - tolerance)) }
-  prove every k in 0..end { known[k] <= (code, tenths + tolerance) }
-  prove every k in first..end { are_near(seen[i], known[k]) } by {
-    proof less_order(known[k].0.bytes, code.bytes, code.bytes)
-  }
-
   proof far_seen_mark_adds_nothing(seen, known, i, first)
   var scores: List<Int> = [last.score(first)]
   for j in first..end {

@@ -51,10 +51,7 @@ proof fn far_seen_mark_adds_nothing(seen: [Mark], known: [Mark], i: Int, j: Int)
   require every k in 0..j { not are_near(seen[i], known[k]) }
   claim best(seen, known, i + 1, j) == best(seen, known, i, j)
 
-  if j > 0 {
-    far_seen_mark_adds_nothing(seen, known, i, j - 1)
-    more_marks_score_no_less(seen, known, i, j - 1, i, j)
-  }
+  if j > 0 { far_seen_mark_adds_nothing(seen, known, i, j - 1) }
 }
 
 proof fn far_known_marks_add_nothing(seen: [Mark], known: [Mark], i: Int, end: Int, j: Int) {
@@ -69,7 +66,6 @@ proof fn far_known_marks_add_nothing(seen: [Mark], known: [Mark], i: Int, end: I
   if i > 0 and end < j {
     far_known_marks_add_nothing(seen, known, i - 1, end, j)
     far_known_marks_add_nothing(seen, known, i, end, j - 1)
-    more_marks_score_no_less(seen, known, i - 1, end, i, end)
   }
 }
 
@@ -128,9 +124,9 @@ proof fn seen_still_cannot_gain(
     }
   } by {
     more_marks_score_no_less(seen, known, i, k + 1, i, to_j)
-    more_marks_score_no_less(seen, known, to_i, k, i, k)
+
+    // Two pairs that cross are still near once they swap.
     if to_i < i and to_j < j and are_near(seen[at], known[k]) {
-      prove seen[to_i] <= seen[at] and known[k] <= known[to_j]
       prove are_near(seen[at], known[to_j]) and are_near(seen[to_i], known[k])
     }
   }
@@ -156,11 +152,6 @@ proof fn known_still_cannot_gain(
     }
   } by {
     more_marks_score_no_less(seen, known, l + 1, j, to_i, j)
-    more_marks_score_no_less(seen, known, l, to_j, l, j)
-    if to_i < i and to_j < j and are_near(seen[l], known[at]) {
-      prove seen[l] <= seen[to_i] and known[to_j] <= known[at]
-      prove are_near(seen[to_i], known[at]) and are_near(seen[l], known[to_j])
-    }
   }
 }
 

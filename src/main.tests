@@ -4,7 +4,7 @@ import server/access_test { Customer }
 import server/request_search
 import server/scenarios { Reply, TestClient }
 import ./scenes {
-  all_cleaned, claimed, clean, film, log_in, new_crew, offered, pipes_in, plan, post_claim,
+  all_cleaned, claimed, clean, column, film, log_in, new_crew, offered, pipes_in, plan, post_claim,
   post_cleaning, post_targets, put_waiver, supervisor, Team, with_server,
 }
 
@@ -110,15 +110,26 @@ fn set_up_crews(name: Str) -> Customer {
   _ = jetter.post("/pipes/{top}/washes", "")
   _ = (claimed(jetter, low), claimed(camera, top))
 
-  spare = log_in("{name}jet")
+  // Two who have left, and still have their tokens.
+  (logged_out, removed) = (log_in("{name}jet"), new_crew(boss, "{name}old", "cleaning"))
+  expect logged_out.post("/logout", "").status() == 204
+  crews = boss.get("/crews")
+  row = column(crews, "items", "name").find("{name}old") else panic("every crew is listed")
+  expect boss.delete("/crews/{crews.text_at("items.{row}.id")}").status() == 204
+
   Customer {
     people: [jetter, camera],
     staff: [boss],
-    refused: [(jetter, supervisor_routes), (camera, supervisor_routes)],
-    leavers: [(spare, spare.new_request("POST", "/logout", ""))],
+    refused: [
+      (jetter, supervisor_routes),
+      (camera, supervisor_routes),
+      (logged_out, signed_in_routes),
+      (removed, signed_in_routes),
+    ],
   }
 }
 
+const signed_in_routes = "/* except /login /healthz"
 const supervisor_routes = "POST PUT DELETE /* except /login /logout /password /claims/* /pipes/:id/washes /targets/:id/cleaning /targets/:id/surveys"
 
 test "only those who are signed in get anything, and crews can't do a supervisor's work" {

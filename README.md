@@ -150,10 +150,12 @@ Only tested:
 - Against a plain model of two seasons, on one fixed map and on generated ones: the replies that
   list offers, targets, repeats, defects and unseen footage, and the totals; that loading a pipe
   takes effect, and is refused as a loop only if it makes one; the order of the camera offers; which
-  side of a split a stretch takes; that a stretch is reported from the top; a held job's status;
-  `waits_for`; and what releasing a claim, removing a crew, waiving, striking a survey, clearing
-  obstructions, correcting a pipe and starting a season each do.
+  side of a split a stretch takes; that a holder's report gets through, and that a cleaning is
+  saved; that a stretch is reported from the top; a held job's status; `waits_for`; and what
+  releasing a claim, removing a crew, waiving, striking a survey, clearing obstructions, correcting
+  a pipe and starting a season each do.
 - By examples and generated input: that a survey is paired with as many known defects as it can be,
   and then with the nearest; who may call each route; races; and crashes.
+- That the walks of the map stay quick where 30,000 pipes meet.
 - On the built program: the largest map, as one trunk. There, each request took under a second, and
   the server used under 200 MB.

@@ -67,6 +67,7 @@ Everyone who is logged in may use the reads, except `GET /crews`. A `?` marks an
 | Supervisor | `POST /seasons` | `{name, cleaning_valid_days?}` starts a season, and ends the last |
 | Supervisor | `POST /targets`, `DELETE /targets/:pipe` | `{pipes: [id]}` are to be cleaned and filmed this season |
 | Supervisor | `PUT`, `DELETE /targets/:pipe/waiver` | `{reason}` drops a target's remaining work, and `DELETE` restores it |
+| Supervisor | `DELETE /targets/:pipe/cleaning` | Strikes a cleaning that was reported wrongly. It's refused as `not_cleaned` if there's none, or else as `held` if a cleaning crew has the pipe |
 | Supervisor | `DELETE /targets/:pipe/obstructions` | Says that they're gone, so that a camera is sent again |
 | Supervisor | `DELETE /targets/:pipe/surveys/:id` | Strikes a survey that was reported wrongly |
 | Crew | `POST /claims` | `{start, max_pipes?}` claims an offered pipe, and those after it |
@@ -81,6 +82,9 @@ Everyone who is logged in may use the reads, except `GET /crews`. A `?` marks an
 | Read | `GET /targets/:pipe` | One pipe's surveys and defects, and the targets that it waits for |
 | Read | `GET /reports/defects`, `/reports/unseen`, `/reports/repeats`, `/reports/summary` | The season's results |
 
+- **Crews: report each pipe as you finish it.** Reports count in the order in which they arrive. A
+  cleaning that's reported late, after a wash above it, counts as valid, and sends a camera into a
+  dirty pipe.
 - Crews give distances in feet, to a tenth, from the manhole where the camera went in. A
   `position_ft`, and the ends of what's `unseen`, are feet from the upstream manhole.
 - A list takes `limit`, and `from`, which is the `next` of the page before. The targets and the

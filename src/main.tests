@@ -39,6 +39,25 @@ test "when a wash races a survey below it, the survey is either kept whole or re
   })
 }
 
+test "when a strike races a survey, the survey is either kept whole or refused" {
+  with_server(() => {
+    Team { boss, camera, .. } = all_cleaned("BC")
+    _ = claimed(camera, "BC")
+    statuses = simulate(only: [], () => tasks.map_index(2, i => {
+      if i == 0 {
+        camera.post("/targets/BC/surveys", survey).status()
+      } else {
+        boss.delete("/targets/BC/cleaning").status()
+      }
+    }))
+
+    record = boss.get("/targets/BC")
+    outcome = (statuses[0], record.json_at("unseen_ft"), record.int_at("defects.size"))
+    expect outcome == (201, "200.0", 1) or outcome == (409, "300.0", 0)
+    expect statuses[1] == 204 and record.text_at("stage") == "to_clean"
+  })
+}
+
 // Reports a cleaning or a survey, under a key that makes it safe to send again.
 fn report(team: Team, i: Int) -> Reply {
   if i == 0 {
@@ -98,6 +117,8 @@ fn set_up_crews(name: Str) -> Customer {
   _ = put_waiver(boss, low)
   _ = boss.delete("/targets/{low}/waiver")
   _ = jetter.delete("/claims/{post_claim(jetter, top, 2).text_at("id")}")
+  clean(jetter, top)
+  _ = boss.delete("/targets/{top}/cleaning")
   clean(jetter, "{top} {low}")
 
   blocked = `{"from":"$2","reached_ft":2,"obstruction":"roots","defects":[{"distance_ft":1,"code":"CL","grade":1}]}`.replace(
@@ -123,6 +144,8 @@ fn set_up_crews(name: Str) -> Customer {
     refused: [
       (jetter, supervisor_routes),
       (camera, supervisor_routes),
+      (jetter, "DELETE /targets/:id/cleaning"),
+      (camera, "DELETE /targets/:id/cleaning"),
       (logged_out, signed_in_routes),
       (removed, signed_in_routes),
     ],

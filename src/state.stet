@@ -256,6 +256,19 @@ fn guard_work(before: State, after: State, edit tx: Tx) {
     tx.keeps_rule("a cleaning comes from the cleaning crew that held the pipe", cleaned_by_holder)
   proved require kept_cleaner
 
+  struck_by_supervisor = targets.all_changes(before.targets, (_, was, now) => {
+    earlier = was else return true
+    target = now else return true
+    if earlier.cleaning is :not_done or target.cleaning is not :not_done { return true }
+    by_supervisor and target == Target { ..earlier, cleaning: :not_done }
+  })
+
+  kept_cleanings = tx.keeps_rule(
+    "only a supervisor strikes a cleaning, and the target keeps all else",
+    struck_by_supervisor,
+  )
+  proved require kept_cleanings
+
   filmed_by_holder = targets.all_changes(before.targets, (_, was, now) => {
     (now?.surveys.size else 0) <= (was?.surveys.size else 0)
       or (was is some(target)
@@ -310,17 +323,16 @@ fn guard_flow(before: State, after: State, edit tx: Tx) {
 
   work_is_kept = targets.all_changes(before.targets, (_, was, now) => {
     earlier = was else return true
-    if earlier.hold is none and earlier.cleaning is :not_done { return true }
+    if earlier.hold is none and earlier.cleaning is :not_done and earlier.surveys.is_empty() {
+      return true
+    }
+
     now is some(target)
       and target.pipe.upstream == earlier.pipe.upstream
       and target.pipe.downstream == earlier.pipe.downstream
-      and (earlier.cleaning is :not_done or target.cleaning is not :not_done)
   })
 
-  kept_work = tx.keeps_rule(
-    "a claimed or cleaned target stays where it is, and keeps its cleaning",
-    work_is_kept,
-  )
+  kept_work = tx.keeps_rule("a claimed, cleaned or filmed target stays where it is", work_is_kept)
   proved require kept_work
 
   // To check these would take a second walk of the map, so they're only proved.

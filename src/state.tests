@@ -219,18 +219,35 @@ fn turn_around(edit state: State) {
   edit_target(edit state, target => { target.pipe = pipe })
 }
 
-test "a claimed or cleaned target stays where it is, and keeps its cleaning" {
-  rule = "a claimed or cleaned target stays where it is, and keeps its cleaning"
+test "a claimed, cleaned or filmed target stays where it is" {
+  rule = "a claimed, cleaned or filmed target stays where it is"
   var begun = with_one_target()
   expect is_allowed(begun, supervisor, state => turn_around(edit state))
   expect is_allowed(begun, supervisor, state => state.targets.remove((1, "P0")))
 
-  if each(true, false) { set_hold(edit begun, "washers") } else { mark_clean(edit begun) }
+  match each(0..3) {
+    0 => set_hold(edit begun, "washers")
+    1 => mark_clean(edit begun)
+    else => add_survey(edit begun)
+  }
+
   expect breaks(rule, begun, supervisor, state => turn_around(edit state))
   expect breaks(rule, begun, supervisor, state => state.targets.remove((1, "P0")))
+}
 
-  mark_clean(edit begun)
-  expect breaks(rule, begun, supervisor, state => {
-    edit_target(edit state, target => { target.cleaning = :not_done })
+fn strike_cleaning(edit state: State) {
+  edit_target(edit state, target => { target.cleaning = :not_done })
+}
+
+test "only a supervisor strikes a cleaning, and the target keeps all else" {
+  rule = "only a supervisor strikes a cleaning, and the target keeps all else"
+  var filmed = with_one_target()
+  mark_clean(edit filmed)
+  add_survey(edit filmed)
+  expect is_allowed(filmed, supervisor, state => strike_cleaning(edit state))
+  expect breaks(rule, filmed, washers, state => strike_cleaning(edit state))
+  expect breaks(rule, filmed, supervisor, state => {
+    strike_cleaning(edit state)
+    edit_target(edit state, target => target.surveys.clear())
   })
 }

@@ -117,8 +117,11 @@ pub fn Target.is_open_to(self, trade: Trade, as_of: AsOf) -> Bool {
   @needs(trade, as_of) and not @is_held(as_of)
 }
 
-// Whether a crew has begun on it, so that it can't be moved or dropped.
-pub fn Target.is_begun(self) -> Bool { @hold is not none or @cleaning is not :not_done }
+// Whether a crew has begun on it, so that it can't be moved or dropped. Its surveys count by
+// themselves, since they outlast a cleaning that's struck.
+pub fn Target.is_begun(self) -> Bool {
+  @hold is not none or @cleaning is not :not_done or not @surveys.is_empty()
+}
 
 // Returns its last cleaning, unless that has been spoiled.
 pub fn Target.cleaned(self) -> Cleaned? {

@@ -3,7 +3,7 @@ import error
 import json { Json }
 import server/http { Request, Response, SignedIn }
 import server/verbs { Verbs }
-import ./access
+import ./access { Supervisor }
 import ./api
 import ./dispatch
 import ./season { AsOf }
@@ -15,6 +15,8 @@ pub fn add_routes(edit router: http.Router<Text>) {
     group.write("POST /targets/:id/cleaning", report_cleaning)
     group.write("POST /pipes/:id/washes", report_other_wash)
   })
+
+  router.write("DELETE /targets/:id/cleaning", strike_cleaning)
 }
 
 // Whether the pipe has a cleaning this season that a wash of `washed` would spoil.
@@ -113,4 +115,27 @@ fn report_other_wash(caller: SignedIn<Text>, request: Request, id: Str) -> Respo
     as_of = state.as_of(tx.now)
     http.json_of(200, WashResult { spoiled: spoil_below(edit state, as_of, id) })
   })
+}
+
+// For a cleaning that was reported wrongly.
+fn strike_cleaning(caller: Supervisor, request: Request, id: Str) -> Response {
+  database.write(request, caller, (state, tx) => {
+    remove_cleaning(edit state, state.current(tx.now), id)
+    http.empty(204)
+  })
+}
+
+// What the cleaning spoiled stays spoiled, since the debris may really have moved.
+fn remove_cleaning(edit state: State, as_of: AsOf, id: Str) {
+  var target = state.target(as_of, id)
+  if target.cleaning is :not_done {
+    fail error.conflict("this pipe has no cleaning to strike", code: "not_cleaned")
+  }
+
+  if target.hold is some(hold) and hold.trade is :cleaning {
+    fail error.conflict("a cleaning crew holds this pipe, so release its claim first", code: "held")
+  }
+
+  target.cleaning = :not_done
+  state.targets.put((as_of.season, id), target)
 }

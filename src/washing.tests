@@ -1,7 +1,7 @@
-import server/scenarios
+import server/scenarios { Reply, TestClient, day, kill, start, wait }
 import ./scenes {
-  claimed, clean, column, is_refused, new_crew, offered, pipes_in, plan, post_cleaning,
-  post_targets, put_waiver, with_server,
+  all_cleaned, claimed, clean, column, film, is_refused, new_crew, offered, pipes_in, plan,
+  post_claim, post_cleaning, post_pipes, post_targets, put_waiver, supervisor, Team, with_server,
 }
 
 with scenarios
@@ -77,5 +77,152 @@ test "a job that's overtaken by a new target above it waits, but its wash is sti
     _ = post_targets(boss, "AB")
     expect crew.get("/claims").text_at("items.0.status") == "waiting"
     expect post_cleaning(crew, "BC").json_at("spoiled") == `["CD"]`
+  })
+}
+
+fn strike(client: TestClient, pipe: Str) -> Reply { client.delete("/targets/{pipe}/cleaning") }
+
+// AB, BC and CD are 300, 250 and 200 ft long, and the targets have been cleaned from the top.
+fn cleaned_trunk(targets: Str = "AB BC CD") -> Team {
+  team = all_cleaned(targets)
+  for (pipe, length_ft) in [("AB", 300), ("BC", 250), ("CD", 200)] {
+    expect post_pipes(team.boss, pipe, length_ft).status() == 200
+  }
+
+  team
+}
+
+const cd_turned_around = `{"pipes":[{"id":"CD","upstream":"D","downstream":"C","length_ft":200}]}`
+
+test "a struck cleaning is to be done afresh, and those below it stand until then" {
+  with_server(() => {
+    Team { boss, jetter, camera } = cleaned_trunk()
+    expect strike(boss, "AB").status() == 204
+    if each(false, true) {
+      kill()
+      start([])
+    }
+
+    record = boss.get("/targets/AB")
+    expect record.text_at("stage") == "to_clean" and not record.contains("cleaned_at")
+    expect offered(jetter, "cleaning") == "AB" and offered(camera, "camera") == "BC CD"
+    expect pipes_in(boss.get("/reports/repeats")) == ""
+    expect claimed(jetter, "AB") == "AB"
+    expect post_cleaning(jetter, "AB").json_at("spoiled") == `["BC","CD"]`
+  })
+}
+
+test "striking a cleaning withdraws the camera's job, which keeps the pipe until it's released" {
+  with_server(() => {
+    Team { boss, jetter, camera } = cleaned_trunk()
+    claim_id = post_claim(camera, "BC").text_at("id")
+    expect strike(boss, "BC").status() == 204
+    expect column(camera.get("/claims"), "items", "status") == ["withdrawn"]
+    survey = `{"from":"B","reached_ft":250}`
+    expect is_refused(camera.post("/targets/BC/surveys", survey), "withdrawn")
+    expect offered(jetter, "cleaning") == "BC"
+
+    expect is_refused(boss.delete("/targets/BC"), "begun")
+    expect camera.delete("/claims/{claim_id}").status() == 204
+    expect boss.delete("/targets/BC").status() == 204
+  })
+}
+
+test "what a struck cleaning spoiled stays spoiled, and a struck repeat is no longer one" {
+  with_server(() => {
+    Team { boss, jetter, .. } = cleaned_trunk("BC CD")
+    _ = post_targets(boss, "AB")
+    clean(jetter, "AB")
+    expect strike(boss, "AB").status() == 204
+    repeats = boss.get("/reports/repeats")
+    expect pipes_in(repeats) == "BC CD" and column(repeats, "items", "spoiled_by") == ["AB", "AB"]
+    expect offered(jetter, "cleaning") == "AB"
+
+    expect strike(boss, "CD").status() == 204
+    expect pipes_in(boss.get("/reports/repeats")) == "BC"
+    record = boss.get("/targets/CD")
+    expect record.text_at("stage") == "to_clean" and record.json_at("waits_for") == `["BC","AB"]`
+  })
+}
+
+test "a pipe that was mapped backward can be turned once its cleaning is struck" {
+  with_server(() => {
+    Team { boss, jetter, .. } = cleaned_trunk()
+    expect is_refused(boss.post("/pipes", cd_turned_around), "begun")
+    expect strike(boss, "CD").status() == 204
+    expect boss.post("/pipes", cd_turned_around).status() == 200
+    offers = jetter.get("/jobs/cleaning")
+    expect pipes_in(offers, "jobs") == "CD" and offers.text_at("jobs.0.upstream") == "D"
+  })
+}
+
+test "a filmed pipe whose cleaning is struck keeps its findings, its manholes and its reversal" {
+  with_server(() => {
+    Team { boss, jetter, camera } = cleaned_trunk()
+    survey = `{"from":"C","reached_ft":120,"obstruction":"roots","defects":[{"distance_ft":118,"code":"CL","grade":2}]}`
+    expect film(camera, "CD", survey).status() == 201
+    expect strike(boss, "CD").status() == 204
+    expect boss.get("/reports/defects").json_at("items.0.defects.0.position_ft") == "118.0"
+    expect boss.get("/targets/CD").json_at("unseen") == `{"from_ft":120.0,"to_ft":200.0}`
+    expect offered(camera, "camera") == "AB BC"
+    expect is_refused(boss.post("/pipes", cd_turned_around), "begun")
+    expect is_refused(boss.delete("/targets/CD"), "begun")
+
+    clean(jetter, "CD")
+    offers = camera.get("/jobs/camera")
+    expect pipes_in(offers, "jobs") == "AB BC CD"
+    expect offers.json_at("jobs.2.filming") == `{"from":"D","is_reversal":true,"reach_ft":80.0}`
+  })
+}
+
+test "a strike needs a supervisor, a target, a cleaning, and no cleaning crew on the pipe" {
+  with_server(() => {
+    Team { boss, jetter, camera } = cleaned_trunk()
+    expect strike(jetter, "AB").status() == 403 and strike(camera, "AB").status() == 403
+    expect strike(boss, "ZZ").status() == 404
+    expect boss.post("/pipes/AB/washes", "").json_at("spoiled") == `["BC","CD"]`
+    expect claimed(jetter, "BC") == "BC"
+    held = strike(boss, "BC")
+    expect held.status() == 409 and is_refused(held, "held")
+    expect strike(boss, "CD").status() == 204
+    again = strike(boss, "CD")
+    expect again.status() == 409 and is_refused(again, "not_cleaned")
+  })
+}
+
+test "the rest of a stretch waits for a pipe of its own whose cleaning is struck" {
+  with_server(() => {
+    boss = plan("AB BC", targets: "AB BC")
+    crew = new_crew(boss, "jet1", "cleaning")
+    _ = claimed(crew, "AB", 2)
+    _ = post_cleaning(crew, "AB")
+    expect is_refused(strike(boss, "BC"), "not_cleaned")
+    expect strike(boss, "AB").status() == 204
+    expect column(crew.get("/claims"), "items", "status") == ["waiting"]
+    clean(crew, "AB")
+    expect column(crew.get("/claims"), "items", "status") == ["ready"]
+  })
+}
+
+test "a stale cleaning can be struck, and so can a waived pipe's, which stays waived" {
+  with_server(() => {
+    boss = all_cleaned("AB CD", `{"name":"Spring","cleaning_valid_days":1}`).boss
+    _ = put_waiver(boss, "CD")
+    wait(day)
+    expect pipes_in(boss.get("/reports/repeats")) == "AB"
+    expect strike(boss, "AB").status() == 204 and strike(boss, "CD").status() == 204
+    expect column(boss.get("/targets"), "items", "stage") == ["to_clean", "waived"]
+    _ = boss.delete("/targets/CD/waiver")
+    expect offered(boss, "cleaning") == "AB CD" and pipes_in(boss.get("/reports/repeats")) == ""
+  })
+}
+
+test "only a target of the season under way can have its cleaning struck" {
+  with_server(() => {
+    expect strike(supervisor(), "AB").status() == 404
+    boss = all_cleaned("AB").boss
+    _ = boss.post("/seasons", `{"name":"Fall"}`)
+    expect strike(boss, "AB").status() == 404
+    expect boss.get("/targets/AB?season=1").text_at("cleaned_by") == "jet1"
   })
 }

@@ -30,6 +30,7 @@ type Action =
   | work(CrewNumber, Trip)
   | let_a_day_pass
   | crash
+  | strike_cleaning(PipeNumber, AfterStrike)
   | amend(Amendment)
   | give_up(Withdrawal)
   | report_out_of_turn(CrewNumber, PipeNumber)
@@ -41,6 +42,9 @@ type Amendment =
   | correct_length(PipeNumber, PipeFeet)
   | lay_pipe(PipeNumber, ManholeNumber, ManholeNumber)
   | remove_target_and_pipe(PipeNumber, Bool)
+
+// What the supervisor tries next with the pipe.
+type AfterStrike = leave_it | strike_again | turn_around | remove_target
 
 type Releaser = own_crew | other_crew | boss
 type Withdrawal = release(PipeNumber, Releaser) | replace_crew(CrewNumber)
@@ -99,7 +103,9 @@ fn ModelPipe.way_in(self) -> Text {
   if @is_blocked_from(@upstream) { @downstream } else { @upstream }
 }
 
-fn ModelPipe.is_begun(self) -> Bool { @holder is not none or @cleaned is not none }
+fn ModelPipe.is_begun(self) -> Bool {
+  @holder is not none or @cleaned is not none or @surveys.size > 0
+}
 
 fn Model.flows(self, from: Str, to: Str) -> Bool {
   from == to
@@ -337,6 +343,34 @@ fn Model.amend(edit self, boss: TestClient, amendment: Amendment) {
         == if not pipe.is_on_map { 404 } else if pipe.is_target { 409 } else { 204 }
       pipe.is_on_map = pipe.is_target
     }
+  }
+}
+
+fn Model.strike_cleaning(edit self, boss: TestClient, number: Int) {
+  edit pipe = @pipes[number]
+  reply = boss.delete("/targets/{pipe.id}/cleaning")
+  if not pipe.is_target {
+    expect reply.status() == 404
+  } else if pipe.cleaned is none {
+    expect is_refused(reply, "not_cleaned")
+  } else if pipe.holder is some(0 | 1) {
+    expect is_refused(reply, "held")
+  } else {
+    expect reply.status() == 204
+    pipe.cleaned = none
+  }
+}
+
+fn Model.strike_and_follow_up(edit self, boss: TestClient, count: Int, next: AfterStrike) {
+  number = @pick(count, pipe => pipe.is_begun()) else count
+  @strike_cleaning(boss, number)
+  pipe = copy @pipes[number]
+  match next {
+    :leave_it => {}
+    :strike_again => @strike_cleaning(boss, number)
+    :turn_around =>
+      @load(boss, ModelPipe { ..pipe, upstream: pipe.downstream, downstream: pipe.upstream })
+    :remove_target => @amend(boss, :remove_target_and_pipe(number, false))
   }
 }
 
@@ -589,6 +623,7 @@ fn Model.act(edit self, edit team: Team, action: Action) {
       kill()
       start([])
     }
+    :strike_cleaning(count, next) => @strike_and_follow_up(team.boss, count, next)
     :amend(amendment) => @amend(team.boss, amendment)
     :give_up(:release(count, releaser)) => @release(team, count, releaser)
     :give_up(:replace_crew(crew)) => @replace_crew(edit team, crew)

@@ -55,12 +55,14 @@ api $boss /reports/unseen
 ```
 
 ## Routes
-Everyone who is logged in may use the reads, except `GET /crews`. A `?` marks an optional field.
+Everyone who is logged in may use the reads, except `GET /crews` and `GET /supervisors`. A `?` marks
+an optional field.
 
 | Who | Route | What it does |
 |-|-|-|
 | Anyone | `POST /login` | `{name, password}` gives a `token`, which lasts 30 days |
 | Logged in | `POST /logout`, `POST /password` | The second takes `{password, new_password}` |
+| Supervisor | `GET /supervisors` | Lists each `{id, name}` |
 | Supervisor | `POST /crews`, `GET /crews`, `DELETE /crews/:id` | `{name, password, trade}`, where the trade is `cleaning` or `camera` |
 | Supervisor | `POST /manholes`, `DELETE /manholes/:id` | Adds or replaces `{manholes: [{id, location?}]}` |
 | Supervisor | `POST /pipes`, `DELETE /pipes/:id` | Adds or corrects `{pipes: [{id, upstream, downstream, length_ft}]}` |

@@ -14,6 +14,7 @@ import ./state { database }
 
 pub fn add_routes(edit router: http.Router<Text>) {
   router.write("POST /logout", log_out)
+  router.read("GET /supervisors", list_supervisors)
   router.read("GET /crews", list_crews)
   router.with(api.far_reaching, group => group.write("DELETE /crews/:id", remove_crew))
 
@@ -77,4 +78,29 @@ fn remove_crew(caller: Supervisor, request: Request, id: Str) -> Response {
     members.remove_account(edit tx, id, members.as_staff(caller), database)
     http.empty(204)
   })
+}
+
+data SupervisorView is Json { id: Text, name: Text }
+
+fn list_supervisors(_: Supervisor, request: Request, paging: Paging) -> Listing<SupervisorView> {
+  accounts = database.members()
+  request.compute(() => supervisor_page(accounts, paging))
+}
+
+// The crews' accounts are in the same list. Taking one account at a time lets a page be full, and
+// have a `next` only if another supervisor follows.
+fn supervisor_page(accounts: members.Members, paging: Paging) -> Listing<SupervisorView> {
+  var items = List<SupervisorView>()
+  var next: Text? = paging.from
+  while next is some(cursor) {
+    step = accounts.list(cursor, limit: 1)
+    if step.items.first() is some(member) and access.is_supervisor(member.role) {
+      if items.size == paging.limit { break }
+      items.push(SupervisorView { id: member.id, name: member.name })
+    }
+
+    next = step.next
+  }
+
+  Listing { items, next }
 }

@@ -1,5 +1,5 @@
 import server/scenarios { anonymous, as_user }
-import ./scenes { column, is_refused, new_crew, supervisor, with_server }
+import ./scenes { column, is_refused, new_crew, new_supervisor, supervisor, with_server }
 
 with scenarios
 
@@ -26,5 +26,25 @@ test "a new password ends the old sessions" {
     expect boss.get("/crews").status() == 401
     expect anonymous().post("/login", `{"name":"boss","password":"a better phrase"}`).status()
       == 200
+  })
+}
+
+test "the supervisors are listed in full pages, without the crews, and not to a crew" {
+  with_server(() => {
+    crew = new_crew(supervisor(), "jet1", "cleaning")
+    chief = new_supervisor("chief")
+    _ = new_crew(chief, "jet2", "cleaning")
+    expect column(chief.get("/supervisors"), "items", "name") == ["boss", "chief"]
+    expect not chief.get("/supervisors?limit=2").body.contains(`"next"`)
+    expect crew.get("/supervisors").status() == 403
+
+    _ = new_supervisor("deputy")
+    first = chief.get("/supervisors?limit=2")
+    expect column(first, "items", "name") == ["boss", "chief"]
+    second = chief.get("/supervisors?limit=2&from={first.text_at("next")}")
+    expect column(second, "items", "name") == ["deputy"] and not second.body.contains(`"next"`)
+
+    // As in the other lists, what isn't a cursor gets the first page.
+    expect chief.get("/supervisors?limit=2&from=zzz").body == first.body
   })
 }

@@ -146,6 +146,8 @@ fn set_up_crews(name: Str) -> Customer {
       (camera, supervisor_routes),
       (jetter, "DELETE /targets/:id/cleaning"),
       (camera, "DELETE /targets/:id/cleaning"),
+      (jetter, "GET /supervisors"),
+      (camera, "GET /supervisors"),
       (logged_out, signed_in_routes),
       (removed, signed_in_routes),
     ],

@@ -15,6 +15,15 @@ pub fn log_in(name: Str) -> TestClient {
 
 pub fn supervisor() -> TestClient { log_in("boss") }
 
+pub fn restart_with_supervisor(name: Str) {
+  scenarios.start(["SUPERVISOR_NAME={name}", "SUPERVISOR_PASSWORD={name} password"])
+}
+
+pub fn new_supervisor(name: Str) -> TestClient {
+  restart_with_supervisor(name)
+  log_in(name)
+}
+
 pub fn add_crew(boss: TestClient, name: Str, trade: Str) -> Reply {
   body = json.object().put("name", name).put("password", "{name} password").put("trade", trade)
   boss.post("/crews", body.finish())

@@ -12,7 +12,8 @@ silent.
     SUPERVISOR_NAME=boss SUPERVISOR_PASSWORD='a long password' tmp/main
 
 It listens on `HOST` and `PORT` (127.0.0.1:8080), and keeps its data in the folder `DATA` (data/).
-The supervisor's account is made the first time that its name is given. In another shell:
+A supervisor's account is made the first time that its name is given, and never again. To replace
+one, restart with a new name, and have the new supervisor remove the old. In another shell:
 
 ```sh
 api() { curl -s "127.0.0.1:8080$2" -H "Authorization: Bearer $1" ${3:+--json "$3"}; echo; }
@@ -62,7 +63,7 @@ an optional field.
 |-|-|-|
 | Anyone | `POST /login` | `{name, password}` gives a `token`, which lasts 30 days |
 | Logged in | `POST /logout`, `POST /password` | The second takes `{password, new_password}` |
-| Supervisor | `GET /supervisors` | Lists each `{id, name}` |
+| Supervisor | `GET /supervisors`, `DELETE /supervisors/:id` | Lists each `{id, name}`, and removes one. Removing yourself is refused as `own_account` |
 | Supervisor | `POST /crews`, `GET /crews`, `DELETE /crews/:id` | `{name, password, trade}`, where the trade is `cleaning` or `camera` |
 | Supervisor | `POST /manholes`, `DELETE /manholes/:id` | Adds or replaces `{manholes: [{id, location?}]}` |
 | Supervisor | `POST /pipes`, `DELETE /pipes/:id` | Adds or corrects `{pipes: [{id, upstream, downstream, length_ft}]}` |

@@ -8,3 +8,5 @@ limits src/main.stet
   may edit ($DATA or data) including $MORE_DATA
   // The store's rules are proved for every change, so none may opt out.
   nobody may use saved_state.Tx.skip_proof
+  // This lets a change edit any account. It's for one supervisor to remove another.
+  only src/accounts may use members.allowed_by_app

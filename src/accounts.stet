@@ -1,4 +1,4 @@
-// Accounts. Nobody signs up: the supervisor's account comes from the server's settings, and the
+// Accounts. Nobody signs up: a supervisor's account comes from the server's settings, and a
 // supervisor makes one for each crew.
 import error
 import json { Json }
@@ -15,6 +15,7 @@ import ./state { database }
 pub fn add_routes(edit router: http.Router<Text>) {
   router.write("POST /logout", log_out)
   router.read("GET /supervisors", list_supervisors)
+  router.write("DELETE /supervisors/:id", remove_supervisor)
   router.read("GET /crews", list_crews)
   router.with(api.far_reaching, group => group.write("DELETE /crews/:id", remove_crew))
 
@@ -103,4 +104,24 @@ fn supervisor_page(accounts: members.Members, paging: Paging) -> Listing<Supervi
   }
 
   Listing { items, next }
+}
+
+fn has_supervisor(accounts: members.Members, id: Str) -> Bool {
+  accounts.get(id) is some(member) and access.is_supervisor(member.role)
+}
+
+// The caller is always left. If two remove each other at once, the store refuses the second write,
+// since its caller has gone.
+fn remove_supervisor(caller: Supervisor, request: Request, id: Str) -> Response {
+  database.write(request, caller, (_, tx) => {
+    if not has_supervisor(tx.members, id) { fail error.not_found("that isn't a supervisor's id") }
+    if id == tx.user_id {
+      fail error.conflict("only another supervisor can remove you", code: "own_account")
+    }
+
+    // `as_staff` doesn't cover a member who has the caller's own role.
+    members.remove_account(edit tx, id, members.allowed_by_app(), database)
+    tx.guard_rule("a removal leaves a supervisor", has_supervisor(tx.members, tx.user_id))
+    http.empty(204)
+  })
 }

@@ -1,5 +1,9 @@
-import server/scenarios { anonymous, as_user }
-import ./scenes { column, is_refused, new_crew, new_supervisor, supervisor, with_server }
+import tasks
+import server/scenarios { TestClient, anonymous, as_user, kill }
+import ./scenes {
+  account_id, all_cleaned, column, is_refused, new_crew, new_supervisor, restart_with_supervisor,
+  supervisor, Team, with_server,
+}
 
 with scenarios
 
@@ -46,5 +50,83 @@ test "the supervisors are listed in full pages, without the crews, and not to a 
 
     // As in the other lists, what isn't a cursor gets the first page.
     expect chief.get("/supervisors?limit=2&from=zzz").body == first.body
+  })
+}
+
+fn supervisor_names(client: TestClient) -> List<Text> {
+  column(client.get("/supervisors"), "items", "name")
+}
+
+fn supervisor_path(client: TestClient, name: Str) -> Text {
+  "/supervisors/{account_id(client, "/supervisors", name)}"
+}
+
+test "a removal has to come from one supervisor, and name another" {
+  with_server(() => {
+    crew = new_crew(supervisor(), "jet1", "cleaning")
+    chief = new_supervisor("chief")
+    own = chief.delete(supervisor_path(chief, "chief"))
+    expect own.status() == 409 and is_refused(own, "own_account")
+    expect chief.delete("/supervisors/{account_id(chief, "/crews", "jet1")}").status() == 404
+    expect chief.delete("/supervisors/nobody").status() == 404
+    expect crew.delete(supervisor_path(chief, "boss")).status() == 403
+    expect crew.get("/pipes").status() == 200 and supervisor_names(chief) == ["boss", "chief"]
+  })
+}
+
+test "a removed supervisor is shut out for good, and what they did stands" {
+  with_server(() => {
+    Team { boss, jetter, .. } = all_cleaned("AB BC CD")
+    targets = boss.get("/targets").body
+    (second_session, chief) = (supervisor(), new_supervisor("chief"))
+    path = supervisor_path(chief, "boss")
+    expect chief.delete(path).status() == 204
+    if each<Str?>(none, "boss", "BOSS") is some(name) {
+      kill()
+      restart_with_supervisor(name)
+    }
+
+    expect boss.get("/targets").status() == 401 and second_session.get("/crews").status() == 401
+    expect anonymous().post("/login", `{"name":"boss","password":"boss password"}`).status() == 401
+    expect supervisor_names(chief) == ["chief"] and chief.delete(path).status() == 404
+    expect jetter.get("/targets").body == targets
+  })
+}
+
+test "a page of supervisors follows on from one that has since been removed" {
+  with_server(() => {
+    _ = new_supervisor("chief")
+    _ = new_supervisor("deputy")
+    boss = supervisor()
+    next = boss.get("/supervisors?limit=2").text_at("next")
+    expect boss.delete(supervisor_path(boss, "chief")).status() == 204
+    expect column(boss.get("/supervisors?from={next}"), "items", "name") == ["deputy"]
+  })
+}
+
+test "when two supervisors remove each other at once, one of them is left" {
+  with_server(() => {
+    (names, clients) = (["boss", "chief"], [supervisor(), new_supervisor("chief")])
+    paths = names.map(name => supervisor_path(clients[0], name))
+    replies = simulate(only: [], () => tasks.map_index(2, i => clients[i].delete(paths[1 - i])))
+    winner = replies.find_where(reply => reply.status() == 204) else panic("neither was removed")
+    expect supervisor_names(clients[winner]) == [names[winner]]
+
+    // The other was removed either before it signed in, or before its write had its turn.
+    lost = replies[1 - winner]
+    expect lost.status() == 401 or is_refused(lost, "right_ended")
+    expect clients[1 - winner].get("/supervisors").status() == 401
+  })
+}
+
+test "whatever fails, an acknowledged removal is kept, and a supervisor is left" {
+  with_server(() => {
+    (names, clients) = (["boss", "chief"], [supervisor(), new_supervisor("chief")])
+    paths = names.map(name => supervisor_path(clients[0], name))
+    replies = simulate(() => tasks.map_index(2, i => clients[i].delete(paths[1 - i])))
+    expect clients.any(client => client.get("/supervisors").status() == 200)
+    for i, reply in replies {
+      if reply.end is :status(204) { expect supervisor_names(clients[i]) == [names[i]] }
+    }
   })
 }

@@ -4,8 +4,9 @@ import server/access_test { Customer }
 import server/request_search
 import server/scenarios { Reply, TestClient }
 import ./scenes {
-  all_cleaned, claimed, clean, column, film, log_in, new_crew, offered, pipes_in, plan, post_claim,
-  post_cleaning, post_targets, put_waiver, supervisor, Team, with_server,
+  account_id, all_cleaned, claimed, clean, film, log_in, new_crew, new_supervisor, offered,
+  pipes_in, plan, post_claim, post_cleaning, post_targets, put_waiver, supervisor, Team,
+  with_server,
 }
 
 with scenarios
@@ -131,12 +132,15 @@ fn set_up_crews(name: Str) -> Customer {
   _ = jetter.post("/pipes/{top}/washes", "")
   _ = (claimed(jetter, low), claimed(camera, top))
 
-  // Two who have left, and still have their tokens.
+  // Three who have left, and still have their tokens.
   (logged_out, removed) = (log_in("{name}jet"), new_crew(boss, "{name}old", "cleaning"))
   expect logged_out.post("/logout", "").status() == 204
-  crews = boss.get("/crews")
-  row = column(crews, "items", "name").find("{name}old") else panic("every crew is listed")
-  expect boss.delete("/crews/{crews.text_at("items.{row}.id")}").status() == 204
+  expect boss.delete("/crews/{account_id(boss, "/crews", "{name}old")}").status() == 204
+  retired = new_supervisor("{name}boss")
+  retired_id = account_id(boss, "/supervisors", "{name}boss")
+  expect boss.delete("/supervisors/{retired_id}").status() == 204
+
+  _ = new_supervisor("{name}spare")  // for generated requests to remove
 
   Customer {
     people: [jetter, camera],
@@ -150,6 +154,7 @@ fn set_up_crews(name: Str) -> Customer {
       (camera, "GET /supervisors"),
       (logged_out, signed_in_routes),
       (removed, signed_in_routes),
+      (retired, signed_in_routes),
     ],
   }
 }

@@ -44,6 +44,13 @@ pub fn column(reply: Reply, list: Str, field: Str) -> List<Text> {
   List.filled_by(reply.int_at("{list}.size"), i => reply.text_at("{list}.{i}.{field}"))
 }
 
+// Returns the id of the account with this name, from "/crews" or "/supervisors".
+pub fn account_id(boss: TestClient, path: Str, name: Str) -> Text {
+  listed = boss.get(path)
+  row = column(listed, "items", "name").find(name) else panic("every account is listed")
+  listed.text_at("items.{row}.id")
+}
+
 // A pipe in these tests is named for its manholes, so "AB" flows from A to B.
 pub fn post_pipes(boss: TestClient, names: Str, length_ft: Int = 300) -> Reply {
   rows = names.words().map(name => {

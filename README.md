@@ -114,6 +114,9 @@ Proved of the functions that make each decision, for every map:
   however far down. The spoiling changes nothing else, and names just those pipes. A spoiled target
   that isn't waived has an entry for the repeats, as does one that's due because it's stale, and no
   target has one unless it's due again.
+- **Struck cleanings.** A strike is accepted exactly when the target has a cleaning, even a stale or
+  spoiled one, and no cleaning crew holds it. It removes that cleaning, and changes nothing else. The
+  pipe isn't then offered for filming, and unless it's waived, none below it is offered for cleaning.
 - **Surveys.** The holder's survey is accepted exactly when the pipe is due for filming, and the
   manhole and distances fit it. It's saved as reported, with all of its defects. A blocked one opens
   a job from the opposite end, if a camera could reach more from there.
@@ -137,8 +140,9 @@ Proved of every such route, and also checked on each write, which is undone if t
 - A crew claims only for itself, and only what's due for its trade. Nobody takes over a hold that
   hasn't been withdrawn. A cleaning or a survey comes only from the crew that held the job, and a
   survey only while the cleaning is valid.
-- A claimed or cleaned target isn't removed or moved. This season's targets match the map, and a
-  pipe has a manhole at each end.
+- A target that has a cleaning or a survey, or is in a claim, isn't removed or moved. This season's
+  targets match the map, and a pipe has a manhole at each end.
+- Only a supervisor strikes a cleaning, and its target keeps all else, including its surveys.
 - Only a supervisor changes the map, the crews, the targets, the waivers or a saved survey, and an
   ended season never changes.
 

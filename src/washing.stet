@@ -127,6 +127,30 @@ fn strike_cleaning(caller: Supervisor, request: Request, id: Str) -> Response {
 
 // What the cleaning spoiled stays spoiled, since the debris may really have moved.
 fn remove_cleaning(edit state: State, as_of: AsOf, id: Str) {
+  spec was = (old state).targets.row((as_of.season, id))
+  claim succeeds
+    == (was is some(target)
+      and target.cleaning is :done(_) | :spoiled(_)
+      and target.hold?.trade is not some(:cleaning))
+
+  // The cleaning goes, and nothing else changes.
+  claim if succeeds and was is some(target) {
+    state.targets.row((as_of.season, id)) == some(Target { ..target, cleaning: :not_done })
+  }
+
+  claim state.targets.differs_only_at((old state).targets, (as_of.season, id))
+  claim identical(state, State { ..old state, targets: state.targets })
+
+  // No camera is sent into the pipe, and unless it's waived, no crew is sent to clean below it.
+  claim if succeeds { not dispatch.may_take(state, as_of, :camera, id, []) }
+  claim if succeeds and (old state).is_under_way(as_of) and was?.waiver is none {
+    every lower: Text {
+      if state.network.is_above(id, lower) {
+        not dispatch.may_take(state, as_of, :cleaning, lower, [])
+      }
+    }
+  }
+
   var target = state.target(as_of, id)
   if target.cleaning is :not_done {
     fail error.conflict("this pipe has no cleaning to strike", code: "not_cleaned")

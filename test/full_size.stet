@@ -117,5 +117,8 @@ fn main() {
     "the totals",
     boss.get_json<Summary>("/reports/summary") == Summary { repeats: 9, seen_ft: 200 },
   )
+  _ = boss.request("/targets/P0/cleaning", web.Request { method: "DELETE" })
+  verify("the wait for a struck pipe", boss.get_json<Record>("/targets/P1").waits_for == ["P0"])
+  verify("the struck pipe's defects", boss.get_json<Record>("/targets/P0").defects.size == 500)
   verify("the shutdown", exec.stop(server, :term, 20s) is :exited(0))
 }

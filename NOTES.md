@@ -72,4 +72,5 @@ None.
 - A new season starts with no targets, cleanings or footage. An ended one can't be reopened.
 - A crew that forgets its password is removed and added again. Its past work keeps its name.
 - Any supervisor can remove any other, whose tokens and password stop working at once. What they did
-  stands. Supervisors are added only at startup, and a removed name isn't added again.
+  stands, including the crews that they added and those crews' passwords. Supervisors are added only
+  at startup, and a removed name isn't added again.

@@ -115,8 +115,9 @@ Proved of the functions that make each decision, for every map:
   that isn't waived has an entry for the repeats, as does one that's due because it's stale, and no
   target has one unless it's due again.
 - **Struck cleanings.** A strike is accepted exactly when the target has a cleaning, even a stale or
-  spoiled one, and no cleaning crew holds it. It removes that cleaning, and changes nothing else. The
-  pipe isn't then offered for filming, and unless it's waived, none below it is offered for cleaning.
+  spoiled one, and no cleaning crew holds it. It removes that cleaning, and changes nothing else.
+  The pipe isn't then offered for filming, and unless it's waived, none below it is offered for
+  cleaning.
 - **Surveys.** The holder's survey is accepted exactly when the pipe is due for filming, and the
   manhole and distances fit it. It's saved as reported, with all of its defects. A blocked one opens
   a job from the opposite end, if a camera could reach more from there.
@@ -156,6 +157,7 @@ Where the proofs stop:
 - A wash that isn't a cleaning job leaves no record of its own, so its spoiling is proved for
   today's route alone.
 - The limit of 100,000 manholes and pipes is only checked on each write.
+- That a supervisor is left is only checked on each removal, which is undone if its caller isn't one.
 
 Only tested:
 - Against a plain model of two seasons, on one fixed map and on generated ones: the replies that
@@ -167,6 +169,8 @@ Only tested:
   a pipe and starting a season each do.
 - By examples and generated input: that a survey is paired with as many known defects as it can be,
   and then with the nearest; who may call each route; races; and crashes.
+- By examples: the list of supervisors, and that a removed one is shut out, even after a restart
+  with their name.
 - That the walks of the map stay quick where 30,000 pipes meet.
 - On the built program: the largest map, as one trunk. There, each request took under a second, and
   the server used under 200 MB.

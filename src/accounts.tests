@@ -111,10 +111,7 @@ test "when two supervisors remove each other at once, one of them is left" {
     replies = simulate(only: [], () => tasks.map_index(2, i => clients[i].delete(paths[1 - i])))
     winner = replies.find_where(reply => reply.status() == 204) else panic("neither was removed")
     expect supervisor_names(clients[winner]) == [names[winner]]
-
-    // The other was removed either before it signed in, or before its write had its turn.
-    lost = replies[1 - winner]
-    expect lost.status() == 401 or is_refused(lost, "right_ended")
+    expect replies[1 - winner].status() == 401
     expect clients[1 - winner].get("/supervisors").status() == 401
   })
 }

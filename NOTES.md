@@ -1,7 +1,9 @@
 # Notes
 
 ## Open questions
-None.
+- Should a disputed survey's defects be kept apart from the others'? For now the 1 ft rule covers
+  them too. So a survey of the wrong pipe can join a sighting to a true defect, and raise its grade,
+  until it's struck. It can't move or hide one.
 
 ## Rules that must always hold
 1. No crew is offered a pipe to clean while a targeted pipe above it is neither done nor waived.
@@ -11,15 +13,19 @@ None.
 4. No two crews hold the same pipe, and only the crew that holds a job can report it. No job is
    offered whose report would have to be refused.
 5. A foot of pipe counts as seen only if a camera passed it, and counts once, whichever end the
-   camera came from.
+   camera came from. Totals are in mapped feet, even where a survey has measured the pipe.
 6. A blocked survey leads to a job from the opposite manhole, unless that end is blocked too,
-   nothing is left unseen or the pipe has had its 50 surveys.
+   nothing is left unseen, the pipe's length is in dispute or it has had its 50 surveys.
 7. Every defect that a crew reports is in its pipe's list, placed from the upstream manhole, unless
    a supervisor strikes its survey.
 8. Only a supervisor strikes a cleaning, and that never loses a survey or a defect, or makes any
    pipe count as clean.
 9. A pipe that has a survey this season keeps its manholes and stays a target.
 10. Removals never leave the county without a supervisor.
+11. A crew's word that it got through or met completes a pipe only while the measured and mapped
+    lengths agree, whatever is corrected or struck later.
+12. Measuring never loses a defect, or changes a crew's readings or the map.
+13. No camera is offered a pipe whose length is in dispute.
 
 ## Other rules
 - One server is one county. Every target is both cleaned and filmed.
@@ -49,9 +55,12 @@ None.
 - A wash that isn't a cleaning job neither cleans nor spoils its own pipe.
 - A survey may start from either end, whichever the job named. It ends the crew's hold, so any
   camera crew may take the reversal.
-- If the camera's counter and the map disagree about a pipe's length, the map wins. A longer survey
-  is refused, and a shorter one leaves footage unseen, until the supervisor corrects the length.
-  That moves whatever was measured from the downstream end.
+- For a survey with neither `through` nor `met`, the map wins. A longer survey is refused, and a
+  shorter one leaves footage unseen, until the supervisor corrects the length. That moves whatever
+  was placed by the map from the downstream end.
+- A pipe has at most one measuring survey, since no camera is sent after it until it's struck.
+- A survey may meet any of the pipe's surveys from the opposite end, and not just the job's `meet`.
+- A pipe stays `disputed` even if a correction leaves none of it unseen.
 - Two sightings are one defect when they come from different surveys, have the same code, and lie
   within 1 ft of each other. The defect stays at its first sighting, which later ones are compared
   with. It keeps every sighting, and the worst grade. Where there's a choice, a survey is paired
@@ -67,7 +76,7 @@ None.
 - A held pipe can't be waived, and a season can't be started while any pipe is held.
 - While a target has a cleaning or a survey, or is in a claim, even as a withdrawn job, it can't be
   removed or given other manholes. Its length can be corrected, but not to less than a survey
-  reached.
+  reached, unless that survey measured the pipe.
 - A pipe stays on the map while it's one of this season's targets, and a manhole while it has pipes.
 - A new season starts with no targets, cleanings or footage. An ended one can't be reopened.
 - A crew that forgets its password is removed and added again. Its past work keeps its name.

@@ -15,7 +15,14 @@ pub type Grade = Int where 1 <= it <= 5  // 5 is the worst
 pub data Observation is Json { distance_ft: Distance, code: Code, grade: Grade, note: Remark? }
 
 // An observation at its position on the pipe's one scale.
-pub data Sighting { survey: Text, position: Distance, code: Text, grade: Grade, note: Text? }
+pub data Sighting {
+  survey: Text,
+  position: Distance,
+  distance_ft: Distance,  // as its crew reported it
+  code: Text,
+  grade: Grade,
+  note: Text?,
+}
 
 // It has the position of its first sighting, and the grade of its worst.
 pub data Defect { position: Distance, code: Text, grade: Grade, sightings: List<Sighting> }

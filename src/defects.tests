@@ -1,7 +1,7 @@
 import ./footage { Feet }
 
 fn seen(survey: Str, position: Distance, code: Str = "CL", grade: Grade = 2) -> Sighting {
-  Sighting { survey, position, code, grade, note: none }
+  Sighting { survey, position, distance_ft: position, code, grade, note: none }
 }
 
 // Returns each defect's position, and how many sightings it has.

@@ -125,6 +125,7 @@ spec fn is_sighting_of(
   length: Length,
 ) -> Bool {
   sighting.survey == survey.id
+    and sighting.distance_ft == seen.distance_ft
     and sighting.code == seen.code
     and sighting.grade == seen.grade
     and sighting.note == seen.note
@@ -167,6 +168,7 @@ fn sightings_of(state: State, target: Target) -> List<Sighting> {
       sightings.push(Sighting {
         survey: survey.id,
         position,
+        distance_ft: seen.distance_ft,
         code: seen.code,
         grade: seen.grade,
         note: seen.note,

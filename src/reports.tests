@@ -35,6 +35,15 @@ test "surveys from both ends make one list, in which the overlap's defect comes 
   })
 }
 
+test "a sighting keeps the distance that its crew reported" {
+  with_server(() => {
+    Team { boss, camera, .. } = all_cleaned("AB")
+    _ = film(camera, "AB", from_below)
+    sighting = boss.get("/reports/defects").json_at("items.0.defects.0.sightings.0")
+    expect sighting.contains(`"position_ft":154.5,"distance_ft":145.5,`)
+  })
+}
+
 test "two close cracks are listed as two, though the cameras' counters disagree" {
   with_server(() => {
     Team { boss, camera, .. } = all_cleaned("AB")

@@ -6,7 +6,7 @@ import server/verbs { Verbs }
 import ./access { Supervisor }
 import ./api
 import ./defects { Observation }
-import ./footage { Distance, End, Feet, Survey }
+import ./footage { Distance, End, Feet, Length, Measurement, Survey }
 import ./network { AssetId, Remark }
 import ./season { AsOf }
 import ./state { database, Findings }
@@ -20,10 +20,11 @@ pub fn add_routes(edit router: http.Router<Text>) {
 
 type Observations = List<Observation> where it.size <= 500
 
-// `from` is the manhole where the camera went in.
+// `from` is the manhole where the camera went in, and `through` says that it reached the other.
 data NewSurvey is Json {
   from: AssetId,
   reached_ft: Distance,
+  through: Bool = false,
   obstruction: Remark?,
   defects: Observations = [],
 }
@@ -67,7 +68,11 @@ fn add_survey(edit target: Target, as_of: AsOf, new: NewSurvey, id: Str, crew: S
   claim succeeds
     == (was.is_due_filming(as_of)
       and (from_above or new.from == was.pipe.downstream)
-      and new.reached_ft <= was.pipe.length
+      and (if new.through {
+        new.obstruction is none and new.reached_ft > 0
+      } else {
+        new.reached_ft <= was.pipe.length
+      })
       and every defect in new.defects { defect.distance_ft <= new.reached_ft })
 
   claim if succeeds { target.surveys.size <= 50 }
@@ -84,6 +89,7 @@ fn add_survey(edit target: Target, as_of: AsOf, new: NewSurvey, id: Str, crew: S
             from: if from_above { :upstream } else { :downstream },
             reached: new.reached_ft,
             obstruction: new.obstruction,
+            measurement: if new.through { Measurement { length: new.reached_ft } } else { none },
           },
         ]
   }
@@ -106,7 +112,8 @@ fn add_survey(edit target: Target, as_of: AsOf, new: NewSurvey, id: Str, crew: S
   }
 
   from = error.check_field("from", target.pipe.end_at(new.from), "isn't at either end of this pipe")
-  if new.reached_ft > target.pipe.length {
+  measurement = measure(new)
+  if new.reached_ft > (measurement?.length else target.pipe.length) {
     fail error.with_field(error.bad_request("is more than the pipe's length"), "reached_ft")
   }
 
@@ -122,9 +129,22 @@ fn add_survey(edit target: Target, as_of: AsOf, new: NewSurvey, id: Str, crew: S
     from,
     reached: new.reached_ft,
     obstruction: new.obstruction,
+    measurement,
   })
 
   target.hold = none
+}
+
+// Returns none for a survey that goes by the map.
+fn measure(new: NewSurvey) -> Measurement? {
+  if not new.through { return none }
+  if new.obstruction is not none {
+    fail error.with_field(error.bad_request("can't go with an obstruction"), "through")
+  }
+
+  length =
+    error.check_field("reached_ft", Length.of(new.reached_ft), "can't be 0 for a pipe's length")
+  Measurement { length }
 }
 
 // For a survey that was reported wrongly. Its footage is unseen again, and its defects go with it.

@@ -9,14 +9,31 @@ pub type Distance = Feet where 0 <= it <= 100_000
 pub type End = upstream | downstream
 pub End is Json
 
+// A distance beyond the length counts as the far manhole.
 pub fn position(length: Length, from: End, distance: Distance) -> Distance {
-  require distance <= length
-  claim if from is :upstream { result == distance } else { result + distance == length }
+  spec along = min(distance, length)
+  claim if from is :upstream { result == along } else { result + along == length }
 
   match from {
-    :upstream => distance
-    :downstream => length - distance
+    :upstream => min(distance, length)
+    :downstream => length - min(distance, length)
   }
+}
+
+// The pipe's length by the counter of a camera that got through it.
+pub data Measurement { length: Length }
+
+// Whether they differ by at most 5 ft or 3% of the mapped length, whichever is more.
+pub spec fn lengths_agree(mapped: Length, measured: Length) -> Bool {
+  slack = max(100 * 50, 3 * mapped.units)  // in thousandths of a foot
+  -slack <= 100 * (measured.units - mapped.units) <= slack
+}
+
+pub fn Measurement.agrees_with(self, mapped: Length) -> Bool {
+  claim result == lengths_agree(mapped, @length)
+
+  gap = (@length - mapped).abs()
+  gap <= 5 or gap * 100 <= mapped * 3
 }
 
 // One trip of a camera into a pipe.
@@ -28,6 +45,7 @@ pub data Survey {
   reached: Distance,
   obstruction: Text? = none,  // what stopped the camera, if it was something in the pipe
   is_cleared: Bool = false,   // whether a supervisor has said that the obstruction is gone
+  measurement: Measurement? = none,
 }
 
 // The part of a pipe between two positions.
@@ -39,7 +57,9 @@ pub Span is Json {
 }
 
 // Whether the camera passed through this tenth of a foot, counting from 0 at the upstream manhole.
+// A survey that measures the pipe vouches for all of it if the lengths agree, and else for none.
 pub spec fn passed(survey: Survey, length: Length, tenth: Int) -> Bool {
+  if survey.measurement is some(measured) { return lengths_agree(length, measured.length) }
   tenths_before = if survey.from is :upstream { tenth } else { length.units - 1 - tenth }
   tenths_before < survey.reached.units
 }
@@ -52,20 +72,28 @@ pub fn unseen(length: Length, surveys: [Survey]) -> Span? {
       == every survey in surveys { not passed(survey, length, tenth) }
   }
 
+  if surveys.any(survey => survey.measurement is some(measured) and measured.agrees_with(length)) {
+    return none
+  }
+
   (down, up) = (furthest(surveys, :upstream), furthest(surveys, :downstream))
   if down + up >= length { return none }
   Span { from: down, to: position(length, :downstream, up) }
 }
 
+// Returns how far the surveys that go by the map have got from this end.
 fn furthest(surveys: [Survey], from: End) -> Distance {
   claim every survey in surveys {
-    if survey.from == from { survey.reached <= result }
+    if survey.measurement is none and survey.from == from { survey.reached <= result }
   }
 
-  claim result == 0 or any survey in surveys { survey.from == from and survey.reached == result }
+  claim result == 0 or any survey in surveys {
+    survey.measurement is none and survey.from == from and survey.reached == result
+  }
 
   var reached: Distance = 0
   for survey in surveys {
+    if survey.measurement is not none { continue }
     if survey.from == from and survey.reached > reached { reached = survey.reached }
   }
 

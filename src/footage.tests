@@ -39,3 +39,15 @@ test "an obstruction stands until it's cleared, or a later camera gets past it" 
   expect not is_blocked([blocked(:upstream, 120), stopped(:upstream, 120.1)], :upstream)
   expect not is_blocked([Survey { ..blocked(:upstream, 120), is_cleared: true }], :upstream)
 }
+
+test "lengths agree within 5 ft or 3% of the map's, with no rounding" {
+  (mapped, shortest, longest): (Length, Length, Length) =
+    each((100, 95, 105), (166.6, 161.6, 171.6), (170, 164.9, 175.1), (303, 294, 312))
+  expect Measurement { length: each(shortest, longest) }.agrees_with(mapped)
+  expect not Measurement { length: each(shortest - 0.1, longest + 0.1) }.agrees_with(mapped)
+}
+
+test "a distance beyond the length counts as the far manhole" {
+  expect position(296, :upstream, 298.5) == 296
+  expect position(296, :downstream, 298.5) == 0
+}

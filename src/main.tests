@@ -101,8 +101,9 @@ fn with_season(scene: fn()) {
 // find the routes by themselves, and start from these requests.
 fn set_up_crews(name: Str) -> Customer {
   boss = supervisor()
-  (jetter, camera) =
-    (new_crew(boss, "{name}jet", "cleaning"), new_crew(boss, "{name}cam", "camera"))
+  same_password = `{"password":"$jet password","new_password":"$jet password"}`.replace("$", name)
+  expect new_crew(boss, "{name}jet", "cleaning").post("/password", same_password).status() == 200
+  (jetter, camera) = (log_in("{name}jet"), new_crew(boss, "{name}cam", "camera"))
   _ = boss.post(
     "/manholes",
     `{"manholes":[{"id":"$1"},{"id":"$2"},{"id":"$3"},{"id":"$4"}]}`.replace("$", name),
@@ -122,11 +123,13 @@ fn set_up_crews(name: Str) -> Customer {
   _ = boss.delete("/targets/{top}/cleaning")
   clean(jetter, "{top} {low}")
 
-  blocked = `{"from":"$2","reached_ft":2,"obstruction":"roots","defects":[{"distance_ft":1,"code":"CL","grade":1}]}`.replace(
+  blocked = `{"from":"$2","reached_ft":2,"through":false,"obstruction":"roots","defects":[{"distance_ft":1,"code":"CL","grade":1,"note":"wet"}]}`.replace(
     "$",
     name,
   )
   _ = boss.delete("/targets/{top}/surveys/{film(camera, top, blocked).text_at("id")}")
+  through = `{"from":"$1","reached_ft":20,"through":true}`.replace("$", name)
+  _ = boss.delete("/targets/{top}/surveys/{film(camera, top, through).text_at("id")}")
   _ = film(camera, low, blocked)
   _ = boss.delete("/targets/{low}/obstructions")
   _ = jetter.post("/pipes/{top}/washes", "")

@@ -109,7 +109,7 @@ fn correct(edit target: Target, pipe: Pipe, field: Str) {
     fail error.with_field(refusal, field)
   }
 
-  if target.surveys.any(survey => survey.reached > pipe.length) {
+  if target.surveys.any(survey => survey.measurement is none and survey.reached > pipe.length) {
     fail error.with_field(
       error.conflict("is shorter than a survey of it", code: "too_short"),
       field,

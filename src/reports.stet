@@ -6,7 +6,7 @@ import server/verbs { Verbs }
 import ./api { Listing, Paging }
 import ./defects { Defect, Observation, Sighting }
 import ./dispatch
-import ./footage { Feet, Length, Span, Survey }
+import ./footage { Feet, Span, Survey }
 import ./season { AsOf }
 import ./state { database, State }
 import ./target { Stage, Target }
@@ -27,6 +27,7 @@ data TargetView is Json {
   upstream: Text,
   downstream: Text,
   length_ft: Feet,
+  measured_ft: Feet?,
   stage: Stage,
   waiver: Text?,
   cleaned_at: Moment?,
@@ -41,6 +42,7 @@ fn target_view(id: Str, target: Target, as_of: AsOf) -> TargetView {
     upstream: target.pipe.upstream,
     downstream: target.pipe.downstream,
     length_ft: target.pipe.length,
+    measured_ft: target.measurement()?.length,
     stage: target.stage(as_of),
     waiver: target.waiver,
     cleaned_at: target.cleaned()?.at,
@@ -122,19 +124,14 @@ spec fn is_sighting_of(
   sighting: Sighting,
   seen: Observation,
   survey: Survey,
-  length: Length,
+  target: Target,
 ) -> Bool {
   sighting.survey == survey.id
     and sighting.distance_ft == seen.distance_ft
     and sighting.code == seen.code
     and sighting.grade == seen.grade
     and sighting.note == seen.note
-    and sighting.position.units
-      == if survey.from is :upstream {
-        seen.distance_ft.units
-      } else {
-        length.units - seen.distance_ft.units
-      }
+    and sighting.position.units == target.tenths_along(survey, seen.distance_ft)
 }
 
 // What the crew reported with the survey.
@@ -146,15 +143,13 @@ spec fn reported(state: State, survey: Survey) -> [Observation] {
 fn sightings_of(state: State, target: Target) -> List<Sighting> {
   claim every survey in target.surveys {
     every seen in reported(state, survey) {
-      any sighting in result { is_sighting_of(sighting, seen, survey, target.pipe.length) }
+      any sighting in result { is_sighting_of(sighting, seen, survey, target) }
     }
   }
 
   claim every sighting in result {
     any survey in target.surveys {
-      any seen in reported(state, survey) {
-        is_sighting_of(sighting, seen, survey, target.pipe.length)
-      }
+      any seen in reported(state, survey) { is_sighting_of(sighting, seen, survey, target) }
     }
   }
 
@@ -164,10 +159,9 @@ fn sightings_of(state: State, target: Target) -> List<Sighting> {
   for survey in target.surveys {
     findings = state.findings.get(survey.id) else panic("a survey is saved with its findings")
     for seen in findings.observations {
-      position = footage.position(target.pipe.length, survey.from, seen.distance_ft)
       sightings.push(Sighting {
         survey: survey.id,
-        position,
+        position: target.position(survey, seen.distance_ft),
         distance_ft: seen.distance_ft,
         code: seen.code,
         grade: seen.grade,
@@ -184,9 +178,7 @@ fn defect_list(state: State, target: Target) -> List<Defect> {
   claim every survey in target.surveys {
     every seen in reported(state, survey) {
       any defect in result {
-        any sighting in defect.sightings {
-          is_sighting_of(sighting, seen, survey, target.pipe.length)
-        }
+        any sighting in defect.sightings { is_sighting_of(sighting, seen, survey, target) }
       }
     }
   }
@@ -194,9 +186,7 @@ fn defect_list(state: State, target: Target) -> List<Defect> {
   claim every defect in result {
     every sighting in defect.sightings {
       any survey in target.surveys {
-        any seen in reported(state, survey) {
-          is_sighting_of(sighting, seen, survey, target.pipe.length)
-        }
+        any seen in reported(state, survey) { is_sighting_of(sighting, seen, survey, target) }
       }
     }
   }
@@ -209,7 +199,13 @@ fn defect_list(state: State, target: Target) -> List<Defect> {
 }
 
 // It says what's unseen too, so that a short list isn't taken for a sound pipe.
-data PipeDefects is Json { pipe: Text, measured_from: Text, unseen_ft: Feet, defects: List<Defect> }
+data PipeDefects is Json {
+  pipe: Text,
+  measured_from: Text,
+  measured_ft: Feet?,
+  unseen_ft: Feet,
+  defects: List<Defect>,
+}
 
 fn list_defects(
   _: SignedIn<Text>,
@@ -225,6 +221,7 @@ fn list_defects(
       PipeDefects {
         pipe: id,
         measured_from: target.pipe.upstream,
+        measured_ft: target.measurement()?.length,
         unseen_ft: target.unseen_feet(),
         defects: defect_list(state, target),
       }
@@ -289,17 +286,19 @@ data SurveyView {
   at: Moment,
   from: Text,
   reached_ft: Feet,
+  through: Bool?,
   obstruction: Obstruction?,
 }
 
 fn survey_view(target: Target, survey: Survey) -> SurveyView {
-  position_ft = footage.position(target.pipe.length, survey.from, survey.reached)
+  position_ft = target.position(survey, survey.reached)
   SurveyView {
     id: survey.id,
     crew: survey.crew,
     at: survey.at,
     from: target.pipe.manhole_at(survey.from),
     reached_ft: survey.reached,
+    through: if survey.measurement is not none { true } else { none },
     obstruction: survey.obstruction.map(what => Obstruction {
       position_ft,
       what,

@@ -99,7 +99,8 @@ test "the unseen footage is listed by pipe, and added up" {
     expect pipes_in(unseen) == "AB CD DE"
     expect unseen.json_at("items.0.unseen") == `{"from_ft":160.0,"to_ft":200.0}`
     summary = boss.get("/reports/summary")
-    expect summary.json_at("stages") == `{"to_clean":1,"to_film":0,"blocked":1,"done":1,"waived":1}`
+    expect summary.json_at("stages")
+      == `{"to_clean":1,"to_film":0,"blocked":1,"disputed":0,"done":1,"waived":1}`
     expect summary.body.ends_with(
       `"repeats":1,"length_ft":1200.0,"seen_ft":560.0,"unseen_ft":640.0}`
     )

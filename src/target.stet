@@ -1,7 +1,7 @@
 // A pipe that's to be cleaned and then filmed in one season, and how far that work has got.
 import json { Json }
 import ./crew { Trade }
-import ./footage { End, Feet, Span, Survey }
+import ./footage { Distance, End, Feet, Length, Measurement, Span, Survey }
 import ./network { Pipe, Remark }
 import ./season { AsOf }
 
@@ -21,13 +21,17 @@ pub data Target {
   cleaning: Cleaning = :not_done,
   hold: Hold? = none,
   surveys: List<Survey> = [],  // oldest first
-} where surveys.all(survey => survey.reached <= pipe.length)
+}
+  where every i, survey in surveys {
+    // No camera is sent after one that has measured the pipe.
+    if survey.measurement is none { survey.reached <= pipe.length } else { i == surveys.size - 1 }
+  }
 
 const max_surveys = 50
 
 // What a target needs next. One that's `blocked` has an obstruction at each end, or has had all the
-// surveys that a season allows.
-pub type Stage = to_clean | to_film | blocked | done | waived
+// surveys that a season allows. One that's `disputed` was measured at a length unlike the map's.
+pub type Stage = to_clean | to_film | blocked | disputed | done | waived
 pub Stage is Json
 
 // Whether it has been cleaned, nothing has spoiled that, and the season's days haven't run out.
@@ -38,9 +42,18 @@ pub spec fn Target.has_valid_cleaning(self, as_of: AsOf) -> Bool {
   as_of.now.micros() < min(cleaned.at.micros() + days * 86_400_000_000, last_moment)
 }
 
-// Whether some of it is unseen, and a camera could still go in at one end.
+// Whether a survey has measured it at a length that doesn't agree with the map's.
+pub spec fn Target.has_length_in_dispute(self) -> Bool {
+  any survey in @surveys {
+    survey.measurement is some(measured)
+      and not footage.lengths_agree(@pipe.length, measured.length)
+  }
+}
+
+// Whether some of it is unseen, and a camera could still be sent in at one end.
 pub spec fn Target.has_footage_to_reach(self) -> Bool {
   @unseen() is not none
+    and not @has_length_in_dispute()
     and @surveys.size < 50
     and not (footage.is_blocked(@surveys, :upstream) and footage.is_blocked(@surveys, :downstream))
 }
@@ -80,6 +93,7 @@ pub fn Target.stage(self, as_of: AsOf) -> Stage {
 
   // Debris is on its way for as long as a cleaning crew has the pipe, whatever else has changed.
   if @cleaning is not :done(_) or @hold?.trade == some(Trade.cleaning) { return :to_clean }
+  if @is_disputed() { return :disputed }
   if @unseen() is none { return :done }
   if @next_end() is none { return :blocked }
 
@@ -128,6 +142,37 @@ pub fn Target.cleaned(self) -> Cleaned? {
   if @cleaning is :done(cleaned) { cleaned } else { none }
 }
 
+pub fn Target.measurement(self) -> Measurement? { @surveys.last()?.measurement }
+
+pub fn Target.is_disputed(self) -> Bool {
+  @measurement() is some(measured) and not measured.agrees_with(@pipe.length)
+}
+
+// Where a distance in one of its surveys lies, in tenths of a foot from the upstream manhole. It
+// goes by that survey's own measurement, or else by one that agrees with the map, or else by the
+// map.
+pub spec fn Target.tenths_along(self, survey: Survey, distance: Distance) -> Int {
+  agreed = @surveys.first_where(other => {
+    other.measurement is some(measured) and footage.lengths_agree(@pipe.length, measured.length)
+  })
+
+  length = (survey.measurement?.length else agreed?.measurement?.length else @pipe.length).units
+  if survey.from is :upstream {
+    min(distance.units, length)
+  } else {
+    max(length - distance.units, 0)
+  }
+}
+
+// Returns the position of something that one of its surveys found at this distance.
+pub fn Target.position(self, survey: Survey, distance: Distance) -> Distance {
+  claim if @surveys.has(survey) { result.units == @tenths_along(survey, distance) }
+
+  // A length that's in dispute places only what its own survey found.
+  measured = if @is_disputed() { survey.measurement } else { @measurement() }
+  footage.position(measured?.length else @pipe.length, survey.from, distance)
+}
+
 // Whether no camera has passed this tenth of a foot, counting from 0 at the upstream manhole.
 pub spec fn Target.is_unseen_at(self, tenth: Int) -> Bool {
   every survey in @surveys { not footage.passed(survey, @pipe.length, tenth) }
@@ -150,5 +195,6 @@ pub fn Target.unseen_feet(self) -> Feet {
 
 // Returns the end that the next survey should start from, or none if no camera can be sent.
 pub fn Target.next_end(self) -> End? {
-  if @surveys.size < max_surveys { footage.next_end(@surveys) } else { none }
+  if @surveys.size >= max_surveys or @measurement() is not none { return none }
+  footage.next_end(@surveys)
 }

@@ -1,0 +1,193 @@
+// Surveys that measure their pipe, from the report to the dispute and its settling.
+import server/scenarios { Reply, TestClient, day, kill, start, wait }
+import ./scenes {
+  all_cleaned, clean, column, film, is_refused, offered, pipes_in, post_claim, post_pipes,
+  put_waiver, Team, with_server,
+}
+
+with scenarios
+
+// AB is 300 ft, BC is 250 ft and CD is 100 ft.
+fn three_pipes(season: Str = `{"name":"Spring"}`) -> Team {
+  team = all_cleaned("AB BC CD", season)
+  expect post_pipes(team.boss, "BC", length_ft: 250).status() == 200
+  expect post_pipes(team.boss, "CD", length_ft: 100).status() == 200
+  team
+}
+
+// Returns the stage and the unseen feet, from a target or from the reply to a survey.
+fn progress(reply: Reply) -> Text { "{reply.text_at("stage")} {reply.json_at("unseen_ft")}" }
+
+// Returns one number from each item in a list, as in "118.0 117.7".
+fn numbers(reply: Reply, list: Str, field: Str) -> Text {
+  List.filled_by(reply.int_at("{list}.size"), i => reply.json_at("{list}.{i}.{field}")).join(" ")
+}
+
+fn strike(boss: TestClient, pipe: Str, survey: Reply) -> Reply {
+  boss.delete("/targets/{pipe}/surveys/{survey.text_at("id")}")
+}
+
+fn through(from: Str, reached_ft: Str) -> Text {
+  `{"from":"` + from + `","through":true,"reached_ft":` + reached_ft + "}"
+}
+
+const roots_at_120 = `{"from":"A","reached_ft":120,"obstruction":"roots"}`
+
+test "a camera that gets through completes its pipe, though its counter is a little off" {
+  with_server(() => {
+    Team { boss, camera, .. } = three_pipes()
+    long = film(
+      camera,
+      "AB",
+      `{"from":"A","through":true,"reached_ft":303.4,"defects":[{"distance_ft":302,"code":"CL","grade":1}]}`,
+    )
+    short = film(
+      camera,
+      "BC",
+      `{"from":"C","through":true,"reached_ft":246,"defects":[{"distance_ft":40,"code":"RF","grade":1}]}`,
+    )
+    expect long.status() == 201 and progress(long) == "done 0.0" and progress(short) == "done 0.0"
+
+    if each(false, true) {
+      kill()
+      start([])
+    }
+
+    record = boss.get("/targets/AB")
+    expect progress(record) == "done 0.0" and record.json_at("measured_ft") == "303.4"
+    expect record.json_at("surveys.0.through") == "true"
+    report = boss.get("/reports/defects")
+    expect numbers(report, "items", "measured_ft") == "303.4 246.0"
+    expect numbers(report, "items", "defects.0.position_ft") == "302.0 206.0"
+    expect numbers(report, "items", "defects.0.sightings.0.distance_ft") == "302.0 40.0"
+    expect numbers(boss.get("/pipes"), "items", "length_ft") == "300.0 250.0 100.0"
+    expect boss.get("/reports/summary").body
+      .ends_with(`"length_ft":650.0,"seen_ft":550.0,"unseen_ft":100.0}`)
+  })
+}
+
+test "a measured length is disputed once it's off by more than 5 ft and 3%" {
+  with_server(() => {
+    Team { boss, camera, .. } = three_pipes()
+    for (pipe, agreed, disputed) in [
+      ("AB", "291 309", "290.9 309.1"),
+      ("BC", "257.5", "257.6"),
+      ("CD", "95 105", "94.9 105.1"),
+    ] {
+      for (stage, lengths) in [("done", agreed), ("disputed", disputed)] {
+        for feet in lengths.words() {
+          reply = film(camera, pipe, through(pipe[..1], feet))
+          expect reply.text_at("stage") == stage and strike(boss, pipe, reply).status() == 204
+        }
+      }
+    }
+  })
+}
+
+test "a survey that doesn't measure goes by the map" {
+  with_server(() => {
+    Team { boss, camera, .. } = three_pipes()
+    opening = each(`{"from":"A",`, `{"from":"A","through":false,`)
+    expect film(camera, "AB", opening + `"reached_ft":300.1}`).status() == 400
+    expect progress(camera.post("/targets/AB/surveys", opening + `"reached_ft":297}`))
+      == "to_film 3.0"
+    record = boss.get("/targets/AB")
+    expect not record.contains("through") and not record.contains("measured_ft")
+  })
+}
+
+test "a dispute goes by the map's present length, and keeps cameras away" {
+  with_server(() => {
+    Team { boss, camera, .. } = three_pipes()
+    _ = film(camera, "AB", roots_at_120)
+    reply = film(
+      camera,
+      "AB",
+      `{"from":"B","through":true,"reached_ft":340,"defects":[{"distance_ft":10,"code":"RF","grade":1}]}`,
+    )
+    expect reply.status() == 201 and progress(reply) == "disputed 180.0"
+    expect numbers(boss.get("/targets/AB"), "defects", "position_ft") == "330.0"
+    expect offered(camera, "camera") == "BC CD"
+      and is_refused(post_claim(camera, "AB"), "not_offered")
+    expect boss.get("/reports/summary").int_at("stages.disputed") == 1
+    expect pipes_in(boss.get("/targets?stage=disputed")) == "AB"
+
+    expect is_refused(post_pipes(boss, "AB", length_ft: 119), "too_short")
+    for (length_ft, expected) in [
+      (330, "disputed 210.0"),
+      (331, "done 0.0"),
+      (120, "disputed 0.0"),
+      (300, "disputed 180.0"),
+    ] {
+      expect post_pipes(boss, "AB", length_ft).status() == 200
+      expect progress(boss.get("/targets/AB")) == expected and offered(camera, "camera") == "BC CD"
+    }
+
+    expect put_waiver(boss, "AB").status() == 204
+    expect progress(boss.get("/targets/AB")) == "waived 180.0"
+  })
+}
+
+test "a disputed survey moves nothing, and its pipe is cleaned again if it's spoiled" {
+  with_server(() => {
+    Team { boss, jetter, camera } = three_pipes()
+    _ = film(
+      camera,
+      "BC",
+      `{"from":"C","reached_ft":50,"defects":[{"distance_ft":20,"code":"CL","grade":1}]}`,
+    )
+    expect numbers(boss.get("/targets/BC"), "defects", "position_ft") == "230.0"
+    second = film(camera, "BC", through("B", "200"))
+    record = boss.get("/targets/BC")
+    expect progress(record) == "disputed 200.0" and record.json_at("unseen.from_ft") == "0.0"
+    expect numbers(record, "defects", "position_ft") == "230.0"
+
+    expect boss.post("/pipes/AB/washes", "").json_at("spoiled") == `["BC","CD"]`
+    expect boss.get("/targets/BC").text_at("stage") == "to_clean"
+    expect pipes_in(boss.get("/reports/repeats")) == "BC CD"
+    clean(jetter, "BC")
+    expect boss.get("/targets/BC").text_at("stage") == "disputed"
+    expect offered(camera, "camera") == "AB" and offered(jetter, "cleaning") == "CD"
+
+    expect strike(boss, "BC", second).status() == 204
+    jobs = camera.get("/jobs/camera")
+    expect column(jobs, "jobs", "filming.from") == ["A", "B"]
+    expect jobs.json_at("jobs.1.filming.reach_ft") == "200.0"
+  })
+}
+
+test "a disputed pipe's stale cleaning isn't repeated, until its survey is struck" {
+  with_server(() => {
+    Team { boss, jetter, camera } = three_pipes(`{"name":"Spring","cleaning_valid_days":7}`)
+    survey = film(camera, "AB", through("A", "200"))
+    wait(day * 7)
+    expect boss.get("/targets/AB").text_at("stage") == "disputed"
+    expect pipes_in(boss.get("/reports/repeats")) == "BC CD" and offered(jetter, "cleaning") == "BC"
+    expect strike(boss, "AB", survey).status() == 204
+    expect offered(jetter, "cleaning") == "AB"
+  })
+}
+
+test "what an earlier survey found beyond the measured length is at the far manhole" {
+  with_server(() => {
+    Team { boss, camera, .. } = three_pipes()
+    _ = film(
+      camera,
+      "AB",
+      `{"from":"A","reached_ft":299,"obstruction":"roots","defects":[{"distance_ft":298.5,"code":"CL","grade":1}]}`,
+    )
+    expect boss.delete("/targets/AB/obstructions").status() == 204
+    _ = film(
+      camera,
+      "AB",
+      `{"from":"A","through":true,"reached_ft":296,"defects":[{"distance_ft":295.4,"code":"CL","grade":1}]}`,
+    )
+
+    record = boss.get("/targets/AB")
+    expect progress(record) == "done 0.0" and numbers(record, "defects", "position_ft") == "296.0"
+    expect numbers(record, "defects.0.sightings", "position_ft") == "296.0 295.4"
+    expect numbers(record, "defects.0.sightings", "distance_ft") == "298.5 295.4"
+    expect numbers(record, "surveys", "reached_ft") == "299.0 296.0"
+    expect record.json_at("surveys.0.obstruction.position_ft") == "296.0"
+  })
+}

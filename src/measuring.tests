@@ -23,6 +23,16 @@ fn numbers(reply: Reply, list: Str, field: Str) -> Text {
   List.filled_by(reply.int_at("{list}.size"), i => reply.json_at("{list}.{i}.{field}")).join(" ")
 }
 
+// Returns each row of the lengths report, as in "AB 300.0 340.0 true".
+fn lengths(client: TestClient, query: Str = "") -> List<Text> {
+  report = client.get("/reports/lengths{query}")
+  List.filled_by(report.int_at("items.size"), i => {
+    values =
+      ["length_ft", "measured_ft", "is_disputed"].map(field => report.json_at("items.{i}.{field}"))
+    "{report.text_at("items.{i}.pipe")} {values.join(" ")}"
+  })
+}
+
 fn strike(boss: TestClient, pipe: Str, survey: Reply) -> Reply {
   boss.delete("/targets/{pipe}/surveys/{survey.text_at("id")}")
 }
@@ -60,6 +70,7 @@ test "a camera that gets through completes its pipe, though its counter is a lit
     expect numbers(report, "items", "measured_ft") == "303.4 246.0"
     expect numbers(report, "items", "defects.0.position_ft") == "302.0 206.0"
     expect numbers(report, "items", "defects.0.sightings.0.distance_ft") == "302.0 40.0"
+    expect lengths(boss) == ["AB 300.0 303.4 false", "BC 250.0 246.0 false"]
     expect numbers(boss.get("/pipes"), "items", "length_ft") == "300.0 250.0 100.0"
     expect boss.get("/reports/summary").body
       .ends_with(`"length_ft":650.0,"seen_ft":550.0,"unseen_ft":100.0}`)
@@ -74,8 +85,8 @@ test "a measured length is disputed once it's off by more than 5 ft and 3%" {
       ("BC", "257.5", "257.6"),
       ("CD", "95 105", "94.9 105.1"),
     ] {
-      for (stage, lengths) in [("done", agreed), ("disputed", disputed)] {
-        for feet in lengths.words() {
+      for (stage, readings) in [("done", agreed), ("disputed", disputed)] {
+        for feet in readings.words() {
           reply = film(camera, pipe, through(pipe[..1], feet))
           expect reply.text_at("stage") == stage and strike(boss, pipe, reply).status() == 204
         }
@@ -125,6 +136,7 @@ test "a dispute goes by the map's present length, and keeps cameras away" {
 
     expect put_waiver(boss, "AB").status() == 204
     expect progress(boss.get("/targets/AB")) == "waived 180.0"
+    expect lengths(boss) == ["AB 300.0 340.0 true"]
   })
 }
 
@@ -144,6 +156,7 @@ test "a disputed survey moves nothing, and its pipe is cleaned again if it's spo
 
     expect boss.post("/pipes/AB/washes", "").json_at("spoiled") == `["BC","CD"]`
     expect boss.get("/targets/BC").text_at("stage") == "to_clean"
+    expect lengths(boss) == ["BC 250.0 200.0 true"]
     expect pipes_in(boss.get("/reports/repeats")) == "BC CD"
     clean(jetter, "BC")
     expect boss.get("/targets/BC").text_at("stage") == "disputed"
@@ -189,5 +202,23 @@ test "what an earlier survey found beyond the measured length is at the far manh
     expect numbers(record, "defects.0.sightings", "distance_ft") == "298.5 295.4"
     expect numbers(record, "surveys", "reached_ft") == "299.0 296.0"
     expect record.json_at("surveys.0.obstruction.position_ft") == "296.0"
+  })
+}
+
+test "the lengths report is paged, and outlasts its season and a later correction" {
+  with_server(() => {
+    Team { boss, camera, .. } = three_pipes()
+    _ = film(camera, "AB", roots_at_120)
+    survey = film(camera, "AB", through("B", "340"))
+    _ = film(camera, "BC", `{"from":"B","reached_ft":250}`)
+    _ = film(camera, "CD", through("C", "100"))
+    page = camera.get("/reports/lengths?limit=1")
+    expect column(page, "items", "survey") == [survey.text_at("id")]
+    expect lengths(camera, "?limit=1&from={page.text_at("next")}") == ["CD 100.0 100.0 false"]
+
+    expect boss.post("/seasons", `{"name":"Fall"}`).status() == 201
+    expect post_pipes(boss, "AB", length_ft: 340).status() == 200
+    expect lengths(boss).is_empty()
+    expect lengths(boss, "?season=1") == ["AB 300.0 340.0 true", "CD 100.0 100.0 false"]
   })
 }

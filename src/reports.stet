@@ -18,6 +18,7 @@ pub fn add_routes(edit router: http.Router<Text>) {
   router.read("GET /reports/unseen", list_unseen)
   router.read("GET /reports/defects", list_defects)
   router.read("GET /reports/repeats", list_repeats)
+  router.read("GET /reports/lengths", list_lengths)
 }
 
 data WhichSeason is http.Query { season: Int? }
@@ -243,6 +244,36 @@ fn list_unseen(
     api.listing(rows.page(paging.from, paging.limit, ((_, id), target) => {
       if target.unseen() is none { return none }
       target_view(id, target, as_of)
+    }))
+  })
+}
+
+data MeasuredPipe is Json {
+  pipe: Text,
+  length_ft: Feet,
+  measured_ft: Feet,
+  survey: Text,
+  is_disputed: Bool,  // even while its stage is `to_clean` or `waived`
+}
+
+fn list_lengths(
+  _: SignedIn<Text>,
+  request: Request,
+  which: WhichSeason,
+  paging: Paging,
+) -> Listing<MeasuredPipe> {
+  now = Clock.now()
+  database.read(request, state => {
+    rows = state.targets.all().under(state.as_of(now, which.season).season)
+    api.listing(rows.page(paging.from, paging.limit, ((_, id), target) => {
+      survey = try target.surveys.last()
+      MeasuredPipe {
+        pipe: id,
+        length_ft: target.pipe.length,
+        measured_ft: (try survey.measurement).length,
+        survey: survey.id,
+        is_disputed: target.is_disputed(),
+      }
     }))
   })
 }

@@ -6,7 +6,7 @@ import server/verbs { Verbs }
 import ./access { Supervisor }
 import ./api
 import ./defects { Observation }
-import ./footage { Distance, End, Feet, Length, Measurement, Survey }
+import ./footage { Distance, End, Feet, Length, Measurement, Meeting, Survey }
 import ./network { AssetId, Remark }
 import ./season { AsOf }
 import ./state { database, Findings }
@@ -25,6 +25,7 @@ data NewSurvey is Json {
   from: AssetId,
   reached_ft: Distance,
   through: Bool = false,
+  met: Meeting?,
   obstruction: Remark?,
   defects: Observations = [],
 }
@@ -59,6 +60,25 @@ fn report_survey(caller: SignedIn<Text>, request: Request, id: Str, new: NewSurv
   })
 }
 
+// The length that the crew's word gives the pipe, in tenths of a foot. It's none if they met
+// anything but one of its surveys from the opposite manhole.
+spec fn measured_tenths(target: Target, new: NewSurvey) -> Int? {
+  met = new.met else return new.reached_ft.units
+  opposite = if new.from == target.pipe.upstream { End.downstream } else { End.upstream }
+  other = try target.surveys.first_where(it => it.id == met.survey and it.from == opposite)
+  other.reached.units + met.at_ft.units
+}
+
+// Whether the camera's reach fits the map, or else the length that the survey measures.
+spec fn has_fitting_reach(target: Target, new: NewSurvey) -> Bool {
+  if not new.through and new.met is none { return new.reached_ft <= target.pipe.length }
+  tenths = measured_tenths(target, new) else return false
+  0 < tenths <= 1_000_000
+    and (new.met?.at_ft else 0) <= new.reached_ft
+    and new.reached_ft.units <= tenths
+    and not (new.through and (new.met is not none or new.obstruction is not none))
+}
+
 // Adds the survey to the target, and ends the crew's hold.
 fn add_survey(edit target: Target, as_of: AsOf, new: NewSurvey, id: Str, crew: Str) {
   spec was = old target
@@ -68,11 +88,7 @@ fn add_survey(edit target: Target, as_of: AsOf, new: NewSurvey, id: Str, crew: S
   claim succeeds
     == (was.is_due_filming(as_of)
       and (from_above or new.from == was.pipe.downstream)
-      and (if new.through {
-        new.obstruction is none and new.reached_ft > 0
-      } else {
-        new.reached_ft <= was.pipe.length
-      })
+      and has_fitting_reach(was, new)
       and every defect in new.defects { defect.distance_ft <= new.reached_ft })
 
   claim if succeeds { target.surveys.size <= 50 }
@@ -89,9 +105,16 @@ fn add_survey(edit target: Target, as_of: AsOf, new: NewSurvey, id: Str, crew: S
             from: if from_above { :upstream } else { :downstream },
             reached: new.reached_ft,
             obstruction: new.obstruction,
-            measurement: if new.through { Measurement { length: new.reached_ft } } else { none },
+            measurement: target.measurement(),
           },
         ]
+  }
+
+  // It measures the pipe just if the crew says that it got through or met.
+  claim if succeeds {
+    target.measurement()?.met == new.met
+      and target.measurement()?.length.units
+        == if new.through or new.met is not none { measured_tenths(was, new) } else { none }
   }
 
   // A blocked survey opens a job from the opposite end, if a camera can see more from there.
@@ -99,6 +122,7 @@ fn add_survey(edit target: Target, as_of: AsOf, new: NewSurvey, id: Str, crew: S
   claim if succeeds
       and new.obstruction is not none
       and target.unseen() is not none
+      and not target.has_length_in_dispute()
       and target.surveys.size < 50
       and not footage.is_blocked(target.surveys, opposite) {
     target.is_open_to(:camera, as_of) and target.next_end() == opposite
@@ -112,7 +136,7 @@ fn add_survey(edit target: Target, as_of: AsOf, new: NewSurvey, id: Str, crew: S
   }
 
   from = error.check_field("from", target.pipe.end_at(new.from), "isn't at either end of this pipe")
-  measurement = measure(new)
+  measurement = measure(target.surveys, from, new)
   if new.reached_ft > (measurement?.length else target.pipe.length) {
     fail error.with_field(error.bad_request("is more than the pipe's length"), "reached_ft")
   }
@@ -136,22 +160,45 @@ fn add_survey(edit target: Target, as_of: AsOf, new: NewSurvey, id: Str, crew: S
 }
 
 // Returns none for a survey that goes by the map.
-fn measure(new: NewSurvey) -> Measurement? {
-  if not new.through { return none }
-  if new.obstruction is not none {
-    fail error.with_field(error.bad_request("can't go with an obstruction"), "through")
+fn measure(earlier: [Survey], from: End, new: NewSurvey) -> Measurement? {
+  if new.through {
+    if new.met is not none or new.obstruction is not none {
+      fail error.with_field(error.bad_request("can't go with met or an obstruction"), "through")
+    }
+
+    return Measurement { length: check_length("reached_ft", new.reached_ft) }
   }
 
-  length =
-    error.check_field("reached_ft", Length.of(new.reached_ft), "can't be 0 for a pipe's length")
-  Measurement { length }
+  met = try new.met
+  other = earlier.first_where(survey => survey.id == met.survey and survey.from != from) else {
+    refusal = error.bad_request("isn't one of this pipe's surveys from the opposite manhole")
+    fail error.with_field(refusal, "met.survey")
+  }
+
+  if met.at_ft > new.reached_ft {
+    fail error.with_field(error.bad_request("is further than the camera reached"), "met.at_ft")
+  }
+
+  Measurement { length: check_length("met.at_ft", other.reached + met.at_ft), met }
 }
 
-// For a survey that was reported wrongly. Its footage is unseen again, and its defects go with it.
+fn check_length(field: Str, feet: Feet) -> Length {
+  Length.of(feet) else {
+    refusal = error.bad_request("has to make the pipe more than 0 ft long, and at most 100,000")
+    fail error.with_field(refusal, field)
+  }
+}
+
+// For a survey that was reported wrongly. Its footage is unseen again, and its defects and any
+// measurement go with it.
 fn strike_survey(caller: Supervisor, request: Request, id: Str, survey: Str) -> Response {
   database.write(request, caller, (state, tx) => {
     as_of = state.as_of(tx.now)
     var target = state.target(as_of, id)
+    if target.measurement()?.met is some(met) and met.survey == survey {
+      fail error.conflict("another survey met this one, so strike that first", code: "met")
+    }
+
     _ = target.surveys.remove(error.found(target.surveys.find_where(it => it.id == survey)))
     state.targets.put((as_of.season, id), target)
     state.findings.remove(survey)

@@ -20,8 +20,11 @@ pub fn position(length: Length, from: End, distance: Distance) -> Distance {
   }
 }
 
-// The pipe's length by the counter of a camera that got through it.
-pub data Measurement { length: Length }
+// With its counter at `at_ft`, a camera reached the spot where a survey from the other end stopped.
+pub data Meeting is Json { survey: Text, at_ft: Distance }
+
+// The pipe's length by the cameras' counters. With no meeting, one camera got through all of it.
+pub data Measurement { length: Length, met: Meeting? = none }
 
 // Whether they differ by at most 5 ft or 3% of the mapped length, whichever is more.
 pub spec fn lengths_agree(mapped: Length, measured: Length) -> Bool {

@@ -130,7 +130,8 @@ fn set_up_crews(name: Str) -> Customer {
   _ = boss.delete("/targets/{top}/surveys/{film(camera, top, blocked).text_at("id")}")
   through = `{"from":"$1","reached_ft":20,"through":true}`.replace("$", name)
   _ = boss.delete("/targets/{top}/surveys/{film(camera, top, through).text_at("id")}")
-  _ = film(camera, low, blocked)
+  meeting = `{"from":"$3","reached_ft":2,"met":{"survey":"#","at_ft":2}}`.replace("$", name)
+  _ = film(camera, low, meeting.replace("#", film(camera, low, blocked).text_at("id")))
   _ = boss.delete("/targets/{low}/obstructions")
   _ = jetter.post("/pipes/{top}/washes", "")
   _ = (claimed(jetter, low), claimed(camera, top))

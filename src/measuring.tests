@@ -1,7 +1,7 @@
 // Surveys that measure their pipe, from the report to the dispute and its settling.
 import server/scenarios { Reply, TestClient, day, kill, start, wait }
 import ./scenes {
-  all_cleaned, clean, column, film, is_refused, offered, pipes_in, post_claim, post_pipes,
+  all_cleaned, claimed, clean, column, film, is_refused, offered, pipes_in, post_claim, post_pipes,
   put_waiver, Team, with_server,
 }
 
@@ -39,6 +39,11 @@ fn strike(boss: TestClient, pipe: Str, survey: Reply) -> Reply {
 
 fn through(from: Str, reached_ft: Str) -> Text {
   `{"from":"` + from + `","through":true,"reached_ft":` + reached_ft + "}"
+}
+
+// Adds `met` to a survey.
+fn meeting(other: Reply, at_ft: Str, survey: Str) -> Text {
+  `{"met":{"survey":"` + other.text_at("id") + `","at_ft":` + at_ft + "}," + survey[1..]
 }
 
 const roots_at_120 = `{"from":"A","reached_ft":120,"obstruction":"roots"}`
@@ -220,5 +225,107 @@ test "the lengths report is paged, and outlasts its season and a later correctio
     expect post_pipes(boss, "AB", length_ft: 340).status() == 200
     expect lengths(boss).is_empty()
     expect lengths(boss, "?season=1") == ["AB 300.0 340.0 true", "CD 100.0 100.0 false"]
+  })
+}
+
+const crack_and_roots = `{"from":"A","reached_ft":120,"obstruction":"roots","defects":[{"distance_ft":118,"code":"CL","grade":2}]}`
+
+test "a reversal that meets the first survey lists their crack once, and is struck first" {
+  with_server(() => {
+    Team { boss, camera, .. } = three_pipes()
+    first = film(camera, "AB", crack_and_roots)
+    reversal =
+      `{"from":"B","reached_ft":190,"defects":[{"distance_ft":186.3,"code":"CL","grade":3}]}`
+    second = film(camera, "AB", meeting(first, "184", reversal))
+    record = boss.get("/targets/AB")
+    expect progress(record) == "done 0.0" and record.json_at("measured_ft") == "304.0"
+    expect numbers(record, "defects", "position_ft") == "118.0"
+      and record.int_at("defects.0.grade") == 3
+    expect numbers(record, "defects.0.sightings", "position_ft") == "118.0 117.7"
+    expect record.text_at("surveys.1.met.survey") == first.text_at("id")
+    expect record.json_at("surveys.1.met.at_ft") == "184.0" and not record.contains("through")
+
+    refusal = strike(boss, "AB", first)
+    expect refusal.status() == 409 and is_refused(refusal, "met")
+    expect strike(boss, "AB", second).status() == 204
+    after = boss.get("/targets/AB")
+    expect after.text_at("stage") == "to_film" and not after.contains("measured_ft")
+    expect after.json_at("unseen") == `{"from_ft":120.0,"to_ft":300.0}`
+    expect numbers(after, "defects", "grade") == "2" and strike(boss, "AB", first).status() == 204
+  })
+}
+
+test "cameras that meet at one obstruction complete the pipe, and place it alike" {
+  with_server(() => {
+    Team { boss, camera, .. } = three_pipes()
+    first = film(
+      camera,
+      "BC",
+      `{"from":"C","reached_ft":100,"obstruction":"roots","defects":[{"distance_ft":99,"code":"CL","grade":1}]}`,
+    )
+    before = boss.get("/targets/BC")
+    expect numbers(before, "defects", "position_ft") == "151.0"
+    expect numbers(before, "surveys", "obstruction.position_ft") == "150.0"
+
+    _ = film(
+      camera,
+      "BC",
+      meeting(first, "146", `{"from":"B","reached_ft":146,"obstruction":"roots"}`),
+    )
+    record = boss.get("/targets/BC")
+    expect progress(record) == "done 0.0" and record.json_at("measured_ft") == "246.0"
+    expect numbers(record, "defects", "position_ft") == "147.0"
+    expect numbers(record, "surveys", "obstruction.position_ft") == "146.0 146.0"
+  })
+}
+
+test "a disputed meeting places its own obstruction by its length, and opens no job" {
+  with_server(() => {
+    Team { boss, camera, .. } = three_pipes()
+    first = film(camera, "AB", `{"from":"A","reached_ft":120}`)
+    reversal = `{"from":"B","reached_ft":310,"obstruction":"roots"}`
+    expect progress(film(camera, "AB", meeting(first, "280", reversal))) == "disputed 180.0"
+    expect boss.get("/targets/AB").json_at("surveys.1.obstruction.position_ft") == "90.0"
+    expect boss.delete("/targets/AB/obstructions").status() == 204
+    expect offered(camera, "camera") == "BC CD" and is_refused(strike(boss, "AB", first), "met")
+  })
+}
+
+test "a measurement that can't be right saves nothing, and leaves the crew its job" {
+  with_server(() => {
+    Team { boss, camera, .. } = three_pipes()
+    own = film(camera, "AB", roots_at_120)
+    other = film(camera, "BC", `{"from":"B","reached_ft":50,"obstruction":"roots"}`)
+    expect claimed(camera, "AB") == "AB"
+    record = boss.get("/targets/AB").body
+    for (field, survey) in [
+      ("through", `{"from":"B","through":true,"reached_ft":300,"obstruction":"roots"}`),
+      ("through", meeting(own, "180", through("B", "300"))),
+      ("reached_ft", through("B", "0")),
+      ("reached_ft", through("B", "100000.1")),
+      ("met.survey", meeting(own, "180", `{"from":"A","reached_ft":180}`)),
+      ("met.survey", meeting(other, "180", `{"from":"B","reached_ft":180}`)),
+      ("met.at_ft", meeting(own, "180.1", `{"from":"B","reached_ft":180}`)),
+      ("met.at_ft", meeting(own, "99880.1", `{"from":"B","reached_ft":99880.1}`)),
+      ("reached_ft", meeting(own, "184", `{"from":"B","reached_ft":304.1}`)),
+    ] {
+      reply = camera.post("/targets/AB/surveys", survey)
+      expect reply.status() == 400 and reply.text_at("field") == field
+      expect boss.get("/targets/AB").body == record
+      expect column(camera.get("/claims"), "items", "status") == ["ready"]
+    }
+
+    fitting = meeting(own, "184", `{"from":"B","reached_ft":304}`)
+    expect progress(camera.post("/targets/AB/surveys", fitting)) == "done 0.0"
+  })
+}
+
+test "a camera can meet one that got nowhere, unless that makes the pipe 0 ft long" {
+  with_server(() => {
+    Team { camera, .. } = three_pipes()
+    first = film(camera, "AB", `{"from":"A","reached_ft":0,"obstruction":"roots"}`)
+    expect film(camera, "AB", meeting(first, "0", `{"from":"B","reached_ft":0}`)).status() == 400
+    whole = meeting(first, "301", `{"from":"B","reached_ft":301,"through":false}`)
+    expect progress(camera.post("/targets/AB/surveys", whole)) == "done 0.0"
   })
 }

@@ -6,7 +6,7 @@ import server/verbs { Verbs }
 import ./api { Listing, Paging }
 import ./defects { Defect, Observation, Sighting }
 import ./dispatch
-import ./footage { Feet, Span, Survey }
+import ./footage { Feet, Meeting, Span, Survey }
 import ./season { AsOf }
 import ./state { database, State }
 import ./target { Stage, Target }
@@ -318,6 +318,7 @@ data SurveyView {
   from: Text,
   reached_ft: Feet,
   through: Bool?,
+  met: Meeting?,
   obstruction: Obstruction?,
 }
 
@@ -329,7 +330,12 @@ fn survey_view(target: Target, survey: Survey) -> SurveyView {
     at: survey.at,
     from: target.pipe.manhole_at(survey.from),
     reached_ft: survey.reached,
-    through: if survey.measurement is not none { true } else { none },
+    through: if survey.measurement is some(measured) and measured.met is none {
+      true
+    } else {
+      none
+    },
+    met: survey.measurement?.met,
     obstruction: survey.obstruction.map(what => Obstruction {
       position_ft,
       what,

@@ -26,7 +26,7 @@ test "an obstruction makes a job from the opposite manhole, which any camera cre
     first = film(camera, "AB", `{"from":"A","reached_ft":120.5,"obstruction":"roots"}`)
     expect first.text_at("stage") == "to_film" and first.json_at("unseen_ft") == "179.5"
     expect camera.get("/jobs/camera").json_at("jobs.0.filming")
-      == `{"from":"B","is_reversal":true,"reach_ft":179.5}`
+      == `{"from":"B","is_reversal":true,"reach_ft":179.5,"meet":"` + first.text_at("id") + `"}`
 
     second = film(new_crew(boss, "cam2", "camera"), "AB", `{"from":"B","reached_ft":185}`)
     expect second.text_at("stage") == "done" and second.json_at("unseen_ft") == "0.0"
@@ -113,11 +113,11 @@ test "once its obstructions are cleared, a blocked pipe is offered again for jus
   with_server(() => {
     Team { boss, camera, .. } = all_cleaned("AB")
     _ = film(camera, "AB", `{"from":"A","reached_ft":120,"obstruction":"roots"}`)
-    _ = film(camera, "AB", `{"from":"B","reached_ft":100,"obstruction":"roots"}`)
+    second = film(camera, "AB", `{"from":"B","reached_ft":100,"obstruction":"roots"}`)
     expect camera.delete("/targets/AB/obstructions").status() == 403
     expect boss.delete("/targets/AB/obstructions").status() == 204
     expect camera.get("/jobs/camera").json_at("jobs.0.filming")
-      == `{"from":"A","is_reversal":false,"reach_ft":200.0}`
+      == `{"from":"A","is_reversal":false,"reach_ft":200.0,"meet":"` + second.text_at("id") + `"}`
     expect film(camera, "AB", `{"from":"A","reached_ft":200}`).text_at("stage") == "done"
   })
 }

@@ -147,3 +147,13 @@ pub fn next_end(surveys: [Survey]) -> End? {
   if not is_blocked(surveys, :downstream) { return :downstream }
   none
 }
+
+// Returns the furthest survey from the end opposite `from`, and the newest if there's a tie.
+pub fn survey_to_meet(surveys: [Survey], from: End) -> Survey? {
+  var best: Survey? = none
+  for survey in surveys {
+    if survey.from != from and survey.reached >= (best?.reached else 0) { best = survey }
+  }
+
+  best
+}

@@ -51,3 +51,11 @@ test "a distance beyond the length counts as the far manhole" {
   expect position(296, :upstream, 298.5) == 296
   expect position(296, :downstream, 298.5) == 0
 }
+
+test "the survey to meet is the furthest from the opposite end, and then the newest" {
+  newest = Survey { ..stopped(:upstream, 120), id: "newest" }
+  surveys = [blocked(:upstream, 120), newest, stopped(:upstream, 80), stopped(:downstream, 150)]
+  expect survey_to_meet(surveys, :downstream) == newest
+  expect survey_to_meet([newest], :upstream) is none
+  expect survey_to_meet([blocked(:upstream, 0)], :downstream) is not none
+}

@@ -28,8 +28,9 @@ data JobView is Json {
   filming: Filming?,
 }
 
-// Where the camera goes in, and how far it has to get from there to see all that's unseen.
-data Filming { from: Text, is_reversal: Bool, reach_ft: Feet, valid_until: Moment? }
+// Where the camera goes in, and how far it has to get from there to see all that's unseen. `meet`
+// is the survey that it would come to first.
+data Filming { from: Text, is_reversal: Bool, reach_ft: Feet, meet: Text?, valid_until: Moment? }
 
 fn filming(target: Target, as_of: AsOf) -> Filming? {
   claim (result is not none) == target.has_footage_to_reach()
@@ -58,6 +59,7 @@ fn filming(target: Target, as_of: AsOf) -> Filming? {
     from: target.pipe.manhole_at(end),
     is_reversal: end is :downstream,
     reach_ft,
+    meet: footage.survey_to_meet(target.surveys, end)?.id,
     valid_until: target.valid_until(as_of),
   }
 }

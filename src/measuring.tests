@@ -234,6 +234,11 @@ test "a reversal that meets the first survey lists their crack once, and is stru
   with_server(() => {
     Team { boss, camera, .. } = three_pipes()
     first = film(camera, "AB", crack_and_roots)
+    job = camera.get("/jobs/camera")
+    expect job.text_at("jobs.0.filming.from") == "B"
+      and job.json_at("jobs.0.filming.reach_ft") == "180.0"
+    expect job.text_at("jobs.0.filming.meet") == first.text_at("id")
+
     reversal =
       `{"from":"B","reached_ft":190,"defects":[{"distance_ft":186.3,"code":"CL","grade":3}]}`
     second = film(camera, "AB", meeting(first, "184", reversal))

@@ -160,7 +160,8 @@ test "a filmed pipe whose cleaning is struck keeps its findings, its manholes an
   with_server(() => {
     Team { boss, jetter, camera } = cleaned_trunk()
     survey = `{"from":"C","reached_ft":120,"obstruction":"roots","defects":[{"distance_ft":118,"code":"CL","grade":2}]}`
-    expect film(camera, "CD", survey).status() == 201
+    filmed = film(camera, "CD", survey)
+    expect filmed.status() == 201
     expect strike(boss, "CD").status() == 204
     expect boss.get("/reports/defects").json_at("items.0.defects.0.position_ft") == "118.0"
     expect boss.get("/targets/CD").json_at("unseen") == `{"from_ft":120.0,"to_ft":200.0}`
@@ -171,7 +172,8 @@ test "a filmed pipe whose cleaning is struck keeps its findings, its manholes an
     clean(jetter, "CD")
     offers = camera.get("/jobs/camera")
     expect pipes_in(offers, "jobs") == "AB BC CD"
-    expect offers.json_at("jobs.2.filming") == `{"from":"D","is_reversal":true,"reach_ft":80.0}`
+    expect offers.json_at("jobs.2.filming")
+      == `{"from":"D","is_reversal":true,"reach_ft":80.0,"meet":"` + filmed.text_at("id") + `"}`
   })
 }
 

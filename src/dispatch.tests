@@ -15,10 +15,14 @@ type CrewNumber = Int where 0 <= it < 4  // Crews 0 and 1 clean, and the others 
 type Few = Int where 1 <= it <= 4
 type PipeFeet = Int where 3 <= it <= 5
 type Reach = Int where 0 <= it <= 5
+type Counter = Int where 0 <= it <= 12  // This goes far enough to dispute any of these pipes.
 
 // How a survey goes, if the job is one. The camera sees the flaws that it reaches.
 data Trip { reach: Reach, meets_obstruction: Bool, way_in: Few, flaws: [Flaw; 3] }
 data Flaw { distance: Reach, is_crack: Bool, grade: Few }
+
+// A crew's word that it got through, or that it met one of the pipe's surveys and went on.
+type Word = through(Counter) | met(which: Few, at: Counter, further: Few)
 
 type Action =
   | add_target(PipeNumber)
@@ -27,6 +31,7 @@ type Action =
   | claim_any(CrewNumber, PipeNumber, Few)
   | claim_and_work(CrewNumber, PipeNumber, Few, Trip)
   | film_twice(PipeNumber, Trip, Trip)
+  | measure(PipeNumber, Trip, Word, AfterMeasuring)
   | work(CrewNumber, Trip)
   | let_a_day_pass
   | crash
@@ -45,6 +50,7 @@ type Amendment =
 
 // What the supervisor tries next with the pipe.
 type AfterStrike = leave_it | strike_again | turn_around | remove_target
+type AfterMeasuring = leave_it | correct(PipeFeet) | strike(Few)
 
 type Releaser = own_crew | other_crew | boss
 type Withdrawal = release(PipeNumber, Releaser) | replace_crew(CrewNumber)
@@ -55,7 +61,19 @@ type Actions = [Action; 130]
 // The season after it, in which a cleaning lasts for `days`, or for good if that's 4.
 data NextSeason { days: Few, is_target: [Bool; 7], actions: [Action; 30] }
 
-data ModelSurvey { id: Text, from: Text, reach: Int, is_obstructed: Bool, flaws: List<Flaw> }
+data ModelMeeting is Json { survey: Text, at_ft: Int }
+
+data ModelSurvey {
+  id: Text,
+  from: Text,
+  reach: Int,
+  is_obstructed: Bool,
+  flaws: List<Flaw>,
+  is_through: Bool = false,
+  met: ModelMeeting? = none,
+}
+
+fn ModelSurvey.measures(self) -> Bool { @is_through or @met is not none }
 
 data ModelPipe {
   id: Text,
@@ -82,9 +100,40 @@ data Model {
   claims: List<(Int, Text)> = [],  // each crew's jobs, in the order that it got them
 }
 
+// The length that this survey gives the pipe, if it gives one.
+fn ModelPipe.measured_by(self, survey: ModelSurvey) -> Int? {
+  if survey.is_through { return survey.reach }
+  met = try survey.met
+  other = try @surveys.first_where(it => it.id == met.survey and it.from != survey.from)
+  other.reach + met.at_ft
+}
+
+fn ModelPipe.measured(self) -> Int? { @surveys.filter_map(survey => @measured_by(survey)).first() }
+
+// 3% of one of these pipes is less than 5 ft.
+fn ModelPipe.agrees(self) -> Bool { @measured() is some(feet) and (feet - @feet).abs() <= 5 }
+fn ModelPipe.is_disputed(self) -> Bool { @measured() is not none and not @agrees() }
+
+fn ModelPipe.position(self, survey: ModelSurvey, distance: Int) -> Int {
+  feet = if survey.measures() or @agrees() {
+    @measured() else panic("it's measured")
+  } else {
+    @feet
+  }
+
+  from_above = survey.from == @upstream
+  if distance > feet {
+    return if from_above { feet } else { 0 }
+  }
+
+  if from_above { distance } else { feet - distance }
+}
+
 // Counts each foot from the upstream manhole, starting at 0.
 fn ModelPipe.unseen(self) -> List<Int> {
-  List.filled_by(@feet, foot => foot).filter(foot => not @surveys.any(survey => {
+  if @agrees() { return [] }
+  counted = @surveys.filter(survey => not survey.measures())
+  List.filled_by(@feet, foot => foot).filter(foot => not counted.any(survey => {
     survey.reach > if survey.from == @upstream { foot } else { @feet - 1 - foot }
   }))
 }
@@ -125,6 +174,7 @@ fn Model.stage(self, pipe: ModelPipe) -> Str {
   if pipe.is_waived { return "waived" }
   (_, cleaned_on) = pipe.cleaned else return "to_clean"
   if @spoiled_by(pipe) is not none or pipe.holder is some(0 | 1) { return "to_clean" }
+  if pipe.is_disputed() { return "disputed" }
   if pipe.unseen().is_empty() { return "done" }
   if pipe.is_blocked_from(pipe.upstream) and pipe.is_blocked_from(pipe.downstream) {
     return "blocked"
@@ -227,6 +277,42 @@ fn Model.work(edit self, client: TestClient, crew: Int, trip: Trip) -> Bool {
   true
 }
 
+// Has crew 2 finish its jobs, claim an offer and measure that pipe, whose number it returns. If the
+// survey is refused, the crew keeps the job.
+fn Model.measure(edit self, client: TestClient, count: Int, trip: Trip, word: Word) -> Int? {
+  while @work(client, 2, trip) {}
+  number = try @pick(count, pipe => {
+    @may_take(pipe, 2, []) and (word is :through(_) or not pipe.surveys.is_empty())
+  })
+
+  @claim_from(client, 2, number, 1)
+
+  edit pipe = @pipes[number]
+  var survey = survey_of(pipe, trip)
+  match word {
+    :through(reach) => {
+      survey = ModelSurvey { ..survey, reach, is_through: true, is_obstructed: trip.way_in == 2 }
+    }
+    :met(which, at_ft, further) => {
+      survey.met = ModelMeeting { survey: pipe.surveys[which % pipe.surveys.size].id, at_ft }
+      survey.reach = at_ft + further - 1
+    }
+  }
+
+  survey.flaws = trip.flaws.filter(flaw => flaw.distance <= survey.reach)
+  reply = client.post("/targets/{pipe.id}/surveys", survey_json(survey))
+  fits = pipe.measured_by(survey) is some(feet) and feet > 0 and survey.reach <= feet
+  if not fits or (survey.is_through and survey.is_obstructed) {
+    expect reply.status() == 400
+    return none
+  }
+
+  survey.id = reply.text_at("id")
+  pipe.surveys.push(survey)
+  @end_holds(held => number_of(held.id) == number)
+  number
+}
+
 // Now and then, the crew goes in at the other end than the job named.
 fn survey_of(pipe: ModelPipe, trip: Trip) -> ModelSurvey {
   from_above = (pipe.way_in() == pipe.upstream) != (trip.way_in == 3)
@@ -253,8 +339,12 @@ fn survey_json(survey: ModelSurvey) -> Text {
     grade: flaw.grade,
   })
 
-  body =
-    json.object().put("from", survey.from).put("reached_ft", survey.reach).put("defects", defects)
+  body = json.object()
+    .put("from", survey.from)
+    .put("reached_ft", survey.reach)
+    .put("through", survey.is_through)
+    .put("met", survey.met)
+    .put("defects", defects)
   (if survey.is_obstructed { body.put("obstruction", "roots") } else { body }).finish()
 }
 
@@ -298,7 +388,7 @@ fn Model.load(edit self, boss: TestClient, pipe: ModelPipe) {
   @pipes[number] = was
   if was.is_begun() and (upstream, downstream) != (was.upstream, was.downstream) {
     expect is_refused(reply, "begun")
-  } else if was.surveys.any(survey => survey.reach > feet) {
+  } else if was.surveys.any(survey => not survey.measures() and survey.reach > feet) {
     expect is_refused(reply, "too_short")
   } else if makes_loop {
     expect is_refused(reply, "loop")
@@ -310,13 +400,23 @@ fn Model.load(edit self, boss: TestClient, pipe: ModelPipe) {
 
 fn manhole(number: Int) -> Text { "ABCDEFGH"[number..number + 1] }
 
+fn Model.strike_survey(edit self, boss: TestClient, number: Int, which: Int) {
+  edit pipe = @pipes[number]
+  id = copy pipe.surveys[which % pipe.surveys.size].id
+  reply = boss.delete("/targets/{pipe.id}/surveys/{id}")
+  if pipe.surveys.any(survey => survey.met?.survey == some(id)) {
+    expect is_refused(reply, "met")
+  } else {
+    expect reply.status() == 204
+    pipe.surveys.retain(survey => survey.id != id)
+  }
+}
+
 fn Model.amend(edit self, boss: TestClient, amendment: Amendment) {
   match amendment {
     :strike_survey(count, which) => {
       number = @pick(count, pipe => not pipe.surveys.is_empty()) else return
-      edit pipe = @pipes[number]
-      survey = pipe.surveys.remove(which % pipe.surveys.size)
-      expect boss.delete("/targets/{pipe.id}/surveys/{survey.id}").status() == 204
+      @strike_survey(boss, number, which)
     }
     :clear_obstructions(count) => {
       number = @pick(count, pipe => not pipe.surveys.is_empty()) else return
@@ -493,6 +593,9 @@ fn Model.compare_offers(self, boss: TestClient) {
 
     expect camera_jobs.text_at("jobs.{i}.filming.from") == pipe.way_in()
     expect camera_jobs.json_at("jobs.{i}.filming.reach_ft") == "{reach}.0"
+    opposite = pipe.surveys.filter(survey => survey.from != pipe.way_in())
+    expect json.parse(camera_jobs.json_at("jobs.{i}.filming")).at("meet").opt_text()
+      == opposite.sorted_by(survey => survey.reach).last()?.id
     expect not ids[i..].any(later => @is_above(@pipes[number_of(later)], pipe))
   }
 }
@@ -521,7 +624,14 @@ fn Model.compare_reports(self, boss: TestClient) {
 }
 
 type Tenths = Decimal(1)
-data ListedSighting is Json { survey: Text, position_ft: Tenths, code: Text, grade: Int }
+
+data ListedSighting is Json {
+  survey: Text,
+  position_ft: Tenths,
+  distance_ft: Tenths,
+  code: Text,
+  grade: Int,
+}
 
 data ListedDefect is Json {
   position_ft: Tenths,
@@ -541,18 +651,13 @@ fn Model.compare_defects(self, boss: TestClient) {
     == filmed.map(pipe => (pipe.id, pipe.upstream))
   for i, pipe in filmed {
     reported = pipe.surveys.flat_map(survey => survey.flaws.map<Text>(flaw => {
-      position = if survey.from == pipe.upstream {
-        flaw.distance
-      } else {
-        pipe.feet - flaw.distance
-      }
-
-      "{survey.id} {position}.0 {flaw.code()} {flaw.grade}"
+      position = pipe.position(survey, flaw.distance)
+      "{survey.id} {position}.0 {flaw.distance}.0 {flaw.code()} {flaw.grade}"
     }))
 
     defects = lists[i].defects
     listed = defects.flat_map(defect => defect.sightings.map<Text>(sighting => {
-      "{sighting.survey} {sighting.position_ft} {defect.code} {sighting.grade}"
+      "{sighting.survey} {sighting.position_ft} {sighting.distance_ft} {defect.code} {sighting.grade}"
     }))
 
     expect listed.sorted() == reported.sorted()
@@ -571,6 +676,26 @@ fn Model.compare_defects(self, boss: TestClient) {
   }
 }
 
+data ListedLength is Json {
+  pipe: Text,
+  length_ft: Tenths,
+  measured_ft: Tenths,
+  survey: Text,
+  is_disputed: Bool,
+}
+
+fn Model.compare_lengths(self, boss: TestClient) {
+  expected = @pipes.filter_map(pipe => ListedLength {
+    pipe: pipe.id,
+    length_ft: Tenths.units(pipe.feet * 10),
+    measured_ft: Tenths.units((try pipe.measured()) * 10),
+    survey: (try pipe.surveys.first_where(survey => survey.measures())).id,
+    is_disputed: pipe.is_disputed(),
+  })
+
+  expect json.decode<List<ListedLength>>(boss.get("/reports/lengths").json_at("items")) == expected
+}
+
 // These follow from what's compared after each action, so they're looked at less often.
 fn Model.compare_details(self, boss: TestClient) {
   targets = @pipes.filter(pipe => pipe.is_target)
@@ -583,6 +708,7 @@ fn Model.compare_details(self, boss: TestClient) {
     expect report.json_at("items.{i}.unseen.to_ft") == "{unseen[unseen.size - 1] + 1}.0"
   }
 
+  @compare_lengths(boss)
   summary = boss.get("/reports/summary")
   expect summary.json_at("unseen_ft") == "{targets.sum(pipe => pipe.unseen().size)}.0"
   expect summary.json_at("seen_ft") == "{targets.sum(pipe => pipe.feet - pipe.unseen().size)}.0"
@@ -608,6 +734,14 @@ fn Model.act(edit self, edit team: Team, action: Action) {
     :film_twice(count, first, second) => {
       @claim_and_work(team.crews[2], 2, count, 1, first)
       @claim_and_work(team.crews[3], 3, count, 1, second)
+    }
+    :measure(count, trip, word, next) => {
+      number = @measure(team.crews[2], count, trip, word) else return
+      match next {
+        :leave_it => {}
+        :correct(feet) => @load(team.boss, ModelPipe { ..@pipes[number], feet })
+        :strike(which) => @strike_survey(team.boss, number, which)
+      }
     }
     :work(crew, trip) => _ = @work(team.crews[crew], crew, trip)
     :let_a_day_pass => {
@@ -642,7 +776,7 @@ fn Model.play(edit self, edit team: Team, actions: [Action]) {
 }
 
 fn first_season_reports(boss: TestClient) -> List<Text> {
-  paths = "targets reports/defects reports/unseen reports/repeats reports/summary"
+  paths = "targets reports/defects reports/unseen reports/repeats reports/lengths reports/summary"
   paths.words().map(path => boss.get("/{path}?season=1").body)
 }
 

@@ -128,6 +128,13 @@ fn camera_offers(state: State, as_of: AsOf) -> List<Text> {
 pub fn offers(state: State, as_of: AsOf, trade: Trade) -> List<Text> {
   claim every id: Text { result.has(id) == may_take(state, as_of, trade, id, []) }
 
+  // No camera is offered a pipe whose length is in dispute.
+  claim every id in result {
+    if trade is :camera and state.targets.row((as_of.season, id)) is some(target) {
+      not target.has_length_in_dispute()
+    }
+  }
+
   match trade {
     :cleaning => cleaning_offers(state, as_of)
     :camera => camera_offers(state, as_of)

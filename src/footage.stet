@@ -150,6 +150,17 @@ pub fn next_end(surveys: [Survey]) -> End? {
 
 // Returns the furthest survey from the end opposite `from`, and the newest if there's a tie.
 pub fn survey_to_meet(surveys: [Survey], from: End) -> Survey? {
+  claim (result is none) == every survey in surveys { survey.from == from }
+  claim if result is some(met) {
+    met.from != from and any i in 0..surveys.size {
+      surveys[i] == met and every j, other in surveys {
+        other.from == from
+          or other.reached < met.reached
+          or (other.reached == met.reached and j <= i)
+      }
+    }
+  }
+
   var best: Survey? = none
   for survey in surveys {
     if survey.from != from and survey.reached >= (best?.reached else 0) { best = survey }

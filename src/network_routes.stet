@@ -81,6 +81,12 @@ fn put_pipes(edit state: State, rows: [PipeRow]) {
   starts = rows.map<Text>(row => row.upstream)
   for index, row in rows {
     invariant state.network.is_new_only_at(older, starts)
+    invariant every key: (Int, Text) {
+      if (old state).targets.row(key) is some(was) and was.is_begun() {
+        state.targets.row(key) is some(target)
+          and target == Target { ..was, pipe: Pipe { ..was.pipe, length: target.pipe.length } }
+      }
+    }
 
     check_manhole(state, row.upstream, "pipes[{index}].upstream")
     check_manhole(state, row.downstream, "pipes[{index}].downstream")
@@ -102,6 +108,16 @@ fn put_pipes(edit state: State, rows: [PipeRow]) {
 }
 
 fn correct(edit target: Target, pipe: Pipe, field: Str) {
+  spec was = old target
+
+  // A correction changes no crew's readings, and a measurement never stands in its way.
+  claim if succeeds { target == Target { ..was, pipe } }
+  claim succeeds
+    == ((not was.is_begun() or pipe == Pipe { ..was.pipe, length: pipe.length })
+      and every survey in was.surveys {
+        survey.measurement is not none or survey.reached <= pipe.length
+      })
+
   is_moved = (pipe.upstream, pipe.downstream) != (target.pipe.upstream, target.pipe.downstream)
   if is_moved and target.is_begun() {
     refusal =

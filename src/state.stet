@@ -118,6 +118,13 @@ pub spec fn State.survey_ids_differ(self) -> Bool {
   }
 }
 
+// A measured length is what the cameras' counters read, and a survey that was met is still there.
+pub spec fn State.measurements_match_readings(self) -> Bool {
+  every key: (Int, Text) {
+    if @targets.row(key) is some(target) { target.has_readings_for_measurement() }
+  }
+}
+
 // What the proofs rely on of the saved rows. A new server starts out so, and every change is proved
 // to keep it so.
 pub spec fn State.is_valid(self) -> Bool {
@@ -126,6 +133,7 @@ pub spec fn State.is_valid(self) -> Bool {
     and @seasons_are_in_order()
     and @surveys_have_findings()
     and @survey_ids_differ()
+    and @measurements_match_readings()
 }
 
 pub spec fn State.is_under_way(self, as_of: AsOf) -> Bool {
@@ -152,6 +160,7 @@ pub State is saved_state.Stored {
       proved require if before.is_valid() { after.seasons_are_in_order() }
       proved require if before.is_valid() { after.surveys_have_findings() }
       proved require if before.is_valid() { after.survey_ids_differ() }
+      proved require if before.is_valid() { after.measurements_match_readings() }
     }
   }
 }

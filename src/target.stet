@@ -82,12 +82,17 @@ pub fn Target.stage(self, as_of: AsOf) -> Stage {
   claim (result is :to_clean) == @is_due_cleaning(as_of)
   claim (result is :to_film) == @is_due_filming(as_of)
   claim (result is :waived) == (@waiver is not none)
+  claim (result is :disputed)
+    == (@has_length_in_dispute() and @waiver is none and not @is_due_cleaning(as_of))
 
   // No work is forgotten. A target is done only when it's clean and wholly seen, and it's given up
   // only when it's waived, or no camera can be sent to see the rest.
   claim if @waiver is none and @cleaning is not :done(_) { result is :to_clean }
   claim if result is :done { @cleaning is :done(_) and @unseen() is none }
   claim if result is :blocked { @unseen() is not none and not @has_footage_to_reach() }
+
+  // A crew's word completes a pipe only while the lengths agree.
+  claim if result is :done { not @has_length_in_dispute() }
 
   if @waiver is not none { return :waived }
 
@@ -126,7 +131,9 @@ pub fn Target.is_held(self, as_of: AsOf) -> Bool {
 
 pub fn Target.is_open_to(self, trade: Trade, as_of: AsOf) -> Bool {
   claim result == (@is_due(trade, as_of) and not (@hold is some(hold) and hold.trade == trade))
-  claim if result and trade is :camera { @has_valid_cleaning(as_of) }
+  claim if result and trade is :camera {
+    @has_valid_cleaning(as_of) and not @has_length_in_dispute()
+  }
 
   @needs(trade, as_of) and not @is_held(as_of)
 }
@@ -142,9 +149,29 @@ pub fn Target.cleaned(self) -> Cleaned? {
   if @cleaning is :done(cleaned) { cleaned } else { none }
 }
 
-pub fn Target.measurement(self) -> Measurement? { @surveys.last()?.measurement }
+pub fn Target.measurement(self) -> Measurement? {
+  claim every survey in @surveys { survey.measurement is none or survey.measurement == result }
+  claim result is none or any survey in @surveys { survey.measurement == result }
+
+  @surveys.last()?.measurement
+}
+
+// Whether any measured length is its own survey's reach, or else the distance at which that met
+// another plus the other's reach.
+pub spec fn Target.has_readings_for_measurement(self) -> Bool {
+  survey = @surveys.last() else return true
+  measured = survey.measurement else return true
+  met = measured.met else return measured.length == survey.reached
+  any other in @surveys {
+    other.id == met.survey
+      and other.from != survey.from
+      and other.reached + met.at_ft == measured.length
+  }
+}
 
 pub fn Target.is_disputed(self) -> Bool {
+  claim result == @has_length_in_dispute()
+
   @measurement() is some(measured) and not measured.agrees_with(@pipe.length)
 }
 

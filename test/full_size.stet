@@ -77,8 +77,19 @@ fn film_at_length(camera: web.Client) {
   }
 }
 
+// As many again, of which the last measures the pipe as ending before the others' defects.
+fn measure_at_length(camera: web.Client) {
+  for i in 0..50 {
+    feet = if i < 49 { 299 } else { 296 }
+    defects = List.filled(500, Observation { distance_ft: feet, note: "n".repeat(200) })
+    survey = json.object().put("from", "M1").put("reached_ft", feet).put("through", i == 49)
+    _ = camera.post_json<json.Tree>("/claims", `{"start":"P1"}`)
+    _ = camera.post_json<json.Tree>("/targets/P1/surveys", survey.put("defects", defects).finish())
+  }
+}
+
 data Jobs is Json { jobs: List<json.Tree> }
-data Items is Json { items: List<json.Tree> }
+data Items is Json { items: List<json.Tree>, next: Text? }
 data Washed is Json { spoiled: List<Text> }
 data Record is Json { waits_for: List<Text>, defects: List<json.Tree> }
 type Feet = Decimal(1)
@@ -105,17 +116,25 @@ fn main() {
 
   verify("the camera offers", camera.get_json<Jobs>("/jobs/camera").jobs.size == 10)
   film_at_length(camera)
+  measure_at_length(camera)
   verify("the wash", boss.post_json<Washed>("/pipes/P0/washes", "\{}").spoiled.size == 9)
 
   _ = exec.stop(server, :kill, 0s)
   server = start()
   verify("the defects", boss.get_json<Record>("/targets/P0").defects.size == 500)
-  verify("the defect report", boss.get_json<Items>("/reports/defects").items.size == 1)
+  verify("the measured pipe's defects", boss.get_json<Record>("/targets/P1").defects.size == 500)
+
+  // Each of those pipes fills a page.
+  first_page = boss.get_json<Items>("/reports/defects")
+  next = first_page.next else panic("the defect report has no second page")
+  last_page = boss.get_json<Items>("/reports/defects?from={next}")
+  verify("the defect report", first_page.items.size == 1 and last_page.items.size == 1)
+  verify("the lengths", boss.get_json<Items>("/reports/lengths").items.size == 1)
   verify("the repeats", boss.get_json<Items>("/reports/repeats").items.size == 9)
   verify("the unseen", boss.get_json<Items>("/reports/unseen?limit=1000").items.size == 1_000)
   verify(
     "the totals",
-    boss.get_json<Summary>("/reports/summary") == Summary { repeats: 9, seen_ft: 200 },
+    boss.get_json<Summary>("/reports/summary") == Summary { repeats: 9, seen_ft: 500 },
   )
   _ = boss.request("/targets/P0/cleaning", web.Request { method: "DELETE" })
   verify("the wait for a struck pipe", boss.get_json<Record>("/targets/P1").waits_for == ["P0"])

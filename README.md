@@ -39,16 +39,21 @@ api $jet /claims '{"start":"AB","max_pipes":5}'
 api $jet /targets/AB/cleaning '{}'
 api $jet /targets/BC/cleaning '{}'
 
-# The camera is stopped 120 ft from A, so AB is offered again from B.
+# The camera is stopped 120 ft from A, so AB is offered again from B, with that survey to meet.
 cam=$(login cam1)
 api $cam /claims '{"start":"AB"}'
 api $cam /targets/AB/surveys '{"from":"A","reached_ft":120,"obstruction":"roots",
                                "defects":[{"distance_ft":118,"code":"CL","grade":2}]}'
-api $cam /claims '{"start":"AB"}'
-api $cam /targets/AB/surveys '{"from":"B","reached_ft":183,
-                               "defects":[{"distance_ft":181.5,"code":"CL","grade":3}]}'
+meet=$(api $cam /claims '{"start":"AB"}' | sed 's/.*"meet":"\([^"]*\)".*/\1/')
+api $cam /targets/AB/surveys '{"from":"B","reached_ft":190,"met":{"survey":"'$meet'","at_ft":184},
+                               "defects":[{"distance_ft":186.3,"code":"CL","grade":3}]}'
 
-# Both surveys saw one crack, at 118 ft. An emergency wash of AB then spoils BC.
+# It gets through BC. Both pipes are done, though they measured 304 and 246 ft.
+api $cam /claims '{"start":"BC"}'
+api $cam /targets/BC/surveys '{"from":"B","reached_ft":246,"through":true}'
+api $boss /reports/lengths
+
+# Both of AB's surveys saw one crack, at 118 ft. An emergency wash of AB then spoils BC.
 api $boss /reports/defects
 api $jet /pipes/AB/washes '{}'
 api $boss /reports/repeats
@@ -72,24 +77,26 @@ an optional field.
 | Supervisor | `PUT`, `DELETE /targets/:pipe/waiver` | `{reason}` drops a target's remaining work, and `DELETE` restores it |
 | Supervisor | `DELETE /targets/:pipe/cleaning` | Strikes a cleaning that was reported wrongly. It's refused as `not_cleaned` if there's none, or else as `held` if a cleaning crew has the pipe |
 | Supervisor | `DELETE /targets/:pipe/obstructions` | Says that they're gone, so that a camera is sent again |
-| Supervisor | `DELETE /targets/:pipe/surveys/:id` | Strikes a survey that was reported wrongly |
+| Supervisor | `DELETE /targets/:pipe/surveys/:id` | Strikes a survey that was reported wrongly, and any measurement that it made. It's refused as `met` if another survey met it |
 | Crew | `POST /claims` | `{start, max_pipes?}` claims an offered pipe, and those after it |
 | Its crew, supervisor | `DELETE /claims/:id` | Releases what's left of a claim |
 | Its crew | `POST /targets/:pipe/cleaning` | Reports a cleaning, and returns what it spoiled |
-| Its crew | `POST /targets/:pipe/surveys` | `{from, reached_ft, obstruction?, defects?: [{distance_ft, code, grade, note?}]}` |
+| Its crew | `POST /targets/:pipe/surveys` | `{from, reached_ft, through?, met?: {survey, at_ft}, obstruction?, defects?: [{distance_ft, code, grade, note?}]}` |
 | Cleaning crew, supervisor | `POST /pipes/:id/washes` | Reports any other wash, such as an emergency or half a job |
 | Read | `GET /manholes`, `/pipes`, `/seasons` | Lists them |
 | Read | `GET /jobs/cleaning`, `/jobs/camera` | The offers. They're paged by `offset` and `limit` |
 | Read | `GET /claims` | Your crew's jobs, or for a supervisor all: `ready`, `waiting` or `withdrawn` |
-| Read | `GET /targets?stage=` | The targets: `to_clean`, `to_film`, `blocked`, `done` or `waived` |
+| Read | `GET /targets?stage=` | The targets: `to_clean`, `to_film`, `blocked`, `disputed`, `done` or `waived` |
 | Read | `GET /targets/:pipe` | One pipe's surveys and defects, and the targets that it waits for |
 | Read | `GET /reports/defects`, `/reports/unseen`, `/reports/repeats`, `/reports/summary` | The season's results |
+| Read | `GET /reports/lengths` | Each measured target, as `{pipe, length_ft, measured_ft, survey, is_disputed}` |
 
 - **Crews: report each pipe as you finish it.** Reports count in the order in which they arrive. A
   cleaning that's reported late, after a wash above it, counts as valid, and sends a camera into a
   dirty pipe.
 - Crews give distances in feet, to a tenth, from the manhole where the camera went in. A
-  `position_ft`, and the ends of what's `unseen`, are feet from the upstream manhole.
+  `position_ft`, and the ends of what's `unseen`, are feet from the upstream manhole. A sighting
+  also has the crew's own `distance_ft`.
 - A list takes `limit`, and `from`, which is the `next` of the page before. The targets and the
   reports take `season`, to show an ended one.
 - A refusal is `{error, message, field?}`, and saves nothing. A write that's repeated with the same
@@ -97,11 +104,34 @@ an optional field.
 - The map holds 100,000 manholes and 100,000 pipes, loaded up to 10,000 and 4 MiB at a time. A claim
   has up to 100 pipes, a survey up to 500 defects, and a pipe up to 50 surveys a season.
 
+## Measuring a pipe
+A camera's counter never quite agrees with the map, so a survey may measure the pipe in one of two
+ways. Either may run past the mapped length, and the target then shows its `measured_ft`.
+- `through: true` says that the camera reached the far manhole. The measured length is `reached_ft`.
+  It can't go with `met` or an obstruction.
+- `met: {survey, at_ft}` says that, with its counter at `at_ft`, the camera reached the spot where
+  that survey from the opposite manhole stopped. The measured length is that survey's `reached_ft`
+  plus `at_ft`. The camera may have gone further, up to that length, or been blocked. A job's
+  `filming.meet` is the id of the furthest such survey.
+
+**A survey with neither still goes by the map.** A longer one is refused, and a shorter one leaves
+footage unseen.
+
+The lengths agree if they differ by at most 5 ft or 3% of the mapped length, whichever is more. The
+whole pipe is then seen, and all of its defects and obstructions are placed by the measured length.
+A distance beyond that counts as the far manhole. Totals stay in mapped feet.
+
+Otherwise the target is `disputed`, unless it's waived or `to_clean`, and no camera is sent. The
+survey counts for no footage, and its length places only its own defects and obstruction. A
+supervisor settles it by correcting the pipe's length or striking the survey. A correction can also
+start a dispute.
+
 ## What's proved, and what isn't
 A target is *due for cleaning* if it isn't waived, and it has no cleaning, a spoiled one, a stale
 one with footage that a camera could still reach, or a cleaning crew that holds it now. It's *due
 for filming* if it isn't waived or due for cleaning, its cleaning is valid, and there is such
-footage. No camera can reach any once the pipe is blocked at both ends, or has had its 50 surveys.
+footage. No camera can reach any once the pipe is blocked at both ends, has had its 50 surveys, or
+has its length in dispute.
 
 Proved of the functions that make each decision, for every map:
 - **Offers.** A pipe is offered for cleaning exactly when it's due, nobody holds it, and no target
@@ -119,23 +149,33 @@ Proved of the functions that make each decision, for every map:
   The pipe isn't then offered for filming, and unless it's waived, none below it is offered for
   cleaning.
 - **Surveys.** The holder's survey is accepted exactly when the pipe is due for filming, and the
-  manhole and distances fit it. It's saved as reported, with all of its defects. A blocked one opens
-  a job from the opposite end, if a camera could reach more from there.
+  manhole, the distances and any `through` or `met` fit it. It's saved as reported, with all of its
+  defects and the length that it measures. A blocked one opens a job from the opposite end, if a
+  camera could reach more from there.
 - **Camera jobs.** A job names the upstream manhole unless that end is blocked, and never a blocked
-  one. Its `reach_ft` is just enough to pass all that's unseen.
+  one. Its `reach_ft` is just enough to pass all that's unseen. The survey to meet is the furthest
+  from the opposite end, and then the newest.
 - **Footage.** The unseen part of a pipe is exactly the part that none of its surveys passed, from
-  either end.
-- **Defects.** A pipe's list has a sighting for each reported defect, at its distance from the
-  upstream manhole, and no others. Each is under a defect that has its code, is within a foot of it,
-  and has the worst grade of its sightings. However many surveys there are, two defects with one
-  code are within a foot of each other only if one survey saw both. That alone doesn't make the list
-  as short as it can be, which is only tested.
+  either end. A measuring survey counts as passing all of it while its length agrees with the map's
+  present one, and otherwise none.
+- **Disputes.** A target is `disputed` exactly when those lengths disagree, and it isn't waived or
+  due for cleaning. While they disagree, it's never `done`, and no camera is offered it.
+- **Corrections.** A target's length can be corrected exactly when no survey that goes by the map
+  reached further. That changes nothing else about the target.
+- **Defects.** A pipe's list has a sighting for each reported defect, and no others. A sighting has
+  its crew's distance, and is placed from the upstream manhole by the length that "Measuring a pipe"
+  gives. Each is under a defect that has its code, is within a foot of it, and has the worst grade
+  of its sightings. However many surveys there are, two defects with one code are within a foot of
+  each other only if one survey saw both. That alone doesn't make the list as short as it can be,
+  which is only tested.
 
 Proved of every route that saves, including any that's added later:
 - A cleaning crew gets a pipe only if each target above it that's due is earlier in the same claim.
 - A change that records a cleaning leaves none standing below it, and a cleaning is spoiled only in
   the name of a pipe above it.
 - The map has no loops, and every survey keeps its defects, none of them beyond its reach.
+- A measured length is what the saved readings add up to, so a survey that was met stays for as long
+  as the one that met it.
 
 Proved of every such route, and also checked on each write, which is undone if the check fails:
 - A crew claims only for itself, and only what's due for its trade. Nobody takes over a hold that
@@ -161,16 +201,16 @@ Where the proofs stop:
 
 Only tested:
 - Against a plain model of two seasons, on one fixed map and on generated ones: the replies that
-  list offers, targets, repeats, defects and unseen footage, and the totals; that loading a pipe
-  takes effect, and is refused as a loop only if it makes one; the order of the camera offers; which
-  side of a split a stretch takes; that a holder's report gets through, and that a cleaning is
-  saved; that a stretch is reported from the top; a held job's status; `waits_for`; and what
-  releasing a claim, removing a crew, waiving, striking a survey, clearing obstructions, correcting
-  a pipe and starting a season each do.
+  list offers, targets, repeats, defects, lengths and unseen footage, and the totals; that loading a
+  pipe takes effect, and is refused as a loop only if it makes one; the order of the camera offers,
+  and that each names its survey to meet; which side of a split a stretch takes; that a holder's
+  report gets through, and that a cleaning is saved; that a stretch is reported from the top; a held
+  job's status; `waits_for`; and what releasing a claim, removing a crew, waiving, striking a
+  survey, clearing obstructions, correcting a pipe and starting a season each do.
 - By examples and generated input: that a survey is paired with as many known defects as it can be,
   and then with the nearest; who may call each route; races; and crashes.
 - By examples: the list of supervisors, and that a removed one is shut out, even after a restart
-  with their name.
+  with their name; and that a pipe's record shows its measurement, and places its obstructions.
 - That the walks of the map stay quick where 30,000 pipes meet.
 - On the built program: the largest map, as one trunk. There, each request took under a second, and
   the server used under 200 MB.

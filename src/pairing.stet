@@ -120,6 +120,8 @@ fn next_row(seen: [Mark], known: [Mark], i: Size, last: Row) -> Row {
   (code, tenths) = seen[i]
   first = known.partition_point(mark => mark < (code, tenths - tolerance))
   end = known.partition_point(mark => mark <= (code, tenths + tolerance))
+
+  // No known mark outside first..end can be this one's partner.
   prove every k in 0..first { is_well_before(known[k], seen[i]) }
   prove every k in end..known.size { is_well_before(seen[i], known[k]) }
   prove every k in first..known.size { not (known[k] < (code, tenths - tolerance)) }

@@ -101,9 +101,8 @@ fn with_season(scene: fn()) {
 // find the routes by themselves, and start from these requests.
 fn set_up_crews(name: Str) -> Customer {
   boss = supervisor()
-  same_password = `{"password":"$jet password","new_password":"$jet password"}`.replace("$", name)
-  expect new_crew(boss, "{name}jet", "cleaning").post("/password", same_password).status() == 200
-  (jetter, camera) = (log_in("{name}jet"), new_crew(boss, "{name}cam", "camera"))
+  (jetter, camera) =
+    (new_crew(boss, "{name}jet", "cleaning"), new_crew(boss, "{name}cam", "camera"))
   _ = boss.post(
     "/manholes",
     `{"manholes":[{"id":"$1"},{"id":"$2"},{"id":"$3"},{"id":"$4"}]}`.replace("$", name),
@@ -127,7 +126,6 @@ fn set_up_crews(name: Str) -> Customer {
     "$",
     name,
   )
-  _ = boss.delete("/targets/{top}/surveys/{film(camera, top, blocked).text_at("id")}")
   through = `{"from":"$1","reached_ft":20,"through":true}`.replace("$", name)
   _ = boss.delete("/targets/{top}/surveys/{film(camera, top, through).text_at("id")}")
   meeting = `{"from":"$3","reached_ft":2,"met":{"survey":"#","at_ft":2}}`.replace("$", name)
@@ -163,12 +161,21 @@ fn set_up_crews(name: Str) -> Customer {
   }
 }
 
+// Also adds a crew that has changed its password. The search does without, as that slows it down.
+fn set_up_for_access(name: Str) -> Customer {
+  var customer = set_up_crews(name)
+  change = `{"password":"$new password","new_password":"$new password"}`.replace("$", name)
+  expect new_crew(supervisor(), "{name}new", "camera").post("/password", change).status() == 200
+  customer.people.push(log_in("{name}new"))
+  customer
+}
+
 const signed_in_routes = "/* except /login /healthz"
 const supervisor_routes = "POST PUT DELETE /* except /login /logout /password /claims/* /pipes/:id/washes /targets/:id/cleaning /targets/:id/surveys"
 
 test "only those who are signed in get anything, and crews can't do a supervisor's work" {
   set_time_limit(5m)
-  access_test.run(with_season, set_up_crews, [:shared("/*")])
+  access_test.run(with_season, set_up_for_access, [:shared("/*")])
 }
 
 test "no sequence of requests breaks a rule" (seed: request_search.Seed) {

@@ -1,9 +1,10 @@
 # Notes
 
 ## Open questions
-- Should a disputed survey's defects be kept apart from the others'? For now the 1 ft rule covers
-  them too. So a survey of the wrong pipe can join a sighting to a true defect, and raise its grade,
-  until it's struck. It can't move or hide one.
+- Is a cleaning spoiled by a wash above it that came after its `cleaned_at`, but before its report?
+  The ticket for `cleaned_at` doesn't say. For now it is, by rules 2 and 3, since a camera would
+  otherwise be sent into a pipe that's known to be dirty. So a crew that dates a pipe earlier than
+  the one above it, or leaves the time off just the upper one, has to clean the lower one again.
 
 ## Rules that must always hold
 1. No crew is offered a pipe to clean while a targeted pipe above it is neither done nor waived.
@@ -26,6 +27,8 @@
     lengths agree, whatever is corrected or struck later.
 12. Measuring never loses a defect, or changes a crew's readings or the map.
 13. No camera is offered a pipe whose length is in dispute.
+14. A cleaning's days count from when the work was done, and never from later than its report.
+15. A cleaning report with no `cleaned_at`, or with no body, counts as done when it arrives.
 
 ## Other rules
 - One server is one county. Every target is both cleaned and filmed.
@@ -50,8 +53,14 @@
 - A claim has no time limit. It ends when it's reported or released, or its crew is removed.
 - If a target above comes up after a pipe was claimed, the job shows as `waiting`. Its cleaning is
   still accepted, since the debris has moved, and is spoiled when the pipe above is washed.
-- Reports count in the order in which they arrive, so a cleaning that's reported after a wash above
-  it is valid.
+- A wash spoils the cleanings below it that were reported before it, whatever their times. One
+  that's reported after it is valid, unless its `cleaned_at` is earlier than the wash.
+- Such a report is accepted, and spoils what's below it. Its own pipe is a repeat at once, in the
+  name of the first wash after its `cleaned_at`, and since that wash's report. That goes by the
+  manhole that the wash ran into, and the map from there as it is when the cleaning is reported.
+  Washes that were reported before the server took `cleaned_at` have no record, and don't count.
+- A `cleaned_at` may be earlier than the crew's claim, and a null one counts as none. The rest of a
+  cleaning report's body is ignored, but one that isn't JSON is refused if it names `cleaned_at`.
 - A wash that isn't a cleaning job neither cleans nor spoils its own pipe.
 - A survey may start from either end, whichever the job named. It ends the crew's hold, so any
   camera crew may take the reversal.
@@ -67,6 +76,8 @@
   with as many known defects as it can be, in their order along the pipe, and then with the nearest.
   So cracks at 10 and 11 ft in one survey, and at 11 and 12 ft in the next, are listed as two and
   not three. Sightings on either side of an unseen gap of up to a foot are one defect too.
+- The 1 ft rule covers a disputed survey's defects too. So a survey of the wrong pipe can join a
+  sighting to a true defect, and raise its grade, until it's struck. It can't move or hide one.
 - A pipe that has had its 50 surveys and still has unseen footage is `blocked`, until a supervisor
   strikes one.
 - A survey that stops short with no obstruction makes no reversal.

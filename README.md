@@ -36,7 +36,7 @@ api $boss /crews '{"name":"cam1","password":"a long password","trade":"camera"}'
 jet=$(login jet1)
 api $jet /jobs/cleaning
 api $jet /claims '{"start":"AB","max_pipes":5}'
-api $jet /targets/AB/cleaning '{}'
+api $jet /targets/AB/cleaning '{"cleaned_at":"'$(date -u +%FT%T.%3NZ)'"}'
 api $jet /targets/BC/cleaning '{}'
 
 # The camera is stopped 120 ft from A, so AB is offered again from B, with that survey to meet.
@@ -80,7 +80,7 @@ an optional field.
 | Supervisor | `DELETE /targets/:pipe/surveys/:id` | Strikes a survey that was reported wrongly, and any measurement that it made. It's refused as `met` if another survey met it |
 | Crew | `POST /claims` | `{start, max_pipes?}` claims an offered pipe, and those after it |
 | Its crew, supervisor | `DELETE /claims/:id` | Releases what's left of a claim |
-| Its crew | `POST /targets/:pipe/cleaning` | Reports a cleaning, and returns what it spoiled |
+| Its crew | `POST /targets/:pipe/cleaning` | `{cleaned_at?}` reports a cleaning, and returns what it spoiled below |
 | Its crew | `POST /targets/:pipe/surveys` | `{from, reached_ft, through?, met?: {survey, at_ft}, obstruction?, defects?: [{distance_ft, code, grade, note?}]}` |
 | Cleaning crew, supervisor | `POST /pipes/:id/washes` | Reports any other wash, such as an emergency or half a job |
 | Read | `GET /manholes`, `/pipes`, `/seasons` | Lists them |
@@ -91,6 +91,10 @@ an optional field.
 | Read | `GET /reports/defects`, `/reports/unseen`, `/reports/repeats`, `/reports/summary` | The season's results |
 | Read | `GET /reports/lengths` | Each measured target, as `{pipe, length_ft, measured_ft, survey, is_disputed}` |
 
+- A cleaning that's reported late should say when the crew finished the pipe, as in
+  `{"cleaned_at":"2027-03-01T04:00:00-05:00"}`. That's an RFC 3339 time with `Z` or an offset, kept
+  to the millisecond, from the season's start up to the server's clock. The season's days count from
+  it, so the cleaning may be stale at once. Without it, the cleaning is dated by its report.
 - **Crews: report each pipe as you finish it.** Reports count in the order in which they arrive. A
   cleaning that's reported late, after a wash above it, counts as valid, and sends a camera into a
   dirty pipe.

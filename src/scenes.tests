@@ -110,6 +110,10 @@ pub fn post_cleaning(crew: TestClient, pipe: Str) -> Reply {
   crew.post("/targets/{pipe}/cleaning", "")
 }
 
+pub fn post_cleaning_at(crew: TestClient, pipe: Str, cleaned_at: Str) -> Reply {
+  crew.post("/targets/{pipe}/cleaning", json.object().put("cleaned_at", cleaned_at).finish())
+}
+
 // Claims and cleans each of these pipes in turn.
 pub fn clean(crew: TestClient, pipes: Str) {
   for pipe in pipes.words() {

@@ -80,10 +80,36 @@ fn spoil_below(edit state: State, as_of: AsOf, washed: Str) -> List<Text> {
 }
 
 data WashResult is Json { spoiled: List<Text> }
+data CleaningReport is Json { cleaned_at: Moment? }
+
+fn bad_time(reason: error.Sentence) -> error.Error {
+  error.with_field(error.bad_request(reason), "cleaned_at")
+}
+
+// A report needs no body, so one that can't be read is refused only if it was meant to give a time.
+fn stated_time(body: [u8]) -> Moment? {
+  report = json.decode<CleaningReport>(body) catch _ {
+    if not body.contains("cleaned_at") { return none }
+    fail bad_time("must be a time in a JSON body, such as 2027-03-01T04:00:00-05:00")
+  }
+
+  // The server's clock counts whole milliseconds, so a finer time could seem to be ahead of it.
+  (try report.cleaned_at).round_down(1ms)
+}
+
+// Returns when a cleaning that's reported now counts as done.
+fn time_done(state: State, as_of: AsOf, stated: Moment?) -> Moment {
+  at = stated else return as_of.now
+  season = state.seasons.get(as_of.season) else panic("a target has a season")
+  if at < season.started { fail bad_time("is before the season's start") }
+  if at > as_of.now { fail bad_time("is later than the server's clock") }
+  at
+}
 
 // This is accepted even if a target above has come up since the claim. The crew has washed the
 // pipe by now, and refusing would hide the debris that it pushed down.
-fn report_cleaning(caller: SignedIn<Text>, request: Request, id: Str) -> Response {
+fn report_cleaning(caller: SignedIn<Text>, request: Request, id: Str, body: http.Body) -> Response {
+  stated = stated_time(body.bytes)
   database.write(request, caller, (state, tx) => {
     claim if succeeds {
       any spoil_below(_, when, washed) returned _ { washed == id and when == state.current(tx.now) }
@@ -96,7 +122,8 @@ fn report_cleaning(caller: SignedIn<Text>, request: Request, id: Str) -> Respons
       fail error.conflict("the stretch has to be cleaned from the top down", code: "out_of_order")
     }
 
-    target.cleaning = :done(Cleaned { at: tx.now, crew: access.crew(state, tx.user_id).name })
+    at = time_done(state, as_of, stated)
+    target.cleaning = :done(Cleaned { at, crew: access.crew(state, tx.user_id).name })
     target.hold = none
     state.targets.put((as_of.season, id), target)
     http.json_of(200, WashResult { spoiled: spoil_below(edit state, as_of, id) })

@@ -1,0 +1,198 @@
+// Cleaning reports that say when the work was done.
+import tasks
+import time
+import server/scenarios { Reply, TestClient, kill, move_clock, start }
+import ./scenes {
+  claimed, column, is_refused, load_map, new_crew, offered, pipes_in, post_cleaning,
+  post_cleaning_at, post_pipes, post_targets, supervisor, Team, with_server,
+}
+
+with scenarios
+
+// A time in March 2027, as the server shows it.
+fn march(day: Int, time_of_day: Str) -> Text { "2027-03-{day.zero_pad(2)}T{time_of_day}.000Z" }
+
+// A request takes a few milliseconds, so a time from the server's clock is compared by its second.
+fn second_of(shown: Str) -> Text { "{shown[..19]}.000Z" }
+
+fn set_clock(to: Str) {
+  wanted = time.parse(to) else panic("a test gives a valid time")
+
+  // The clock moves by whole milliseconds, so start from the beginning of one.
+  _ = tasks.sleep(Clock.now().round_up(1ms) - Clock.now())
+  move_clock(wanted - Clock.now().round_down(1ms))
+}
+
+// The season starts at 08:00 on 1 March, and jet1 claims AB, BC and CD.
+fn claimed_trunk(season: Str = `{"name":"Spring","cleaning_valid_days":7}`) -> Team {
+  boss = supervisor()
+  (jetter, camera) = (new_crew(boss, "jet1", "cleaning"), new_crew(boss, "cam1", "camera"))
+  load_map(boss, "AB")
+  _ = (post_pipes(boss, "BC", 250), post_pipes(boss, "CD", 100))
+  set_clock(march(1, "08:00:00"))
+  expect boss.post("/seasons", season).text_at("started") == march(1, "08:00:00")
+  _ = post_targets(boss, "AB BC CD")
+  expect claimed(jetter, "AB", 3) == "AB BC CD"
+  Team { boss, jetter, camera }
+}
+
+// At 17:00, they're reported as cleaned at 09:00, 10:30 and 12:00.
+fn reported_trunk() -> Team {
+  team = claimed_trunk()
+  set_clock(march(1, "17:00:00"))
+  for (pipe, at) in [("AB", "09:00:00"), ("BC", "10:30:00"), ("CD", "12:00:00")] {
+    reply = post_cleaning_at(team.jetter, pipe, march(1, at))
+    expect reply.status() == 200 and reply.json_at("spoiled") == "[]"
+  }
+
+  team
+}
+
+fn stages(client: TestClient) -> Text { column(client.get("/targets"), "items", "stage").join(" ") }
+
+// Returns each repeat, as in "BC spoiled by AB since …".
+fn repeats(client: TestClient) -> List<Text> {
+  listed = client.get("/reports/repeats")
+  List.filled_by(listed.int_at("items.size"), i => {
+    since = second_of(listed.text_at("items.{i}.since"))
+    reason = listed.text_at("items.{i}.reason")
+    cause = if reason == "spoiled" { " by {listed.text_at("items.{i}.spoiled_by")}" } else { "" }
+    "{listed.text_at("items.{i}.pipe")} {reason}{cause} since {since}"
+  })
+}
+
+fn is_bad_time(reply: Reply) -> Bool {
+  reply.status() == 400 and reply.text_at("field") == "cleaned_at"
+}
+
+test "a cleaning is dated by the time that its report gives" {
+  with_server(() => {
+    boss = reported_trunk().boss
+    if each(false, true) {
+      kill()
+      start([])
+    }
+
+    expect stages(boss) == "to_film to_film to_film"
+    expect column(boss.get("/targets"), "items", "cleaned_at")
+      == [march(1, "09:00:00"), march(1, "10:30:00"), march(1, "12:00:00")]
+    expect boss.get("/jobs/camera").text_at("jobs.0.filming.valid_until") == march(8, "09:00:00")
+  })
+}
+
+test "the season's days count from when the work was done" {
+  with_server(() => {
+    boss = reported_trunk().boss
+    set_clock(march(8, "08:59:59"))
+    expect offered(boss, "camera") == "AB BC CD"
+    set_clock(march(8, "09:00:00"))
+    expect offered(boss, "camera") == "BC CD" and stages(boss) == "to_clean to_film to_film"
+    expect repeats(boss) == ["AB stale since {march(8, "09:00:00")}"]
+  })
+}
+
+test "a cleaning whose days have run out is accepted, and is stale at once" {
+  with_server(() => {
+    Team { boss, jetter, .. } = claimed_trunk()
+    set_clock(march(10, "08:00:00"))
+    expect post_cleaning_at(jetter, "AB", march(2, "08:00:00")).status() == 200
+    expect boss.get("/targets/AB").text_at("stage") == "to_clean"
+    expect repeats(boss) == ["AB stale since {march(9, "08:00:00")}"]
+    expect offered(boss, "cleaning") == "AB" and offered(boss, "camera") == ""
+    expect column(jetter.get("/claims"), "items", "status") == ["waiting", "waiting"]
+  })
+}
+
+test "with no limit of days, a late report's cleaning is valid" {
+  with_server(() => {
+    Team { boss, jetter, .. } = claimed_trunk(`{"name":"Spring"}`)
+    set_clock(march(10, "08:00:00"))
+    expect post_cleaning_at(jetter, "AB", march(2, "08:00:00")).status() == 200
+    expect boss.get("/targets/AB").text_at("stage") == "to_film"
+    expect column(jetter.get("/claims"), "items", "status") == ["ready", "waiting"]
+  })
+}
+
+test "a time has to be readable, and lie between the season's start and the server's clock" {
+  with_server(() => {
+    Team { boss, jetter, .. } = claimed_trunk()
+    bad_times = "2027-03-01T17:00:01Z 2027-03-01T07:59:59Z 2027-03-01T09:00:00 2027-03-01 yesterday"
+    set_clock(march(1, "17:00:00"))
+    for at in bad_times.words().list() + ["2027-03-01T07:59:59.999Z", "9999-12-31T23:59:59Z", ""] {
+      expect is_bad_time(post_cleaning_at(jetter, "AB", at))
+      expect boss.get("/targets/AB").text_at("stage") == "to_clean"
+      expect column(jetter.get("/claims"), "items", "job.pipe") == ["AB", "BC", "CD"]
+    }
+
+    expect post_cleaning_at(jetter, "AB", "2027-03-01T08:00:00Z").status() == 200
+    expect post_cleaning_at(jetter, "BC", "2027-03-01T17:00:00Z").status() == 200
+
+    // This is within the millisecond that the server's clock shows.
+    set_clock(march(1, "18:00:00"))
+    expect post_cleaning_at(jetter, "CD", "2027-03-01T18:00:00.000900Z").status() == 200
+    expect boss.get("/targets/CD").text_at("cleaned_at") == march(1, "18:00:00")
+  })
+}
+
+test "a time may have an offset, and a report with none is dated by its arrival" {
+  with_server(() => {
+    Team { boss, jetter, .. } = claimed_trunk()
+    set_clock(march(1, "17:00:00"))
+    _ = post_cleaning_at(jetter, "AB", "2027-03-01T04:00:00-05:00")
+    _ = jetter.post("/targets/BC/cleaning", `{}`)
+    _ = post_cleaning(jetter, "CD")
+    shown = column(boss.get("/targets"), "items", "cleaned_at")
+    expect shown[0] == "2027-03-01T09:00:00.000Z"
+    expect shown[1..].map(at => second_of(at)) == [march(1, "17:00:00"), march(1, "17:00:00")]
+  })
+}
+
+test "a body with no time is ignored, but a time that's sent in the wrong form isn't" {
+  with_server(() => {
+    Team { boss, jetter, .. } = claimed_trunk()
+    set_clock(march(1, "17:00:00"))
+    path = "/targets/AB/cleaning"
+    expect is_bad_time(jetter.post(path, `{"cleaned_at":1803891600}`))
+    expect is_bad_time(jetter.post(path, `{"cleaned_at":"2027-03-01T09:00:00Z"`))
+    expect is_bad_time(jetter.post(path, "cleaned_at=2027-03-01T09:00:00Z", :form))
+
+    body = each(`{"cleaned_at":null}`, `{"truck":7}`, "null", "done")
+    expect jetter.post(path, body, each(:json, :form)).status() == 200
+    expect second_of(boss.get("/targets/AB").text_at("cleaned_at")) == march(1, "17:00:00")
+  })
+}
+
+test "the pipes below a late report are spoiled since the report" {
+  with_server(() => {
+    Team { boss, jetter, .. } = reported_trunk()
+    set_clock(march(2, "08:00:00"))
+    expect boss.delete("/targets/AB/cleaning").status() == 204 and claimed(jetter, "AB") == "AB"
+    since = march(2, "17:00:00")
+    set_clock(since)
+    expect post_cleaning_at(jetter, "AB", march(2, "09:00:00")).json_at("spoiled") == `["BC","CD"]`
+    expect repeats(boss) == ["BC spoiled by AB since {since}", "CD spoiled by AB since {since}"]
+    expect stages(boss) == "to_film to_clean to_clean"
+    expect boss.get("/jobs/camera").text_at("jobs.0.filming.valid_until") == march(9, "09:00:00")
+  })
+}
+
+test "a dated report still comes from the top, and from the crew that holds the stretch" {
+  with_server(() => {
+    Team { jetter, camera, .. } = claimed_trunk()
+    expect is_refused(post_cleaning_at(jetter, "BC", march(1, "08:00:00")), "out_of_order")
+    expect is_refused(post_cleaning_at(camera, "AB", march(1, "08:00:00")), "not_held")
+  })
+}
+
+test "a survey and any other wash can't be dated" {
+  with_server(() => {
+    Team { boss, jetter, camera } = reported_trunk()
+    _ = claimed(camera, "AB")
+    survey = `{"from":"A","reached_ft":300,"cleaned_at":"2027-03-01T13:00:00Z"}`
+    expect camera.post("/targets/AB/surveys", survey).status() == 400
+
+    set_clock(march(1, "18:00:00"))
+    _ = jetter.post("/pipes/BC/washes", `{"cleaned_at":"2027-03-01T09:00:00Z"}`)
+    expect repeats(boss) == ["CD spoiled by BC since {march(1, "18:00:00")}"]
+  })
+}

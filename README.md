@@ -95,9 +95,9 @@ an optional field.
   `{"cleaned_at":"2027-03-01T04:00:00-05:00"}`. That's an RFC 3339 time with `Z` or an offset, kept
   to the millisecond, from the season's start up to the server's clock. The season's days count from
   it, so the cleaning may be stale at once. Without it, the cleaning is dated by its report.
-- **Crews: report each pipe as you finish it.** Reports count in the order in which they arrive. A
-  cleaning that's reported late, after a wash above it, counts as valid, and sends a camera into a
-  dirty pipe.
+- **Crews: report each pipe as you finish it, or else give every pipe its `cleaned_at`.** If a pipe
+  above was washed after that time, the cleaning is accepted, and is spoiled at once. A late report
+  with no time counts as valid, and sends a camera into a dirty pipe.
 - Crews give distances in feet, to a tenth, from the manhole where the camera went in. A
   `position_ft`, and the ends of what's `unseen`, are feet from the upstream manhole. A sighting
   also has the crew's own `distance_ft`.

@@ -30,7 +30,7 @@ fn claimed_trunk(season: Str = `{"name":"Spring","cleaning_valid_days":7}`) -> T
   load_map(boss, "AB")
   _ = (post_pipes(boss, "BC", 250), post_pipes(boss, "CD", 100))
   set_clock(march(1, "08:00:00"))
-  expect boss.post("/seasons", season).text_at("started") == march(1, "08:00:00")
+  expect boss.post("/seasons", season).status() == 201
   _ = post_targets(boss, "AB BC CD")
   expect claimed(jetter, "AB", 3) == "AB BC CD"
   Team { boss, jetter, camera }
@@ -116,6 +116,7 @@ test "with no limit of days, a late report's cleaning is valid" {
 test "a time has to be readable, and lie between the season's start and the server's clock" {
   with_server(() => {
     Team { boss, jetter, .. } = claimed_trunk()
+    expect boss.get("/seasons").text_at("items.0.started") == march(1, "08:00:00")
     bad_times = "2027-03-01T17:00:01Z 2027-03-01T07:59:59Z 2027-03-01T09:00:00 2027-03-01 yesterday"
     set_clock(march(1, "17:00:00"))
     for at in bad_times.words().list() + ["2027-03-01T07:59:59.999Z", "9999-12-31T23:59:59Z", ""] {
@@ -194,5 +195,116 @@ test "a survey and any other wash can't be dated" {
     set_clock(march(1, "18:00:00"))
     _ = jetter.post("/pipes/BC/washes", `{"cleaned_at":"2027-03-01T09:00:00Z"}`)
     expect repeats(boss) == ["CD spoiled by BC since {march(1, "18:00:00")}"]
+  })
+}
+
+fn wash(client: TestClient, pipe: Str, at: Str) {
+  set_clock(at)
+  expect client.post("/pipes/{pipe}/washes", "").status() == 200
+}
+
+test "a wash between the work and its report spoils the cleaning, as if that had come on time" {
+  with_server(() => {
+    Team { boss, jetter, .. } = claimed_trunk()
+    wash(boss, "AB", march(1, "11:00:00"))
+    wash(boss, "AB", march(1, "11:30:00"))
+    if each(false, true) {
+      kill()
+      start([])
+    }
+
+    set_clock(march(1, "17:00:00"))
+    for (pipe, at) in [("AB", "09:00:00"), ("BC", "10:30:00"), ("CD", "12:00:00")] {
+      expect post_cleaning_at(jetter, pipe, march(1, at)).json_at("spoiled") == "[]"
+    }
+
+    expect repeats(boss) == ["BC spoiled by AB since {march(1, "11:00:00")}"]
+    expect offered(boss, "camera") == "AB CD" and offered(boss, "cleaning") == "BC"
+  })
+}
+
+test "a cleaning is spoiled by a later one above it, and not by one at the same time" {
+  with_server(() => {
+    Team { boss, jetter, .. } = claimed_trunk()
+    set_clock(march(1, "17:00:00"))
+    _ = post_cleaning_at(jetter, "AB", march(1, "12:00:00"))
+    _ = post_cleaning_at(jetter, "BC", "2027-03-01T11:59:59.999Z")
+    _ = post_cleaning_at(jetter, "CD", march(1, "12:00:00"))
+    expect repeats(boss) == ["BC spoiled by AB since {march(1, "17:00:00")}"]
+    expect stages(boss) == "to_film to_clean to_film"
+  })
+}
+
+test "a repeated stretch that's reported late isn't spoiled by its own reports" {
+  with_server(() => {
+    Team { boss, jetter, .. } = reported_trunk()
+    set_clock(march(12, "08:00:00"))
+    expect claimed(jetter, "AB", 3) == "AB BC CD"
+    set_clock(march(15, "08:00:00"))
+    expect post_cleaning_at(jetter, "AB", march(12, "09:00:00")).json_at("spoiled") == `["BC","CD"]`
+    _ = post_cleaning_at(jetter, "BC", march(12, "10:00:00"))
+    _ = post_cleaning_at(jetter, "CD", march(12, "11:00:00"))
+    expect offered(boss, "camera") == "AB BC CD"
+  })
+}
+
+test "a spoiled pipe can't be made clean by a date before the wash, even after a strike" {
+  with_server(() => {
+    Team { boss, jetter, .. } = reported_trunk()
+    wash(boss, "AB", march(2, "11:00:00"))
+    if each(false, true) { expect boss.delete("/targets/BC/cleaning").status() == 204 }
+    expect claimed(jetter, "BC") == "BC"
+    expect post_cleaning_at(jetter, "BC", march(2, "10:00:00")).status() == 200
+    expect repeats(boss)[0] == "BC spoiled by AB since {march(2, "11:00:00")}"
+    expect offered(boss, "camera") == "AB"
+  })
+}
+
+test "a late report is spoiled from any way above, even by a pipe that's gone, but not from beside" {
+  with_server(() => {
+    Team { boss, jetter, .. } = claimed_trunk()
+    _ = post_pipes(boss, "EF FC EG")
+    wash(boss, "EG", march(1, "13:00:00"))
+    wash(boss, "EF", march(1, "14:00:00"))
+    expect boss.delete("/pipes/EF").status() == 204
+    for pipe in ["AB", "BC", "CD"] { _ = post_cleaning_at(jetter, pipe, march(1, "09:00:00")) }
+    expect repeats(boss) == ["CD spoiled by EF since {march(1, "14:00:00")}"]
+  })
+}
+
+test "a cleaning that's spoiled at once still spoils what's below it" {
+  with_server(() => {
+    Team { boss, jetter, .. } = reported_trunk()
+    _ = (boss.delete("/targets/BC/cleaning"), claimed(jetter, "BC"))
+    expect post_cleaning_at(jetter, "BC", march(1, "08:30:00")).json_at("spoiled") == `["CD"]`
+    expect stages(boss) == "to_film to_clean to_clean"
+  })
+}
+
+test "a report with no time is valid, even if the clock has been set back since a wash above" {
+  with_server(() => {
+    Team { boss, jetter, .. } = claimed_trunk()
+    set_clock(march(1, "17:00:00"))
+    _ = post_cleaning(jetter, "AB")
+    set_clock(march(1, "16:00:00"))
+    _ = post_cleaning(jetter, "BC")
+    expect stages(boss) == "to_film to_film to_clean"
+  })
+}
+
+test "when a wash races a late report below it, the cleaning is spoiled whichever comes first" {
+  with_server(() => {
+    Team { boss, jetter, .. } = claimed_trunk()
+    set_clock(march(1, "17:00:00"))
+    _ = post_cleaning_at(jetter, "AB", march(1, "09:00:00"))
+    statuses = simulate(only: [], () => tasks.map_index(2, i => {
+      if i == 0 {
+        post_cleaning_at(jetter, "BC", march(1, "10:30:00")).status()
+      } else {
+        boss.post("/pipes/AB/washes", "").status()
+      }
+    }))
+
+    expect statuses == [200, 200] and pipes_in(boss.get("/reports/repeats")) == "BC"
   })
 }

@@ -197,11 +197,14 @@ pub fn Network.pipes_below(self, manhole: Str) -> List<Text> {
   ids
 }
 
+// Returns this manhole, and every one whose sewage can reach it, nearest first.
+pub fn Network.at_or_above(self, manhole: Str) -> Set<Text> {
+  graph.reachable<Text>([manhole], at => @pipes_entering(at).map(((_, pipe)) => pipe.upstream))
+}
+
 // Returns the ids of the pipes whose sewage can reach this manhole, nearest first.
 pub fn Network.pipes_above(self, manhole: Str) -> List<Text> {
-  manholes =
-    graph.reachable<Text>([manhole], at => @pipes_entering(at).map(((_, pipe)) => pipe.upstream))
-  manholes.keys().flat_map(at => @pipes.all_with_key(it => it.entering, at).keys())
+  @at_or_above(manhole).keys().flat_map(at => @pipes.all_with_key(it => it.entering, at).keys())
 }
 
 // Sewage from this manhole would come back to it.

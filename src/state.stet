@@ -7,7 +7,7 @@ import ./crew { Crew }
 import ./defects { Observation }
 import ./network { Network }
 import ./season { AsOf, Season }
-import ./target { Target }
+import ./target { Spoiled, Target }
 
 pub data TargetIndexes {
   claims: store.Index<(Int, Text, Int)>,       // by season, claim and position
@@ -34,6 +34,10 @@ pub type State {
 
   // By survey. These are kept apart from the targets, which are scanned and rewritten often.
   pub findings: store.Table<Text, Findings> = store.Table(),
+
+  // By when each was done, and the manhole that it ran into. A row is what the wash makes of an
+  // earlier cleaning below it, since that cleaning's report may be still to come.
+  pub washes: store.Table<(Moment, Text), Spoiled> = store.Table(),
 }
 
 pub State is store.Tables
@@ -147,7 +151,7 @@ pub State is saved_state.Stored {
 
   fn rules(before: State, after: State, edit tx: Tx) {
     // A new table won't compile until it's listed here. Give it a rule below.
-    State { network: _, crews: _, seasons: _, targets: _, findings: _ } = after
+    State { network: _, crews: _, seasons: _, targets: _, findings: _, washes: _ } = after
     guard_map(before, after, edit tx)
     guard_plan(before, after, edit tx)
     guard_work(before, after, edit tx)
@@ -343,6 +347,10 @@ fn guard_flow(before: State, after: State, edit tx: Tx) {
 
   kept_work = tx.keeps_rule("a claimed, cleaned or filmed target stays where it is", work_is_kept)
   proved require kept_work
+
+  washes_are_fixed = after.washes.all_old_rows(before.washes, _ => false)
+  kept_washes = tx.keeps_rule("a wash can't be taken back", washes_are_fixed)
+  proved require kept_washes
 
   // To check these would take a second walk of the map, so they're only proved.
   if not tx.skips_proof {

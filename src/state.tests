@@ -251,3 +251,14 @@ test "only a supervisor strikes a cleaning, and the target keeps all else" {
     edit_target(edit state, target => target.surveys.clear())
   })
 }
+
+test "a wash can't be taken back" {
+  rule = "a wash can't be taken back"
+  key: (Moment, Text) = (Moment.epoch(), "M1")
+  wash = Spoiled { at: Moment.epoch(), by: "P0" }
+  var washed = with_one_target()
+  expect is_allowed(washed, washers, state => state.washes.put(key, wash))
+  washed.washes.put(key, wash)
+  expect breaks(rule, washed, supervisor, state => state.washes.remove(key))
+  expect breaks(rule, washed, washers, state => state.washes.put(key, Spoiled { ..wash, by: "P1" }))
+}

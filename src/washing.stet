@@ -79,6 +79,24 @@ fn spoil_below(edit state: State, as_of: AsOf, washed: Str) -> List<Text> {
   spoiled
 }
 
+// Keeps the wash for the cleanings that were done before it, and haven't been reported yet.
+fn record_wash(edit state: State, as_of: AsOf, washed: Str, done_at: Moment) {
+  key = (done_at, error.found(state.network.pipes.get(washed)).downstream)
+  if not state.washes.has(key) {
+    state.washes.insert(key, Spoiled { at: as_of.now, by: washed })
+  }
+}
+
+// Returns the first wash to have sent debris to this manhole after that time.
+fn first_wash_after(state: State, manhole: Str, time: Moment) -> Spoiled? {
+  above = state.network.at_or_above(manhole)
+  for row in state.washes.all().after(time) {
+    if above.has(row.key().1) { return row.value() }
+  }
+
+  none
+}
+
 data WashResult is Json { spoiled: List<Text> }
 data CleaningReport is Json { cleaned_at: Moment? }
 
@@ -123,9 +141,12 @@ fn report_cleaning(caller: SignedIn<Text>, request: Request, id: Str, body: http
     }
 
     at = time_done(state, as_of, stated)
-    target.cleaning = :done(Cleaned { at, crew: access.crew(state, tx.user_id).name })
+    cleaned = Cleaned { at, crew: access.crew(state, tx.user_id).name }
+    later = if stated is none { none } else { first_wash_after(state, target.pipe.upstream, at) }
+    target.cleaning = if later is some(wash) { :spoiled(wash) } else { :done(cleaned) }
     target.hold = none
     state.targets.put((as_of.season, id), target)
+    record_wash(edit state, as_of, id, at)
     http.json_of(200, WashResult { spoiled: spoil_below(edit state, as_of, id) })
   })
 }
@@ -140,6 +161,7 @@ fn report_other_wash(caller: SignedIn<Text>, request: Request, id: Str) -> Respo
 
     access.check_may_wash(state, tx.user_id, tx.role)
     as_of = state.as_of(tx.now)
+    record_wash(edit state, as_of, id, tx.now)
     http.json_of(200, WashResult { spoiled: spoil_below(edit state, as_of, id) })
   })
 }

@@ -5,7 +5,7 @@ import json { Json }
 import server/scenarios { Reply, TestClient, day, kill, start, wait }
 import ./scenes {
   column, is_refused, load_map, new_crew, offered, pipes_in, post_claim, post_cleaning,
-  post_targets, put_waiver, supervisor, with_server,
+  post_cleaning_at, post_targets, put_waiver, supervisor, with_server,
 }
 
 // The pipes are P0 to P6, and the manholes A to H.
@@ -16,6 +16,7 @@ type Few = Int where 1 <= it <= 4
 type PipeFeet = Int where 3 <= it <= 5
 type Reach = Int where 0 <= it <= 5
 type Counter = Int where 0 <= it <= 12  // This goes far enough to dispute any of these pipes.
+type Lateness = Int where 0 <= it <= 8  // how many washes have been reported since the work
 
 // How a survey goes, if the job is one. The camera sees the flaws that it reaches.
 data Trip { reach: Reach, meets_obstruction: Bool, way_in: Few, flaws: [Flaw; 3] }
@@ -30,6 +31,7 @@ type Action =
   | emergency_wash(PipeNumber)
   | claim_any(CrewNumber, PipeNumber, Few)
   | claim_and_work(CrewNumber, PipeNumber, Few, Trip)
+  | claim_and_report_late(PipeNumber, Few, [Lateness; 4])
   | film_twice(PipeNumber, Trip, Trip)
   | measure(PipeNumber, Trip, Word, AfterMeasuring)
   | work(CrewNumber, Trip)
@@ -84,17 +86,19 @@ data ModelPipe {
   is_target: Bool = false,
   is_waived: Bool = false,
   cleaned: (Int, Int)? = none,  // the size of the wash log just afterward, and the day
+  spoiled_before_report_by: Text? = none,
   holder: Int? = none,
   claim_id: Text = "",
   surveys: List<ModelSurvey> = [],
 }
 
 // `below` is the pipes that were below it at the time.
-data Wash { pipe: Text, below: List<Text> }
+data Wash { pipe: Text, below: List<Text>, outlet: Text, done_at: Moment }
 
 data Model {
   pipes: List<ModelPipe>,
   washes: List<Wash> = [],
+  past: List<(Int, Moment)> = [],  // a day and a time from just after each wash's report
   today: Int = 0,
   valid_days: Int? = 2,
   claims: List<(Int, Text)> = [],  // each crew's jobs, in the order that it got them
@@ -167,6 +171,7 @@ fn Model.is_above(self, upper: ModelPipe, lower: ModelPipe) -> Bool {
 
 fn Model.spoiled_by(self, pipe: ModelPipe) -> Text? {
   (washes_then, _) = try pipe.cleaned
+  if pipe.spoiled_before_report_by is some(washed) { return washed }
   @washes[washes_then..].first_where(wash => wash.below.has(pipe.id))?.pipe
 }
 
@@ -261,6 +266,7 @@ fn Model.work(edit self, client: TestClient, crew: Int, trip: Trip) -> Bool {
   if crew < 2 {
     @log_wash(number, post_cleaning(client, id))
     @pipes[number].cleaned = (@washes.size, @today)
+    @pipes[number].spoiled_before_report_by = none
   } else {
     var survey = survey_of(@pipes[number], trip)
     reply = client.post("/targets/{id}/surveys", survey_json(survey))
@@ -275,6 +281,37 @@ fn Model.work(edit self, client: TestClient, crew: Int, trip: Trip) -> Bool {
 
   @pipes[number].holder = none
   true
+}
+
+// Has crew 0 claim an offer, and report each of its jobs as done at an earlier time.
+fn Model.claim_and_report_late(
+  edit self,
+  client: TestClient,
+  count: Int,
+  size: Int,
+  lateness: [Lateness],
+) {
+  if @past.is_empty() { return }
+  if @pick(count, pipe => @may_take(pipe, 0, [])) is some(first) {
+    @claim_from(client, 0, first, size)
+  }
+
+  for back in lateness {
+    job = @claims.find_where(((holder, _)) => holder == 0) else return
+    number = number_of(@claims.remove(job).1)
+    pipe = copy @pipes[number]
+    (cleaned_on, done_at) = copy @past[@past.size - 1 - back % @past.size]
+    @log_wash(number, post_cleaning_at(client, pipe.id, "{done_at}"), done_at)
+
+    // Of washes at one time, the server names the one whose manhole sorts first.
+    later = @washes.filter(wash => wash.done_at > done_at and @flows(wash.outlet, pipe.upstream))
+    @pipes[number] = ModelPipe {
+      ..pipe,
+      cleaned: (@washes.size, cleaned_on),
+      spoiled_before_report_by: later.sorted_by(wash => (wash.done_at, wash.outlet)).first()?.pipe,
+      holder: none,
+    }
+  }
 }
 
 // Has crew 2 finish its jobs, claim an offer and measure that pipe, whose number it returns. If the
@@ -348,11 +385,20 @@ fn survey_json(survey: ModelSurvey) -> Text {
   (if survey.is_obstructed { body.put("obstruction", "roots") } else { body }).finish()
 }
 
-fn Model.log_wash(edit self, number: Int, reply: Reply) {
+fn Model.log_wash(edit self, number: Int, reply: Reply, done_at: Moment? = none) {
   below = @pipes.filter(pipe => pipe.is_on_map and @is_above(@pipes[number], pipe))
   spoiled = below.filter(pipe => pipe.cleaned is not none and @spoiled_by(pipe) is none)
   expect json.decode<List<Text>>(reply.json_at("spoiled")).sorted() == spoiled.map(pipe => pipe.id)
-  @washes.push(Wash { pipe: @pipes[number].id, below: below.map(pipe => pipe.id) })
+  @washes.push(Wash {
+    pipe: @pipes[number].id,
+    below: below.map(pipe => pipe.id),
+    outlet: @pipes[number].downstream,
+    done_at: done_at else Clock.now(),
+  })
+
+  // This time lies clear of the server's own, for this wash and for the next.
+  @past.push((@today, Clock.now().round_up(1ms) + 1ms))
+  wait(4ms)
 }
 
 fn Model.add_target(edit self, boss: TestClient, number: Int) {
@@ -731,6 +777,8 @@ fn Model.act(edit self, edit team: Team, action: Action) {
     :claim_any(crew, number, size) => @claim_from(team.crews[crew], crew, number, size)
     :claim_and_work(crew, count, size, trip) =>
       @claim_and_work(team.crews[crew], crew, count, size, trip)
+    :claim_and_report_late(count, size, lateness) =>
+      @claim_and_report_late(team.crews[0], count, size, lateness)
     :film_twice(count, first, second) => {
       @claim_and_work(team.crews[2], 2, count, 1, first)
       @claim_and_work(team.crews[3], 3, count, 1, second)

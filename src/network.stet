@@ -197,9 +197,60 @@ pub fn Network.pipes_below(self, manhole: Str) -> List<Text> {
   ids
 }
 
+// Returns the manhole at the far end of each pipe that enters this one.
+fn Network.previous_manholes(self, manhole: Str) -> List<Text> {
+  claim every id: Text {
+    if @pipes.row(id) is some(pipe) and pipe.downstream == manhole { result.has(pipe.upstream) }
+  }
+
+  claim every previous in result {
+    any id: Text {
+      @pipes.row(id) is some(pipe) and pipe.downstream == manhole and pipe.upstream == previous
+    }
+  }
+
+  @pipes.all_with_key(it => it.entering, manhole).values().map(pipe => pipe.upstream)
+}
+
 // Returns this manhole, and every one whose sewage can reach it, nearest first.
 pub fn Network.at_or_above(self, manhole: Str) -> Set<Text> {
-  graph.reachable<Text>([manhole], at => @pipes_entering(at).map(((_, pipe)) => pipe.upstream))
+  claim every from: Text { result.has(from) == @drains_to(from, manhole) }
+
+  var reached = Set.of<Text>([manhole]), visited: Size = 0
+  proof shows_drainage(self, manhole, Route { pipes: [] }, manhole)
+  while visited < reached.size {
+    invariant reached.has(manhole) and every from in reached { @drains_to(from, manhole) }
+    invariant every id: Text {
+      every i in 0..visited {
+        if @pipes.row(id) is some(pipe) and pipe.downstream == reached.key_at(i) {
+          reached.has(pipe.upstream)
+        }
+      }
+    }
+
+    prove every id: Text {
+      every route: Route {
+        if @pipes.row(id) is some(pipe) and @is_route(pipe.downstream, route.pipes, manhole) {
+          @drains_to(pipe.upstream, manhole)
+        }
+      }
+    } by {
+      drains_along(self, id, route.pipes, manhole)
+    }
+
+    reached.extend(@previous_manholes(reached.key_at(visited)))
+    visited += 1
+  }
+
+  prove every from: Text {
+    every route: Route {
+      if @is_route(from, route.pipes, manhole) { reached.has(from) }
+    }
+  } by {
+    route_starts_inside(self, reached, from, route.pipes, manhole)
+  }
+
+  reached
 }
 
 // Returns the ids of the pipes whose sewage can reach this manhole, nearest first.

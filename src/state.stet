@@ -140,6 +140,11 @@ pub spec fn State.is_valid(self) -> Bool {
     and @measurements_match_readings()
 }
 
+// Whether a wash is on record with this key, and was done after that time and above the manhole.
+pub spec fn State.is_later_wash(self, key: (Moment, Text), manhole: Str, time: Moment) -> Bool {
+  @washes.row(key) is not none and key.0 > time and @network.drains_to(key.1, manhole)
+}
+
 pub spec fn State.is_under_way(self, as_of: AsOf) -> Bool {
   @is_valid() and as_of.season == @current_season()
 }
@@ -269,6 +274,16 @@ fn guard_work(before: State, after: State, edit tx: Tx) {
     tx.keeps_rule("a cleaning comes from the cleaning crew that held the pipe", cleaned_by_holder)
   proved require kept_cleaner
 
+  dated_by_now = targets.all_changes(before.targets, (_, was, now) => {
+    cleaned = now?.cleaned() else return true
+    now?.cleaning == was?.cleaning or cleaned.at <= tx.now
+  })
+
+  tx.guard_rule("a cleaning is never dated later than its report", dated_by_now)
+  if not tx.skips_proof {
+    proved require if before.is_valid() { dated_by_now }
+  }
+
   struck_by_supervisor = targets.all_changes(before.targets, (_, was, now) => {
     earlier = was else return true
     target = now else return true
@@ -357,6 +372,7 @@ fn guard_flow(before: State, after: State, edit tx: Tx) {
     proved require if before.is_valid() { claims_in_order(before, after, as_of) }
     proved require if before.is_valid() { cleanings_spoil_below(before, after, as_of.season) }
     proved require if before.is_valid() { spoils_only_from_above(before, after, as_of.season) }
+    proved require if before.is_valid() { cleanings_follow_washes(before, after, as_of) }
   }
 }
 
@@ -380,12 +396,20 @@ pub spec fn claims_in_order(before: State, after: State, as_of: AsOf) -> Bool {
   }
 }
 
+// Whether a cleaning crew's job has ended in a cleaning, though that may have been spoiled at once.
+spec fn is_job_reported(was: Target, target: Target) -> Bool {
+  was.hold?.trade is some(:cleaning) and target.hold is none and target.cleaning != was.cleaning
+}
+
 // A change that records a cleaning leaves none standing below it.
 spec fn cleanings_spoil_below(before: State, after: State, season: Int) -> Bool {
   every id: Text {
     if after.targets.row((season, id)) is some(target)
-        and target.cleaning is :done(_)
-        and before.targets.row((season, id))?.cleaning != some(target.cleaning) {
+        and before.targets.row((season, id))?.cleaning != some(target.cleaning)
+        and (target.cleaning is :done(_)
+          or (target.cleaning is :spoiled(_)
+            and before.targets.row((season, id)) is some(was)
+            and is_job_reported(was, target))) {
       every lower: Text {
         if before.network.is_above(id, lower)
             and after.targets.row((season, lower)) is some(below) {
@@ -396,13 +420,32 @@ spec fn cleanings_spoil_below(before: State, after: State, season: Int) -> Bool 
   }
 }
 
-// A target is spoiled only if it was clean, and the wash that it names is above it.
+// A target is spoiled only if it was clean, and the wash that it names is above it, or else if its
+// cleaning has just been reported, and that wash is on record above it.
 spec fn spoils_only_from_above(before: State, after: State, season: Int) -> Bool {
   every id: Text {
     if after.targets.row((season, id)) is some(target) and target.cleaning is :spoiled(wash) {
       before.targets.row((season, id)) is some(was)
         and (was.cleaning == target.cleaning
-          or (was.cleaning is :done(_) and before.network.is_above(wash.by, id)))
+          or (was.cleaning is :done(_) and before.network.is_above(wash.by, id))
+          or (is_job_reported(was, target) and any key: (Moment, Text) {
+            before.washes.row(key) == some(wash)
+              and before.network.drains_to(key.1, was.pipe.upstream)
+          }))
+    }
+  }
+}
+
+// No pipe comes to count as clean from a time before a wash above it. Its own wash goes on record.
+spec fn cleanings_follow_washes(before: State, after: State, as_of: AsOf) -> Bool {
+  every id: Text {
+    if after.targets.row((as_of.season, id)) is some(target)
+        and target.cleaning is :done(cleaned)
+        and before.targets.row((as_of.season, id))?.cleaning != some(target.cleaning) {
+      after.washes.row((cleaned.at, target.pipe.downstream)) is not none
+        and (cleaned.at == as_of.now or every key: (Moment, Text) {
+          not before.is_later_wash(key, target.pipe.upstream, cleaned.at)
+        })
     }
   }
 }

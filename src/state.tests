@@ -143,8 +143,8 @@ test "only its crew or a supervisor ends a hold, and nobody takes it over" {
   expect breaks(rule, held, each(rivals, supervisor), state => set_hold(edit state, "rivals"))
 }
 
-fn mark_clean(edit state: State) {
-  cleaned = Cleaned { at: Moment.epoch(), crew: "jet1" }
+fn mark_clean(edit state: State, at: Moment = Moment.epoch()) {
+  cleaned = Cleaned { at, crew: "jet1" }
   edit_target(edit state, target => { target.cleaning = :done(cleaned) })
 }
 
@@ -155,6 +155,14 @@ test "a cleaning comes from the cleaning crew that held the pipe" {
   set_hold(edit held, "washers")
   expect is_allowed(held, washers, state => mark_clean(edit state))
   expect breaks(rule, held, supervisor, state => mark_clean(edit state))
+}
+
+test "a cleaning is never dated later than its report" {
+  rule = "a cleaning is never dated later than its report"
+  var held = with_one_target()
+  set_hold(edit held, "washers")
+  expect is_allowed(held, washers, state => mark_clean(edit state, Moment.epoch() - each(0ms, 1h)))
+  expect breaks(rule, held, washers, state => mark_clean(edit state, Moment.epoch() + 1ms))
 }
 
 fn add_survey(edit state: State) {

@@ -81,6 +81,16 @@ fn spoil_below(edit state: State, as_of: AsOf, washed: Str) -> List<Text> {
 
 // Keeps the wash for the cleanings that were done before it, and haven't been reported yet.
 fn record_wash(edit state: State, as_of: AsOf, washed: Str, done_at: Moment) {
+  claim if succeeds {
+    state.network.pipes.row(washed) is some(pipe)
+      and state.washes.differs_only_at((old state).washes, (done_at, pipe.downstream))
+      and state.washes.row((done_at, pipe.downstream))
+        == some((old state).washes.row((done_at, pipe.downstream))
+          else Spoiled { at: as_of.now, by: washed })
+  }
+
+  claim identical(state, State { ..old state, washes: state.washes })
+
   key = (done_at, error.found(state.network.pipes.get(washed)).downstream)
   if not state.washes.has(key) {
     state.washes.insert(key, Spoiled { at: as_of.now, by: washed })
@@ -89,8 +99,22 @@ fn record_wash(edit state: State, as_of: AsOf, washed: Str, done_at: Moment) {
 
 // Returns the first wash to have sent debris to this manhole after that time.
 fn first_wash_after(state: State, manhole: Str, time: Moment) -> Spoiled? {
+  claim if result is none {
+    every key: (Moment, Text) { not state.is_later_wash(key, manhole, time) }
+  }
+
+  claim if result is some(wash) {
+    any key: (Moment, Text) {
+      state.is_later_wash(key, manhole, time) and state.washes.row(key) == some(wash)
+    }
+  }
+
   above = state.network.at_or_above(manhole)
   for row in state.washes.all().after(time) {
+    invariant every key: (Moment, Text) {
+      if state.is_later_wash(key, manhole, time) { _rest.rows_left().get(key) is not none }
+    }
+
     if above.has(row.key().1) { return row.value() }
   }
 
@@ -117,6 +141,11 @@ fn stated_time(body: [u8]) -> Moment? {
 
 // Returns when a cleaning that's reported now counts as done.
 fn time_done(state: State, as_of: AsOf, stated: Moment?) -> Moment {
+  claim if succeeds { result == (stated else as_of.now) }
+  claim if state.seasons.row(as_of.season) is some(season) {
+    succeeds == (stated is none or (stated is some(at) and season.started <= at <= as_of.now))
+  }
+
   at = stated else return as_of.now
   season = state.seasons.get(as_of.season) else panic("a target has a season")
   if at < season.started { fail bad_time("is before the season's start") }
@@ -131,6 +160,18 @@ fn report_cleaning(caller: SignedIn<Text>, request: Request, id: Str, body: http
   database.write(request, caller, (state, tx) => {
     claim if succeeds {
       any spoil_below(_, when, washed) returned _ { washed == id and when == state.current(tx.now) }
+    }
+
+    // It's saved as done at the time that's stated, unless a later wash has already spoiled it.
+    claim if succeeds and (old state).is_valid() {
+      state.targets.row((state.current_season(), id)) is some(saved)
+        and if stated is some(time) and any key: (Moment, Text) {
+          (old state).is_later_wash(key, saved.pipe.upstream, time)
+        } {
+          saved.cleaning is :spoiled(_)
+        } else {
+          saved.cleaning is :done(done) and done.at == (stated else tx.now)
+        }
     }
 
     as_of = state.as_of(tx.now)
@@ -157,6 +198,11 @@ fn report_other_wash(caller: SignedIn<Text>, request: Request, id: Str) -> Respo
   database.write(request, caller, (state, tx) => {
     claim if succeeds {
       any spoil_below(_, when, washed) returned _ { washed == id and when == state.current(tx.now) }
+    }
+
+    claim if succeeds {
+      state.network.pipes.row(id) is some(pipe)
+        and state.washes.row((tx.now, pipe.downstream)) is not none
     }
 
     access.check_may_wash(state, tx.user_id, tx.role)

@@ -47,6 +47,50 @@ pub proof fn drains_through(network: Network, from: Str, id: Text) {
   }
 }
 
+spec fn Network.no_pipe_enters(self, manholes: Set<Text>) -> Bool {
+  every id: Text {
+    if @pipes.row(id) is some(pipe) and manholes.has(pipe.downstream) {
+      manholes.has(pipe.upstream)
+    }
+  }
+}
+
+proof fn route_starts_inside(
+  network: Network,
+  manholes: Set<Text>,
+  from: Str,
+  route: [Text],
+  to: Str,
+) {
+  require network.no_pipe_enters(manholes)
+  claim if network.is_route(from, route, to) and manholes.has(to) { manholes.has(from) }
+
+  if route.last() is some(last)
+      and last.size <= Size.max_items()
+      and network.pipes.row(last) is some(pipe) {
+    route_starts_inside(network, manholes, from, route[..route.size - 1], pipe.upstream)
+  }
+}
+
+// Sewage that enters a pipe goes wherever a route from its outlet does.
+proof fn drains_along(network: Network, id: Text, route: [Text], to: Str) {
+  claim if network.pipes.row(id) is some(first) and network.is_route(first.downstream, route, to) {
+    network.drains_to(first.upstream, to)
+  }
+
+  if network.pipes.row(id) is some(first) {
+    if route.last() is some(last) {
+      if last.size <= Size.max_items() and network.pipes.row(last) is some(pipe) {
+        drains_along(network, id, route[..route.size - 1], pipe.upstream)
+        drains_through(network, first.upstream, last)
+      }
+    } else {
+      shows_drainage(network, first.upstream, Route { pipes: [] }, first.upstream)
+      drains_through(network, first.upstream, id)
+    }
+  }
+}
+
 // What's above one pipe of a stretch is above the later ones too.
 proof fn above_the_rest(network: Network, upper: Text, pipes: [Text], i: Int, j: Int) {
   require network.is_stretch(pipes), 0 <= i <= j < pipes.size

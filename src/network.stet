@@ -217,7 +217,6 @@ pub fn Network.at_or_above(self, manhole: Str) -> Set<Text> {
   claim every from: Text { result.has(from) == @drains_to(from, manhole) }
 
   var reached = Set.of<Text>([manhole]), visited: Size = 0
-  proof shows_drainage(self, manhole, Route { pipes: [] }, manhole)
   while visited < reached.size {
     invariant reached.has(manhole) and every from in reached { @drains_to(from, manhole) }
     invariant every id: Text {

@@ -86,7 +86,6 @@ proof fn drains_along(network: Network, id: Text, route: [Text], to: Str) {
       }
     } else {
       shows_drainage(network, first.upstream, Route { pipes: [] }, first.upstream)
-      drains_through(network, first.upstream, id)
     }
   }
 }

@@ -3,6 +3,7 @@
 import exec
 import json { Json }
 import settings
+import tasks
 import web
 
 const manhole_count = 100_000
@@ -99,6 +100,25 @@ fn verify(what: Literal, holds: Bool) {
   if not holds { panic("wrong: {what}") }
 }
 
+data Season is Json { started: Moment }
+data Repeat is Json { pipe: Text, spoiled_by: Text }
+data Repeats is Json { items: List<Repeat> }
+
+// In a new season, the last pipe is reported as cleaned before a wash at the very top.
+fn report_late(boss: web.Client, jetter: web.Client) {
+  claim_id = jetter.get_json<json.Tree>("/claims").at("items").item(0).at("claim_id").text()
+  _ = jetter.request("/claims/{claim_id}", web.Request { method: "DELETE" })
+  started = boss.post_json<Season>("/seasons", `{"name":"Fall"}`).started
+  _ = boss.post_json<json.Tree>("/targets", `{"pipes":["P99998"]}`)
+  _ = jetter.post_json<Jobs>("/claims", `{"start":"P99998"}`)
+  _ = tasks.sleep(2ms)  // so that the wash can't tie with the season's start
+  _ = boss.post_json<Washed>("/pipes/P0/washes", "\{}")
+  report = json.object().put("cleaned_at", started).finish()
+  _ = jetter.post_json<Washed>("/targets/P99998/cleaning", report)
+  repeats = boss.get_json<Repeats>("/reports/repeats").items
+  verify("the late report", repeats == [Repeat { pipe: "P99998", spoiled_by: "P0" }])
+}
+
 fn main() {
   var server = start()
   boss = log_in("boss")
@@ -139,5 +159,6 @@ fn main() {
   _ = boss.request("/targets/P0/cleaning", web.Request { method: "DELETE" })
   verify("the wait for a struck pipe", boss.get_json<Record>("/targets/P1").waits_for == ["P0"])
   verify("the struck pipe's defects", boss.get_json<Record>("/targets/P0").defects.size == 500)
+  report_late(boss, jetter)
   verify("the shutdown", exec.stop(server, :term, 20s) is :exited(0))
 }

@@ -148,6 +148,10 @@ Proved of the functions that make each decision, for every map:
   however far down. The spoiling changes nothing else, and names just those pipes. A spoiled target
   that isn't waived has an entry for the repeats, as does one that's due because it's stale, and no
   target has one unless it's due again.
+- **Dated cleanings.** A `cleaned_at` passes exactly when it lies between the season's start and the
+  server's clock. The cleaning is saved with that time, or else with its report's, and its days
+  count from there. It's spoiled at once exactly when it has a `cleaned_at`, and a wash on record
+  was done later and drains to it.
 - **Struck cleanings.** A strike is accepted exactly when the target has a cleaning, even a stale or
   spoiled one, and no cleaning crew holds it. It removes that cleaning, and changes nothing else.
   The pipe isn't then offered for filming, and unless it's waived, none below it is offered for
@@ -175,8 +179,10 @@ Proved of the functions that make each decision, for every map:
 
 Proved of every route that saves, including any that's added later:
 - A cleaning crew gets a pipe only if each target above it that's due is earlier in the same claim.
-- A change that records a cleaning leaves none standing below it, and a cleaning is spoiled only in
-  the name of a pipe above it.
+- A change that records a cleaning leaves none standing below it. A cleaning is spoiled only in the
+  name of a pipe above it, or as it's reported, of a wash on record that drains to it.
+- A cleaning that's saved unspoiled goes on record as a wash. If it's dated before its report, no
+  later wash on record drains to it.
 - The map has no loops, and every survey keeps its defects, none of them beyond its reach.
 - A measured length is what the saved readings add up to, so a survey that was met stays for as long
   as the one that met it.
@@ -185,6 +191,7 @@ Proved of every such route, and also checked on each write, which is undone if t
 - A crew claims only for itself, and only what's due for its trade. Nobody takes over a hold that
   hasn't been withdrawn. A cleaning or a survey comes only from the crew that held the job, and a
   survey only while the cleaning is valid.
+- A cleaning is never dated later than its report, and a wash is never taken off the record.
 - A target that has a cleaning or a survey, or is in a claim, isn't removed or moved. This season's
   targets match the map, and a pipe has a manhole at each end.
 - Only a supervisor strikes a cleaning, and its target keeps all else, including its surveys.
@@ -198,7 +205,7 @@ Where the proofs stop:
   change, but isn't checked of the rows that are on disk at startup.
 - They end before a reply's pages and JSON. That a read route sends what these functions return is
   only tested.
-- A wash that isn't a cleaning job leaves no record of its own, so its spoiling is proved for
+- That a wash which isn't a cleaning job spoils what's below it, and goes on record, is proved for
   today's route alone.
 - The limit of 100,000 manholes and pipes is only checked on each write.
 - That a supervisor is left is only checked on each removal, which is undone if its caller isn't one.
@@ -208,13 +215,15 @@ Only tested:
   list offers, targets, repeats, defects, lengths and unseen footage, and the totals; that loading a
   pipe takes effect, and is refused as a loop only if it makes one; the order of the camera offers,
   and that each names its survey to meet; which side of a split a stretch takes; that a holder's
-  report gets through, and that a cleaning is saved; that a stretch is reported from the top; a held
-  job's status; `waits_for`; and what releasing a claim, removing a crew, waiving, striking a
-  survey, clearing obstructions, correcting a pipe and starting a season each do.
+  report gets through; that a cleaning which is spoiled at once goes on record as a wash, and names
+  the first wash after it; that a stretch is reported from the top; a held job's status;
+  `waits_for`; and what releasing a claim, removing a crew, waiving, striking a survey, clearing
+  obstructions, correcting a pipe and starting a season each do.
 - By examples and generated input: that a survey is paired with as many known defects as it can be,
   and then with the nearest; who may call each route; races; and crashes.
-- By examples: the list of supervisors, and that a removed one is shut out, even after a restart
-  with their name; and that a pipe's record shows its measurement, and places its obstructions.
+- By examples: reading `cleaned_at` from a body; the list of supervisors, and that a removed one is
+  shut out, even after a restart with their name; and that a pipe's record shows its measurement,
+  and places its obstructions.
 - That the walks of the map stay quick where 30,000 pipes meet.
 - On the built program: the largest map, as one trunk. There, each request took under a second, and
   the server used under 200 MB.

@@ -131,11 +131,17 @@ supervisor settles it by correcting the pipe's length or striking the survey. A 
 start a dispute.
 
 ## What's proved, and what isn't
-A target is *due for cleaning* if it isn't waived, and it has no cleaning, a spoiled one, a stale
-one with footage that a camera could still reach, or a cleaning crew that holds it now. It's *due
-for filming* if it isn't waived or due for cleaning, its cleaning is valid, and there is such
-footage. No camera can reach any once the pipe is blocked at both ends, has had its 50 surveys, or
-has its length in dispute.
+The rules below use these words:
+- A cleaning is *valid* until a wash above *spoils* it, or the season's days run out and it's
+  *stale*.
+- Unseen footage is *in reach* unless the pipe is blocked at both ends, has had its 50 surveys, or
+  has its length in dispute.
+- A target is *due for cleaning* if it has no cleaning, a spoiled one, or a stale one and footage in
+  reach. It's also due for as long as a cleaning crew holds it.
+- It's *due for filming* if it has a valid cleaning and footage in reach, and isn't due for
+  cleaning. A waived target is never due for either.
+- The *record of washes* has the time of each cleaning or other wash, and the manhole that it ran
+  into. It's kept to judge cleanings that are reported late.
 
 Proved of the functions that make each decision, for every map:
 - **Offers.** A pipe is offered for cleaning exactly when it's due, nobody holds it, and no target
@@ -144,18 +150,19 @@ Proved of the functions that make each decision, for every map:
 - **Stretches.** Every offer can start a stretch, which is connected and has only pipes that are due
   and not held. A cleaning stretch has a pipe only after every target above it that's due. A stretch
   is shorter than was asked only if no pipe could be added.
-- **Washes.** A reported cleaning and any other wash each spoil every cleaning below the pipe,
-  however far down. The spoiling changes nothing else, and names just those pipes. A spoiled target
-  that isn't waived has an entry for the repeats, as does one that's due because it's stale, and no
-  target has one unless it's due again.
-- **Dated cleanings.** A `cleaned_at` passes exactly when it lies between the season's start and the
-  server's clock. The cleaning is saved with that time, or else with its report's, and its days
-  count from there. It's spoiled at once exactly when it has a `cleaned_at`, and a wash on record
-  was done later and drains to it.
+- **Washes.** A cleaning or any other wash spoils every cleaning that has been reported below it,
+  however far down. The spoiling changes nothing else, and names just those pipes.
+- **Repeats.** A target that's due for cleaning because it's spoiled or stale is a repeat. No target
+  is a repeat unless it has been cleaned and is due again.
+- **Dated cleanings.** A `cleaned_at` is allowed exactly when it lies between the season's start and
+  the server's clock. If a later wash on record drains to the pipe, the cleaning is spoiled at once.
+  Otherwise it's saved with that time, and its days count from there. A report with no time is never
+  spoiled at once, and its days count from its arrival. Finding the time in the report's body is
+  only tested, and one that's missed counts as none (see REVIEWS.md).
 - **Struck cleanings.** A strike is accepted exactly when the target has a cleaning, even a stale or
-  spoiled one, and no cleaning crew holds it. It removes that cleaning, and changes nothing else.
-  The pipe isn't then offered for filming, and unless it's waived, none below it is offered for
-  cleaning.
+  spoiled one, and no cleaning crew holds it. It removes that cleaning, and changes nothing else, so
+  its wash stays on record. The pipe isn't then offered for filming, and unless it's waived, none
+  below it is offered for cleaning.
 - **Surveys.** The holder's survey is accepted exactly when the pipe is due for filming, and the
   manhole, the distances and any `through` or `met` fit it. It's saved as reported, with all of its
   defects and the length that it measures. A blocked one opens a job from the opposite end, if a
@@ -169,18 +176,19 @@ Proved of the functions that make each decision, for every map:
 - **Disputes.** A target is `disputed` exactly when those lengths disagree, and it isn't waived or
   due for cleaning. While they disagree, it's never `done`, and no camera is offered it.
 - **Corrections.** A target's length can be corrected exactly when no survey that goes by the map
-  reached further. That changes nothing else about the target.
+  reached further. That changes nothing else that's saved, but the unseen footage, the defects'
+  positions and any dispute are worked out again from the new length.
 - **Defects.** A pipe's list has a sighting for each reported defect, and no others. A sighting has
   its crew's distance, and is placed from the upstream manhole by the length that "Measuring a pipe"
   gives. Each is under a defect that has its code, is within a foot of it, and has the worst grade
-  of its sightings. However many surveys there are, two defects with one code are within a foot of
-  each other only if one survey saw both. That alone doesn't make the list as short as it can be,
-  which is only tested.
+  of its sightings. Two defects with one code are within a foot of each other only if one survey saw
+  both. That each survey is paired with as many known defects as it can be is only tested.
 
 Proved of every route that saves, including any that's added later:
 - A cleaning crew gets a pipe only if each target above it that's due is earlier in the same claim.
-- A change that records a cleaning leaves none standing below it. A cleaning is spoiled only in the
-  name of a pipe above it, or as it's reported, of a wash on record that drains to it.
+- Once a cleaning is reported, none that was reported below it before is still valid.
+- A saved cleaning is spoiled only by a pipe above it. A new one is spoiled at once only by a wash
+  on record that drains to it.
 - A cleaning that's saved unspoiled goes on record as a wash. If it's dated before its report, no
   later wash on record drains to it.
 - The map has no loops, and every survey keeps its defects, none of them beyond its reach.
@@ -203,8 +211,11 @@ Where the proofs stop:
   for who is calling, and of the clock.
 - Several rely on `State.is_valid`, in src/state.stet. It's proved of a new server and after every
   change, but isn't checked of the rows that are on disk at startup.
-- They end before a reply's pages and JSON. That a read route sends what these functions return is
-  only tested.
+- They don't show that a pipe is really clean. They go by the washes that have been reported, and by
+  the map as it is at each report. Changing the map spoils nothing, and can change which washes on
+  record drain to a pipe. Washes from before the server took `cleaned_at` aren't on record.
+- The first list is about the functions, and not the routes. That each route reads its request,
+  calls the right function and sends what it returns is mostly only tested.
 - That a wash which isn't a cleaning job spoils what's below it, and goes on record, is proved for
   today's route alone.
 - The limit of 100,000 manholes and pipes is only checked on each write.
@@ -226,4 +237,5 @@ Only tested:
   and places its obstructions.
 - That the walks of the map stay quick where 30,000 pipes meet.
 - On the built program: the largest map, as one trunk. There, each request took under a second, and
-  the server used under 200 MB.
+  the server used under 200 MB. A review's run needed more: with 64-character ids, a wash that
+  spoiled 99,000 cleanings took 1.3 s, and the server peaked at about 320 MB.

@@ -73,3 +73,64 @@ The results can be wrong or incomplete when:
 And on access:
 
 11. A removed supervisor can still log in as any crew whose password they set, until it's changed.
+
+## 2027-01-09, of 686e381
+A second review of the same code, which looked where the first didn't. Two more bugs, both on
+uncommon input. The first review's bugs and gaps weren't tried again.
+
+### What was tried
+All on the built server. Nothing else went wrong.
+- 2,000 pipes with known defects, each filmed from both ends with a `met`, and 12 made by hand.
+- 99,000 targets, cleaned and then filmed up to six times each, and washed from above. That wash
+  took 3.2 to 4.7 s, where its route allows 5 s of CPU, and the server peaked at about 580 MB.
+- 300 callers asking at once for those 99,000 camera offers, of whom 11 got 503. A branching map of
+  100,000 manholes. A pipe with 25,000 defects and the longest notes, whose record is 35 MB.
+- Data files that were cut short, damaged, missing, linked, or replaced while in use, and a limit on
+  their size. A journal that's cut short after a kill starts without its last writes, and with no
+  warning. After a clean stop, the server refuses to start on it.
+- Data from a754cab, the first complete build, with its claims and an ended season, and going back.
+- Odd crew names and passwords, a change of password during a job, a crew's or a removed name given
+  as the supervisor's, reused keys, and unknown or doubled fields and query names.
+
+### Bugs
+**1. Where two defects share a spot, the worse one is listed twice, and the milder one not at all.**
+- Input: AB is 300 ft. A camera from A is blocked at 120 ft, and reports two `CL` cracks at 118 ft:
+  grade 2, "hairline", and grade 5, "open". The reversal from B reaches 185 ft, and reports only
+  the grade 5, "open", at 182 ft, which is the same spot.
+- Right answer: one defect of grade 2, and one of grade 5 with two sightings. SPEC.md counts
+  overlapping footage once, and neither crew saw two of grade 5. NOTES.md doesn't say how a tie in
+  distance is settled, but here two sightings agree in place, code, grade and note.
+- The program listed two defects of grade 5. It had joined the reversal's "open" to the "hairline".
+- With the surveys' defects swapped, it again listed two of grade 5, each with one "open" sighting.
+- Of 1,000 generated pipes with such pairs, 97 had a grade too high. No grade was too low, and no
+  count or position was wrong. The 1,000 without such pairs were all right.
+
+**2. A wash above a very large, filmed sewer can't be reported.** This is within README.md's limits,
+but it takes a map and remarks that few counties would have.
+- Input: the pipe TOP drains into 990 runs of 100 pipes, with 36-character ids. Those 99,000 are
+  targets. Each is cleaned, and then blocked from both ends, with a 200-character `obstruction` each
+  time. boss clears one pipe's obstructions, and sends `POST /pipes/TOP/washes`.
+- Right answer: 200, with all 99,000 spoiled, by rule 2. It is so with 24-character obstructions.
+- The program replied 413 `too_large`, "a change can write at most 67108864 bytes". There were no
+  repeats, and the cleared pipe was still offered to cameras, and took a survey that made it `done`.
+- With TOP made a target, it was offered and claimed, and its cleaning report got the same 413.
+  That breaks rule 4, that no job is offered whose report would have to be refused.
+
+### For the owner to decide
+Each of these was seen. The numbers go on from the first review's.
+
+12. A write ignores `?season=`. In season 2, `DELETE /targets/AB/cleaning?season=1` got 204, and
+    struck season 2's cleaning. Clearing obstructions and waiving did likewise. Any unknown query
+    name is ignored too, so `/reports/summary?seson=1` gives this season.
+13. Two cracks can be listed as one though no camera saw both spots. Surveys from each end stopped
+    at 120 ft, with a grade 2 at 119.2 ft and a grade 5 at 120.2 ft. The list had one defect, of
+    grade 5 at 119.2 ft. That's the 1 ft rule.
+14. One crack is listed twice if the map is 2 ft out and the reversal gives no `met`. It was at 116
+    and at 118 ft, and the pipe was `done`.
+15. A late cleaning report is refused as `not_held` once a supervisor has released the claim, and
+    its wash spoils nothing. With that pipe waived and the one below cleaned, the one below stayed
+    on offer to cameras. The refusal doesn't tell the crew to report a wash instead.
+16. A camera crew's `withdrawn` job leaves its `GET /claims` as soon as a cleaning crew claims the
+    pipe. A crew that looks only then isn't told why the job has gone.
+17. A season's days can't be corrected. `POST /seasons` with the same name and other days ended the
+    season for good, and began one with no targets, cleanings or repeats.

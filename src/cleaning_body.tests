@@ -2,7 +2,7 @@
 import gzip
 import time
 import server/scenarios { Reply, TestClient, hour, minute, wait }
-import ./scenes { claimed, column, new_crew, offered, pipes_in, plan, with_server }
+import ./scenes { claimed, column, new_crew, offered, pipes_in, plan, saved_work, with_server }
 
 with scenarios
 
@@ -77,5 +77,106 @@ test "a report with no time is dated by its arrival, and an escaped name is stil
     record = boss.get("/targets/DE")
     expect record.text_at("stage") == "to_film"
     expect time.parse(record.text_at("cleaned_at")) == finished
+  })
+}
+
+// A body is built from parts, so that the test knows what it says without reading it.
+type Name = plain | escaped | other(OtherName)
+type OtherName = camel | capitals | padded | note
+type Value = time | null | word | number | in_list
+type Members = List<(Name, Value)> where it.size <= 2
+type Shape = object | spaced | nested | listed | cut_short | doubled | blank
+type Encoding = utf8 | utf16 | gzip
+type ContentType = json | form | text
+
+// Half of them are sent as they should be, and the others are damaged in some way.
+data Report { members: Members, damage: (Shape, Encoding)?, content_type: ContentType }
+
+table spelling(name: Name) -> Str {
+  :plain            => "cleaned_at"
+  :escaped          => `cleaned\u005fat`
+  :other(:camel)    => "cleanedAt"
+  :other(:capitals) => "CLEANED_AT"
+  :other(:padded)   => "cleaned_at "
+  :other(:note)     => "note"
+}
+
+table template(value: Value) -> Str {
+  :time    => `"#"`
+  :null    => "null"
+  :word    => `"yesterday"`
+  :number  => "1803891600"
+  :in_list => `["#"]`
+}
+
+table layout(shape: Shape) -> Str {
+  :object    => `{#}`
+  :spaced    => " \{ # \}\r\n"
+  :nested    => `{"report":{#}}`
+  :listed    => `[{#}]`
+  :cut_short => `{#`
+  :doubled   => `{}{#}`
+  :blank     => " "
+}
+
+table media_type(content_type: ContentType) -> Str {
+  :json => "application/json"
+  :form => "application/x-www-form-urlencoded"
+  :text => "text/plain"
+}
+
+fn Report.send(self, crew: TestClient, finished: Moment) -> Reply {
+  (shape, encoding) = @damage else (Shape.object, Encoding.utf8)
+  members = @members.map<Text>(((name, value)) => {
+    "\"{spelling(name)}\":{template(value).replace("#", "{finished}")}"
+  })
+
+  text = layout(shape).replace("#", members.join(","))
+  client = crew.with_header("content-type", media_type(@content_type))
+  match encoding {
+    :utf8 => post_report(client, "AB", text)
+    :utf16 => post_report(client, "AB", in_utf16(text))
+    :gzip => post_report(client.with_header("content-encoding", "gzip"), "AB", gzip.compress(text))
+  }
+}
+
+type Outcome = by_arrival | by_its_time | refused(Int)
+
+fn Report.outcome(self) -> Outcome {
+  match @damage {
+    some((_, :gzip)) => :refused(415)
+    none | some((:object | :spaced, :utf8)) => match @members {
+      [] | [(:plain | :escaped, :null)] => :by_arrival
+      [(:plain | :escaped, :time)] => :by_its_time
+      else => :refused(400)
+    }
+    else => :refused(400)
+  }
+}
+
+test "a report is dated by its arrival only if it plainly gives no time, and a refusal saves nothing" (
+  reports: [Report; 25],
+) {
+  set_time_limit(120s)
+  with_server(() => {
+    boss = plan("AB", targets: "AB")
+    jetter = new_crew(boss, "jet1", "cleaning")
+    finished = time_now()
+    wait(1s)
+    _ = claimed(jetter, "AB")
+    for report in reports {
+      (before, sent) = (saved_work(), time_now())
+      status = report.send(jetter, finished).status()
+      match report.outcome() {
+        :refused(expected) => {
+          expect status == expected and saved_work() == before
+          continue
+        }
+        :by_arrival => expect status == 200 and is_cleaned_since(boss, "AB", sent)
+        :by_its_time => expect time.parse(boss.get("/targets/AB").text_at("cleaned_at")) == finished
+      }
+
+      expect boss.delete("/targets/AB/cleaning").status() == 204 and claimed(jetter, "AB") == "AB"
+    }
   })
 }

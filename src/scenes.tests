@@ -1,6 +1,6 @@
 // Helpers for the tests that run the real server on a simulated network, disk and clock.
 import json
-import server/scenarios { Reply, TestClient, anonymous, as_user }
+import server/scenarios { Reply, StoredRow, TestClient, anonymous, as_user }
 import ./main
 
 pub fn with_server(scene: fn()) {
@@ -37,6 +37,11 @@ pub fn new_crew(boss: TestClient, name: Str, trade: Str) -> TestClient {
 // Whether this is a refusal with that code.
 pub fn is_refused(reply: Reply, code: Str) -> Bool {
   400 <= reply.status() < 500 and reply.text_at("error") == code
+}
+
+// Returns every stored row but the library's own, such as sessions.
+pub fn saved_work() -> List<StoredRow> {
+  scenarios.stored_rows().filter(row => not row.table.starts_with("kit_"))
 }
 
 // Returns one field of each item in a list.

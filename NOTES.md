@@ -28,7 +28,8 @@
 12. Measuring never loses a defect, or changes a crew's readings or the map.
 13. No camera is offered a pipe whose length is in dispute.
 14. A cleaning's days count from when the work was done, and never from later than its report.
-15. A cleaning report with no `cleaned_at`, or with no body, counts as done when it arrives.
+15. A cleaning report is dated by its arrival exactly when its body is empty, `{}` or has a null
+    `cleaned_at`.
 
 ## Other rules
 - One server is one county. Every target is both cleaned and filmed.
@@ -59,8 +60,7 @@
   name of the first wash after its `cleaned_at`, and since that wash's report. That goes by the
   manhole that the wash ran into, and the map from there as it is when the cleaning is reported.
   Washes that were reported before the server took `cleaned_at` have no record, and don't count.
-- A `cleaned_at` may be earlier than the crew's claim, and a null one counts as none. The rest of a
-  cleaning report's body is ignored, but one that isn't JSON is refused if it names `cleaned_at`.
+- A `cleaned_at` may be earlier than the crew's claim.
 - A wash that isn't a cleaning job neither cleans nor spoils its own pipe.
 - A survey may start from either end, whichever the job named. It ends the crew's hold, so any
   camera crew may take the reversal.

@@ -95,6 +95,9 @@ an optional field.
   `{"cleaned_at":"2027-03-01T04:00:00-05:00"}`. That's an RFC 3339 time with `Z` or an offset, kept
   to the millisecond, from the season's start up to the server's clock. The season's days count from
   it, so the cleaning may be stale at once. Without it, the cleaning is dated by its report.
+- A cleaning report's body is empty, or is a JSON object with no field but `cleaned_at`, which may
+  be null. The content type doesn't matter. A compressed body gets 415, as on other routes, and any
+  other gets 400. The crew then keeps the job.
 - **Crews: report each pipe as you finish it, or else give every pipe its `cleaned_at`.** If a pipe
   above was washed after that time, the cleaning is accepted, and is spoiled at once. A late report
   with no time counts as valid, and sends a camera into a dirty pipe.
@@ -158,7 +161,7 @@ Proved of the functions that make each decision, for every map:
   the server's clock. If a later wash on record drains to the pipe, the cleaning is spoiled at once.
   Otherwise it's saved with that time, and its days count from there. A report with no time is never
   spoiled at once, and its days count from its arrival. Finding the time in the report's body is
-  only tested, and one that's missed counts as none (see REVIEWS.md).
+  only tested.
 - **Struck cleanings.** A strike is accepted exactly when the target has a cleaning, even a stale or
   spoiled one, and no cleaning crew holds it. It removes that cleaning, and changes nothing else, so
   its wash stays on record. The pipe isn't then offered for filming, and unless it's waived, none
@@ -231,8 +234,9 @@ Only tested:
   `waits_for`; and what releasing a claim, removing a crew, waiving, striking a survey, clearing
   obstructions, correcting a pipe and starting a season each do.
 - By examples and generated input: that a survey is paired with as many known defects as it can be,
-  and then with the nearest; who may call each route; races; and crashes.
-- By examples: reading `cleaned_at` from a body; the list of supervisors, and that a removed one is
+  and then with the nearest; reading or refusing a cleaning report's body; who may call each route;
+  races; and crashes.
+- By examples: the list of supervisors, and that a removed one is
   shut out, even after a restart with their name; and that a pipe's record shows its measurement,
   and places its obstructions.
 - That the walks of the map stay quick where 30,000 pipes meet.

@@ -1,7 +1,7 @@
 // Cleaning reports that say when the work was done.
 import tasks
 import time
-import server/scenarios { Reply, TestClient, kill, move_clock, start }
+import server/scenarios { BodyType, Reply, TestClient, kill, move_clock, start }
 import ./scenes {
   claimed, column, is_refused, load_map, new_crew, offered, pipes_in, post_cleaning,
   post_cleaning_at, post_pipes, post_targets, supervisor, Team, with_server,
@@ -148,7 +148,7 @@ test "a time may have an offset, and a report with none is dated by its arrival"
   })
 }
 
-test "a body with no time is ignored, but a time that's sent in the wrong form isn't" {
+test "a body that's in the wrong form is refused, whether or not it has a time" {
   with_server(() => {
     Team { boss, jetter, .. } = claimed_trunk()
     set_clock(march(1, "17:00:00"))
@@ -157,8 +157,13 @@ test "a body with no time is ignored, but a time that's sent in the wrong form i
     expect is_bad_time(jetter.post(path, `{"cleaned_at":"2027-03-01T09:00:00Z"`))
     expect is_bad_time(jetter.post(path, "cleaned_at=2027-03-01T09:00:00Z", :form))
 
-    body = each(`{"cleaned_at":null}`, `{"truck":7}`, "null", "done")
-    expect jetter.post(path, body, each(:json, :form)).status() == 200
+    body_type: BodyType = each(:json, :form)
+    expect jetter.post(path, `{"truck":7}`, body_type).text_at("field") == "truck"
+    for body in [`{"truck":7}`, "null", "done"] {
+      expect jetter.post(path, body, body_type).status() == 400
+    }
+
+    expect jetter.post(path, `{"cleaned_at":null}`, body_type).status() == 200
     expect second_of(boss.get("/targets/AB").text_at("cleaned_at")) == march(1, "17:00:00")
   })
 }

@@ -128,10 +128,11 @@ fn bad_time(reason: error.Sentence) -> error.Error {
   error.with_field(error.bad_request(reason), "cleaned_at")
 }
 
-// A report needs no body, so one that can't be read is refused only if it was meant to give a time.
-fn stated_time(body: [u8]) -> Moment? {
-  report = json.decode<CleaningReport>(body) catch _ {
-    if not body.contains("cleaned_at") { return none }
+// A report needs no body. But any that it has may be meant to give a time, so it's read strictly.
+fn stated_time(body: http.Body, as_json: http.Later<CleaningReport>) -> Moment? {
+  if body.bytes.is_empty() { return none }
+  report = as_json.read() catch e {
+    if e.status != 400 or e.client_code() == "unknown_name" { fail e }
     fail bad_time("must be a time in a JSON body, such as 2027-03-01T04:00:00-05:00")
   }
 
@@ -155,8 +156,14 @@ fn time_done(state: State, as_of: AsOf, stated: Moment?) -> Moment {
 
 // This is accepted even if a target above has come up since the claim. The crew has washed the
 // pipe by now, and refusing would hide the debris that it pushed down.
-fn report_cleaning(caller: SignedIn<Text>, request: Request, id: Str, body: http.Body) -> Response {
-  stated = stated_time(body.bytes)
+fn report_cleaning(
+  caller: SignedIn<Text>,
+  request: Request,
+  id: Str,
+  body: http.Body,
+  as_json: http.Later<CleaningReport>,
+) -> Response {
+  stated = stated_time(body, as_json)
   database.write(request, caller, (state, tx) => {
     claim if succeeds {
       any spoil_below(_, when, washed) returned _ { washed == id and when == state.current(tx.now) }

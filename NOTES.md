@@ -30,6 +30,7 @@
 14. A cleaning's days count from when the work was done, and never from later than its report.
 15. A cleaning report is dated by its arrival exactly when its body is empty, `{}` or has a null
     `cleaned_at`.
+16. A write that has a query parameter never changes the map, a season or its work.
 
 ## Other rules
 - One server is one county. Every target is both cleaned and filmed.

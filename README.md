@@ -106,6 +106,8 @@ an optional field.
   also has the crew's own `distance_ft`.
 - A list takes `limit`, and `from`, which is the `next` of the page before. The targets and the
   reports take `season`, to show an ended one.
+- No write takes a query. One with any query parameter gets 400 `has_query`, once its caller has
+  been let in. Logging in, logging out and changing a password ignore theirs.
 - A refusal is `{error, message, field?}`, and saves nothing. A write that's repeated with the same
   `Idempotency-Key` header is done once.
 - The map holds 100,000 manholes and 100,000 pipes, loaded up to 10,000 and 4 MiB at a time. A claim
@@ -239,6 +241,7 @@ Only tested:
 - By examples: the list of supervisors, and that a removed one is
   shut out, even after a restart with their name; and that a pipe's record shows its measurement,
   and places its obstructions.
+- On every route that writes: that a query parameter is refused, and nothing is saved.
 - That the walks of the map stay quick where 30,000 pipes meet.
 - On the built program: the largest map, as one trunk. There, each request took under a second, and
   the server used under 200 MB. A review's run needed more: with 64-character ids, a wash that

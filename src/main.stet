@@ -2,6 +2,7 @@
 // always hold, and README.md says how each one is checked.
 
 import cores
+import error
 import settings
 import system
 import server/auth
@@ -28,6 +29,29 @@ fn add_routes(edit router: http.Router<Text>) {
   filming.add_routes(edit router)
   reports.add_routes(edit router)
   router.health("/healthz", () => true)
+}
+
+// The usual order of refusals, with one more after the caller's. A handler ignores any query that
+// it doesn't read, so a write with `?season=1` would change the season under way.
+data NoQueryOnWrites {}
+
+NoQueryOnWrites is http.Order<Text> {
+  fn answer(self, edit arrived: http.Arrived<Text>, steps: http.OrderSteps<Text>) -> http.Response {
+    arrived.require_path()
+    route = arrived.require_route()
+    is_for_sign_in = arrived.pattern(route) is "/login" | "/logout" | "/password"
+    if route.writes and not is_for_sign_in and has_query_parameter(arrived.request()) {
+      arrived.require_caller()
+      fail error.bad_request("a write takes no query parameters", code: "has_query")
+    }
+
+    arrived.run(steps, route)
+  }
+}
+
+fn has_query_parameter(request: http.Request) -> Bool {
+  query = request.target().cut('?').1 else return false
+  query.split('&').any(parameter => not parameter.is_empty())
 }
 
 fn sign_in(request: http.SignInRequest) -> auth.SignIn<Text> {
@@ -64,6 +88,7 @@ pub fn main() {
         http.coded_errors,
         add_routes,
         store: database.upkeep(),
+        order: NoQueryOnWrites {},
       )
     })
   }

@@ -1,5 +1,4 @@
 // No write takes a query. One that ignored `?season=1` would change the season under way.
-import server/scenarios
 import server/scenarios { anonymous, fill_in_path, served_routes }
 import ./scenes {
   all_cleaned, claimed, clean, column, pipes_in, post_pipes, post_targets, saved_work, Team,

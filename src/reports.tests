@@ -1,5 +1,7 @@
 import server/scenarios
-import ./scenes { all_cleaned, film, pipes_in, plan, post_pipes, put_waiver, Team, with_server }
+import ./scenes {
+  all_cleaned, column, film, pipes_in, plan, post_pipes, put_waiver, Team, with_server,
+}
 
 with scenarios
 
@@ -129,5 +131,57 @@ test "a pipe's record says which targets it waits for" {
   with_server(() => {
     boss = plan("AB BC CD EC DF", targets: "AB CD EC DF")
     expect boss.get("/targets/CD").json_at("waits_for") == `["EC","AB"]`
+  })
+}
+
+// Has AB filmed from both ends, with cracks as (distance, grade). Returns each defect's position,
+// its grade and its sightings' notes, mildest first.
+fn cracks_listed(from_a: [(Str, Int)], from_b: [(Str, Int)]) -> Text {
+  Team { boss, camera, .. } = all_cleaned("AB")
+  blocked = `{"from":"A","reached_ft":120,"obstruction":"roots","defects":[#]}`
+  reversal = `{"from":"B","reached_ft":185,"defects":[#]}`
+  for (survey, cracks) in [(blocked, from_a), (reversal, from_b)] {
+    defects = cracks.map<Text>(((distance, grade)) => {
+      note = if grade == 2 { "hairline" } else { "open" }
+      "\{\"distance_ft\":{distance},\"code\":\"CL\",\"grade\":{grade},\"note\":\"{note}\"}"
+    })
+
+    expect film(camera, "AB", survey.replace("#", defects.join(","))).status() == 201
+  }
+
+  record = boss.get("/targets/AB")
+  expect boss.get("/reports/defects").json_at("items.0.defects") == record.json_at("defects")
+  List
+    .filled_by(record.int_at("defects.size"), i => {
+      notes = column(record, "defects.{i}.sightings", "note").join(" ")
+      "{record.int_at("defects.{i}.grade")} at {record.json_at("defects.{i}.position_ft")}: {notes}"
+    })
+    .sorted()
+    .join(", ")
+}
+
+test "a severe crack that both cameras saw is listed once, beside the mild one at its spot" {
+  with_server(() => {
+    grades: List<Int> = each([2, 5], [5, 2])
+    listed = if each(true, false) {
+      cracks_listed(grades.map(grade => ("118", grade)), [("182", 5)])
+    } else {
+      cracks_listed([("118", 5)], grades.map(grade => ("182", grade)))
+    }
+
+    expect listed == "2 at 118.0: hairline, 5 at 118.0: open open"
+  })
+}
+
+test "a sighting joins the nearest crack, and then the one that's closest in grade" {
+  with_server(() => {
+    (mild_at, severe_at, grade, expected) = each(
+      ("118", "118", 4, "2 at 118.0: hairline, 5 at 118.0: open open"),
+      ("118", "118", 2, "2 at 118.0: hairline hairline, 5 at 118.0: open"),
+      ("117.5", "118.5", 5, "2 at 117.5: hairline, 5 at 118.5: open open"),
+      ("118", "118.5", 5, "5 at 118.0: hairline open, 5 at 118.5: open"),
+    )
+
+    expect cracks_listed([(mild_at, 2), (severe_at, 5)], [("182", grade)]) == expected
   })
 }

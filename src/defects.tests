@@ -121,3 +121,67 @@ test "no way of pairing two surveys gives a shorter list, or one as short with c
 
   expect (left_over, gaps) == best_pairing(first, second)
 }
+
+// Few places, so that flaws often share one.
+type Place = Int where 0 <= it < 4
+
+fn feet_at(place: Place) -> Distance { Feet.units(100 + place * 5) }
+
+test "a survey that saw only some of the flaws, each as it is, changes no grade in the list" (
+  flaws: [(Place, Grade, Bool); 6],
+  is_partial_first: Bool,
+) {
+  whole = flaws.map(((place, grade, _)) => seen("whole", feet_at(place), grade: grade))
+  partial = flaws
+    .filter(((_, _, is_seen_twice)) => is_seen_twice)
+    .map(((place, grade, _)) => seen("partial", feet_at(place), grade: grade))
+
+  defects = merge(if is_partial_first { partial + whole } else { whole + partial })
+  expect defects.map(defect => (defect.position, defect.grade, defect.sightings.size == 2)).sorted()
+    == flaws.map(((place, grade, is_seen_twice)) => (feet_at(place), grade, is_seen_twice)).sorted()
+}
+
+// Tries every way to pair them in order. Returns the fewest sightings that are left over, then the
+// least sum of gaps, and then the least sum of differences in grade.
+fn best_in_order(sightings: [Sighting], known: [Defect]) -> (Int, Int, Int) {
+  one = sightings.first() else return (0, 0, 0)
+  (left_over, gaps, grades) = best_in_order(sightings[1..], known)
+  var best = (left_over + 1, gaps, grades)
+  for i, defect in known {
+    gap = (one.position - defect.position).abs().units
+    if gap > 10 { continue }
+    rest = best_in_order(sightings[1..], known[i + 1..])
+    best = min(best, (rest.0, rest.1 + gap, rest.2 + (one.grade - defect.grade).abs()))
+  }
+
+  best
+}
+
+type Cracks = List<(Place, Grade)> where it.size <= 5
+
+test "each survey is paired as fully, then as nearly, then as closely in grade as it can be" (
+  surveys: [Cracks; 4],
+) {
+  var so_far = List<Sighting>()
+  for number, cracks in surveys {
+    id: Text = "{number}"
+    known = merge(so_far).sorted_by(defect => (defect.position, defect.grade))
+    sightings = cracks.map(((place, grade)) => seen(id, feet_at(place), grade: grade))
+    so_far.extend(sightings)
+
+    var left_over = 0, gaps = 0, grades = 0
+    for defect in merge(so_far) {
+      new = defect.sightings.first_where(sighting => sighting.survey == id) else continue
+      earlier = defect.sightings.filter(sighting => sighting.survey != id)
+      if earlier.map(sighting => sighting.grade).max() is some(worst) {
+        gaps += (new.position - defect.position).abs().units
+        grades += (new.grade - worst).abs()
+      } else {
+        left_over += 1
+      }
+    }
+
+    in_order = sightings.sorted_by(sighting => (sighting.position, sighting.grade))
+    expect (left_over, gaps, grades) == best_in_order(in_order, known)
+  }
+}

@@ -77,6 +77,8 @@
   with as many known defects as it can be, in their order along the pipe, and then with the nearest.
   So cracks at 10 and 11 ft in one survey, and at 11 and 12 ft in the next, are listed as two and
   not three. Sightings on either side of an unseen gap of up to a foot are one defect too.
+- Where that leaves a tie, the pairing whose grades differ least in total is taken. A known defect
+  counts at its worst grade so far, and those at one position are paired in order of grade.
 - The 1 ft rule covers a disputed survey's defects too. So a survey of the wrong pipe can join a
   sighting to a true defect, and raise its grade, until it's struck. It can't move or hide one.
 - A pipe that has had its 50 surveys and still has unseen footage is `blocked`, until a supervisor

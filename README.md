@@ -135,6 +135,16 @@ survey counts for no footage, and its length places only its own defects and obs
 supervisor settles it by correcting the pipe's length or striking the survey. A correction can also
 start a dispute.
 
+## Merging defects
+Sightings of one code within a foot, from different surveys, are listed as one defect with the worst
+of their grades. Each survey is paired with as many known defects as it can be, in order along the
+pipe, then with the nearest, and only then with the closest in grade.
+
+**Order and distance outrank grade, so close defects can still be mispaired.** Say that one survey
+sees a grade 2 at 118 ft and a grade 5 at 118.5 ft, and the next sees just the grade 5, at 118 ft.
+Both are then listed as grade 5. Each sighting keeps its own grade and note, so check those before
+planning two repairs within a foot.
+
 ## What's proved, and what isn't
 The rules below use these words:
 - A cleaning is *valid* until a wash above *spoils* it, or the season's days run out and it's
@@ -187,7 +197,7 @@ Proved of the functions that make each decision, for every map:
   its crew's distance, and is placed from the upstream manhole by the length that "Measuring a pipe"
   gives. Each is under a defect that has its code, is within a foot of it, and has the worst grade
   of its sightings. Two defects with one code are within a foot of each other only if one survey saw
-  both. That each survey is paired with as many known defects as it can be is only tested.
+  both. That each survey gets the best pairing, by number, distance and grade, is only tested.
 
 Proved of every route that saves, including any that's added later:
 - A cleaning crew gets a pipe only if each target above it that's due is earlier in the same claim.
@@ -236,8 +246,8 @@ Only tested:
   `waits_for`; and what releasing a claim, removing a crew, waiving, striking a survey, clearing
   obstructions, correcting a pipe and starting a season each do.
 - By examples and generated input: that a survey is paired with as many known defects as it can be,
-  and then with the nearest; reading or refusing a cleaning report's body; who may call each route;
-  races; and crashes.
+  then with the nearest, and then with the closest in grade; reading or refusing a cleaning report's
+  body; who may call each route; races; and crashes.
 - By examples: the list of supervisors, and that a removed one is
   shut out, even after a restart with their name; and that a pipe's record shows its measurement,
   and places its obstructions.

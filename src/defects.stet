@@ -94,7 +94,7 @@ pub fn merge(sightings: [Sighting]) -> List<Defect> {
       lists(defects, sighting) == any earlier in surveys[..done] { earlier.value.has(sighting) }
     }
 
-    // The grade settles ties, so that the order in which a crew lists its defects doesn't matter.
+    // Those at one position go in order of grade, however their crew listed them.
     defects.sort_by(defect => (defect.code, defect.position.units, defect.grade))
     in_order = survey.value.sorted_by(seen => (seen.code, seen.position.units, seen.grade))
     add_survey(edit defects, in_order)
@@ -112,8 +112,8 @@ spec fn was_seen_by(defect: Defect, survey: Text) -> Bool {
   any sighting in defect.sightings { sighting.survey == survey }
 }
 
-fn Sighting.mark(self) -> Mark { (@code, @position.units) }
-fn Defect.mark(self) -> Mark { (@code, @position.units) }
+fn Sighting.mark(self) -> Mark { (@code, @position.units, @grade) }
+fn Defect.mark(self) -> Mark { (@code, @position.units, @grade) }
 
 // What one survey reports twice is two defects, however close they are.
 fn add_survey(edit defects: List<Defect>, sightings: [Sighting]) {

@@ -688,8 +688,7 @@ data ListedDefect is Json {
 
 data ListedPipe is Json { pipe: Text, measured_from: Text, defects: List<ListedDefect> }
 
-// NOTES.md leaves open which of two equally near defects a sighting joins, so this takes any fair
-// grouping.
+// This takes any fair grouping. Which one is best is left to the slow models in defects.tests.
 fn Model.compare_defects(self, boss: TestClient) {
   filmed = @pipes.filter(pipe => not pipe.surveys.is_empty())
   lists = json.decode<List<ListedPipe>>(boss.get("/reports/defects").json_at("items"))

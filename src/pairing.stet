@@ -2,14 +2,15 @@
 // with its nearest defect won't do, since that can take the only defect that the next one could be.
 part proofs/pairing
 
-// A defect's code, and its position in tenths of a foot.
-pub type Mark = (Text, Int)
+// A defect's code, its position in tenths of a foot, and its grade.
+pub type Mark = (Text, Int, Int)
 
 // Two cameras' counters seldom agree exactly.
 const tolerance = 10
 
-// A pair scores this less its gap, so one more pair outweighs all the gaps that a survey can have.
-const pair_score = 1_000_000
+// How good a pairing is: its number of pairs, and then their gaps and their differences in grade,
+// each as a total below 0. A later part only settles a tie in the earlier ones.
+type Score = (Int, Int, Int)
 
 pub spec fn are_near(a: Mark, b: Mark) -> Bool { a.0 == b.0 and -10 <= a.1 - b.1 <= 10 }
 
@@ -20,7 +21,7 @@ pub spec fn is_in_order(marks: [Mark]) -> Bool {
 }
 
 // Returns the index of each seen mark's partner among the known ones. It makes as many pairs as can
-// be made, with the least sum of gaps.
+// be made in order, with the least sum of gaps, and then of differences in grade.
 pub fn pair(seen: [Mark], known: [Mark]) -> List<Size?> {
   proved require is_in_order(seen) and is_in_order(known)
   claim result.size == seen.size
@@ -96,16 +97,18 @@ pub fn pair(seen: [Mark], known: [Mark]) -> List<Size?> {
 
 // The best score for some of the seen marks, with each number of known ones from `first` on. It
 // ends where the known ones are too far on to raise it.
-data Row { first: Size, scores: List<Int> }
+data Row { first: Size, scores: List<Score> }
 
-fn Row.score(self, known_count: Int) -> Int { @scores[min(known_count - @first, @scores.size - 1)] }
+fn Row.score(self, known_count: Int) -> Score {
+  @scores[min(known_count - @first, @scores.size - 1)]
+}
 
 // Returns a row for each number of seen marks, from 0.
 fn score_rows(seen: [Mark], known: [Mark]) -> List<Row> {
   proved require is_in_order(seen) and is_in_order(known)
   claim result.size == seen.size + 1 and every i, row in result { is_row(row, seen, known, i) }
 
-  var rows: List<Row> = [Row { first: 0, scores: [0] }]
+  var rows: List<Row> = [Row { first: 0, scores: [(0, 0, 0)] }]
   for i in 0..seen.size { rows.push(next_row(seen, known, i, rows[i])) }
 
   rows
@@ -117,21 +120,22 @@ fn next_row(seen: [Mark], known: [Mark], i: Size, last: Row) -> Row {
   proved require i < seen.size and is_row(last, seen, known, i)
   claim is_row(result, seen, known, i + 1)
 
-  (code, tenths) = seen[i]
-  first = known.partition_point(mark => mark < (code, tenths - tolerance))
-  end = known.partition_point(mark => mark <= (code, tenths + tolerance))
+  (code, tenths, grade) = seen[i]
+  first = known.partition_point(mark => (mark.0, mark.1) < (code, tenths - tolerance))
+  end = known.partition_point(mark => (mark.0, mark.1) <= (code, tenths + tolerance))
 
   // No known mark outside first..end can be this one's partner.
   prove every k in 0..first { is_well_before(known[k], seen[i]) }
   prove every k in end..known.size { is_well_before(seen[i], known[k]) }
-  prove every k in first..known.size { not (known[k] < (code, tenths - tolerance)) }
+  prove every k in first..known.size { not is_well_before(known[k], seen[i]) }
   proof far_seen_mark_adds_nothing(seen, known, i, first)
-  var scores: List<Int> = [last.score(first)]
+  var scores: List<Score> = [last.score(first)]
   for j in first..end {
     invariant scores.size == j - first + 1
     invariant every k in first..j + 1 { scores[k - first] == best(seen, known, i + 1, k) }
 
-    paired = last.score(j) + pair_score - (tenths - known[j].1).abs()
+    (pairs, gaps, grades) = last.score(j)
+    paired = (pairs + 1, gaps - (tenths - known[j].1).abs(), grades - (grade - known[j].2).abs())
     scores.push(max(paired, max(last.score(j + 1), scores[j - first])))
   }
 

@@ -1,17 +1,23 @@
 // Why the pairing with the best score leaves no two near marks unpaired.
 part of pairing
 
-spec fn score_of(a: Mark, b: Mark) -> Int { pair_score - (a.1 - b.1).abs() }
+spec fn with_pair(score: (Int, Int, Int), a: Mark, b: Mark) -> (Int, Int, Int) {
+  (score.0 + 1, score.1 - (a.1 - b.1).abs(), score.2 - (a.2 - b.2).abs())
+}
+
+spec fn better(a: (Int, Int, Int), b: (Int, Int, Int)) -> (Int, Int, Int) {
+  if a < b { b } else { a }
+}
 
 // The best score for the first i seen marks and the first j known ones.
-spec fn best(seen: [Mark], known: [Mark], i: Int, j: Int) -> Int {
-  claim result >= 0
+spec fn best(seen: [Mark], known: [Mark], i: Int, j: Int) -> (Int, Int, Int) {
+  claim result >= (0, 0, 0)
   decreases i + j
 
-  if not (0 < i <= seen.size and 0 < j <= known.size) { return 0 }
-  unpaired = max(best(seen, known, i - 1, j), best(seen, known, i, j - 1))
+  if not (0 < i <= seen.size and 0 < j <= known.size) { return (0, 0, 0) }
+  unpaired = better(best(seen, known, i - 1, j), best(seen, known, i, j - 1))
   if not are_near(seen[i - 1], known[j - 1]) { return unpaired }
-  max(unpaired, best(seen, known, i - 1, j - 1) + score_of(seen[i - 1], known[j - 1]))
+  better(unpaired, with_pair(best(seen, known, i - 1, j - 1), seen[i - 1], known[j - 1]))
 }
 
 // Whether the row has the best scores for the first i seen marks.
@@ -69,11 +75,11 @@ proof fn far_known_marks_add_nothing(seen: [Mark], known: [Mark], i: Int, end: I
   }
 }
 
-// Whether a later seen mark would add nothing to the best score by pairing with a known one.
+// Whether a later seen mark would make no more pairs by pairing with a known one.
 spec fn seen_cannot_gain(seen: [Mark], known: [Mark], i: Int, j: Int, later: Mark) -> Bool {
   every k in 0..j {
     if k < known.size and are_near(later, known[k]) {
-      best(seen, known, i, k) + score_of(later, known[k]) <= best(seen, known, i, j)
+      best(seen, known, i, k).0 < best(seen, known, i, j).0
     }
   }
 }
@@ -81,7 +87,7 @@ spec fn seen_cannot_gain(seen: [Mark], known: [Mark], i: Int, j: Int, later: Mar
 spec fn known_cannot_gain(seen: [Mark], known: [Mark], i: Int, j: Int, later: Mark) -> Bool {
   every l in 0..i {
     if l < seen.size and are_near(seen[l], later) {
-      best(seen, known, l, j) + score_of(seen[l], later) <= best(seen, known, i, j)
+      best(seen, known, l, j).0 < best(seen, known, i, j).0
     }
   }
 }
@@ -98,7 +104,7 @@ spec fn is_step(seen: [Mark], known: [Mark], i: Int, j: Int, to_i: Int, to_j: In
         and to_j == j - 1
         and are_near(seen[to_i], known[to_j])
         and best(seen, known, i, j)
-          == best(seen, known, to_i, to_j) + score_of(seen[to_i], known[to_j])
+          == with_pair(best(seen, known, to_i, to_j), seen[to_i], known[to_j])
     }
 }
 
@@ -120,7 +126,7 @@ proof fn seen_still_cannot_gain(
 
   prove every k in 0..to_j {
     if are_near(seen[at], known[k]) {
-      best(seen, known, to_i, k) + score_of(seen[at], known[k]) <= best(seen, known, to_i, to_j)
+      best(seen, known, to_i, k).0 < best(seen, known, to_i, to_j).0
     }
   } by {
     more_marks_score_no_less(seen, known, i, k + 1, i, to_j)
@@ -148,7 +154,7 @@ proof fn known_still_cannot_gain(
 
   prove every l in 0..to_i {
     if are_near(seen[l], known[at]) {
-      best(seen, known, l, to_j) + score_of(seen[l], known[at]) <= best(seen, known, to_i, to_j)
+      best(seen, known, l, to_j).0 < best(seen, known, to_i, to_j).0
     }
   } by {
     more_marks_score_no_less(seen, known, l + 1, j, to_i, j)

@@ -313,3 +313,68 @@ test "when a wash races a late report below it, the cleaning is spoiled whicheve
     expect statuses == [200, 200] and pipes_in(boss.get("/reports/repeats")) == "BC"
   })
 }
+
+// The season starts at 08:00 on 1 March, and every pipe is a target.
+fn planned(pipes: Str) -> Team {
+  boss = supervisor()
+  (jetter, camera) = (new_crew(boss, "jet1", "cleaning"), new_crew(boss, "cam1", "camera"))
+  load_map(boss, pipes)
+  set_clock(march(1, "08:00:00"))
+  _ = (boss.post("/seasons", `{"name":"Spring"}`), post_targets(boss, pipes))
+  Team { boss, jetter, camera }
+}
+
+fn clean_at(crew: TestClient, pipe: Str, time_of_day: Str) {
+  expect claimed(crew, pipe) == pipe
+  expect post_cleaning_at(crew, pipe, march(1, time_of_day)).status() == 200
+}
+
+const ef_turned_around = `{"pipes":[{"id":"EF","upstream":"F","downstream":"E","length_ft":300}]}`
+
+test "a pipe that was mapped backward isn't spoiled by its own wash" {
+  with_server(() => {
+    Team { boss, jetter, .. } = planned("EF")
+    if each(true, false) {
+      _ = claimed(jetter, "EF")
+      set_clock(march(1, "10:00:00"))
+      expect jetter.post("/targets/EF/cleaning", `{}`).status() == 200
+      expect boss.delete("/targets/EF/cleaning").status() == 204
+    } else {
+      wash(boss, "EF", march(1, "10:00:00"))
+    }
+
+    expect boss.post("/pipes", ef_turned_around).status() == 200
+    clean_at(jetter, "EF", "09:00:00")
+    expect stages(boss) == "to_film" and repeats(boss).is_empty()
+    expect boss.get("/targets/EF").text_at("cleaned_at") == march(1, "09:00:00")
+  })
+}
+
+test "a pipe's own wash doesn't hide another's, at the same time and into the same manhole" {
+  with_server(() => {
+    Team { boss, jetter, .. } = planned("DF EF")
+    set_clock(march(1, "11:00:00"))
+    for pipe in each("EF DF", "DF EF").words() { clean_at(jetter, pipe, "10:00:00") }
+    expect boss.delete("/targets/EF/cleaning").status() == 204
+    expect boss.post("/pipes", ef_turned_around).status() == 200
+    if each(false, true) {
+      kill()
+      start([])
+    }
+
+    clean_at(jetter, "EF", "09:00:00")
+    expect repeats(boss) == ["EF spoiled by DF since {march(1, "11:00:00")}"]
+    expect offered(boss, "camera") == "DF"
+  })
+}
+
+test "of washes at one time and into one manhole, a repeat names the first to be reported" {
+  with_server(() => {
+    Team { boss, jetter, .. } = planned("DF EF FG")
+    set_clock(march(1, "11:00:00"))
+    (first, second) = each(("DF", "EF"), ("EF", "DF"))
+    for pipe in [first, second] { clean_at(jetter, pipe, "10:00:00") }
+    clean_at(jetter, "FG", "09:00:00")
+    expect repeats(boss) == ["FG spoiled by {first} since {march(1, "11:00:00")}"]
+  })
+}

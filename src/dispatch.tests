@@ -51,7 +51,13 @@ type Amendment =
   | remove_target_and_pipe(PipeNumber, Bool)
 
 // What the supervisor tries next with the pipe.
-type AfterStrike = leave_it | strike_again | turn_around | remove_target
+type AfterStrike =
+  | leave_it
+  | strike_again
+  | turn_around
+  | turn_and_report_late([Lateness; 4])
+  | remove_target
+
 type AfterMeasuring = leave_it | correct(PipeFeet) | strike(Few)
 
 type Releaser = own_crew | other_crew | boss
@@ -296,6 +302,11 @@ fn Model.claim_and_report_late(
     @claim_from(client, 0, first, size)
   }
 
+  @report_late(client, lateness)
+}
+
+fn Model.report_late(edit self, client: TestClient, lateness: [Lateness]) {
+  if @past.is_empty() { return }
   for back in lateness {
     job = @claims.find_where(((holder, _)) => holder == 0) else return
     number = number_of(@claims.remove(job).1)
@@ -304,7 +315,10 @@ fn Model.claim_and_report_late(
     @log_wash(number, post_cleaning_at(client, pipe.id, "{done_at}"), done_at)
 
     // Of washes at one time, the server names the one whose manhole sorts first.
-    later = @washes.filter(wash => wash.done_at > done_at and @flows(wash.outlet, pipe.upstream))
+    later = @washes.filter(wash => {
+      wash.pipe != pipe.id and wash.done_at > done_at and @flows(wash.outlet, pipe.upstream)
+    })
+
     @pipes[number] = ModelPipe {
       ..pipe,
       cleaned: (@washes.size, cleaned_on),
@@ -507,15 +521,21 @@ fn Model.strike_cleaning(edit self, boss: TestClient, number: Int) {
   }
 }
 
-fn Model.strike_and_follow_up(edit self, boss: TestClient, count: Int, next: AfterStrike) {
+fn Model.strike_and_follow_up(edit self, team: Team, count: Int, next: AfterStrike) {
+  boss = team.boss
   number = @pick(count, pipe => pipe.is_begun()) else count
   @strike_cleaning(boss, number)
   pipe = copy @pipes[number]
+  turned = ModelPipe { ..pipe, upstream: pipe.downstream, downstream: pipe.upstream }
   match next {
     :leave_it => {}
     :strike_again => @strike_cleaning(boss, number)
-    :turn_around =>
-      @load(boss, ModelPipe { ..pipe, upstream: pipe.downstream, downstream: pipe.upstream })
+    :turn_around => @load(boss, turned)
+    :turn_and_report_late(lateness) => {
+      @load(boss, turned)
+      @claim_from(team.crews[0], 0, number, 1)
+      @report_late(team.crews[0], lateness)
+    }
     :remove_target => @amend(boss, :remove_target_and_pipe(number, false))
   }
 }
@@ -804,7 +824,7 @@ fn Model.act(edit self, edit team: Team, action: Action) {
       kill()
       start([])
     }
-    :strike_cleaning(count, next) => @strike_and_follow_up(team.boss, count, next)
+    :strike_cleaning(count, next) => @strike_and_follow_up(team, count, next)
     :amend(amendment) => @amend(team.boss, amendment)
     :give_up(:release(count, releaser)) => @release(team, count, releaser)
     :give_up(:replace_crew(crew)) => @replace_crew(edit team, crew)

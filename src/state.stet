@@ -140,6 +140,11 @@ pub spec fn State.is_valid(self) -> Bool {
     and @measurements_match_readings()
 }
 
+// Whether the record says that this pipe was washed into that manhole at that time.
+pub spec fn State.has_wash(self, pipe: Str, time: Moment, outlet: Text) -> Bool {
+  @washes.row((time, outlet)) is some(wash) and wash.by == pipe
+}
+
 // Whether a wash is on record with this key, and was done after that time and above the manhole.
 pub spec fn State.is_later_wash(self, key: (Moment, Text), manhole: Str, time: Moment) -> Bool {
   @washes.row(key) is not none and key.0 > time and @network.drains_to(key.1, manhole)
@@ -372,6 +377,7 @@ fn guard_flow(before: State, after: State, edit tx: Tx) {
     proved require if before.is_valid() { claims_in_order(before, after, as_of) }
     proved require if before.is_valid() { cleanings_spoil_below(before, after, as_of.season) }
     proved require if before.is_valid() { spoils_only_from_above(before, after, as_of.season) }
+    proved require if before.is_valid() { none_spoils_itself(before, after) }
     proved require if before.is_valid() { cleanings_follow_washes(before, after, as_of) }
   }
 }
@@ -436,13 +442,22 @@ spec fn spoils_only_from_above(before: State, after: State, season: Int) -> Bool
   }
 }
 
+// No pipe comes to be spoiled by a wash of its own, however the map has changed since.
+spec fn none_spoils_itself(before: State, after: State) -> Bool {
+  every key: (Int, Text) {
+    if after.targets.row(key) is some(target) and target.cleaning is :spoiled(wash) {
+      wash.by != key.1 or before.targets.row(key)?.cleaning == some(target.cleaning)
+    }
+  }
+}
+
 // No pipe comes to count as clean from a time before a wash above it. Its own wash goes on record.
 spec fn cleanings_follow_washes(before: State, after: State, as_of: AsOf) -> Bool {
   every id: Text {
     if after.targets.row((as_of.season, id)) is some(target)
         and target.cleaning is :done(cleaned)
         and before.targets.row((as_of.season, id))?.cleaning != some(target.cleaning) {
-      after.washes.row((cleaned.at, target.pipe.downstream)) is not none
+      after.has_wash(id, cleaned.at, target.pipe.downstream)
         and (cleaned.at == as_of.now or every key: (Moment, Text) {
           not before.is_later_wash(key, target.pipe.upstream, cleaned.at)
         })

@@ -208,8 +208,7 @@ fn report_other_wash(caller: SignedIn<Text>, request: Request, id: Str) -> Respo
     }
 
     claim if succeeds {
-      state.network.pipes.row(id) is some(pipe)
-        and state.washes.row((tx.now, pipe.downstream)) is not none
+      state.network.pipes.row(id) is some(pipe) and state.has_wash(id, tx.now, pipe.downstream)
     }
 
     access.check_may_wash(state, tx.user_id, tx.role)

@@ -1,10 +1,7 @@
 # Notes
 
 ## Open questions
-- Is a cleaning spoiled by a wash above it that came after its `cleaned_at`, but before its report?
-  The ticket for `cleaned_at` doesn't say. For now it is, by rules 2 and 3, since a camera would
-  otherwise be sent into a pipe that's known to be dirty. So a crew that dates a pipe earlier than
-  the one above it, or leaves the time off just the upper one, has to clean the lower one again.
+None.
 
 ## Rules that must always hold
 1. No crew is offered a pipe to clean while a targeted pipe above it is neither done nor waived.
@@ -31,14 +28,16 @@
 15. A cleaning report is dated by its arrival exactly when its body is empty, `{}` or has a null
     `cleaned_at`.
 16. A write that has a query parameter never changes the map, a season or its work.
+17. A wash never spoils its own pipe, even if that has been turned or moved since.
 
 ## Other rules
 - One server is one county. Every target is both cleaned and filmed.
 - A map that flows in a loop is refused. Splits and parallel pipes are allowed.
 - "Above" and "below" reach all the way, through pipes that aren't targets or are waived, and down
   both sides of a split.
-- A wash spoils what's below it on the map at that time. Loading a missing pipe spoils nothing, so
-  the supervisor reports the wash again.
+- Each report, of a wash or a cleaning, goes by the map as it is when it arrives. Changing the map
+  neither spoils nor restores a cleaning that's been reported. So after loading a missing pipe, the
+  supervisor reports the wash again.
 - A cleaning goes stale only if the supervisor gives the season a number of days. It's then repeated
   only if there is footage that a camera could still reach.
 - A spoiled cleaning is repeated even if the pipe has been filmed. Its footage and defects count.
@@ -56,13 +55,17 @@
 - If a target above comes up after a pipe was claimed, the job shows as `waiting`. Its cleaning is
   still accepted, since the debris has moved, and is spoiled when the pipe above is washed.
 - A wash spoils the cleanings below it that were reported before it, whatever their times. One
-  that's reported after it is valid, unless its `cleaned_at` is earlier than the wash.
-- Such a report is accepted, and spoils what's below it. Its own pipe is a repeat at once, in the
-  name of the first wash after its `cleaned_at`, and since that wash's report. That goes by the
-  manhole that the wash ran into, and the map from there as it is when the cleaning is reported.
-  Washes that were reported before the server took `cleaned_at` have no record, and don't count.
+  that's reported after it is valid, unless its `cleaned_at` is earlier than the wash. So a crew
+  that dates a pipe earlier than the one above it, or leaves the time off just the upper one, has to
+  clean the lower one again.
+- Such a late report is accepted, and spoils what's below it. The pipe that it reports is a repeat
+  at once, in the name of the first other pipe to be washed above it after its `cleaned_at`, and
+  since that wash's report.
+- For a late report, a wash is above the pipe if the manhole that it ran into drains there, on the
+  map as it is at that report. That's so even if pipes were loaded or removed since the wash. Washes
+  that were reported before the server took `cleaned_at` have no record, and don't count.
 - A `cleaned_at` may be earlier than the crew's claim.
-- A wash that isn't a cleaning job neither cleans nor spoils its own pipe.
+- A wash that isn't a cleaning job doesn't clean its own pipe.
 - A survey may start from either end, whichever the job named. It ends the crew's hold, so any
   camera crew may take the reversal.
 - For a survey with neither `through` nor `met`, the map wins. A longer survey is refused, and a

@@ -155,8 +155,8 @@ The rules below use these words:
   reach. It's also due for as long as a cleaning crew holds it.
 - It's *due for filming* if it has a valid cleaning and footage in reach, and isn't due for
   cleaning. A waived target is never due for either.
-- The *record of washes* has the time of each cleaning or other wash, and the manhole that it ran
-  into. It's kept to judge cleanings that are reported late.
+- The *record of washes* has the time and pipe of each cleaning or other wash, and the manhole that
+  it ran into. It's kept to judge cleanings that are reported late.
 
 Proved of the functions that make each decision, for every map:
 - **Offers.** A pipe is offered for cleaning exactly when it's due, nobody holds it, and no target
@@ -170,10 +170,10 @@ Proved of the functions that make each decision, for every map:
 - **Repeats.** A target that's due for cleaning because it's spoiled or stale is a repeat. No target
   is a repeat unless it has been cleaned and is due again.
 - **Dated cleanings.** A `cleaned_at` is allowed exactly when it lies between the season's start and
-  the server's clock. If a later wash on record drains to the pipe, the cleaning is spoiled at once.
-  Otherwise it's saved with that time, and its days count from there. A report with no time is never
-  spoiled at once, and its days count from its arrival. Finding the time in the report's body is
-  only tested.
+  the server's clock. If another pipe's later wash on record drains to the pipe, the cleaning is
+  spoiled at once. Otherwise it's saved with that time, and its days count from there. A report with
+  no time is never spoiled at once, and its days count from its arrival. Finding the time in the
+  report's body is only tested.
 - **Struck cleanings.** A strike is accepted exactly when the target has a cleaning, even a stale or
   spoiled one, and no cleaning crew holds it. It removes that cleaning, and changes nothing else, so
   its wash stays on record. The pipe isn't then offered for filming, and unless it's waived, none
@@ -203,9 +203,10 @@ Proved of every route that saves, including any that's added later:
 - A cleaning crew gets a pipe only if each target above it that's due is earlier in the same claim.
 - Once a cleaning is reported, none that was reported below it before is still valid.
 - A saved cleaning is spoiled only by a pipe above it. A new one is spoiled at once only by a wash
-  on record that drains to it.
-- A cleaning that's saved unspoiled goes on record as a wash. If it's dated before its report, no
-  later wash on record drains to it.
+  on record that drains to it. No pipe comes to be spoiled by its own wash.
+- A cleaning that's saved unspoiled goes on record as a wash of its pipe, even if another has the
+  same time and manhole. If it's dated before its report, no other pipe's later wash on record
+  drains to it.
 - The map has no loops, and every survey keeps its defects, none of them beyond its reach.
 - A measured length is what the saved readings add up to, so a survey that was met stays for as long
   as the one that met it.
@@ -229,6 +230,7 @@ Where the proofs stop:
 - They don't show that a pipe is really clean. They go by the washes that have been reported, and by
   the map as it is at each report. Changing the map spoils nothing, and can change which washes on
   record drain to a pipe. Washes from before the server took `cleaned_at` aren't on record.
+  Earlier builds also kept just the first of the washes that shared a millisecond and a manhole.
 - The first list is about the functions, and not the routes. That each route reads its request,
   calls the right function and sends what it returns is mostly only tested.
 - That a wash which isn't a cleaning job spoils what's below it, and goes on record, is proved for

@@ -25,6 +25,9 @@ pub TargetIndexes is store.Indexes<(Int, Text), Target> {
 
 pub data Findings { observations: List<Observation> }
 
+// When a wash was done, the manhole that it ran into, and how many earlier reports share both.
+pub type WashKey = (Moment, Text, Int)
+
 pub type State {
   pub network: Network = Network {},
   pub crews: store.Table<Text, Crew> = store.Table(),     // by the id of the crew's account
@@ -35,12 +38,15 @@ pub type State {
   // By survey. These are kept apart from the targets, which are scanned and rewritten often.
   pub findings: store.Table<Text, Findings> = store.Table(),
 
-  // By when each was done, and the manhole that it ran into. A row is what the wash makes of an
-  // earlier cleaning below it, since that cleaning's report may be still to come.
-  pub washes: store.Table<(Moment, Text), Spoiled> = store.Table(),
+  // A row is what the wash makes of an earlier cleaning below it, since that cleaning's report may
+  // be still to come.
+  pub washes: store.Table<WashKey, Spoiled> = store.Table(),
 }
 
-pub State is store.Tables
+pub State is store.Tables { washes as store.key_version(2, by: first_of_its_ties) }
+
+// Version 1 kept only the first wash for each time and manhole.
+fn first_of_its_ties(key: (Moment, Text)) -> WashKey? { (key.0, key.1, 0) }
 
 pub const database = saved_state.Database<State>.new()
 
@@ -142,12 +148,18 @@ pub spec fn State.is_valid(self) -> Bool {
 
 // Whether the record says that this pipe was washed into that manhole at that time.
 pub spec fn State.has_wash(self, pipe: Str, time: Moment, outlet: Text) -> Bool {
-  @washes.row((time, outlet)) is some(wash) and wash.by == pipe
+  any tie: Int {
+    @washes.row((time, outlet, tie)) is some(wash) and wash.by == pipe
+  }
 }
 
-// Whether a wash is on record with this key, and was done after that time and above the manhole.
-pub spec fn State.is_later_wash(self, key: (Moment, Text), manhole: Str, time: Moment) -> Bool {
-  @washes.row(key) is not none and key.0 > time and @network.drains_to(key.1, manhole)
+// Whether another pipe's wash is on record with this key, and was done after that time and above
+// the manhole where this pipe starts.
+pub spec fn State.is_later_wash(self, key: WashKey, pipe: Str, start: Str, time: Moment) -> Bool {
+  @washes.row(key) is some(wash)
+    and wash.by != pipe
+    and key.0 > time
+    and @network.drains_to(key.1, start)
 }
 
 pub spec fn State.is_under_way(self, as_of: AsOf) -> Bool {
@@ -434,7 +446,7 @@ spec fn spoils_only_from_above(before: State, after: State, season: Int) -> Bool
       before.targets.row((season, id)) is some(was)
         and (was.cleaning == target.cleaning
           or (was.cleaning is :done(_) and before.network.is_above(wash.by, id))
-          or (is_job_reported(was, target) and any key: (Moment, Text) {
+          or (is_job_reported(was, target) and any key: WashKey {
             before.washes.row(key) == some(wash)
               and before.network.drains_to(key.1, was.pipe.upstream)
           }))
@@ -458,8 +470,8 @@ spec fn cleanings_follow_washes(before: State, after: State, as_of: AsOf) -> Boo
         and target.cleaning is :done(cleaned)
         and before.targets.row((as_of.season, id))?.cleaning != some(target.cleaning) {
       after.has_wash(id, cleaned.at, target.pipe.downstream)
-        and (cleaned.at == as_of.now or every key: (Moment, Text) {
-          not before.is_later_wash(key, target.pipe.upstream, cleaned.at)
+        and (cleaned.at == as_of.now or every key: WashKey {
+          not before.is_later_wash(key, id, target.pipe.upstream, cleaned.at)
         })
     }
   }

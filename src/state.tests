@@ -262,7 +262,7 @@ test "only a supervisor strikes a cleaning, and the target keeps all else" {
 
 test "a wash can't be taken back" {
   rule = "a wash can't be taken back"
-  key: (Moment, Text) = (Moment.epoch(), "M1")
+  key: WashKey = (Moment.epoch(), "M1", 0)
   wash = Spoiled { at: Moment.epoch(), by: "P0" }
   var washed = with_one_target()
   expect is_allowed(washed, washers, state => state.washes.put(key, wash))

@@ -2,12 +2,13 @@
 import error
 import json { Json }
 import server/http { Request, Response, SignedIn }
+import server/store
 import server/verbs { Verbs }
 import ./access { Supervisor }
 import ./api
 import ./dispatch
 import ./season { AsOf }
-import ./state { database, State }
+import ./state { database, State, WashKey }
 import ./target { Cleaned, Spoiled, Target }
 
 pub fn add_routes(edit router: http.Router<Text>) {
@@ -82,44 +83,60 @@ fn spoil_below(edit state: State, as_of: AsOf, washed: Str) -> List<Text> {
 // Keeps the wash for the cleanings that were done before it, and haven't been reported yet.
 fn record_wash(edit state: State, as_of: AsOf, washed: Str, done_at: Moment) {
   claim if succeeds {
-    state.network.pipes.row(washed) is some(pipe)
-      and state.washes.differs_only_at((old state).washes, (done_at, pipe.downstream))
-      and state.washes.row((done_at, pipe.downstream))
-        == some((old state).washes.row((done_at, pipe.downstream))
-          else Spoiled { at: as_of.now, by: washed })
+    state.network.pipes.row(washed) is some(pipe) and any tie: Int {
+      key = (done_at, pipe.downstream, tie)
+      state.washes.differs_only_at((old state).washes, key)
+        and (old state).washes.row(key) is none
+        and state.washes.row(key) == some(Spoiled { at: as_of.now, by: washed })
+    }
   }
 
   claim identical(state, State { ..old state, washes: state.washes })
 
-  key = (done_at, error.found(state.network.pipes.get(washed)).downstream)
-  if not state.washes.has(key) {
-    state.washes.insert(key, Spoiled { at: as_of.now, by: washed })
-  }
+  outlet = error.found(state.network.pipes.get(washed)).downstream
+  tie = state.washes.count_under((done_at, outlet))
+  state.washes.insert((done_at, outlet, tie), Spoiled { at: as_of.now, by: washed })
 }
 
-// Returns the first wash to have sent debris to this manhole after that time.
-fn first_wash_after(state: State, manhole: Str, time: Moment) -> Spoiled? {
+// Returns the first wash to have sent debris to the manhole where the pipe starts, after that time.
+// Its own don't count, though they ran into that manhole if the pipe was mapped backward then.
+fn first_wash_after(state: State, pipe: Str, start: Str, time: Moment) -> Spoiled? {
   claim if result is none {
-    every key: (Moment, Text) { not state.is_later_wash(key, manhole, time) }
+    every key: WashKey { not state.is_later_wash(key, pipe, start, time) }
   }
 
   claim if result is some(wash) {
-    any key: (Moment, Text) {
-      state.is_later_wash(key, manhole, time) and state.washes.row(key) == some(wash)
+    any key: WashKey {
+      state.is_later_wash(key, pipe, start, time) and state.washes.row(key) == some(wash)
     }
   }
 
-  above = state.network.at_or_above(manhole)
-  for row in state.washes.all().after(time) {
-    invariant every key: (Moment, Text) {
-      if state.is_later_wash(key, manhole, time) { _rest.rows_left().get(key) is not none }
+  above = state.network.at_or_above(start)
+  later = state.washes.all().after(time)
+  prove every key: WashKey {
+    if state.washes.row(key) is not none and key.0 > time { later.rows_left().get(key) is not none }
+  } by {
+    time_comes_first(time, key)
+  }
+
+  for row in later {
+    invariant every key: WashKey {
+      if state.is_later_wash(key, pipe, start, time) { _rest.rows_left().get(key) is not none }
     }
 
-    if above.has(row.key().1) { return row.value() }
+    proof time_comes_first(time, row.key())
+    if above.has(row.key().1) and row.value().by != pipe { return row.value() }
   }
 
   none
 }
+
+spec fn is_past(bound: store.Prefix<WashKey>, key: WashKey) -> Bool {
+  not bound.follows(key) and not bound.covers(key)
+}
+
+// A walk of the washes from after a time has just the later ones.
+proof fn time_comes_first(time: Moment, key: WashKey) { claim is_past(time, key) == (key.0 > time) }
 
 data WashResult is Json { spoiled: List<Text> }
 data CleaningReport is Json { cleaned_at: Moment? }
@@ -169,11 +186,12 @@ fn report_cleaning(
       any spoil_below(_, when, washed) returned _ { washed == id and when == state.current(tx.now) }
     }
 
-    // It's saved as done at the time that's stated, unless a later wash has already spoiled it.
+    // It's saved as done at the time that's stated, unless another pipe's later wash has spoiled
+    // it.
     claim if succeeds and (old state).is_valid() {
       state.targets.row((state.current_season(), id)) is some(saved)
-        and if stated is some(time) and any key: (Moment, Text) {
-          (old state).is_later_wash(key, saved.pipe.upstream, time)
+        and if stated is some(time) and any key: WashKey {
+          (old state).is_later_wash(key, id, saved.pipe.upstream, time)
         } {
           saved.cleaning is :spoiled(_)
         } else {
@@ -190,7 +208,12 @@ fn report_cleaning(
 
     at = time_done(state, as_of, stated)
     cleaned = Cleaned { at, crew: access.crew(state, tx.user_id).name }
-    later = if stated is none { none } else { first_wash_after(state, target.pipe.upstream, at) }
+    later = if stated is none {
+      none
+    } else {
+      first_wash_after(state, id, target.pipe.upstream, at)
+    }
+
     target.cleaning = if later is some(wash) { :spoiled(wash) } else { :done(cleaned) }
     target.hold = none
     state.targets.put((as_of.season, id), target)

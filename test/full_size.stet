@@ -2,46 +2,12 @@
 // longest walks. Then it kills the server, and checks that the work is still there.
 import exec
 import json { Json }
-import settings
 import tasks
 import web
+import ./built_server { log_in, new_crew, start, verify }
 
 const manhole_count = 100_000
 const batch = 10_000
-
-data Token is Json { token: Text }
-
-// Starts the server, and waits until it says that it's ready.
-fn start() -> exec.Child {
-  program = settings.program("PROGRAM") else panic("PROGRAM isn't set")
-  options = exec.Start {
-    output: :pipe,
-    error: :inherit,
-    overrides: exec.any_environment(),
-    settings: [
-      exec.EnvVar { name: "SUPERVISOR_NAME", value: "boss" },
-      exec.EnvVar { name: "SUPERVISOR_PASSWORD", value: "boss password" },
-    ],
-  }
-
-  :started(server) = exec.start(program, options) else panic("the server didn't start")
-  if Exec.stream(server, :output)?.next() is none { panic("the server didn't start") }
-  server
-}
-
-fn log_in(name: Str) -> web.Client {
-  url = settings.url("URL") else panic("URL isn't set")
-  var client = web.Client { site: web.site(url), timeout: 60s }
-  login = json.object().put("name", name).put("password", "{name} password").finish()
-  client.auth = web.bearer_from_secret(client.post_json<Token>("/login", login).token, url)
-  client
-}
-
-fn new_crew(boss: web.Client, trade: Str) -> web.Client {
-  crew = json.object().put("name", trade).put("password", "{trade} password").put("trade", trade)
-  _ = boss.post_json<json.Tree>("/crews", crew.finish())
-  log_in(trade)
-}
 
 data Manhole is Json { id: Text }
 data Pipe is Json { id: Text, upstream: Text, downstream: Text, length_ft: Int = 300 }
@@ -95,10 +61,6 @@ data Washed is Json { spoiled: List<Text> }
 data Record is Json { waits_for: List<Text>, defects: List<json.Tree> }
 type Feet = Decimal(1)
 data Summary is Json { repeats: Int, seen_ft: Feet }
-
-fn verify(what: Literal, holds: Bool) {
-  if not holds { panic("wrong: {what}") }
-}
 
 data Season is Json { started: Moment }
 data Repeat is Json { pipe: Text, spoiled_by: Text }

@@ -112,6 +112,7 @@ an optional field.
   `Idempotency-Key` header is done once.
 - The map holds 100,000 manholes and 100,000 pipes, loaded up to 10,000 and 4 MiB at a time. A claim
   has up to 100 pipes, a survey up to 500 defects, and a pipe up to 50 surveys a season.
+- **A wash is limited only by the server's memory and time.** See "Very large washes".
 
 ## Measuring a pipe
 A camera's counter never quite agrees with the map, so a survey may measure the pipe in one of two
@@ -144,6 +145,31 @@ pipe, then with the nearest, and only then with the closest in grade.
 sees a grade 2 at 118 ft and a grade 5 at 118.5 ft, and the next sees just the grade 5, at 118 ft.
 Both are then listed as grade 5. Each sighting keeps its own grade and note, so check those before
 planning two repairs within a foot.
+
+## Very large washes
+A wash or a cleaning report saves every target that it spoils in one change, each with its surveys,
+and other writes wait meanwhile. It has to fit in three quarters of the server's memory, which is
+the machine's or `STET_MEMORY`. It's allowed a minute of CPU time, and two minutes in all. On a
+4-core machine, a wash above 99,000 targets took:
+
+| Each target's obstructions, of 200 characters | Time | Memory at its peak |
+|-|-|-|
+| 2 | 3 s | 530 MB, so give the server 1 GB |
+| 10, at 4 bytes a character | 12 s | 4.2 GB |
+| 25, at 4 bytes a character | 24 s | 10 GB |
+| 50, at 4 bytes a character, which is the most | Refused | Over 16 GB |
+
+Past those limits the report fails, with a 5xx or a 422, and is saved whole or not at all. **Until
+it's saved, nothing is spoiled, and cameras are still sent.** So give the server more memory, and
+send the report again. A reply of over 1 MiB isn't kept, so a repeat of one that was saved, with the
+same `Idempotency-Key`, gets 409 `already_done`. Loading pipes and removing a crew have the same
+limits.
+
+The first row is tested by a script that takes about five minutes, so the gate doesn't run it:
+
+    stet build && stet build slow/large_wash.stet -o tmp/large_wash
+    (export PROGRAM=$PWD/tmp/main PORT=8080 URL=http://127.0.0.1:8080
+     script=$PWD/tmp/large_wash; cd "$(mktemp -d)" && "$script" 2> log && echo passed)
 
 ## What's proved, and what isn't
 The rules below use these words:
@@ -256,5 +282,5 @@ Only tested:
 - On every route that writes: that a query parameter is refused, and nothing is saved.
 - That the walks of the map stay quick where 30,000 pipes meet.
 - On the built program: the largest map, as one trunk. There, each request took under a second, and
-  the server used under 200 MB. A review's run needed more: with 64-character ids, a wash that
-  spoiled 99,000 cleanings took 1.3 s, and the server peaked at about 320 MB.
+  the server used under 200 MB. Also a wash above 99,000 filmed targets, and a cleaning report, a
+  batch of pipes and a crew's removal that each save over 64 MiB.

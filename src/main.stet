@@ -71,7 +71,10 @@ pub fn main() {
 
   // Check the settings first, since opening the data may upgrade it, and that can't be undone.
   http_config.validate(host)
-  with saved_state.Store = database.open() {
+
+  // A wash has to spoil all that's below it in one change, and each target is saved whole.
+  options = saved_state.Options { max_change_bytes: system.no_limit }
+  with saved_state.Store = database.open(options) {
     members.add_admin_from_env(
       "SUPERVISOR_NAME",
       "SUPERVISOR_PASSWORD",

@@ -17,7 +17,7 @@ pub fn add_routes(edit router: http.Router<Text>) {
   router.write("DELETE /pipes/:id", remove_pipe)
   router.with(api.bulk, group => {
     group.write("POST /manholes", load_manholes)
-    group.write("POST /pipes", load_pipes)
+    group.with(api.sweeping, inner => inner.write("POST /pipes", load_pipes))
   })
 }
 

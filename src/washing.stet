@@ -12,7 +12,7 @@ import ./state { database, State, WashKey }
 import ./target { Cleaned, Spoiled, Target }
 
 pub fn add_routes(edit router: http.Router<Text>) {
-  router.with(api.far_reaching, group => {
+  router.with(api.sweeping, group => {
     group.write("POST /targets/:id/cleaning", report_cleaning)
     group.write("POST /pipes/:id/washes", report_other_wash)
   })

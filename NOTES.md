@@ -25,8 +25,8 @@ None.
 12. Measuring never loses a defect, or changes a crew's readings or the map.
 13. No camera is offered a pipe whose length is in dispute.
 14. A cleaning's days count from when the work was done, and never from later than its report.
-15. A cleaning report is dated by its arrival exactly when its body is empty, `{}` or has a null
-    `cleaned_at`.
+15. A cleaning report that's accepted is dated by its arrival exactly when its body is empty, `{}`
+    or has a null `cleaned_at`.
 16. A write that has a query parameter never changes the map, a season or its work.
 17. A wash never spoils its own pipe, even if that has been turned or moved since.
 

@@ -96,8 +96,8 @@ an optional field.
   to the millisecond, from the season's start up to the server's clock. The season's days count from
   it, so the cleaning may be stale at once. Without it, the cleaning is dated by its report.
 - A cleaning report's body is empty, or is a JSON object with no field but `cleaned_at`, which may
-  be null. The content type doesn't matter. A compressed body gets 415, as on other routes, and any
-  other gets 400. The crew then keeps the job.
+  be null. The content type doesn't matter. A body that's compressed by its `Content-Encoding` gets
+  415, as on other routes, and any other gets 400. The crew then keeps the job.
 - **Crews: report each pipe as you finish it, or else give every pipe its `cleaned_at`.** If a pipe
   above was washed after that time, the cleaning is accepted, and is spoiled at once. A late report
   with no time counts as valid, and sends a camera into a dirty pipe.
@@ -157,7 +157,7 @@ the machine's or `STET_MEMORY`. It's allowed a minute of CPU time, and two minut
 | 2 | 3 s | 530 MB, so give the server 1 GB |
 | 10, at 4 bytes a character | 12 s | 4.2 GB |
 | 25, at 4 bytes a character | 24 s | 10 GB |
-| 50, at 4 bytes a character, which is the most | Refused | Over 16 GB |
+| 50, at 4 bytes a character, which is the most | Refused | Over 16 GB, so 21 GB isn't enough |
 
 Past those limits the report fails, with a 5xx or a 422, and is saved whole or not at all. **Until
 it's saved, nothing is spoiled, and cameras are still sent.** So give the server more memory, and
@@ -256,7 +256,8 @@ Where the proofs stop:
 - They don't show that a pipe is really clean. They go by the washes that have been reported, and by
   the map as it is at each report. Changing the map spoils nothing, and can change which washes on
   record drain to a pipe. Washes from before the server took `cleaned_at` aren't on record.
-  Earlier builds also kept just the first of the washes that shared a millisecond and a manhole.
+  Earlier builds also kept just the first of the washes that shared a millisecond and a manhole, so
+  if that pipe is then turned and reported late, the others don't spoil it.
 - The first list is about the functions, and not the routes. That each route reads its request,
   calls the right function and sends what it returns is mostly only tested.
 - That a wash which isn't a cleaning job spoils what's below it, and goes on record, is proved for

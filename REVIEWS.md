@@ -1,4 +1,6 @@
 # Reviews
+The four bugs below have since been fixed, and so have point 12 for writes, and point 1 for a time
+that's sent in the wrong place. The owner has settled that the other points stay as they are.
 
 ## 2027-01-09, of a73c17f
 Two bugs, both in dated cleaning reports, and both on uncommon input.

@@ -186,8 +186,7 @@ fn report_cleaning(
       any spoil_below(_, when, washed) returned _ { washed == id and when == state.current(tx.now) }
     }
 
-    // It's saved as done at the time that's stated, unless another pipe's later wash has spoiled
-    // it.
+    // It's saved as done at the stated time, unless another pipe's later wash has spoiled it.
     claim if succeeds and (old state).is_valid() {
       state.targets.row((state.current_season(), id)) is some(saved)
         and if stated is some(time) and any key: WashKey {

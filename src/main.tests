@@ -134,14 +134,6 @@ fn set_up_crews(name: Str) -> Customer {
   _ = jetter.post("/pipes/{top}/washes", "")
   _ = (claimed(jetter, low), claimed(camera, top))
 
-  // Three who have left, and still have their tokens.
-  (logged_out, removed) = (log_in("{name}jet"), new_crew(boss, "{name}old", "cleaning"))
-  expect logged_out.post("/logout", "").status() == 204
-  expect boss.delete("/crews/{account_id(boss, "/crews", "{name}old")}").status() == 204
-  retired = new_supervisor("{name}boss")
-  retired_id = account_id(boss, "/supervisors", "{name}boss")
-  expect boss.delete("/supervisors/{retired_id}").status() == 204
-
   _ = new_supervisor("{name}spare")  // for generated requests to remove
 
   Customer {
@@ -154,19 +146,27 @@ fn set_up_crews(name: Str) -> Customer {
       (camera, "DELETE /targets/:id/cleaning"),
       (jetter, "GET /supervisors"),
       (camera, "GET /supervisors"),
-      (logged_out, signed_in_routes),
-      (removed, signed_in_routes),
-      (retired, signed_in_routes),
     ],
   }
 }
 
-// Also adds a crew that has changed its password. The search does without, as that slows it down.
+// Also adds a crew that has changed its password, and people who have left. The search does without
+// them, as they slow it down.
 fn set_up_for_access(name: Str) -> Customer {
   var customer = set_up_crews(name)
   change = `{"password":"$new password","new_password":"$new password"}`.replace("$", name)
   expect new_crew(supervisor(), "{name}new", "camera").post("/password", change).status() == 200
   customer.people.push(log_in("{name}new"))
+
+  // Three who have left, and still have their tokens.
+  boss = supervisor()
+  (logged_out, removed) = (log_in("{name}jet"), new_crew(boss, "{name}old", "cleaning"))
+  expect logged_out.post("/logout", "").status() == 204
+  expect boss.delete("/crews/{account_id(boss, "/crews", "{name}old")}").status() == 204
+  retired = new_supervisor("{name}boss")
+  retired_id = account_id(boss, "/supervisors", "{name}boss")
+  expect boss.delete("/supervisors/{retired_id}").status() == 204
+  for gone in [logged_out, removed, retired] { customer.refused.push((gone, signed_in_routes)) }
   customer
 }
 

@@ -2,7 +2,9 @@
 import gzip
 import time
 import server/scenarios { Reply, TestClient, hour, minute, wait }
-import ./scenes { claimed, column, new_crew, offered, pipes_in, plan, saved_work, with_server }
+import ./scenes {
+  claimed, column, delete_cleaning, new_crew, offered, pipes_in, plan, saved_work, with_server,
+}
 
 with scenarios
 
@@ -176,7 +178,7 @@ test "a report is dated by its arrival only if it plainly gives no time, and a r
         :by_its_time => expect time.parse(boss.get("/targets/AB").text_at("cleaned_at")) == finished
       }
 
-      expect boss.delete("/targets/AB/cleaning").status() == 204 and claimed(jetter, "AB") == "AB"
+      expect delete_cleaning(boss, "AB").status() == 204 and claimed(jetter, "AB") == "AB"
     }
   })
 }

@@ -1,10 +1,11 @@
 // Cleaning reports that say when the work was done.
 import tasks
 import time
-import server/scenarios { BodyType, Reply, TestClient, kill, move_clock, start }
+import server/scenarios { BodyType, Reply, TestClient, move_clock }
 import ./scenes {
-  claimed, column, is_refused, load_map, new_crew, offered, pipes_in, post_cleaning,
-  post_cleaning_at, post_pipes, post_targets, supervisor, Team, with_server,
+  claimed, column, delete_cleaning, hire_team, is_refused, load_map, offered, open_season, pipes_in,
+  post_cleaning, post_cleaning_at, post_pipes, post_targets, post_turned_pipe, supervisor, Team,
+  week_season, with_and_without_restart, with_server,
 }
 
 with scenarios
@@ -23,17 +24,21 @@ fn set_clock(to: Str) {
   move_clock(wanted - Clock.now().round_down(1ms))
 }
 
-// The season starts at 08:00 on 1 March, and jet1 claims AB, BC and CD.
-fn claimed_trunk(season: Str = `{"name":"Spring","cleaning_valid_days":7}`) -> Team {
-  boss = supervisor()
-  (jetter, camera) = (new_crew(boss, "jet1", "cleaning"), new_crew(boss, "cam1", "camera"))
-  load_map(boss, "AB")
-  _ = (post_pipes(boss, "BC", 250), post_pipes(boss, "CD", 100))
+// The season starts at 08:00 on 1 March, and every pipe is a target.
+fn planned(pipes: Str, season: Str = open_season) -> Team {
+  team = hire_team(supervisor())
+  load_map(team.boss, pipes)
   set_clock(march(1, "08:00:00"))
-  expect boss.post("/seasons", season).status() == 201
-  _ = post_targets(boss, "AB BC CD")
-  expect claimed(jetter, "AB", 3) == "AB BC CD"
-  Team { boss, jetter, camera }
+  expect team.boss.post("/seasons", season).status() == 201
+  expect post_targets(team.boss, pipes).status() == 200
+  team
+}
+
+// jet1 holds AB, BC and CD.
+fn claimed_trunk(season: Str = week_season) -> Team {
+  team = planned("AB BC CD", season)
+  expect claimed(team.jetter, "AB", 3) == "AB BC CD"
+  team
 }
 
 // At 17:00, they're reported as cleaned at 09:00, 10:30 and 12:00.
@@ -68,11 +73,7 @@ fn is_bad_time(reply: Reply) -> Bool {
 test "a cleaning is dated by the time that its report gives" {
   with_server(() => {
     boss = reported_trunk().boss
-    if each(false, true) {
-      kill()
-      start([])
-    }
-
+    with_and_without_restart()
     expect stages(boss) == "to_film to_film to_film"
     expect column(boss.get("/targets"), "items", "cleaned_at")
       == [march(1, "09:00:00"), march(1, "10:30:00"), march(1, "12:00:00")]
@@ -105,7 +106,7 @@ test "a cleaning whose days have run out is accepted, and is stale at once" {
 
 test "with no limit of days, a late report's cleaning is valid" {
   with_server(() => {
-    Team { boss, jetter, .. } = claimed_trunk(`{"name":"Spring"}`)
+    Team { boss, jetter, .. } = claimed_trunk(open_season)
     set_clock(march(10, "08:00:00"))
     expect post_cleaning_at(jetter, "AB", march(2, "08:00:00")).status() == 200
     expect boss.get("/targets/AB").text_at("stage") == "to_film"
@@ -172,7 +173,7 @@ test "the pipes below a late report are spoiled since the report" {
   with_server(() => {
     Team { boss, jetter, .. } = reported_trunk()
     set_clock(march(2, "08:00:00"))
-    expect boss.delete("/targets/AB/cleaning").status() == 204 and claimed(jetter, "AB") == "AB"
+    expect delete_cleaning(boss, "AB").status() == 204 and claimed(jetter, "AB") == "AB"
     since = march(2, "17:00:00")
     set_clock(since)
     expect post_cleaning_at(jetter, "AB", march(2, "09:00:00")).json_at("spoiled") == `["BC","CD"]`
@@ -213,11 +214,7 @@ test "a wash between the work and its report spoils the cleaning, as if that had
     Team { boss, jetter, .. } = claimed_trunk()
     wash(boss, "AB", march(1, "11:00:00"))
     wash(boss, "AB", march(1, "11:30:00"))
-    if each(false, true) {
-      kill()
-      start([])
-    }
-
+    with_and_without_restart()
     set_clock(march(1, "17:00:00"))
     for (pipe, at) in [("AB", "09:00:00"), ("BC", "10:30:00"), ("CD", "12:00:00")] {
       expect post_cleaning_at(jetter, pipe, march(1, at)).json_at("spoiled") == "[]"
@@ -257,7 +254,7 @@ test "a spoiled pipe can't be made clean by a date before the wash, even after a
   with_server(() => {
     Team { boss, jetter, .. } = reported_trunk()
     wash(boss, "AB", march(2, "11:00:00"))
-    if each(false, true) { expect boss.delete("/targets/BC/cleaning").status() == 204 }
+    if each(false, true) { expect delete_cleaning(boss, "BC").status() == 204 }
     expect claimed(jetter, "BC") == "BC"
     expect post_cleaning_at(jetter, "BC", march(2, "10:00:00")).status() == 200
     expect repeats(boss)[0] == "BC spoiled by AB since {march(2, "11:00:00")}"
@@ -280,7 +277,7 @@ test "a late report is spoiled from any way above, even by a pipe that's gone, b
 test "a cleaning that's spoiled at once still spoils what's below it" {
   with_server(() => {
     Team { boss, jetter, .. } = reported_trunk()
-    _ = (boss.delete("/targets/BC/cleaning"), claimed(jetter, "BC"))
+    _ = (delete_cleaning(boss, "BC"), claimed(jetter, "BC"))
     expect post_cleaning_at(jetter, "BC", march(1, "08:30:00")).json_at("spoiled") == `["CD"]`
     expect stages(boss) == "to_film to_clean to_clean"
   })
@@ -314,22 +311,10 @@ test "when a wash races a late report below it, the cleaning is spoiled whicheve
   })
 }
 
-// The season starts at 08:00 on 1 March, and every pipe is a target.
-fn planned(pipes: Str) -> Team {
-  boss = supervisor()
-  (jetter, camera) = (new_crew(boss, "jet1", "cleaning"), new_crew(boss, "cam1", "camera"))
-  load_map(boss, pipes)
-  set_clock(march(1, "08:00:00"))
-  _ = (boss.post("/seasons", `{"name":"Spring"}`), post_targets(boss, pipes))
-  Team { boss, jetter, camera }
-}
-
 fn clean_at(crew: TestClient, pipe: Str, time_of_day: Str) {
   expect claimed(crew, pipe) == pipe
   expect post_cleaning_at(crew, pipe, march(1, time_of_day)).status() == 200
 }
-
-const ef_turned_around = `{"pipes":[{"id":"EF","upstream":"F","downstream":"E","length_ft":300}]}`
 
 test "a pipe that was mapped backward isn't spoiled by its own wash" {
   with_server(() => {
@@ -338,12 +323,12 @@ test "a pipe that was mapped backward isn't spoiled by its own wash" {
       _ = claimed(jetter, "EF")
       set_clock(march(1, "10:00:00"))
       expect jetter.post("/targets/EF/cleaning", `{}`).status() == 200
-      expect boss.delete("/targets/EF/cleaning").status() == 204
+      expect delete_cleaning(boss, "EF").status() == 204
     } else {
       wash(boss, "EF", march(1, "10:00:00"))
     }
 
-    expect boss.post("/pipes", ef_turned_around).status() == 200
+    expect post_turned_pipe(boss, "EF").status() == 200
     clean_at(jetter, "EF", "09:00:00")
     expect stages(boss) == "to_film" and repeats(boss).is_empty()
     expect boss.get("/targets/EF").text_at("cleaned_at") == march(1, "09:00:00")
@@ -355,13 +340,9 @@ test "a pipe's own wash doesn't hide another's, at the same time and into the sa
     Team { boss, jetter, .. } = planned("DF EF")
     set_clock(march(1, "11:00:00"))
     for pipe in each("EF DF", "DF EF").words() { clean_at(jetter, pipe, "10:00:00") }
-    expect boss.delete("/targets/EF/cleaning").status() == 204
-    expect boss.post("/pipes", ef_turned_around).status() == 200
-    if each(false, true) {
-      kill()
-      start([])
-    }
-
+    expect delete_cleaning(boss, "EF").status() == 204
+    expect post_turned_pipe(boss, "EF").status() == 200
+    with_and_without_restart()
     clean_at(jetter, "EF", "09:00:00")
     expect repeats(boss) == ["EF spoiled by DF since {march(1, "11:00:00")}"]
     expect offered(boss, "camera") == "DF"

@@ -4,8 +4,8 @@
 import json { Json }
 import server/scenarios { Reply, TestClient, day, kill, start, wait }
 import ./scenes {
-  column, is_refused, load_map, new_crew, offered, pipes_in, post_claim, post_cleaning,
-  post_cleaning_at, post_targets, put_waiver, supervisor, with_server,
+  column, is_refused, load_map, new_crew, offered, PipeRow, pipes_in, post_claim, post_cleaning,
+  post_cleaning_at, post_pipe_rows, post_targets, put_waiver, supervisor, with_server,
 }
 
 // The pipes are P0 to P6, and the manholes A to H.
@@ -433,13 +433,10 @@ fn Model.toggle_waiver(edit self, boss: TestClient, number: Int) {
   if reply.status() == 204 { @pipes[number].is_waived = not pipe.is_waived }
 }
 
-data PipeRow is Json { id: Text, upstream: Text, downstream: Text, length_ft: Int }
-
 // Adds the pipe to the map, or corrects the one that has its id.
 fn Model.load(edit self, boss: TestClient, pipe: ModelPipe) {
   ModelPipe { id, upstream, downstream, feet, .. } = pipe
-  row = PipeRow { id, upstream, downstream, length_ft: feet }
-  reply = boss.post("/pipes", json.object().put("pipes", [row][..]).finish())
+  reply = post_pipe_rows(boss, [PipeRow { id, upstream, downstream, length_ft: feet }])
 
   number = number_of(id)
   was = copy @pipes[number]

@@ -1,7 +1,7 @@
 import server/scenarios { day, wait }
 import ./scenes {
-  all_cleaned, claimed, clean, column, film, is_refused, new_crew, offered, pipes_in, post_claim,
-  post_pipes, Team, with_server,
+  all_cleaned, claimed, clean, column, delete_survey, film, is_refused, new_crew, offered, pipes_in,
+  post_claim, post_pipes, Team, week_season, with_server,
 }
 
 with scenarios
@@ -127,18 +127,16 @@ test "a survey that's struck leaves its footage unseen, and takes its defects wi
     Team { boss, camera, .. } = all_cleaned("AB BC")
     wrong = `{"from":"A","reached_ft":300,"defects":[{"distance_ft":5,"code":"CL","grade":1}]}`
     _ = film(camera, "AB", `{"from":"B","reached_ft":100}`)
-    id = film(camera, "AB", wrong).text_at("id")
-    expect camera.delete("/targets/AB/surveys/{id}").status() == 403
-    expect boss.delete("/targets/BC/surveys/{id}").status() == 404
-    expect boss.delete("/targets/AB/surveys/{id}").status() == 204
+    filmed = film(camera, "AB", wrong)
+    expect delete_survey(camera, "AB", filmed).status() == 403
+    expect delete_survey(boss, "BC", filmed).status() == 404
+    expect delete_survey(boss, "AB", filmed).status() == 204
 
     record = boss.get("/targets/AB")
     expect record.json_at("unseen_ft") == "200.0" and record.int_at("defects.size") == 0
     expect offered(camera, "camera") == "AB BC"
   })
 }
-
-const week_season = `{"name":"Spring","cleaning_valid_days":7}`
 
 test "a stale cleaning is repeated only where there's more to film" {
   with_server(() => {

@@ -1,8 +1,8 @@
 import tasks
 import server/scenarios
 import ./scenes {
-  claimed, column, is_refused, new_crew, post_claim, offered, pipes_in, plan, put_waiver,
-  with_server,
+  claimed, column, is_refused, new_crew, offered, pipes_in, plan, post_claim, post_turned_pipe,
+  put_waiver, with_server,
 }
 
 with scenarios
@@ -92,8 +92,7 @@ test "a held pipe isn't waived, dropped, moved or left behind by a new season" {
     _ = claimed(new_crew(boss, "jet1", "cleaning"), "AB")
     expect is_refused(put_waiver(boss, "AB"), "held")
     expect is_refused(boss.delete("/targets/AB"), "begun")
-    moved = `{"pipes":[{"id":"AB","upstream":"B","downstream":"A","length_ft":300}]}`
-    expect is_refused(boss.post("/pipes", moved), "begun")
+    expect is_refused(post_turned_pipe(boss, "AB"), "begun")
     expect is_refused(boss.post("/seasons", `{"name":"Fall"}`), "held")
   })
 }

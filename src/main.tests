@@ -4,9 +4,9 @@ import server/access_test { Customer }
 import server/request_search
 import server/scenarios { Reply, TestClient }
 import ./scenes {
-  account_id, all_cleaned, claimed, clean, film, log_in, new_crew, new_supervisor, offered,
-  pipes_in, plan, post_claim, post_cleaning, post_targets, put_waiver, supervisor, Team,
-  with_server,
+  account_id, all_cleaned, claimed, clean, delete_cleaning, delete_survey, film, log_in, new_crew,
+  new_supervisor, pipes_in, plan, post_claim, post_cleaning, post_targets, put_waiver, supervisor,
+  Team, with_server,
 }
 
 with scenarios
@@ -48,7 +48,7 @@ test "when a strike races a survey, the survey is either kept whole or refused" 
       if i == 0 {
         camera.post("/targets/BC/surveys", survey).status()
       } else {
-        boss.delete("/targets/BC/cleaning").status()
+        delete_cleaning(boss, "BC").status()
       }
     }))
 
@@ -119,7 +119,7 @@ fn set_up_crews(name: Str) -> Customer {
   _ = boss.delete("/targets/{low}/waiver")
   _ = jetter.delete("/claims/{post_claim(jetter, top, 2).text_at("id")}")
   clean(jetter, top)
-  _ = boss.delete("/targets/{top}/cleaning")
+  _ = delete_cleaning(boss, top)
   clean(jetter, "{top} {low}")
 
   blocked = `{"from":"$2","reached_ft":2,"through":false,"obstruction":"roots","defects":[{"distance_ft":1,"code":"CL","grade":1,"note":"wet"}]}`.replace(
@@ -127,7 +127,7 @@ fn set_up_crews(name: Str) -> Customer {
     name,
   )
   through = `{"from":"$1","reached_ft":20,"through":true}`.replace("$", name)
-  _ = boss.delete("/targets/{top}/surveys/{film(camera, top, through).text_at("id")}")
+  _ = delete_survey(boss, top, film(camera, top, through))
   meeting = `{"from":"$3","reached_ft":2,"met":{"survey":"#","at_ft":2}}`.replace("$", name)
   _ = film(camera, low, meeting.replace("#", film(camera, low, blocked).text_at("id")))
   _ = boss.delete("/targets/{low}/obstructions")

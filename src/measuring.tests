@@ -1,19 +1,11 @@
 // Surveys that measure their pipe, from the report to the dispute and its settling.
-import server/scenarios { Reply, TestClient, day, kill, start, wait }
+import server/scenarios { Reply, TestClient, day, wait }
 import ./scenes {
-  all_cleaned, claimed, clean, column, film, is_refused, offered, pipes_in, post_claim, post_pipes,
-  put_waiver, Team, with_server,
+  claimed, clean, cleaned_trunk, column, delete_survey, film, is_refused, offered, pipes_in,
+  post_claim, post_pipes, put_waiver, Team, week_season, with_and_without_restart, with_server,
 }
 
 with scenarios
-
-// AB is 300 ft, BC is 250 ft and CD is 100 ft.
-fn three_pipes(season: Str = `{"name":"Spring"}`) -> Team {
-  team = all_cleaned("AB BC CD", season)
-  expect post_pipes(team.boss, "BC", length_ft: 250).status() == 200
-  expect post_pipes(team.boss, "CD", length_ft: 100).status() == 200
-  team
-}
 
 // Returns the stage and the unseen feet, from a target or from the reply to a survey.
 fn progress(reply: Reply) -> Text { "{reply.text_at("stage")} {reply.json_at("unseen_ft")}" }
@@ -33,10 +25,6 @@ fn lengths(client: TestClient, query: Str = "") -> List<Text> {
   })
 }
 
-fn strike(boss: TestClient, pipe: Str, survey: Reply) -> Reply {
-  boss.delete("/targets/{pipe}/surveys/{survey.text_at("id")}")
-}
-
 fn through(from: Str, reached_ft: Str) -> Text {
   `{"from":"` + from + `","through":true,"reached_ft":` + reached_ft + "}"
 }
@@ -50,7 +38,7 @@ const roots_at_120 = `{"from":"A","reached_ft":120,"obstruction":"roots"}`
 
 test "a camera that gets through completes its pipe, though its counter is a little off" {
   with_server(() => {
-    Team { boss, camera, .. } = three_pipes()
+    Team { boss, camera, .. } = cleaned_trunk()
     long = film(
       camera,
       "AB",
@@ -63,11 +51,7 @@ test "a camera that gets through completes its pipe, though its counter is a lit
     )
     expect long.status() == 201 and progress(long) == "done 0.0" and progress(short) == "done 0.0"
 
-    if each(false, true) {
-      kill()
-      start([])
-    }
-
+    with_and_without_restart()
     record = boss.get("/targets/AB")
     expect progress(record) == "done 0.0" and record.json_at("measured_ft") == "303.4"
     expect record.json_at("surveys.0.through") == "true"
@@ -84,7 +68,7 @@ test "a camera that gets through completes its pipe, though its counter is a lit
 
 test "a measured length is disputed once it's off by more than 5 ft and 3%" {
   with_server(() => {
-    Team { boss, camera, .. } = three_pipes()
+    Team { boss, camera, .. } = cleaned_trunk()
     for (pipe, agreed, disputed) in [
       ("AB", "291 309", "290.9 309.1"),
       ("BC", "257.5", "257.6"),
@@ -93,7 +77,8 @@ test "a measured length is disputed once it's off by more than 5 ft and 3%" {
       for (stage, readings) in [("done", agreed), ("disputed", disputed)] {
         for feet in readings.words() {
           reply = film(camera, pipe, through(pipe[..1], feet))
-          expect reply.text_at("stage") == stage and strike(boss, pipe, reply).status() == 204
+          expect reply.text_at("stage") == stage
+            and delete_survey(boss, pipe, reply).status() == 204
         }
       }
     }
@@ -102,7 +87,7 @@ test "a measured length is disputed once it's off by more than 5 ft and 3%" {
 
 test "a survey that doesn't measure goes by the map" {
   with_server(() => {
-    Team { boss, camera, .. } = three_pipes()
+    Team { boss, camera, .. } = cleaned_trunk()
     opening = each(`{"from":"A",`, `{"from":"A","through":false,`)
     expect film(camera, "AB", opening + `"reached_ft":300.1}`).status() == 400
     expect progress(camera.post("/targets/AB/surveys", opening + `"reached_ft":297}`))
@@ -114,7 +99,7 @@ test "a survey that doesn't measure goes by the map" {
 
 test "a dispute goes by the map's present length, and keeps cameras away" {
   with_server(() => {
-    Team { boss, camera, .. } = three_pipes()
+    Team { boss, camera, .. } = cleaned_trunk()
     _ = film(camera, "AB", roots_at_120)
     reply = film(
       camera,
@@ -147,7 +132,7 @@ test "a dispute goes by the map's present length, and keeps cameras away" {
 
 test "a disputed survey moves nothing, and its pipe is cleaned again if it's spoiled" {
   with_server(() => {
-    Team { boss, jetter, camera } = three_pipes()
+    Team { boss, jetter, camera } = cleaned_trunk()
     _ = film(
       camera,
       "BC",
@@ -167,7 +152,7 @@ test "a disputed survey moves nothing, and its pipe is cleaned again if it's spo
     expect boss.get("/targets/BC").text_at("stage") == "disputed"
     expect offered(camera, "camera") == "AB" and offered(jetter, "cleaning") == "CD"
 
-    expect strike(boss, "BC", second).status() == 204
+    expect delete_survey(boss, "BC", second).status() == 204
     jobs = camera.get("/jobs/camera")
     expect column(jobs, "jobs", "filming.from") == ["A", "B"]
     expect jobs.json_at("jobs.1.filming.reach_ft") == "200.0"
@@ -176,19 +161,19 @@ test "a disputed survey moves nothing, and its pipe is cleaned again if it's spo
 
 test "a disputed pipe's stale cleaning isn't repeated, until its survey is struck" {
   with_server(() => {
-    Team { boss, jetter, camera } = three_pipes(`{"name":"Spring","cleaning_valid_days":7}`)
+    Team { boss, jetter, camera } = cleaned_trunk(week_season)
     survey = film(camera, "AB", through("A", "200"))
     wait(day * 7)
     expect boss.get("/targets/AB").text_at("stage") == "disputed"
     expect pipes_in(boss.get("/reports/repeats")) == "BC CD" and offered(jetter, "cleaning") == "BC"
-    expect strike(boss, "AB", survey).status() == 204
+    expect delete_survey(boss, "AB", survey).status() == 204
     expect offered(jetter, "cleaning") == "AB"
   })
 }
 
 test "what an earlier survey found beyond the measured length is at the far manhole" {
   with_server(() => {
-    Team { boss, camera, .. } = three_pipes()
+    Team { boss, camera, .. } = cleaned_trunk()
     _ = film(
       camera,
       "AB",
@@ -212,7 +197,7 @@ test "what an earlier survey found beyond the measured length is at the far manh
 
 test "the lengths report is paged, and outlasts its season and a later correction" {
   with_server(() => {
-    Team { boss, camera, .. } = three_pipes()
+    Team { boss, camera, .. } = cleaned_trunk()
     _ = film(camera, "AB", roots_at_120)
     survey = film(camera, "AB", through("B", "340"))
     _ = film(camera, "BC", `{"from":"B","reached_ft":250}`)
@@ -232,7 +217,7 @@ const crack_and_roots = `{"from":"A","reached_ft":120,"obstruction":"roots","def
 
 test "a reversal that meets the first survey lists their crack once, and is struck first" {
   with_server(() => {
-    Team { boss, camera, .. } = three_pipes()
+    Team { boss, camera, .. } = cleaned_trunk()
     first = film(camera, "AB", crack_and_roots)
     job = camera.get("/jobs/camera")
     expect job.text_at("jobs.0.filming.from") == "B"
@@ -250,19 +235,20 @@ test "a reversal that meets the first survey lists their crack once, and is stru
     expect record.text_at("surveys.1.met.survey") == first.text_at("id")
     expect record.json_at("surveys.1.met.at_ft") == "184.0" and not record.contains("through")
 
-    refusal = strike(boss, "AB", first)
+    refusal = delete_survey(boss, "AB", first)
     expect refusal.status() == 409 and is_refused(refusal, "met")
-    expect strike(boss, "AB", second).status() == 204
+    expect delete_survey(boss, "AB", second).status() == 204
     after = boss.get("/targets/AB")
     expect after.text_at("stage") == "to_film" and not after.contains("measured_ft")
     expect after.json_at("unseen") == `{"from_ft":120.0,"to_ft":300.0}`
-    expect numbers(after, "defects", "grade") == "2" and strike(boss, "AB", first).status() == 204
+    expect numbers(after, "defects", "grade") == "2"
+      and delete_survey(boss, "AB", first).status() == 204
   })
 }
 
 test "cameras that meet at one obstruction complete the pipe, and place it alike" {
   with_server(() => {
-    Team { boss, camera, .. } = three_pipes()
+    Team { boss, camera, .. } = cleaned_trunk()
     first = film(
       camera,
       "BC",
@@ -286,19 +272,20 @@ test "cameras that meet at one obstruction complete the pipe, and place it alike
 
 test "a disputed meeting places its own obstruction by its length, and opens no job" {
   with_server(() => {
-    Team { boss, camera, .. } = three_pipes()
+    Team { boss, camera, .. } = cleaned_trunk()
     first = film(camera, "AB", `{"from":"A","reached_ft":120}`)
     reversal = `{"from":"B","reached_ft":310,"obstruction":"roots"}`
     expect progress(film(camera, "AB", meeting(first, "280", reversal))) == "disputed 180.0"
     expect boss.get("/targets/AB").json_at("surveys.1.obstruction.position_ft") == "90.0"
     expect boss.delete("/targets/AB/obstructions").status() == 204
-    expect offered(camera, "camera") == "BC CD" and is_refused(strike(boss, "AB", first), "met")
+    expect offered(camera, "camera") == "BC CD"
+      and is_refused(delete_survey(boss, "AB", first), "met")
   })
 }
 
 test "a measurement that can't be right saves nothing, and leaves the crew its job" {
   with_server(() => {
-    Team { boss, camera, .. } = three_pipes()
+    Team { boss, camera, .. } = cleaned_trunk()
     own = film(camera, "AB", roots_at_120)
     other = film(camera, "BC", `{"from":"B","reached_ft":50,"obstruction":"roots"}`)
     expect claimed(camera, "AB") == "AB"
@@ -327,7 +314,7 @@ test "a measurement that can't be right saves nothing, and leaves the crew its j
 
 test "a camera can meet one that got nowhere, unless that makes the pipe 0 ft long" {
   with_server(() => {
-    Team { camera, .. } = three_pipes()
+    Team { camera, .. } = cleaned_trunk()
     first = film(camera, "AB", `{"from":"A","reached_ft":0,"obstruction":"roots"}`)
     expect film(camera, "AB", meeting(first, "0", `{"from":"B","reached_ft":0}`)).status() == 400
     whole = meeting(first, "301", `{"from":"B","reached_ft":301,"through":false}`)

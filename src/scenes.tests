@@ -1,5 +1,5 @@
 // Helpers for the tests that run the real server on a simulated network, disk and clock.
-import json
+import json { Json }
 import server/scenarios { Reply, StoredRow, TestClient, anonymous, as_user }
 import ./main
 
@@ -14,6 +14,14 @@ pub fn log_in(name: Str) -> TestClient {
 }
 
 pub fn supervisor() -> TestClient { log_in("boss") }
+
+// Runs the rest of the test twice: as it is, and after the server is killed and started again.
+pub fn with_and_without_restart() {
+  if each(false, true) {
+    scenarios.kill()
+    scenarios.start([])
+  }
+}
 
 pub fn restart_with_supervisor(name: Str) {
   scenarios.start(["SUPERVISOR_NAME={name}", "SUPERVISOR_PASSWORD={name} password"])
@@ -56,18 +64,21 @@ pub fn account_id(boss: TestClient, path: Str, name: Str) -> Text {
   listed.text_at("items.{row}.id")
 }
 
+pub data PipeRow is Json { id: Text, upstream: Text, downstream: Text, length_ft: Int }
+
+pub fn post_pipe_rows(boss: TestClient, rows: [PipeRow]) -> Reply {
+  boss.post("/pipes", json.object().put("pipes", rows).finish())
+}
+
 // A pipe in these tests is named for its manholes, so "AB" flows from A to B.
 pub fn post_pipes(boss: TestClient, names: Str, length_ft: Int = 300) -> Reply {
-  rows = names.words().map(name => {
-    json.object()
-      .put("id", name)
-      .put("upstream", name[..1])
-      .put("downstream", name[1..2])
-      .put("length_ft", length_ft)
-      .finish()
-  })
+  rows = names.words().map(id => PipeRow { id, upstream: id[..1], downstream: id[1..2], length_ft })
+  post_pipe_rows(boss, rows)
+}
 
-  boss.post("/pipes", `{"pipes":[` + rows.join(",") + "]}")
+// Loads the pipe the other way around, so that "AB" flows from B to A.
+pub fn post_turned_pipe(boss: TestClient, id: Str, length_ft: Int = 300) -> Reply {
+  post_pipe_rows(boss, [PipeRow { id, upstream: id[1..2], downstream: id[..1], length_ft }])
 }
 
 // Loads the manholes A to H, and these pipes.
@@ -81,8 +92,12 @@ pub fn post_targets(boss: TestClient, pipes: Str) -> Reply {
   boss.post("/targets", json.object().put("pipes", pipes.words().map<Text>(id => id)).finish())
 }
 
+// In the first, only a wash ends a cleaning. In the second, a cleaning also lasts for just a week.
+pub const open_season = `{"name":"Spring"}`
+pub const week_season = `{"name":"Spring","cleaning_valid_days":7}`
+
 // Loads a map, starts a season with these targets, and returns the supervisor.
-pub fn plan(map: Str, targets: Str, season: Str = `{"name":"Spring"}`) -> TestClient {
+pub fn plan(map: Str, targets: Str, season: Str = open_season) -> TestClient {
   boss = supervisor()
   load_map(boss, map)
   expect boss.post("/seasons", season).status() == 201
@@ -119,6 +134,10 @@ pub fn post_cleaning_at(crew: TestClient, pipe: Str, cleaned_at: Str) -> Reply {
   crew.post("/targets/{pipe}/cleaning", json.object().put("cleaned_at", cleaned_at).finish())
 }
 
+pub fn delete_cleaning(client: TestClient, pipe: Str) -> Reply {
+  client.delete("/targets/{pipe}/cleaning")
+}
+
 // Claims and cleans each of these pipes in turn.
 pub fn clean(crew: TestClient, pipes: Str) {
   for pipe in pipes.words() {
@@ -129,16 +148,34 @@ pub fn clean(crew: TestClient, pipes: Str) {
 
 pub data Team { boss: TestClient, jetter: TestClient, camera: TestClient }
 
-// Plans a season in which every pipe is a target, and cleans them in the order given.
-pub fn all_cleaned(pipes: Str, season: Str = `{"name":"Spring"}`) -> Team {
-  boss = plan(pipes, targets: pipes, season: season)
+// Adds the crews jet1 and cam1.
+pub fn hire_team(boss: TestClient) -> Team {
   jetter = new_crew(boss, "jet1", "cleaning")
-  clean(jetter, pipes)
   Team { boss, jetter, camera: new_crew(boss, "cam1", "camera") }
+}
+
+// Plans a season in which every pipe is a target, and cleans them in the order given.
+pub fn all_cleaned(pipes: Str, season: Str = open_season) -> Team {
+  team = hire_team(plan(pipes, targets: pipes, season: season))
+  clean(team.jetter, pipes)
+  team
+}
+
+// AB, BC and CD have been cleaned, and are 300, 250 and 100 ft long.
+pub fn cleaned_trunk(season: Str = open_season) -> Team {
+  team = all_cleaned("AB BC CD", season)
+  expect post_pipes(team.boss, "BC", length_ft: 250).status() == 200
+  expect post_pipes(team.boss, "CD", length_ft: 100).status() == 200
+  team
 }
 
 // Claims a pipe, and reports this survey of it.
 pub fn film(crew: TestClient, pipe: Str, survey: Str) -> Reply {
   expect claimed(crew, pipe) == pipe
   crew.post("/targets/{pipe}/surveys", survey)
+}
+
+// `filmed` is the reply to the survey's report.
+pub fn delete_survey(client: TestClient, pipe: Str, filmed: Reply) -> Reply {
+  client.delete("/targets/{pipe}/surveys/{filmed.text_at("id")}")
 }

@@ -1,7 +1,8 @@
-import server/scenarios { Reply, TestClient, day, kill, start, wait }
+import server/scenarios { day, wait }
 import ./scenes {
-  all_cleaned, claimed, clean, column, film, is_refused, new_crew, offered, pipes_in, plan,
-  post_claim, post_cleaning, post_pipes, post_targets, put_waiver, supervisor, Team, with_server,
+  all_cleaned, claimed, clean, cleaned_trunk, column, delete_cleaning, film, is_refused, new_crew,
+  offered, pipes_in, plan, post_claim, post_cleaning, post_pipes, post_targets, post_turned_pipe,
+  put_waiver, supervisor, Team, with_and_without_restart, with_server,
 }
 
 with scenarios
@@ -80,29 +81,11 @@ test "a job that's overtaken by a new target above it waits, but its wash is sti
   })
 }
 
-fn strike(client: TestClient, pipe: Str) -> Reply { client.delete("/targets/{pipe}/cleaning") }
-
-// AB, BC and CD are 300, 250 and 200 ft long, and the targets have been cleaned from the top.
-fn cleaned_trunk(targets: Str = "AB BC CD") -> Team {
-  team = all_cleaned(targets)
-  for (pipe, length_ft) in [("AB", 300), ("BC", 250), ("CD", 200)] {
-    expect post_pipes(team.boss, pipe, length_ft).status() == 200
-  }
-
-  team
-}
-
-const cd_turned_around = `{"pipes":[{"id":"CD","upstream":"D","downstream":"C","length_ft":200}]}`
-
 test "a struck cleaning is to be done afresh, and those below it stand until then" {
   with_server(() => {
     Team { boss, jetter, camera } = cleaned_trunk()
-    expect strike(boss, "AB").status() == 204
-    if each(false, true) {
-      kill()
-      start([])
-    }
-
+    expect delete_cleaning(boss, "AB").status() == 204
+    with_and_without_restart()
     record = boss.get("/targets/AB")
     expect record.text_at("stage") == "to_clean" and not record.contains("cleaned_at")
     expect offered(jetter, "cleaning") == "AB" and offered(camera, "camera") == "BC CD"
@@ -116,7 +99,7 @@ test "striking a cleaning withdraws the camera's job, which keeps the pipe until
   with_server(() => {
     Team { boss, jetter, camera } = cleaned_trunk()
     claim_id = post_claim(camera, "BC").text_at("id")
-    expect strike(boss, "BC").status() == 204
+    expect delete_cleaning(boss, "BC").status() == 204
     expect column(camera.get("/claims"), "items", "status") == ["withdrawn"]
     survey = `{"from":"B","reached_ft":250}`
     expect is_refused(camera.post("/targets/BC/surveys", survey), "withdrawn")
@@ -130,15 +113,15 @@ test "striking a cleaning withdraws the camera's job, which keeps the pipe until
 
 test "what a struck cleaning spoiled stays spoiled, and a struck repeat is no longer one" {
   with_server(() => {
-    Team { boss, jetter, .. } = cleaned_trunk("BC CD")
-    _ = post_targets(boss, "AB")
+    Team { boss, jetter, .. } = all_cleaned("BC CD")
+    _ = (post_pipes(boss, "AB"), post_targets(boss, "AB"))
     clean(jetter, "AB")
-    expect strike(boss, "AB").status() == 204
+    expect delete_cleaning(boss, "AB").status() == 204
     repeats = boss.get("/reports/repeats")
     expect pipes_in(repeats) == "BC CD" and column(repeats, "items", "spoiled_by") == ["AB", "AB"]
     expect offered(jetter, "cleaning") == "AB"
 
-    expect strike(boss, "CD").status() == 204
+    expect delete_cleaning(boss, "CD").status() == 204
     expect pipes_in(boss.get("/reports/repeats")) == "BC"
     record = boss.get("/targets/CD")
     expect record.text_at("stage") == "to_clean" and record.json_at("waits_for") == `["BC","AB"]`
@@ -148,9 +131,9 @@ test "what a struck cleaning spoiled stays spoiled, and a struck repeat is no lo
 test "a pipe that was mapped backward can be turned once its cleaning is struck" {
   with_server(() => {
     Team { boss, jetter, .. } = cleaned_trunk()
-    expect is_refused(boss.post("/pipes", cd_turned_around), "begun")
-    expect strike(boss, "CD").status() == 204
-    expect boss.post("/pipes", cd_turned_around).status() == 200
+    expect is_refused(post_turned_pipe(boss, "CD", length_ft: 100), "begun")
+    expect delete_cleaning(boss, "CD").status() == 204
+    expect post_turned_pipe(boss, "CD", length_ft: 100).status() == 200
     offers = jetter.get("/jobs/cleaning")
     expect pipes_in(offers, "jobs") == "CD" and offers.text_at("jobs.0.upstream") == "D"
   })
@@ -159,14 +142,15 @@ test "a pipe that was mapped backward can be turned once its cleaning is struck"
 test "a filmed pipe whose cleaning is struck keeps its findings, its manholes and its reversal" {
   with_server(() => {
     Team { boss, jetter, camera } = cleaned_trunk()
+    expect post_pipes(boss, "CD", length_ft: 200).status() == 200
     survey = `{"from":"C","reached_ft":120,"obstruction":"roots","defects":[{"distance_ft":118,"code":"CL","grade":2}]}`
     filmed = film(camera, "CD", survey)
     expect filmed.status() == 201
-    expect strike(boss, "CD").status() == 204
+    expect delete_cleaning(boss, "CD").status() == 204
     expect boss.get("/reports/defects").json_at("items.0.defects.0.position_ft") == "118.0"
     expect boss.get("/targets/CD").json_at("unseen") == `{"from_ft":120.0,"to_ft":200.0}`
     expect offered(camera, "camera") == "AB BC"
-    expect is_refused(boss.post("/pipes", cd_turned_around), "begun")
+    expect is_refused(post_turned_pipe(boss, "CD", length_ft: 200), "begun")
     expect is_refused(boss.delete("/targets/CD"), "begun")
 
     clean(jetter, "CD")
@@ -180,14 +164,15 @@ test "a filmed pipe whose cleaning is struck keeps its findings, its manholes an
 test "a strike needs a supervisor, a target, a cleaning, and no cleaning crew on the pipe" {
   with_server(() => {
     Team { boss, jetter, camera } = cleaned_trunk()
-    expect strike(jetter, "AB").status() == 403 and strike(camera, "AB").status() == 403
-    expect strike(boss, "ZZ").status() == 404
+    expect delete_cleaning(jetter, "AB").status() == 403
+      and delete_cleaning(camera, "AB").status() == 403
+    expect delete_cleaning(boss, "ZZ").status() == 404
     expect boss.post("/pipes/AB/washes", "").json_at("spoiled") == `["BC","CD"]`
     expect claimed(jetter, "BC") == "BC"
-    held = strike(boss, "BC")
+    held = delete_cleaning(boss, "BC")
     expect held.status() == 409 and is_refused(held, "held")
-    expect strike(boss, "CD").status() == 204
-    again = strike(boss, "CD")
+    expect delete_cleaning(boss, "CD").status() == 204
+    again = delete_cleaning(boss, "CD")
     expect again.status() == 409 and is_refused(again, "not_cleaned")
   })
 }
@@ -198,8 +183,8 @@ test "the rest of a stretch waits for a pipe of its own whose cleaning is struck
     crew = new_crew(boss, "jet1", "cleaning")
     _ = claimed(crew, "AB", 2)
     _ = post_cleaning(crew, "AB")
-    expect is_refused(strike(boss, "BC"), "not_cleaned")
-    expect strike(boss, "AB").status() == 204
+    expect is_refused(delete_cleaning(boss, "BC"), "not_cleaned")
+    expect delete_cleaning(boss, "AB").status() == 204
     expect column(crew.get("/claims"), "items", "status") == ["waiting"]
     clean(crew, "AB")
     expect column(crew.get("/claims"), "items", "status") == ["ready"]
@@ -212,7 +197,8 @@ test "a stale cleaning can be struck, and so can a waived pipe's, which stays wa
     _ = put_waiver(boss, "CD")
     wait(day)
     expect pipes_in(boss.get("/reports/repeats")) == "AB"
-    expect strike(boss, "AB").status() == 204 and strike(boss, "CD").status() == 204
+    expect delete_cleaning(boss, "AB").status() == 204
+      and delete_cleaning(boss, "CD").status() == 204
     expect column(boss.get("/targets"), "items", "stage") == ["to_clean", "waived"]
     _ = boss.delete("/targets/CD/waiver")
     expect offered(boss, "cleaning") == "AB CD" and pipes_in(boss.get("/reports/repeats")) == ""
@@ -221,10 +207,10 @@ test "a stale cleaning can be struck, and so can a waived pipe's, which stays wa
 
 test "only a target of the season under way can have its cleaning struck" {
   with_server(() => {
-    expect strike(supervisor(), "AB").status() == 404
+    expect delete_cleaning(supervisor(), "AB").status() == 404
     boss = all_cleaned("AB").boss
     _ = boss.post("/seasons", `{"name":"Fall"}`)
-    expect strike(boss, "AB").status() == 404
+    expect delete_cleaning(boss, "AB").status() == 404
     expect boss.get("/targets/AB?season=1").text_at("cleaned_by") == "jet1"
   })
 }

@@ -4,8 +4,9 @@
 import json { Json }
 import server/scenarios { Reply, TestClient, day, kill, start, wait }
 import ./scenes {
-  column, is_refused, load_map, new_crew, offered, PipeRow, pipes_in, post_claim, post_cleaning,
-  post_cleaning_at, post_pipe_rows, post_targets, put_waiver, supervisor, with_server,
+  column, DefectBody, is_refused, load_map, MeetingBody, new_crew, offered, PipeRow, pipes_in,
+  post_claim, post_cleaning, post_cleaning_at, post_pipe_rows, post_survey, post_targets,
+  put_waiver, supervisor, survey_from, SurveyBody, Tenths, with_server,
 }
 
 // The pipes are P0 to P6, and the manholes A to H.
@@ -69,7 +70,7 @@ type Actions = [Action; 130]
 // The season after it, in which a cleaning lasts for `days`, or for good if that's 4.
 data NextSeason { days: Few, is_target: [Bool; 7], actions: [Action; 30] }
 
-data ModelMeeting is Json { survey: Text, at_ft: Int }
+data ModelMeeting { survey: Text, at_ft: Int }
 
 data ModelSurvey {
   id: Text,
@@ -275,7 +276,7 @@ fn Model.work(edit self, client: TestClient, crew: Int, trip: Trip) -> Bool {
     @pipes[number].spoiled_before_report_by = none
   } else {
     var survey = survey_of(@pipes[number], trip)
-    reply = client.post("/targets/{id}/surveys", survey_json(survey))
+    reply = post_survey(client, id, survey.body())
     if not @wants(@pipes[number], crew) {
       expect is_refused(reply, "withdrawn")
       return true
@@ -351,7 +352,7 @@ fn Model.measure(edit self, client: TestClient, count: Int, trip: Trip, word: Wo
   }
 
   survey.flaws = trip.flaws.filter(flaw => flaw.distance <= survey.reach)
-  reply = client.post("/targets/{pipe.id}/surveys", survey_json(survey))
+  reply = post_survey(client, pipe.id, survey.body())
   fits = pipe.measured_by(survey) is some(feet) and feet > 0 and survey.reach <= feet
   if not fits or (survey.is_through and survey.is_obstructed) {
     expect reply.status() == 400
@@ -381,22 +382,21 @@ fn Flaw.code(self) -> Text {
   if @is_crack { "CL" } else { "RB" }
 }
 
-data ReportedDefect is Json { distance_ft: Int, code: Text, grade: Int }
+fn tenths(feet: Int) -> Tenths { Tenths.units(feet * 10) }
 
-fn survey_json(survey: ModelSurvey) -> Text {
-  defects = survey.flaws.map(flaw => ReportedDefect {
-    distance_ft: flaw.distance,
-    code: flaw.code(),
-    grade: flaw.grade,
-  })
-
-  body = json.object()
-    .put("from", survey.from)
-    .put("reached_ft", survey.reach)
-    .put("through", survey.is_through)
-    .put("met", survey.met)
-    .put("defects", defects)
-  (if survey.is_obstructed { body.put("obstruction", "roots") } else { body }).finish()
+fn ModelSurvey.body(self) -> SurveyBody {
+  SurveyBody {
+    from: @from,
+    reached_ft: tenths(@reach),
+    through: @is_through,
+    met: @met.map(met => MeetingBody { survey: met.survey, at_ft: tenths(met.at_ft) }),
+    obstruction: if @is_obstructed { "roots" } else { none },
+    defects: @flaws.map(flaw => DefectBody {
+      distance_ft: tenths(flaw.distance),
+      code: flaw.code(),
+      grade: flaw.grade,
+    }),
+  }
 }
 
 fn Model.log_wash(edit self, number: Int, reply: Reply, done_at: Moment? = none) {
@@ -584,9 +584,8 @@ fn Model.replace_crew(edit self, edit team: Team, crew: Int) {
 fn Model.report_out_of_turn(self, client: TestClient, crew: Int, count: Int) {
   pipe = @pipes[@pick(count, pipe => pipe.holder is not none) else return]
   if pipe.holder != crew {
-    survey = json.object().put("from", pipe.upstream).put("reached_ft", 1).finish()
     expect is_refused(post_cleaning(client, pipe.id), "not_held")
-    expect is_refused(client.post("/targets/{pipe.id}/surveys", survey), "not_held")
+    expect is_refused(post_survey(client, pipe.id, survey_from(pipe.upstream, 1)), "not_held")
   } else if crew >= 2 {
     expect is_refused(post_cleaning(client, pipe.id), "not_held")
   } else if @pipes.any(
@@ -685,8 +684,6 @@ fn Model.compare_reports(self, boss: TestClient) {
   expect json.decode<List<ListedRepeat>>(boss.get("/reports/repeats").json_at("items")) == repeats
   @compare_defects(boss)
 }
-
-type Tenths = Decimal(1)
 
 data ListedSighting is Json {
   survey: Text,

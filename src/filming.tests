@@ -1,7 +1,8 @@
+import json
 import server/scenarios { day, wait }
 import ./scenes {
   all_cleaned, claimed, clean, column, delete_survey, film, is_refused, new_crew, offered, pipes_in,
-  post_claim, post_pipes, Team, week_season, with_server,
+  post_claim, post_pipes, post_survey, survey_from, Team, week_season, with_server,
 }
 
 with scenarios
@@ -23,12 +24,12 @@ test "an obstruction makes a job from the opposite manhole, which any camera cre
     expect camera.get("/jobs/camera").json_at("jobs.0.filming")
       == `{"from":"A","is_reversal":false,"reach_ft":300.0}`
 
-    first = film(camera, "AB", `{"from":"A","reached_ft":120.5,"obstruction":"roots"}`)
+    first = film(camera, "AB", survey_from("A", 120.5).blocked_by("roots"))
     expect first.text_at("stage") == "to_film" and first.json_at("unseen_ft") == "179.5"
     expect camera.get("/jobs/camera").json_at("jobs.0.filming")
       == `{"from":"B","is_reversal":true,"reach_ft":179.5,"meet":"` + first.text_at("id") + `"}`
 
-    second = film(new_crew(boss, "cam2", "camera"), "AB", `{"from":"B","reached_ft":185}`)
+    second = film(new_crew(boss, "cam2", "camera"), "AB", survey_from("B", 185))
     expect second.text_at("stage") == "done" and second.json_at("unseen_ft") == "0.0"
     expect offered(camera, "camera") == ""
   })
@@ -37,8 +38,8 @@ test "an obstruction makes a job from the opposite manhole, which any camera cre
 test "a pipe that's blocked from both ends isn't offered again" {
   with_server(() => {
     Team { camera, .. } = all_cleaned("AB")
-    _ = film(camera, "AB", `{"from":"A","reached_ft":120,"obstruction":"roots"}`)
-    second = film(camera, "AB", `{"from":"B","reached_ft":100,"obstruction":"collapse"}`)
+    _ = film(camera, "AB", survey_from("A", 120).blocked_by("roots"))
+    second = film(camera, "AB", survey_from("B", 100).blocked_by("collapse"))
     expect second.text_at("stage") == "blocked" and second.json_at("unseen_ft") == "80.0"
     expect offered(camera, "camera") == "" and offered(camera, "cleaning") == ""
   })
@@ -47,15 +48,12 @@ test "a pipe that's blocked from both ends isn't offered again" {
 test "a wash above withdraws a camera's job, and the reversal waits for a new cleaning" {
   with_server(() => {
     Team { boss, jetter, camera } = all_cleaned("AB BC")
-    _ = film(camera, "BC", `{"from":"B","reached_ft":120,"obstruction":"roots"}`)
+    _ = film(camera, "BC", survey_from("B", 120).blocked_by("roots"))
     _ = claimed(camera, "BC")
     _ = boss.post("/pipes/AB/washes", "")
 
     expect column(camera.get("/claims"), "items", "status") == ["withdrawn"]
-    expect is_refused(
-      camera.post("/targets/BC/surveys", `{"from":"C","reached_ft":9}`),
-      "withdrawn",
-    )
+    expect is_refused(post_survey(camera, "BC", survey_from("C", 9)), "withdrawn")
     expect offered(camera, "camera") == "AB" and is_refused(post_claim(camera, "BC"), "not_offered")
 
     clean(jetter, "BC")
@@ -67,16 +65,16 @@ test "a survey has to fit its pipe, and come from the crew that holds it" {
   with_server(() => {
     Team { boss, jetter, camera } = all_cleaned("AB")
     _ = claimed(camera, "AB")
-    path = "/targets/AB/surveys"
-    expect is_refused(jetter.post(path, `{"from":"A","reached_ft":1}`), "not_held")
-    expect camera.post(path, `{"from":"C","reached_ft":1}`).text_at("field") == "from"
+    expect is_refused(post_survey(jetter, "AB", survey_from("A", 1)), "not_held")
+    expect post_survey(camera, "AB", survey_from("C", 1)).text_at("field") == "from"
     for reached in ["-1", "1.25", "300.1", "1e30"] {
-      expect camera.post(path, `{"from":"A","reached_ft":` + reached + "}").status() == 400
+      body = json.object().put("from", "A").raw("reached_ft", reached).finish()
+      expect camera.post("/targets/AB/surveys", body).status() == 400
     }
 
     // The map was wrong, so the supervisor corrects it while the crew waits.
     expect post_pipes(boss, "AB", length_ft: 303).status() == 200
-    expect camera.post(path, `{"from":"A","reached_ft":303}`).text_at("stage") == "done"
+    expect post_survey(camera, "AB", survey_from("A", 303)).text_at("stage") == "done"
     expect is_refused(post_pipes(boss, "AB", length_ft: 302), "too_short")
   })
 }
@@ -85,7 +83,7 @@ test "a pipe takes 50 surveys in a season" {
   with_server(() => {
     Team { camera, .. } = all_cleaned("AB")
     for _ in 0..50 {
-      expect film(camera, "AB", `{"from":"A","reached_ft":1}`).status() == 201
+      expect film(camera, "AB", survey_from("A", 1)).status() == 201
     }
 
     expect is_refused(post_claim(camera, "AB"), "not_offered")
@@ -95,7 +93,7 @@ test "a pipe takes 50 surveys in a season" {
 test "no crew is sent to a pipe that has had its 50 surveys, until one is struck" {
   with_server(() => {
     Team { boss, jetter, camera } = all_cleaned("AB", week_season)
-    ids = List.filled_by(50, _ => film(camera, "AB", `{"from":"A","reached_ft":1}`).text_at("id"))
+    ids = List.filled_by(50, _ => film(camera, "AB", survey_from("A", 1)).text_at("id"))
     expect offered(camera, "camera") == "" and is_refused(post_claim(camera, "AB"), "not_offered")
     expect pipes_in(boss.get("/targets?stage=blocked")) == "AB"
 
@@ -105,28 +103,28 @@ test "no crew is sent to a pipe that has had its 50 surveys, until one is struck
 
     expect boss.delete("/targets/AB/surveys/{ids[0]}").status() == 204
     clean(jetter, "AB")
-    expect film(camera, "AB", `{"from":"A","reached_ft":300}`).text_at("stage") == "done"
+    expect film(camera, "AB", survey_from("A", 300)).text_at("stage") == "done"
   })
 }
 
 test "once its obstructions are cleared, a blocked pipe is offered again for just what's unseen" {
   with_server(() => {
     Team { boss, camera, .. } = all_cleaned("AB")
-    _ = film(camera, "AB", `{"from":"A","reached_ft":120,"obstruction":"roots"}`)
-    second = film(camera, "AB", `{"from":"B","reached_ft":100,"obstruction":"roots"}`)
+    _ = film(camera, "AB", survey_from("A", 120).blocked_by("roots"))
+    second = film(camera, "AB", survey_from("B", 100).blocked_by("roots"))
     expect camera.delete("/targets/AB/obstructions").status() == 403
     expect boss.delete("/targets/AB/obstructions").status() == 204
     expect camera.get("/jobs/camera").json_at("jobs.0.filming")
       == `{"from":"A","is_reversal":false,"reach_ft":200.0,"meet":"` + second.text_at("id") + `"}`
-    expect film(camera, "AB", `{"from":"A","reached_ft":200}`).text_at("stage") == "done"
+    expect film(camera, "AB", survey_from("A", 200)).text_at("stage") == "done"
   })
 }
 
 test "a survey that's struck leaves its footage unseen, and takes its defects with it" {
   with_server(() => {
     Team { boss, camera, .. } = all_cleaned("AB BC")
-    wrong = `{"from":"A","reached_ft":300,"defects":[{"distance_ft":5,"code":"CL","grade":1}]}`
-    _ = film(camera, "AB", `{"from":"B","reached_ft":100}`)
+    wrong = survey_from("A", 300).seeing("CL", at_ft: 5, grade: 1)
+    _ = film(camera, "AB", survey_from("B", 100))
     filmed = film(camera, "AB", wrong)
     expect delete_survey(camera, "AB", filmed).status() == 403
     expect delete_survey(boss, "BC", filmed).status() == 404
@@ -141,17 +139,14 @@ test "a survey that's struck leaves its footage unseen, and takes its defects wi
 test "a stale cleaning is repeated only where there's more to film" {
   with_server(() => {
     Team { boss, jetter, camera } = all_cleaned("AB BC CD", week_season)
-    _ = film(camera, "AB", `{"from":"A","reached_ft":300}`)
-    _ = film(camera, "CD", `{"from":"C","reached_ft":300}`)
+    _ = film(camera, "AB", survey_from("A", 300))
+    _ = film(camera, "CD", survey_from("C", 300))
     expect camera.get("/jobs/camera").is_time_near("jobs.0.filming.valid_until", day * 7)
     wait(day * 7 - 1m)
     expect claimed(camera, "BC") == "BC"
     wait(1m)
 
-    expect is_refused(
-      camera.post("/targets/BC/surveys", `{"from":"B","reached_ft":9}`),
-      "withdrawn",
-    )
+    expect is_refused(post_survey(camera, "BC", survey_from("B", 9)), "withdrawn")
     repeats = boss.get("/reports/repeats")
     expect pipes_in(repeats) == "BC" and repeats.text_at("items.0.reason") == "stale"
 
@@ -175,7 +170,7 @@ test "nothing goes stale in a season with no limit, or in one that has ended" {
 test "a stale cleaning holds up those below, and so does its repeat once a crew has it" {
   with_server(() => {
     Team { boss, jetter, camera } = all_cleaned("AB BC", week_season)
-    _ = film(camera, "AB", `{"from":"A","reached_ft":290}`)
+    _ = film(camera, "AB", survey_from("A", 290))
     wait(day * 7)
     expect offered(jetter, "cleaning") == "AB" and is_refused(post_claim(jetter, "BC"), "waiting")
     expect claimed(jetter, "AB") == "AB"

@@ -5,8 +5,8 @@ import server/request_search
 import server/scenarios { Reply, TestClient }
 import ./scenes {
   account_id, all_cleaned, claimed, clean, delete_cleaning, delete_survey, film, log_in, new_crew,
-  new_supervisor, pipes_in, plan, post_claim, post_cleaning, post_targets, put_waiver, supervisor,
-  Team, with_server,
+  new_supervisor, pipes_in, plan, post_claim, post_cleaning, post_survey, post_targets, put_waiver,
+  supervisor, survey_from, Team, with_server,
 }
 
 with scenarios
@@ -19,7 +19,7 @@ test "a session ends at logout" {
   })
 }
 
-const survey = `{"from":"B","reached_ft":100,"defects":[{"distance_ft":5,"code":"CL","grade":1}]}`
+const survey = survey_from("B", 100).seeing("CL", at_ft: 5, grade: 1)
 
 test "when a wash races a survey below it, the survey is either kept whole or refused" {
   with_server(() => {
@@ -27,7 +27,7 @@ test "when a wash races a survey below it, the survey is either kept whole or re
     _ = claimed(camera, "BC")
     statuses = simulate(only: [], () => tasks.map_index(2, i => {
       if i == 0 {
-        camera.post("/targets/BC/surveys", survey).status()
+        post_survey(camera, "BC", survey).status()
       } else {
         jetter.post("/pipes/AB/washes", "").status()
       }
@@ -46,7 +46,7 @@ test "when a strike races a survey, the survey is either kept whole or refused" 
     _ = claimed(camera, "BC")
     statuses = simulate(only: [], () => tasks.map_index(2, i => {
       if i == 0 {
-        camera.post("/targets/BC/surveys", survey).status()
+        post_survey(camera, "BC", survey).status()
       } else {
         delete_cleaning(boss, "BC").status()
       }
@@ -64,7 +64,7 @@ fn report(team: Team, i: Int) -> Reply {
   if i == 0 {
     post_cleaning(team.jetter.with_header("idempotency-key", "wash"), "DE")
   } else {
-    team.camera.with_header("idempotency-key", "survey").post("/targets/BC/surveys", survey)
+    post_survey(team.camera.with_header("idempotency-key", "survey"), "BC", survey)
   }
 }
 
@@ -122,14 +122,12 @@ fn set_up_crews(name: Str) -> Customer {
   _ = delete_cleaning(boss, top)
   clean(jetter, "{top} {low}")
 
-  blocked = `{"from":"$2","reached_ft":2,"through":false,"obstruction":"roots","defects":[{"distance_ft":1,"code":"CL","grade":1,"note":"wet"}]}`.replace(
-    "$",
-    name,
-  )
-  through = `{"from":"$1","reached_ft":20,"through":true}`.replace("$", name)
-  _ = delete_survey(boss, top, film(camera, top, through))
-  meeting = `{"from":"$3","reached_ft":2,"met":{"survey":"#","at_ft":2}}`.replace("$", name)
-  _ = film(camera, low, meeting.replace("#", film(camera, low, blocked).text_at("id")))
+  _ = delete_survey(boss, top, film(camera, top, survey_from("{name}1", 20).got_through()))
+  blocked = survey_from("{name}2", 2)
+    .got_through(false)
+    .blocked_by("roots")
+    .seeing("CL", at_ft: 1, grade: 1, note: "wet")
+  _ = film(camera, low, survey_from("{name}3", 2).meeting(film(camera, low, blocked), at_ft: 2))
   _ = boss.delete("/targets/{low}/obstructions")
   _ = jetter.post("/pipes/{top}/washes", "")
   _ = (claimed(jetter, low), claimed(camera, top))

@@ -2,7 +2,8 @@
 import server/scenarios { Reply, TestClient, day, wait }
 import ./scenes {
   claimed, clean, cleaned_trunk, column, delete_survey, film, is_refused, offered, pipes_in,
-  post_claim, post_pipes, put_waiver, Team, week_season, with_and_without_restart, with_server,
+  post_claim, post_pipes, post_survey, put_waiver, survey_from, Team, Tenths, week_season,
+  with_and_without_restart, with_server,
 }
 
 with scenarios
@@ -25,30 +26,15 @@ fn lengths(client: TestClient, query: Str = "") -> List<Text> {
   })
 }
 
-fn through(from: Str, reached_ft: Str) -> Text {
-  `{"from":"` + from + `","through":true,"reached_ft":` + reached_ft + "}"
-}
-
-// Adds `met` to a survey.
-fn meeting(other: Reply, at_ft: Str, survey: Str) -> Text {
-  `{"met":{"survey":"` + other.text_at("id") + `","at_ft":` + at_ft + "}," + survey[1..]
-}
-
-const roots_at_120 = `{"from":"A","reached_ft":120,"obstruction":"roots"}`
+const roots_at_120 = survey_from("A", 120).blocked_by("roots")
 
 test "a camera that gets through completes its pipe, though its counter is a little off" {
   with_server(() => {
     Team { boss, camera, .. } = cleaned_trunk()
-    long = film(
-      camera,
-      "AB",
-      `{"from":"A","through":true,"reached_ft":303.4,"defects":[{"distance_ft":302,"code":"CL","grade":1}]}`,
-    )
-    short = film(
-      camera,
-      "BC",
-      `{"from":"C","through":true,"reached_ft":246,"defects":[{"distance_ft":40,"code":"RF","grade":1}]}`,
-    )
+    long =
+      film(camera, "AB", survey_from("A", 303.4).got_through().seeing("CL", at_ft: 302, grade: 1))
+    short =
+      film(camera, "BC", survey_from("C", 246).got_through().seeing("RF", at_ft: 40, grade: 1))
     expect long.status() == 201 and progress(long) == "done 0.0" and progress(short) == "done 0.0"
 
     with_and_without_restart()
@@ -69,18 +55,22 @@ test "a camera that gets through completes its pipe, though its counter is a lit
 test "a measured length is disputed once it's off by more than 5 ft and 3%" {
   with_server(() => {
     Team { boss, camera, .. } = cleaned_trunk()
-    for (pipe, agreed, disputed) in [
-      ("AB", "291 309", "290.9 309.1"),
-      ("BC", "257.5", "257.6"),
-      ("CD", "95 105", "94.9 105.1"),
-    ] {
-      for (stage, readings) in [("done", agreed), ("disputed", disputed)] {
-        for feet in readings.words() {
-          reply = film(camera, pipe, through(pipe[..1], feet))
-          expect reply.text_at("stage") == stage
-            and delete_survey(boss, pipe, reply).status() == 204
-        }
-      }
+    readings: List<(Str, Tenths, Str)> = [
+      ("AB", 290.9, "disputed"),
+      ("AB", 291, "done"),
+      ("AB", 309, "done"),
+      ("AB", 309.1, "disputed"),
+      ("BC", 257.5, "done"),
+      ("BC", 257.6, "disputed"),
+      ("CD", 94.9, "disputed"),
+      ("CD", 95, "done"),
+      ("CD", 105, "done"),
+      ("CD", 105.1, "disputed"),
+    ]
+
+    for (pipe, feet, stage) in readings {
+      reply = film(camera, pipe, survey_from(pipe[..1], feet).got_through())
+      expect reply.text_at("stage") == stage and delete_survey(boss, pipe, reply).status() == 204
     }
   })
 }
@@ -88,10 +78,14 @@ test "a measured length is disputed once it's off by more than 5 ft and 3%" {
 test "a survey that doesn't measure goes by the map" {
   with_server(() => {
     Team { boss, camera, .. } = cleaned_trunk()
-    opening = each(`{"from":"A",`, `{"from":"A","through":false,`)
-    expect film(camera, "AB", opening + `"reached_ft":300.1}`).status() == 400
-    expect progress(camera.post("/targets/AB/surveys", opening + `"reached_ft":297}`))
-      == "to_film 3.0"
+    expect film(camera, "AB", survey_from("A", 300.1)).status() == 400
+    expect post_survey(camera, "AB", survey_from("A", 300.1).got_through(false)).status() == 400
+    short = each(
+      `{"from":"A","reached_ft":297}`,
+      `{"from":"A","reached_ft":297,"through":false}`,
+      `{"from":"A","reached_ft":297,"through":false,"met":null,"defects":[]}`,
+    )
+    expect progress(camera.post("/targets/AB/surveys", short)) == "to_film 3.0"
     record = boss.get("/targets/AB")
     expect not record.contains("through") and not record.contains("measured_ft")
   })
@@ -101,11 +95,8 @@ test "a dispute goes by the map's present length, and keeps cameras away" {
   with_server(() => {
     Team { boss, camera, .. } = cleaned_trunk()
     _ = film(camera, "AB", roots_at_120)
-    reply = film(
-      camera,
-      "AB",
-      `{"from":"B","through":true,"reached_ft":340,"defects":[{"distance_ft":10,"code":"RF","grade":1}]}`,
-    )
+    reply =
+      film(camera, "AB", survey_from("B", 340).got_through().seeing("RF", at_ft: 10, grade: 1))
     expect reply.status() == 201 and progress(reply) == "disputed 180.0"
     expect numbers(boss.get("/targets/AB"), "defects", "position_ft") == "330.0"
     expect offered(camera, "camera") == "BC CD"
@@ -133,13 +124,9 @@ test "a dispute goes by the map's present length, and keeps cameras away" {
 test "a disputed survey moves nothing, and its pipe is cleaned again if it's spoiled" {
   with_server(() => {
     Team { boss, jetter, camera } = cleaned_trunk()
-    _ = film(
-      camera,
-      "BC",
-      `{"from":"C","reached_ft":50,"defects":[{"distance_ft":20,"code":"CL","grade":1}]}`,
-    )
+    _ = film(camera, "BC", survey_from("C", 50).seeing("CL", at_ft: 20, grade: 1))
     expect numbers(boss.get("/targets/BC"), "defects", "position_ft") == "230.0"
-    second = film(camera, "BC", through("B", "200"))
+    second = film(camera, "BC", survey_from("B", 200).got_through())
     record = boss.get("/targets/BC")
     expect progress(record) == "disputed 200.0" and record.json_at("unseen.from_ft") == "0.0"
     expect numbers(record, "defects", "position_ft") == "230.0"
@@ -162,7 +149,7 @@ test "a disputed survey moves nothing, and its pipe is cleaned again if it's spo
 test "a disputed pipe's stale cleaning isn't repeated, until its survey is struck" {
   with_server(() => {
     Team { boss, jetter, camera } = cleaned_trunk(week_season)
-    survey = film(camera, "AB", through("A", "200"))
+    survey = film(camera, "AB", survey_from("A", 200).got_through())
     wait(day * 7)
     expect boss.get("/targets/AB").text_at("stage") == "disputed"
     expect pipes_in(boss.get("/reports/repeats")) == "BC CD" and offered(jetter, "cleaning") == "BC"
@@ -177,14 +164,10 @@ test "what an earlier survey found beyond the measured length is at the far manh
     _ = film(
       camera,
       "AB",
-      `{"from":"A","reached_ft":299,"obstruction":"roots","defects":[{"distance_ft":298.5,"code":"CL","grade":1}]}`,
+      survey_from("A", 299).blocked_by("roots").seeing("CL", at_ft: 298.5, grade: 1),
     )
     expect boss.delete("/targets/AB/obstructions").status() == 204
-    _ = film(
-      camera,
-      "AB",
-      `{"from":"A","through":true,"reached_ft":296,"defects":[{"distance_ft":295.4,"code":"CL","grade":1}]}`,
-    )
+    _ = film(camera, "AB", survey_from("A", 296).got_through().seeing("CL", at_ft: 295.4, grade: 1))
 
     record = boss.get("/targets/AB")
     expect progress(record) == "done 0.0" and numbers(record, "defects", "position_ft") == "296.0"
@@ -199,9 +182,9 @@ test "the lengths report is paged, and outlasts its season and a later correctio
   with_server(() => {
     Team { boss, camera, .. } = cleaned_trunk()
     _ = film(camera, "AB", roots_at_120)
-    survey = film(camera, "AB", through("B", "340"))
-    _ = film(camera, "BC", `{"from":"B","reached_ft":250}`)
-    _ = film(camera, "CD", through("C", "100"))
+    survey = film(camera, "AB", survey_from("B", 340).got_through())
+    _ = film(camera, "BC", survey_from("B", 250))
+    _ = film(camera, "CD", survey_from("C", 100).got_through())
     page = camera.get("/reports/lengths?limit=1")
     expect column(page, "items", "survey") == [survey.text_at("id")]
     expect lengths(camera, "?limit=1&from={page.text_at("next")}") == ["CD 100.0 100.0 false"]
@@ -213,7 +196,7 @@ test "the lengths report is paged, and outlasts its season and a later correctio
   })
 }
 
-const crack_and_roots = `{"from":"A","reached_ft":120,"obstruction":"roots","defects":[{"distance_ft":118,"code":"CL","grade":2}]}`
+const crack_and_roots = survey_from("A", 120).blocked_by("roots").seeing("CL", at_ft: 118, grade: 2)
 
 test "a reversal that meets the first survey lists their crack once, and is struck first" {
   with_server(() => {
@@ -224,9 +207,8 @@ test "a reversal that meets the first survey lists their crack once, and is stru
       and job.json_at("jobs.0.filming.reach_ft") == "180.0"
     expect job.text_at("jobs.0.filming.meet") == first.text_at("id")
 
-    reversal =
-      `{"from":"B","reached_ft":190,"defects":[{"distance_ft":186.3,"code":"CL","grade":3}]}`
-    second = film(camera, "AB", meeting(first, "184", reversal))
+    reversal = survey_from("B", 190).seeing("CL", at_ft: 186.3, grade: 3)
+    second = film(camera, "AB", reversal.meeting(first, at_ft: 184))
     record = boss.get("/targets/AB")
     expect progress(record) == "done 0.0" and record.json_at("measured_ft") == "304.0"
     expect numbers(record, "defects", "position_ft") == "118.0"
@@ -252,17 +234,13 @@ test "cameras that meet at one obstruction complete the pipe, and place it alike
     first = film(
       camera,
       "BC",
-      `{"from":"C","reached_ft":100,"obstruction":"roots","defects":[{"distance_ft":99,"code":"CL","grade":1}]}`,
+      survey_from("C", 100).blocked_by("roots").seeing("CL", at_ft: 99, grade: 1),
     )
     before = boss.get("/targets/BC")
     expect numbers(before, "defects", "position_ft") == "151.0"
     expect numbers(before, "surveys", "obstruction.position_ft") == "150.0"
 
-    _ = film(
-      camera,
-      "BC",
-      meeting(first, "146", `{"from":"B","reached_ft":146,"obstruction":"roots"}`),
-    )
+    _ = film(camera, "BC", survey_from("B", 146).blocked_by("roots").meeting(first, at_ft: 146))
     record = boss.get("/targets/BC")
     expect progress(record) == "done 0.0" and record.json_at("measured_ft") == "246.0"
     expect numbers(record, "defects", "position_ft") == "147.0"
@@ -273,9 +251,9 @@ test "cameras that meet at one obstruction complete the pipe, and place it alike
 test "a disputed meeting places its own obstruction by its length, and opens no job" {
   with_server(() => {
     Team { boss, camera, .. } = cleaned_trunk()
-    first = film(camera, "AB", `{"from":"A","reached_ft":120}`)
-    reversal = `{"from":"B","reached_ft":310,"obstruction":"roots"}`
-    expect progress(film(camera, "AB", meeting(first, "280", reversal))) == "disputed 180.0"
+    first = film(camera, "AB", survey_from("A", 120))
+    reversal = survey_from("B", 310).blocked_by("roots")
+    expect progress(film(camera, "AB", reversal.meeting(first, at_ft: 280))) == "disputed 180.0"
     expect boss.get("/targets/AB").json_at("surveys.1.obstruction.position_ft") == "90.0"
     expect boss.delete("/targets/AB/obstructions").status() == 204
     expect offered(camera, "camera") == "BC CD"
@@ -287,37 +265,37 @@ test "a measurement that can't be right saves nothing, and leaves the crew its j
   with_server(() => {
     Team { boss, camera, .. } = cleaned_trunk()
     own = film(camera, "AB", roots_at_120)
-    other = film(camera, "BC", `{"from":"B","reached_ft":50,"obstruction":"roots"}`)
+    other = film(camera, "BC", survey_from("B", 50).blocked_by("roots"))
     expect claimed(camera, "AB") == "AB"
     record = boss.get("/targets/AB").body
     for (field, survey) in [
-      ("through", `{"from":"B","through":true,"reached_ft":300,"obstruction":"roots"}`),
-      ("through", meeting(own, "180", through("B", "300"))),
-      ("reached_ft", through("B", "0")),
-      ("reached_ft", through("B", "100000.1")),
-      ("met.survey", meeting(own, "180", `{"from":"A","reached_ft":180}`)),
-      ("met.survey", meeting(other, "180", `{"from":"B","reached_ft":180}`)),
-      ("met.at_ft", meeting(own, "180.1", `{"from":"B","reached_ft":180}`)),
-      ("met.at_ft", meeting(own, "99880.1", `{"from":"B","reached_ft":99880.1}`)),
-      ("reached_ft", meeting(own, "184", `{"from":"B","reached_ft":304.1}`)),
+      ("through", survey_from("B", 300).got_through().blocked_by("roots")),
+      ("through", survey_from("B", 300).got_through().meeting(own, at_ft: 180)),
+      ("reached_ft", survey_from("B", 0).got_through()),
+      ("reached_ft", survey_from("B", 100000.1).got_through()),
+      ("met.survey", survey_from("A", 180).meeting(own, at_ft: 180)),
+      ("met.survey", survey_from("B", 180).meeting(other, at_ft: 180)),
+      ("met.at_ft", survey_from("B", 180).meeting(own, at_ft: 180.1)),
+      ("met.at_ft", survey_from("B", 99880.1).meeting(own, at_ft: 99880.1)),
+      ("reached_ft", survey_from("B", 304.1).meeting(own, at_ft: 184)),
     ] {
-      reply = camera.post("/targets/AB/surveys", survey)
+      reply = post_survey(camera, "AB", survey)
       expect reply.status() == 400 and reply.text_at("field") == field
       expect boss.get("/targets/AB").body == record
       expect column(camera.get("/claims"), "items", "status") == ["ready"]
     }
 
-    fitting = meeting(own, "184", `{"from":"B","reached_ft":304}`)
-    expect progress(camera.post("/targets/AB/surveys", fitting)) == "done 0.0"
+    fitting = survey_from("B", 304).meeting(own, at_ft: 184)
+    expect progress(post_survey(camera, "AB", fitting)) == "done 0.0"
   })
 }
 
 test "a camera can meet one that got nowhere, unless that makes the pipe 0 ft long" {
   with_server(() => {
     Team { camera, .. } = cleaned_trunk()
-    first = film(camera, "AB", `{"from":"A","reached_ft":0,"obstruction":"roots"}`)
-    expect film(camera, "AB", meeting(first, "0", `{"from":"B","reached_ft":0}`)).status() == 400
-    whole = meeting(first, "301", `{"from":"B","reached_ft":301,"through":false}`)
-    expect progress(camera.post("/targets/AB/surveys", whole)) == "done 0.0"
+    first = film(camera, "AB", survey_from("A", 0).blocked_by("roots"))
+    expect film(camera, "AB", survey_from("B", 0).meeting(first, at_ft: 0)).status() == 400
+    whole = survey_from("B", 301).got_through(false).meeting(first, at_ft: 301)
+    expect progress(post_survey(camera, "AB", whole)) == "done 0.0"
   })
 }

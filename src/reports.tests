@@ -1,21 +1,18 @@
 import server/scenarios
 import ./scenes {
-  all_cleaned, column, film, pipes_in, plan, post_pipes, put_waiver, Team, with_server,
+  all_cleaned, column, film, pipes_in, plan, post_pipes, post_survey, put_waiver, survey_from, Team,
+  Tenths, with_server,
 }
 
 with scenarios
 
-const from_above = """
-  \{"from":"A","reached_ft":160,"obstruction":"roots","defects":[
-    \{"distance_ft":155,"code":"CL","grade":2},
-    \{"distance_ft":20,"code":"JOM","grade":3,"note":"offset joint"}]}
-  """
+const from_above = survey_from("A", 160)
+  .blocked_by("roots")
+  .seeing("CL", at_ft: 155, grade: 2)
+  .seeing("JOM", at_ft: 20, grade: 3, note: "offset joint")
 
-const from_below = """
-  \{"from":"B","reached_ft":150,"defects":[
-    \{"distance_ft":20,"code":"JOM","grade":1},
-    \{"distance_ft":145.5,"code":"CL","grade":4}]}
-  """
+const from_below =
+  survey_from("B", 150).seeing("JOM", at_ft: 20, grade: 1).seeing("CL", at_ft: 145.5, grade: 4)
 
 // Returns a pipe's defects, each as its position, code, grade and number of sightings.
 fn defects_in(pipe_json: Str) -> List<Text> {
@@ -52,14 +49,19 @@ test "two close cracks are listed as two, though the cameras' counters disagree"
     _ = film(
       camera,
       "AB",
-      `{"from":"A","reached_ft":120,"obstruction":"roots","defects":[{"distance_ft":100,"code":"CL","grade":1},{"distance_ft":101,"code":"CL","grade":5}]}`,
+      survey_from("A", 120)
+        .blocked_by("roots")
+        .seeing("CL", at_ft: 100, grade: 1)
+        .seeing("CL", at_ft: 101, grade: 5),
     )
 
     // From below, each seems 0.6 ft further down.
     _ = film(
       camera,
       "AB",
-      `{"from":"B","reached_ft":210,"defects":[{"distance_ft":199.4,"code":"CL","grade":1},{"distance_ft":198.4,"code":"CL","grade":5}]}`,
+      survey_from("B", 210)
+        .seeing("CL", at_ft: 199.4, grade: 1)
+        .seeing("CL", at_ft: 198.4, grade: 5),
     )
 
     expect defects_in(boss.get("/targets/AB").body) == ["100.0 CL 1 x2", "101.0 CL 5 x2"]
@@ -82,9 +84,10 @@ test "a corrected length moves what was measured from below" {
 test "a defect has to be where the camera has been" {
   with_server(() => {
     Team { camera, .. } = all_cleaned("AB")
-    reply = film(camera, "AB", from_above.replace("155", "160.1"))
+    blocked = survey_from("A", 160).blocked_by("roots")
+    reply = film(camera, "AB", blocked.seeing("CL", at_ft: 160.1, grade: 2))
     expect reply.text_at("field") == "defects[0].distance_ft"
-    expect camera.post("/targets/AB/surveys", from_above.replace("155", "160")).status() == 201
+    expect post_survey(camera, "AB", blocked.seeing("CL", at_ft: 160, grade: 2)).status() == 201
   })
 }
 
@@ -92,8 +95,8 @@ test "the unseen footage is listed by pipe, and added up" {
   with_server(() => {
     Team { boss, camera, .. } = all_cleaned("AB BC CD DE")
     _ = film(camera, "AB", from_above)
-    _ = film(camera, "AB", `{"from":"B","reached_ft":100,"obstruction":"collapse"}`)
-    _ = film(camera, "BC", `{"from":"C","reached_ft":300}`)
+    _ = film(camera, "AB", survey_from("B", 100).blocked_by("collapse"))
+    _ = film(camera, "BC", survey_from("C", 300))
     _ = put_waiver(boss, "CD")
     _ = boss.post("/pipes/CD/washes", "")
 
@@ -112,7 +115,7 @@ test "the unseen footage is listed by pipe, and added up" {
 test "a pipe's record has its surveys and defects, and outlasts its season and its crew" {
   with_server(() => {
     Team { boss, camera, .. } = all_cleaned("AB")
-    _ = film(camera, "AB", from_below.replace(`"defects"`, `"obstruction":"roots","defects"`))
+    _ = film(camera, "AB", from_below.blocked_by("roots"))
     record = boss.get("/targets/AB")
     expect record.json_at("surveys.0.obstruction")
       == `{"position_ft":150.0,"what":"roots","is_cleared":false}`
@@ -136,17 +139,16 @@ test "a pipe's record says which targets it waits for" {
 
 // Has AB filmed from both ends, with cracks as (distance, grade). Returns each defect's position,
 // its grade and its sightings' notes, mildest first.
-fn cracks_listed(from_a: [(Str, Int)], from_b: [(Str, Int)]) -> Text {
+fn cracks_listed(from_a: [(Tenths, Int)], from_b: [(Tenths, Int)]) -> Text {
   Team { boss, camera, .. } = all_cleaned("AB")
-  blocked = `{"from":"A","reached_ft":120,"obstruction":"roots","defects":[#]}`
-  reversal = `{"from":"B","reached_ft":185,"defects":[#]}`
-  for (survey, cracks) in [(blocked, from_a), (reversal, from_b)] {
-    defects = cracks.map<Text>(((distance, grade)) => {
-      note = if grade == 2 { "hairline" } else { "open" }
-      "\{\"distance_ft\":{distance},\"code\":\"CL\",\"grade\":{grade},\"note\":\"{note}\"}"
-    })
+  (blocked, reversal) = (survey_from("A", 120).blocked_by("roots"), survey_from("B", 185))
+  for (trip, cracks) in [(blocked, from_a), (reversal, from_b)] {
+    var survey = trip
+    for (at_ft, grade) in cracks {
+      survey = survey.seeing("CL", at_ft, grade, note: if grade == 2 { "hairline" } else { "open" })
+    }
 
-    expect film(camera, "AB", survey.replace("#", defects.join(","))).status() == 201
+    expect film(camera, "AB", survey).status() == 201
   }
 
   record = boss.get("/targets/AB")
@@ -164,9 +166,9 @@ test "a severe crack that both cameras saw is listed once, beside the mild one a
   with_server(() => {
     grades: List<Int> = each([2, 5], [5, 2])
     listed = if each(true, false) {
-      cracks_listed(grades.map(grade => ("118", grade)), [("182", 5)])
+      cracks_listed(grades.map<(Tenths, Int)>(grade => (118, grade)), [(182, 5)])
     } else {
-      cracks_listed([("118", 5)], grades.map(grade => ("182", grade)))
+      cracks_listed([(118, 5)], grades.map<(Tenths, Int)>(grade => (182, grade)))
     }
 
     expect listed == "2 at 118.0: hairline, 5 at 118.0: open open"
@@ -175,13 +177,13 @@ test "a severe crack that both cameras saw is listed once, beside the mild one a
 
 test "a sighting joins the nearest crack, and then the one that's closest in grade" {
   with_server(() => {
-    (mild_at, severe_at, grade, expected) = each(
-      ("118", "118", 4, "2 at 118.0: hairline, 5 at 118.0: open open"),
-      ("118", "118", 2, "2 at 118.0: hairline hairline, 5 at 118.0: open"),
-      ("117.5", "118.5", 5, "2 at 117.5: hairline, 5 at 118.5: open open"),
-      ("118", "118.5", 5, "5 at 118.0: hairline open, 5 at 118.5: open"),
+    (mild_at, severe_at, grade, expected): (Tenths, Tenths, Int, Str) = each(
+      (118, 118, 4, "2 at 118.0: hairline, 5 at 118.0: open open"),
+      (118, 118, 2, "2 at 118.0: hairline hairline, 5 at 118.0: open"),
+      (117.5, 118.5, 5, "2 at 117.5: hairline, 5 at 118.5: open open"),
+      (118, 118.5, 5, "5 at 118.0: hairline open, 5 at 118.5: open"),
     )
 
-    expect cracks_listed([(mild_at, 2), (severe_at, 5)], [("182", grade)]) == expected
+    expect cracks_listed([(mild_at, 2), (severe_at, 5)], [(182, grade)]) == expected
   })
 }

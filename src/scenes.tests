@@ -169,10 +169,57 @@ pub fn cleaned_trunk(season: Str = open_season) -> Team {
   team
 }
 
+// These types are the tests' own, so that a slip in the server's can't hide in both.
+pub type Tenths = Decimal(1)
+pub data MeetingBody { survey: Text, at_ft: Tenths }
+pub data DefectBody { distance_ft: Tenths, code: Text, grade: Int, note: Text? = none }
+
+// A survey as a crew sends it, such as `survey_from("A", 120).blocked_by("roots")`.
+pub data SurveyBody is Json {
+  from: Text,
+  reached_ft: Tenths,
+  through: Bool? = none,
+  met: MeetingBody? = none,
+  obstruction: Text? = none,
+  defects: List<DefectBody>? = none,
+}
+
+pub fn survey_from(manhole: Str, reached_ft: Tenths) -> SurveyBody {
+  SurveyBody { from: manhole, reached_ft }
+}
+
+pub fn SurveyBody.got_through(self, is_through: Bool = true) -> SurveyBody {
+  SurveyBody { ..self, through: is_through }
+}
+
+// `filmed` is the reply to the other survey's report.
+pub fn SurveyBody.meeting(self, filmed: Reply, at_ft: Tenths) -> SurveyBody {
+  SurveyBody { ..self, met: MeetingBody { survey: filmed.text_at("id"), at_ft } }
+}
+
+pub fn SurveyBody.blocked_by(self, obstruction: Str) -> SurveyBody {
+  SurveyBody { ..self, obstruction }
+}
+
+pub fn SurveyBody.seeing(
+  self,
+  code: Str,
+  at_ft: Tenths,
+  grade: Int,
+  note: Text? = none,
+) -> SurveyBody {
+  defect = DefectBody { distance_ft: at_ft, code, grade, note }
+  SurveyBody { ..self, defects: (@defects else []) + [defect] }
+}
+
+pub fn post_survey(crew: TestClient, pipe: Str, survey: SurveyBody) -> Reply {
+  crew.post("/targets/{pipe}/surveys", json.encode(survey))
+}
+
 // Claims a pipe, and reports this survey of it.
-pub fn film(crew: TestClient, pipe: Str, survey: Str) -> Reply {
+pub fn film(crew: TestClient, pipe: Str, survey: SurveyBody) -> Reply {
   expect claimed(crew, pipe) == pipe
-  crew.post("/targets/{pipe}/surveys", survey)
+  post_survey(crew, pipe, survey)
 }
 
 // `filmed` is the reply to the survey's report.

@@ -1,8 +1,9 @@
 import server/scenarios { day, wait }
 import ./scenes {
   all_cleaned, claimed, clean, cleaned_trunk, column, delete_cleaning, film, is_refused, new_crew,
-  offered, pipes_in, plan, post_claim, post_cleaning, post_pipes, post_targets, post_turned_pipe,
-  put_waiver, supervisor, Team, with_and_without_restart, with_server,
+  offered, pipes_in, plan, post_claim, post_cleaning, post_pipes, post_survey, post_targets,
+  post_turned_pipe, put_waiver, supervisor, survey_from, Team, with_and_without_restart,
+  with_server,
 }
 
 with scenarios
@@ -101,8 +102,8 @@ test "striking a cleaning withdraws the camera's job, which keeps the pipe until
     claim_id = post_claim(camera, "BC").text_at("id")
     expect delete_cleaning(boss, "BC").status() == 204
     expect column(camera.get("/claims"), "items", "status") == ["withdrawn"]
-    survey = `{"from":"B","reached_ft":250}`
-    expect is_refused(camera.post("/targets/BC/surveys", survey), "withdrawn")
+    survey = survey_from("B", 250)
+    expect is_refused(post_survey(camera, "BC", survey), "withdrawn")
     expect offered(jetter, "cleaning") == "BC"
 
     expect is_refused(boss.delete("/targets/BC"), "begun")
@@ -143,7 +144,7 @@ test "a filmed pipe whose cleaning is struck keeps its findings, its manholes an
   with_server(() => {
     Team { boss, jetter, camera } = cleaned_trunk()
     expect post_pipes(boss, "CD", length_ft: 200).status() == 200
-    survey = `{"from":"C","reached_ft":120,"obstruction":"roots","defects":[{"distance_ft":118,"code":"CL","grade":2}]}`
+    survey = survey_from("C", 120).blocked_by("roots").seeing("CL", at_ft: 118, grade: 2)
     filmed = film(camera, "CD", survey)
     expect filmed.status() == 201
     expect delete_cleaning(boss, "CD").status() == 204

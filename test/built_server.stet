@@ -25,7 +25,7 @@ pub fn start(data_folder: Setting = "data") -> exec.Child {
   server
 }
 
-pub fn log_in(name: Str) -> web.Client {
+fn log_in(name: Str) -> web.Client {
   url = settings.url("URL") else panic("URL isn't set")
   var client = web.Client { site: web.site(url), timeout: 60s }
   login = json.object().put("name", name).put("password", "{name} password").finish()
@@ -33,10 +33,18 @@ pub fn log_in(name: Str) -> web.Client {
   client
 }
 
-pub fn new_crew(boss: web.Client, trade: Str) -> web.Client {
+fn new_crew(boss: web.Client, trade: Str) -> web.Client {
   crew = json.object().put("name", trade).put("password", "{trade} password").put("trade", trade)
   _ = boss.post_json<json.Tree>("/crews", crew.finish())
   log_in(trade)
+}
+
+pub data Team { boss: web.Client, jetter: web.Client, camera: web.Client }
+
+// Logs the supervisor in, and adds a crew of each trade, which is named for it.
+pub fn hire_team() -> Team {
+  boss = log_in("boss")
+  Team { boss, jetter: new_crew(boss, "cleaning"), camera: new_crew(boss, "camera") }
 }
 
 pub fn verify(what: Literal, holds: Bool) {

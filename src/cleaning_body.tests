@@ -1,9 +1,10 @@
 // What a cleaning report's body may be. A time that's dropped can send a camera into a dirty pipe.
 import gzip
 import time
-import server/scenarios { Reply, TestClient, hour, minute, wait }
+import server/scenarios { BodyType, Reply, TestClient, hour, minute, wait }
 import ./scenes {
-  claimed, column, delete_cleaning, new_crew, offered, pipes_in, plan, saved_work, with_server,
+  claimed, column, delete_cleaning, hire_team, is_bad_field, new_crew, offered, pipes_in, plan,
+  saved_work, Team, with_server,
 }
 
 with scenarios
@@ -79,6 +80,26 @@ test "a report with no time is dated by its arrival, and an escaped name is stil
     record = boss.get("/targets/DE")
     expect record.text_at("stage") == "to_film"
     expect time.parse(record.text_at("cleaned_at")) == finished
+  })
+}
+
+test "a body that's in the wrong form is refused, whether or not it has a time" {
+  with_server(() => {
+    Team { boss, jetter, .. } = hire_team(plan("AB", targets: "AB"))
+    _ = claimed(jetter, "AB")
+    wait(hour)
+    path = "/targets/AB/cleaning"
+    expect is_bad_field(jetter.post(path, `{"cleaned_at":1803891600}`), "cleaned_at")
+    expect is_bad_field(jetter.post(path, `{"cleaned_at":"2027-03-01T09:30:00Z"`), "cleaned_at")
+    expect is_bad_field(jetter.post(path, "cleaned_at=2027-03-01T09:30:00Z", :form), "cleaned_at")
+
+    body_type: BodyType = each(:json, :form)
+    expect is_bad_field(jetter.post(path, `{"truck":7}`, body_type), "truck")
+    for body in ["null", "done"] { expect jetter.post(path, body, body_type).status() == 400 }
+
+    sent = time_now()
+    expect jetter.post(path, `{"cleaned_at":null}`, body_type).status() == 200
+    expect is_cleaned_since(boss, "AB", sent)
   })
 }
 

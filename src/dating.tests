@@ -1,11 +1,11 @@
 // Cleaning reports that say when the work was done.
 import tasks
 import time
-import server/scenarios { BodyType, Reply, TestClient, move_clock }
+import server/scenarios { TestClient, move_clock }
 import ./scenes {
-  claimed, column, delete_cleaning, hire_team, is_refused, load_map, offered, open_season, pipes_in,
-  post_cleaning, post_cleaning_at, post_pipes, post_targets, post_turned_pipe, supervisor, Team,
-  week_season, with_and_without_restart, with_server,
+  claimed, column, delete_cleaning, hire_team, is_bad_field, is_refused, load_map, offered,
+  open_season, pipes_in, post_cleaning, post_cleaning_at, post_pipes, post_targets,
+  post_turned_pipe, supervisor, Team, week_season, with_and_without_restart, with_server,
 }
 
 with scenarios
@@ -66,10 +66,6 @@ fn repeats(client: TestClient) -> List<Text> {
   })
 }
 
-fn is_bad_time(reply: Reply) -> Bool {
-  reply.status() == 400 and reply.text_at("field") == "cleaned_at"
-}
-
 test "a cleaning is dated by the time that its report gives" {
   with_server(() => {
     boss = reported_trunk().boss
@@ -121,7 +117,7 @@ test "a time has to be readable, and lie between the season's start and the serv
     bad_times = "2027-03-01T17:00:01Z 2027-03-01T07:59:59Z 2027-03-01T09:00:00 2027-03-01 yesterday"
     set_clock(march(1, "17:00:00"))
     for at in bad_times.words().list() + ["2027-03-01T07:59:59.999Z", "9999-12-31T23:59:59Z", ""] {
-      expect is_bad_time(post_cleaning_at(jetter, "AB", at))
+      expect is_bad_field(post_cleaning_at(jetter, "AB", at), "cleaned_at")
       expect boss.get("/targets/AB").text_at("stage") == "to_clean"
       expect column(jetter.get("/claims"), "items", "job.pipe") == ["AB", "BC", "CD"]
     }
@@ -146,26 +142,6 @@ test "a time may have an offset, and a report with none is dated by its arrival"
     shown = column(boss.get("/targets"), "items", "cleaned_at")
     expect shown[0] == "2027-03-01T09:00:00.000Z"
     expect shown[1..].map(at => second_of(at)) == [march(1, "17:00:00"), march(1, "17:00:00")]
-  })
-}
-
-test "a body that's in the wrong form is refused, whether or not it has a time" {
-  with_server(() => {
-    Team { boss, jetter, .. } = claimed_trunk()
-    set_clock(march(1, "17:00:00"))
-    path = "/targets/AB/cleaning"
-    expect is_bad_time(jetter.post(path, `{"cleaned_at":1803891600}`))
-    expect is_bad_time(jetter.post(path, `{"cleaned_at":"2027-03-01T09:00:00Z"`))
-    expect is_bad_time(jetter.post(path, "cleaned_at=2027-03-01T09:00:00Z", :form))
-
-    body_type: BodyType = each(:json, :form)
-    expect jetter.post(path, `{"truck":7}`, body_type).text_at("field") == "truck"
-    for body in [`{"truck":7}`, "null", "done"] {
-      expect jetter.post(path, body, body_type).status() == 400
-    }
-
-    expect jetter.post(path, `{"cleaned_at":null}`, body_type).status() == 200
-    expect second_of(boss.get("/targets/AB").text_at("cleaned_at")) == march(1, "17:00:00")
   })
 }
 

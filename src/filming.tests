@@ -79,21 +79,11 @@ test "a survey has to fit its pipe, and come from the crew that holds it" {
   })
 }
 
-test "a pipe takes 50 surveys in a season" {
-  with_server(() => {
-    Team { camera, .. } = all_cleaned("AB")
-    for _ in 0..50 {
-      expect film(camera, "AB", survey_from("A", 1)).status() == 201
-    }
-
-    expect is_refused(post_claim(camera, "AB"), "not_offered")
-  })
-}
-
 test "no crew is sent to a pipe that has had its 50 surveys, until one is struck" {
   with_server(() => {
     Team { boss, jetter, camera } = all_cleaned("AB", week_season)
-    ids = List.filled_by(50, _ => film(camera, "AB", survey_from("A", 1)).text_at("id"))
+    surveys = List.filled_by(50, _ => film(camera, "AB", survey_from("A", 1)))
+    expect surveys.all(reply => reply.status() == 201)
     expect offered(camera, "camera") == "" and is_refused(post_claim(camera, "AB"), "not_offered")
     expect pipes_in(boss.get("/targets?stage=blocked")) == "AB"
 
@@ -101,7 +91,7 @@ test "no crew is sent to a pipe that has had its 50 surveys, until one is struck
     wait(day * 7)
     expect offered(jetter, "cleaning") == "" and pipes_in(boss.get("/reports/repeats")) == ""
 
-    expect boss.delete("/targets/AB/surveys/{ids[0]}").status() == 204
+    expect delete_survey(boss, "AB", surveys[0]).status() == 204
     clean(jetter, "AB")
     expect film(camera, "AB", survey_from("A", 300)).text_at("stage") == "done"
   })

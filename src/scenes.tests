@@ -47,6 +47,11 @@ pub fn is_refused(reply: Reply, code: Str) -> Bool {
   400 <= reply.status() < 500 and reply.text_at("error") == code
 }
 
+// Whether this is a 400 that names that field.
+pub fn is_bad_field(reply: Reply, field: Str) -> Bool {
+  reply.status() == 400 and reply.text_at("field") == field
+}
+
 // Returns every stored row but the library's own, such as sessions.
 pub fn saved_work() -> List<StoredRow> {
   scenarios.stored_rows().filter(row => not row.table.starts_with("kit_"))

@@ -3,8 +3,8 @@ import gzip
 import time
 import server/scenarios { BodyType, Reply, TestClient, hour, minute, wait }
 import ./scenes {
-  claimed, column, delete_cleaning, hire_team, is_bad_field, new_crew, offered, pipes_in, plan,
-  saved_work, Team, with_server,
+  claimed, column, delete_cleaning, hire_team, is_bad_field, is_refused, new_crew, offered,
+  pipes_in, plan, post_cleaning_at, saved_work, Team, with_server,
 }
 
 with scenarios
@@ -100,6 +100,28 @@ test "a body that's in the wrong form is refused, whether or not it has a time" 
     sent = time_now()
     expect jetter.post(path, `{"cleaned_at":null}`, body_type).status() == 200
     expect is_cleaned_since(boss, "AB", sent)
+  })
+}
+
+test "a body that can't be read is refused first, and a time that's out of range last" {
+  with_server(() => {
+    Team { jetter, camera, .. } = hire_team(plan("AB BC", targets: "AB BC"))
+    expect claimed(jetter, "AB", 2) == "AB BC"
+    ahead = "{time_now() + hour}"
+    expect post_cleaning_at(camera, "AB", "yesterday").status() == 400
+    not_held = post_cleaning_at(camera, "AB", ahead)
+    expect not_held.status() == 409 and is_refused(not_held, "not_held")
+    too_soon = post_cleaning_at(jetter, "BC", ahead)
+    expect too_soon.status() == 409 and is_refused(too_soon, "out_of_order")
+    expect is_bad_field(post_cleaning_at(jetter, "AB", ahead), "cleaned_at")
+    expect post_cleaning_at(jetter, "ZZ", "yesterday").status() == 400
+    expect post_report(jetter, "ZZ", `{}`).status() == 404
+
+    stray = post_report(jetter, "AB", `{"truck":7}`)
+    expect is_bad_field(stray, "truck") and is_refused(stray, "unknown_name")
+    listed = post_report(jetter, "AB", "[]")
+    expect is_bad_field(listed, "cleaned_at") and is_refused(listed, "bad_request")
+    expect held_jobs(jetter) == ["AB", "BC"]
   })
 }
 

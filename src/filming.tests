@@ -110,6 +110,28 @@ test "once its obstructions are cleared, a blocked pipe is offered again for jus
   })
 }
 
+test "a new obstruction stands, though an earlier one from that end was cleared" {
+  with_server(() => {
+    Team { boss, camera, .. } = all_cleaned("AB")
+    first = film(camera, "AB", survey_from("A", 100).blocked_by("roots"))
+    _ = film(camera, "AB", survey_from("B", 50))
+    expect boss.delete("/targets/AB/obstructions").status() == 204
+    job = camera.get("/jobs/camera")
+    expect job.text_at("jobs.0.filming.from") == "A"
+    expect job.json_at("jobs.0.filming.reach_ft") == "250.0"
+
+    _ = film(camera, "AB", survey_from("A", 90).blocked_by("grease"))
+    record = boss.get("/targets/AB")
+    expect record.json_at("surveys.0.obstruction")
+      == `{"position_ft":100.0,"what":"roots","is_cleared":true}`
+    expect record.json_at("surveys.2.obstruction")
+      == `{"position_ft":90.0,"what":"grease","is_cleared":false}`
+    expect record.json_at("unseen") == `{"from_ft":100.0,"to_ft":250.0}`
+    expect camera.get("/jobs/camera").json_at("jobs.0.filming")
+      == `{"from":"B","is_reversal":true,"reach_ft":200.0,"meet":"` + first.text_at("id") + `"}`
+  })
+}
+
 test "a survey that's struck leaves its footage unseen, and takes its defects with it" {
   with_server(() => {
     Team { boss, camera, .. } = all_cleaned("AB BC")

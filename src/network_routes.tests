@@ -1,5 +1,8 @@
 import server/scenarios { anonymous }
-import ./scenes { column, is_refused, load_map, post_pipes, supervisor, with_server }
+import ./scenes {
+  column, is_bad_field, is_refused, load_map, plan, post_pipes, post_targets, supervisor,
+  with_server,
+}
 
 with scenarios
 
@@ -19,6 +22,20 @@ test "a batch with a bad or repeated id saves nothing" {
     reply = supervisor().post("/manholes", "\{\"manholes\":[\{\"id\":\"A\"},\{\"id\":\"{id}\"}]}")
     expect reply.status() == 400 and reply.text_at("field") == "manholes[1].id"
     expect supervisor().get("/manholes").int_at("items.size") == 0
+  })
+}
+
+test "a manhole that's replaced keeps its pipes, and only a batch of targets may repeat an id" {
+  with_server(() => {
+    boss = plan("AB BC", targets: "AB BC")
+    expect boss.post("/manholes", `{"manholes":[{"id":"A","location":"Elm St"}]}`).status() == 200
+    expect boss.post("/manholes", `{"manholes":[{"id":"A"}]}`).status() == 200
+    expect boss.get("/manholes").json_at("items.0") == `{"id":"A","pipes_in":[],"pipes_out":["AB"]}`
+
+    expect is_bad_field(post_pipes(boss, "CD CD"), "pipes[1].id")
+    expect column(boss.get("/pipes"), "items", "id") == ["AB", "BC"]
+    loaded = post_targets(boss, "BC BC")
+    expect loaded.status() == 200 and loaded.int_at("loaded") == 2
   })
 }
 

@@ -1,8 +1,8 @@
 // No write takes a query. One that ignored `?season=1` would change the season under way.
-import server/scenarios { anonymous, fill_in_path, served_routes }
+import server/scenarios { anonymous, fill_in_path, kill, served_routes, start }
 import ./scenes {
-  all_cleaned, claimed, clean, column, pipes_in, post_pipes, post_targets, saved_work, Team,
-  with_server,
+  all_cleaned, claimed, clean, column, is_refused, new_crew, pipes_in, plan, post_claim, post_pipes,
+  post_targets, saved_work, Team, with_server,
 }
 
 with scenarios
@@ -74,5 +74,27 @@ test "a query changes nothing about reads, accounts, or the refusals that come b
     expect jetter.post("/logout?next=home", "").status() == 204
     change = `{"password":"boss password","new_password":"another password"}`
     expect boss.post("/password?next=home", change).status() == 200
+  })
+}
+
+test "a write that's refused for its query doesn't use up its idempotency key" {
+  with_server(() => {
+    jetter = new_crew(plan("AB", targets: "AB"), "jet1", "cleaning")
+    keyed = jetter.with_header("idempotency-key", "claim")
+    refusal = keyed.post("/claims?x=1", `{"start":"AB","max_pipes":1}`)
+    expect refusal.status() == 400 and is_refused(refusal, "has_query")
+    first = post_claim(keyed, "AB")
+    expect first.status() == 201
+
+    repeat = post_claim(keyed, "AB")
+    kill()
+    start([])
+    for reply in [repeat, post_claim(keyed, "AB")] {
+      expect reply.status() == 201 and reply.body == first.body
+    }
+
+    unkeyed = post_claim(jetter, "AB")
+    expect unkeyed.status() == 409 and is_refused(unkeyed, "held")
+    expect jetter.get("/claims").int_at("items.size") == 1
   })
 }

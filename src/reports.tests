@@ -1,7 +1,7 @@
 import server/scenarios
 import ./scenes {
-  all_cleaned, column, film, pipes_in, plan, post_pipes, post_survey, put_waiver, survey_from, Team,
-  Tenths, with_server,
+  all_cleaned, column, film, is_bad_field, pipes_in, plan, post_pipes, post_survey, put_waiver,
+  survey_from, Team, Tenths, with_server,
 }
 
 with scenarios
@@ -109,6 +109,34 @@ test "the unseen footage is listed by pipe, and added up" {
     expect summary.body.ends_with(
       `"repeats":1,"length_ft":1200.0,"seen_ft":560.0,"unseen_ft":640.0}`
     )
+  })
+}
+
+test "every list of targets is paged alike, and takes a season" {
+  with_server(() => {
+    Team { boss, camera, .. } = all_cleaned("AB BC CD DE")
+    for pipe in ["BC", "DE"] {
+      _ = film(camera, pipe, survey_from(pipe[..1], 300).got_through())
+    }
+
+    _ = boss.post("/pipes/BC/washes", "")
+    for (list, on_first, on_second) in [
+      ("/targets?stage=to_clean&", "CD", "DE"),
+      ("/reports/repeats?", "CD", "DE"),
+      ("/reports/unseen?", "AB", "CD"),
+      ("/reports/defects?", "BC", "DE"),
+      ("/reports/lengths?", "BC", "DE"),
+    ] {
+      first = boss.get("{list}limit=1")
+      second = boss.get("{list}limit=1&from={first.text_at("next")}")
+      expect pipes_in(first) == on_first and pipes_in(second) == on_second
+      expect not second.body.contains(`"next"`)
+      for limit in [0, 1_001] {
+        expect is_bad_field(boss.get("{list}limit={limit}"), "limit")
+      }
+
+      expect boss.get("{list}season=2").status() == 404
+    }
   })
 }
 

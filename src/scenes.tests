@@ -110,8 +110,8 @@ pub fn plan(map: Str, targets: Str, season: Str = open_season) -> TestClient {
   boss
 }
 
-pub fn put_waiver(boss: TestClient, pipe: Str) -> Reply {
-  boss.put("/targets/{pipe}/waiver", `{"reason":"buried manhole"}`)
+pub fn put_waiver(boss: TestClient, pipe: Str, reason: Str = "buried manhole") -> Reply {
+  boss.put("/targets/{pipe}/waiver", json.object().put("reason", reason).finish())
 }
 
 // Returns the pipes in a list, as in "AB BC".

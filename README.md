@@ -251,7 +251,7 @@ Proved of every such route, and also checked on each write, which is undone if t
 Where the proofs stop:
 - They're about calls that return, and take the word of the store and the graph library, of sign-in
   for who is calling, and of the clock.
-- Several rely on `State.is_valid`, in src/state.stet. It's proved of a new server and after every
+- Several rely on `State.is_valid`, in src/state/invariants.stet. It's proved of a new server and after every
   change, but isn't checked of the rows that are on disk at startup.
 - They don't show that a pipe is really clean. They go by the washes that have been reported, and by
   the map as it is at each report. Changing the map spoils nothing, and can change which washes on

@@ -1,4 +1,4 @@
-// These break each rule in `State.rules` on purpose. The routes never do, so nothing else would
+// These break each rule in state/rules/ on purpose. The routes never do, so nothing else would
 // notice if a rule were weakened.
 import ./crew { Trade }
 import ./footage { Survey }

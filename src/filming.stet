@@ -45,7 +45,7 @@ fn report_survey(caller: SignedIn<Text>, request: Request, id: Str, new: NewSurv
         and findings.observations == new.defects
     }
 
-    as_of = state.as_of(tx.now)
+    as_of = state.as_of_or_refuse(tx.now)
     var target = state.target(as_of, id)
     _ = access.hold_to_report(target, tx.user_id, :camera)
     survey_id = tx.new_id()
@@ -193,7 +193,7 @@ fn check_length(field: Str, feet: Feet) -> Length {
 // measurement go with it.
 fn strike_survey(caller: Supervisor, request: Request, id: Str, survey: Str) -> Response {
   database.write(request, caller, (state, tx) => {
-    as_of = state.as_of(tx.now)
+    as_of = state.as_of_or_refuse(tx.now)
     var target = state.target(as_of, id)
     if target.measurement()?.met is some(met) and met.survey == survey {
       fail error.conflict("another survey met this one, so strike that first", code: "met")
@@ -209,7 +209,7 @@ fn strike_survey(caller: Supervisor, request: Request, id: Str, survey: Str) -> 
 // For when the obstructions have been cut or dug out, so that a camera can be sent again.
 fn clear_obstructions(caller: Supervisor, request: Request, id: Str) -> Response {
   database.write(request, caller, (state, tx) => {
-    as_of = state.as_of(tx.now)
+    as_of = state.as_of_or_refuse(tx.now)
     var target = state.target(as_of, id)
     for edit survey in target.surveys { survey.is_cleared = survey.obstruction is not none }
     state.targets.put((as_of.season, id), target)

@@ -95,7 +95,7 @@ data Offers is Json { total: Int, jobs: List<JobView> }
 fn list_offers(_: SignedIn<Text>, request: Request, trade: Trade, window: Window) -> Offers {
   now = Clock.now()
   database.read(request, state => {
-    as_of = state.as_of(now)
+    as_of = state.as_of_or_refuse(now)
     offers = dispatch.offers(state, as_of, trade)
     shown = offers[min(window.offset, offers.size)..].first_items(window.limit)
     Offers { total: offers.size, jobs: shown.map(id => job_view(state, as_of, id, trade)) }
@@ -108,7 +108,7 @@ data ClaimView is Json { id: Text, jobs: List<JobView> }
 fn claim_stretch(caller: SignedIn<Text>, request: Request, new: NewClaim) -> Response {
   database.write(request, caller, (state, tx) => {
     trade = access.crew(state, tx.user_id).trade
-    as_of = state.as_of(tx.now)
+    as_of = state.as_of_or_refuse(tx.now)
     pipes = dispatch.stretch(state, as_of, trade, new.start, new.max_pipes)
     id = tx.new_id()
     spec before = state
@@ -126,7 +126,7 @@ data HeldJob is Json { claim_id: Text, crew: Text, status: JobStatus, job: JobVi
 fn list_held_jobs(caller: SignedIn<Text>, request: Request, paging: Paging) -> Listing<HeldJob> {
   now = Clock.now()
   database.read(request, state => {
-    as_of = state.as_of(now)
+    as_of = state.as_of_or_refuse(now)
     waiting = dispatch.awaiting_debris(state, as_of)
     held = state.targets.all_by(it => it.crews)
     rows = if access.is_supervisor(caller.role) {

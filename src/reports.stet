@@ -64,7 +64,7 @@ fn list_targets(
 ) -> Listing<TargetView> {
   now = Clock.now()
   database.read(request, state => {
-    as_of = state.as_of(now, which.season)
+    as_of = state.as_of_or_refuse(now, which.season)
     rows = state.targets.all().under(as_of.season)
     api.listing(rows.page(paging.from, paging.limit, ((_, id), target) => {
       if wanted.stage is some(stage) and target.stage(as_of) != stage { return none }
@@ -112,7 +112,7 @@ fn list_repeats(
 ) -> Listing<Repeat> {
   now = Clock.now()
   database.read(request, state => {
-    as_of = state.as_of(now, which.season)
+    as_of = state.as_of_or_refuse(now, which.season)
     rows = state.targets.all().under(as_of.season)
     api.listing(
       rows.page(paging.from, paging.limit, ((_, id), target) => repeat_view(id, target, as_of))
@@ -216,7 +216,7 @@ fn list_defects(
 ) -> Listing<PipeDefects> {
   now = Clock.now()
   database.read(request, state => {
-    rows = state.targets.all().under(state.as_of(now, which.season).season)
+    rows = state.targets.all().under(state.as_of_or_refuse(now, which.season).season)
     api.listing(rows.page(paging.from, paging.limit, ((_, id), target) => {
       if target.surveys.is_empty() { return none }
       PipeDefects {
@@ -239,7 +239,7 @@ fn list_unseen(
 ) -> Listing<TargetView> {
   now = Clock.now()
   database.read(request, state => {
-    as_of = state.as_of(now, which.season)
+    as_of = state.as_of_or_refuse(now, which.season)
     rows = state.targets.all().under(as_of.season)
     api.listing(rows.page(paging.from, paging.limit, ((_, id), target) => {
       if target.unseen() is none { return none }
@@ -264,7 +264,7 @@ fn list_lengths(
 ) -> Listing<MeasuredPipe> {
   now = Clock.now()
   database.read(request, state => {
-    rows = state.targets.all().under(state.as_of(now, which.season).season)
+    rows = state.targets.all().under(state.as_of_or_refuse(now, which.season).season)
     api.listing(rows.page(paging.from, paging.limit, ((_, id), target) => {
       survey = try target.surveys.last()
       MeasuredPipe {
@@ -290,7 +290,7 @@ data Summary is Json {
 fn summarize(_: SignedIn<Text>, request: Request, which: WhichSeason) -> Summary {
   now = Clock.now()
   database.read(request, state => {
-    as_of = state.as_of(now, which.season)
+    as_of = state.as_of_or_refuse(now, which.season)
     var summary = Summary {
       season: as_of.season,
       stages: Map.of(Stage.all, stage => (stage.name, 0)),
@@ -354,7 +354,7 @@ data TargetRecord is Json {
 fn show_target(_: SignedIn<Text>, request: Request, id: Str, which: WhichSeason) -> TargetRecord {
   now = Clock.now()
   database.read(request, state => {
-    as_of = state.as_of(now, which.season)
+    as_of = state.as_of_or_refuse(now, which.season)
     target = state.target(as_of, id)
     TargetRecord {
       target: format.Flat(target_view(id, target, as_of)),

@@ -41,7 +41,7 @@ fn season_view(number: Int, season: Season) -> SeasonView {
 
 fn start_season(caller: Supervisor, request: Request, new: NewSeason) -> Response {
   database.write(request, caller, (state, tx) => {
-    as_of = state.current(tx.now)
+    as_of = state.as_of_or_empty(tx.now)
     last = as_of.season
     if state.targets.all_by(it => it.claims).under(last).any(row => row.value().is_held(as_of)) {
       fail error.conflict("crews still hold pipes, so release their claims first", code: "held")
@@ -72,7 +72,7 @@ data TargetBatch is Json { pipes: PipeIds }
 // A pipe that's already a target keeps its work and its waiver.
 fn load_targets(caller: Supervisor, request: Request, batch: TargetBatch) -> Response {
   database.write(request, caller, (state, tx) => {
-    season = state.as_of(tx.now).season
+    season = state.as_of_or_refuse(tx.now).season
     for index, id in batch.pipes {
       pipe = state.network.pipes.get(id) else {
         refusal = error.conflict("isn't on the map", code: "unknown_pipe")
@@ -88,7 +88,7 @@ fn load_targets(caller: Supervisor, request: Request, batch: TargetBatch) -> Res
 
 fn remove_target(caller: Supervisor, request: Request, id: Str) -> Response {
   database.write(request, caller, (state, tx) => {
-    as_of = state.as_of(tx.now)
+    as_of = state.as_of_or_refuse(tx.now)
     if state.target(as_of, id).is_begun() {
       fail error.conflict("work on this pipe has begun, so it can only be waived", code: "begun")
     }
@@ -102,7 +102,7 @@ data Waiver is Json { reason: Remark }
 
 fn waive(caller: Supervisor, request: Request, id: Str, waiver: Waiver) -> Response {
   database.write(request, caller, (state, tx) => {
-    as_of = state.as_of(tx.now)
+    as_of = state.as_of_or_refuse(tx.now)
     var target = state.target(as_of, id)
 
     // The crew may be washing it now, and a waiver would let others start on the pipes below.
@@ -118,7 +118,7 @@ fn waive(caller: Supervisor, request: Request, id: Str, waiver: Waiver) -> Respo
 
 fn reinstate(caller: Supervisor, request: Request, id: Str) -> Response {
   database.write(request, caller, (state, tx) => {
-    as_of = state.as_of(tx.now)
+    as_of = state.as_of_or_refuse(tx.now)
     var target = state.target(as_of, id)
     target.waiver = none
     state.targets.put((as_of.season, id), target)

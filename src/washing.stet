@@ -183,7 +183,9 @@ fn report_cleaning(
   stated = stated_time(body, as_json)
   database.write(request, caller, (state, tx) => {
     claim if succeeds {
-      any spoil_below(_, when, washed) returned _ { washed == id and when == state.current(tx.now) }
+      any spoil_below(_, when, washed) returned _ {
+        washed == id and when == state.as_of_or_empty(tx.now)
+      }
     }
 
     // It's saved as done at the stated time, unless another pipe's later wash has spoiled it.
@@ -198,7 +200,7 @@ fn report_cleaning(
         }
     }
 
-    as_of = state.as_of(tx.now)
+    as_of = state.as_of_or_refuse(tx.now)
     var target = state.target(as_of, id)
     hold = access.hold_to_report(target, tx.user_id, :cleaning)
     if dispatch.left_in_claim(state, as_of.season, hold.claim_id)[0].1 != id {
@@ -226,7 +228,9 @@ fn report_cleaning(
 fn report_other_wash(caller: SignedIn<Text>, request: Request, id: Str) -> Response {
   database.write(request, caller, (state, tx) => {
     claim if succeeds {
-      any spoil_below(_, when, washed) returned _ { washed == id and when == state.current(tx.now) }
+      any spoil_below(_, when, washed) returned _ {
+        washed == id and when == state.as_of_or_empty(tx.now)
+      }
     }
 
     claim if succeeds {
@@ -234,7 +238,7 @@ fn report_other_wash(caller: SignedIn<Text>, request: Request, id: Str) -> Respo
     }
 
     access.check_may_wash(state, tx.user_id, tx.role)
-    as_of = state.as_of(tx.now)
+    as_of = state.as_of_or_refuse(tx.now)
     record_wash(edit state, as_of, id, tx.now)
     http.json_of(200, WashResult { spoiled: spoil_below(edit state, as_of, id) })
   })
@@ -243,7 +247,7 @@ fn report_other_wash(caller: SignedIn<Text>, request: Request, id: Str) -> Respo
 // For a cleaning that was reported wrongly.
 fn strike_cleaning(caller: Supervisor, request: Request, id: Str) -> Response {
   database.write(request, caller, (state, tx) => {
-    remove_cleaning(edit state, state.current(tx.now), id)
+    remove_cleaning(edit state, state.as_of_or_empty(tx.now), id)
     http.empty(204)
   })
 }

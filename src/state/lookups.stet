@@ -4,8 +4,8 @@ part of state
 // The number of the season under way, or 0 before the first.
 pub fn State.current_season(self) -> Int { @seasons.size() }
 
-// Before the first season, this gives season 0, which has no targets.
-pub fn State.current(self, now: Moment) -> AsOf {
+// Returns the season under way. Before the first, it gives season 0, which has no targets.
+pub fn State.as_of_or_empty(self, now: Moment) -> AsOf {
   claim if @seasons.row(@current_season()) is some(season) {
     result == AsOf {
       season: @current_season(),
@@ -18,14 +18,15 @@ pub fn State.current(self, now: Moment) -> AsOf {
   season.as_of(@current_season(), now)
 }
 
-// Returns the season with this number, or else the one under way.
-pub fn State.as_of(self, now: Moment, number: Int? = none) -> AsOf {
+// Returns the season with this number, or else the one under way. If there's no such season, it
+// refuses the request.
+pub fn State.as_of_or_refuse(self, now: Moment, number: Int? = none) -> AsOf {
   if number is some(wanted) { return error.found(@seasons.get(wanted)).as_of(wanted, now) }
   if @current_season() == 0 {
     fail error.conflict("no season has been started", code: "no_season")
   }
 
-  @current(now)
+  @as_of_or_empty(now)
 }
 
 pub fn State.target(self, as_of: AsOf, pipe: Str) -> Target {

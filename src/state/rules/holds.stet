@@ -4,7 +4,7 @@ part of state
 fn guard_holds(before: State, after: State, edit tx: Tx) {
   targets = after.targets
   by_supervisor = access.is_supervisor(tx.role)
-  as_of = before.current(tx.now)
+  as_of = before.as_of_or_empty(tx.now)
 
   holds_are_kept = targets.all_changes(before.targets, (_, was, now) => {
     target = was else return true

@@ -4,7 +4,7 @@ part of state
 fn guard_surveys(before: State, after: State, edit tx: Tx) {
   State { targets, findings, .. } = after
   by_supervisor = access.is_supervisor(tx.role)
-  as_of = before.current(tx.now)
+  as_of = before.as_of_or_empty(tx.now)
 
   filmed_by_holder = targets.all_changes(before.targets, (_, was, now) => {
     (now?.surveys.size else 0) <= (was?.surveys.size else 0)

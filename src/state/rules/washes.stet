@@ -7,7 +7,7 @@ fn guard_washes(before: State, after: State, edit tx: Tx) {
   proved require kept_washes
 
   // To check these would take a second walk of the map, so they're only proved.
-  as_of = before.current(tx.now)
+  as_of = before.as_of_or_empty(tx.now)
   if not tx.skips_proof {
     proved require if before.is_valid() { cleanings_spoil_below(before, after, as_of.season) }
     proved require if before.is_valid() { spoils_only_from_above(before, after, as_of.season) }

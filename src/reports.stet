@@ -46,7 +46,7 @@ fn target_view(id: Str, target: Target, as_of: AsOf) -> TargetView {
     measured_ft: target.measurement()?.length,
     stage: target.stage(as_of),
     waiver: target.waiver,
-    cleaned_at: target.cleaned()?.at,
+    cleaned_at: target.cleaned()?.done_at,
     cleaned_by: target.cleaned()?.crew,
     unseen_ft: target.unseen_feet(),
     unseen: target.unseen(),
@@ -77,8 +77,9 @@ type RepeatReason = spoiled | stale
 data Repeat is Json { pipe: Text, reason: RepeatReason, since: Moment, spoiled_by: Text? = none }
 
 fn repeat_view(id: Str, target: Target, as_of: AsOf) -> Repeat? {
-  claim if target.waiver is none and target.cleaning is :spoiled(wash) {
-    result == Repeat { pipe: id, reason: :spoiled, since: wash.at, spoiled_by: wash.by }
+  claim if target.waiver is none and target.cleaning is :spoiled(spoiled) {
+    result
+      == Repeat { pipe: id, reason: :spoiled, since: spoiled.reported_at, spoiled_by: spoiled.by }
   }
 
   claim if target.waiver is none
@@ -99,7 +100,12 @@ fn repeat_view(id: Str, target: Target, as_of: AsOf) -> Repeat? {
   if not target.needs(:cleaning, as_of) { return none }
   match target.cleaning {
     :not_done => none
-    :spoiled(wash) => Repeat { pipe: id, reason: :spoiled, since: wash.at, spoiled_by: wash.by }
+    :spoiled(spoiled) => Repeat {
+      pipe: id,
+      reason: :spoiled,
+      since: spoiled.reported_at,
+      spoiled_by: spoiled.by,
+    }
     :done(_) => Repeat { pipe: id, reason: :stale, since: try target.valid_until(as_of) }
   }
 }

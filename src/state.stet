@@ -11,7 +11,8 @@ import ./crew { Crew }
 import ./defects { Observation }
 import ./network { Network }
 import ./season { AsOf, Season }
-import ./target { Spoiled, Target }
+import ./target { Target }
+import ./wash_record { Wash, WashKey }
 
 pub data TargetIndexes {
   claims: store.Index<(Int, Text, Int)>,       // by season, claim and position
@@ -29,9 +30,6 @@ pub TargetIndexes is store.Indexes<(Int, Text), Target> {
 
 pub data Findings { observations: List<Observation> }
 
-// When a wash was done, the manhole that it ran into, and how many earlier reports share both.
-pub type WashKey = (Moment, Text, Int)
-
 pub type State {
   pub network: Network = Network {},
   pub crews: store.Table<Text, Crew> = store.Table(),     // by the id of the crew's account
@@ -42,9 +40,7 @@ pub type State {
   // By survey. These are kept apart from the targets, which are scanned and rewritten often.
   pub findings: store.Table<Text, Findings> = store.Table(),
 
-  // A row is what the wash makes of an earlier cleaning below it, since that cleaning's report may
-  // be still to come.
-  pub washes: store.Table<WashKey, Spoiled> = store.Table(),
+  pub washes: store.Table<WashKey, Wash> = store.Table(),
 }
 
 pub State is store.Tables { washes as store.key_version(2, by: first_of_its_ties) }

@@ -143,8 +143,8 @@ test "only its crew or a supervisor ends a hold, and nobody takes it over" {
   expect breaks(rule, held, each(rivals, supervisor), state => set_hold(edit state, "rivals"))
 }
 
-fn mark_clean(edit state: State, at: Moment = Moment.epoch()) {
-  cleaned = Cleaned { at, crew: "jet1" }
+fn mark_clean(edit state: State, done_at: Moment = Moment.epoch()) {
+  cleaned = Cleaned { done_at, crew: "jet1" }
   edit_target(edit state, target => { target.cleaning = :done(cleaned) })
 }
 
@@ -263,10 +263,10 @@ test "only a supervisor strikes a cleaning, and the target keeps all else" {
 test "a wash can't be taken back" {
   rule = "a wash can't be taken back"
   key: WashKey = (Moment.epoch(), "M1", 0)
-  wash = Spoiled { at: Moment.epoch(), by: "P0" }
+  wash = Wash { reported_at: Moment.epoch(), pipe: "P0" }
   var washed = with_one_target()
   expect is_allowed(washed, washers, state => state.washes.put(key, wash))
   washed.washes.put(key, wash)
   expect breaks(rule, washed, supervisor, state => state.washes.remove(key))
-  expect breaks(rule, washed, washers, state => state.washes.put(key, Spoiled { ..wash, by: "P1" }))
+  expect breaks(rule, washed, washers, state => state.washes.put(key, Wash { ..wash, pipe: "P1" }))
 }

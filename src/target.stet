@@ -1,5 +1,6 @@
 // A pipe that's to be cleaned and then filmed in one season, and how far that work has got.
 import json { Json }
+import server/store
 import ./crew { Trade }
 import ./footage { Distance, End, Feet, Length, Measurement, Span, Survey }
 import ./network { Pipe, Remark }
@@ -8,10 +9,15 @@ import ./season { AsOf }
 // A crew's hold on one pipe of a stretch that it claimed. `position` counts from the top.
 pub data Hold { claim_id: Text, position: Int, crew: Text, trade: Trade }
 
-pub data Cleaned { at: Moment, crew: Text }
+pub data Cleaned { done_at: Moment, crew: Text }
 
-// `by` is the pipe whose wash first pushed debris into this one.
-pub data Spoiled { at: Moment, by: Text }
+// `by` is the pipe whose wash first pushed debris into this one, and `reported_at` is when that
+// wash was reported, which may be well after it was done.
+pub data Spoiled { reported_at: Moment, by: Text }
+
+// The fields are saved under the names that they first had.
+pub Cleaned is store.Row { done_at as "at" }
+pub Spoiled is store.Row { reported_at as "at" }
 
 pub type Cleaning = not_done | done(Cleaned) | spoiled(Spoiled)
 
@@ -39,7 +45,7 @@ pub spec fn Target.has_valid_cleaning(self, as_of: AsOf) -> Bool {
   :done(cleaned) = @cleaning else return false
   days = as_of.cleaning_valid_days else return true
   last_moment = 1 << 59  // The clock stops here, in 18,000 years.
-  as_of.now.micros() < min(cleaned.at.micros() + days * 86_400_000_000, last_moment)
+  as_of.now.micros() < min(cleaned.done_at.micros() + days * 86_400_000_000, last_moment)
 }
 
 // Whether a survey has measured it at a length that doesn't agree with the map's.
@@ -109,7 +115,7 @@ pub fn Target.stage(self, as_of: AsOf) -> Stage {
 // Returns when its cleaning goes stale, if it has one and the season sets a limit.
 pub fn Target.valid_until(self, as_of: AsOf) -> Moment? {
   (cleaned, days) = (try @cleaned(), try as_of.cleaning_valid_days)
-  cleaned.at + 24h * days
+  cleaned.done_at + 24h * days
 }
 
 pub fn Target.needs(self, trade: Trade, as_of: AsOf) -> Bool {

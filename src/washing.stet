@@ -2,14 +2,14 @@
 import error
 import json { Json }
 import server/http { Request, Response, SignedIn }
-import server/store
 import server/verbs { Verbs }
 import ./access { Supervisor }
 import ./api
 import ./dispatch
 import ./season { AsOf }
-import ./state { database, State, WashKey }
+import ./state { database, State }
 import ./target { Cleaned, Spoiled, Target }
+import ./wash_record { WashKey }
 
 pub fn add_routes(edit router: http.Router<Text>) {
   router.with(api.sweeping, group => {
@@ -34,7 +34,10 @@ spec fn spoils_just(before: State, after: State, as_of: AsOf, washed: Text, pipe
       was = before.targets.row((season, id))
       after.targets.row((season, id))
         == if season == as_of.season and pipes.has(id) and was is some(target) {
-          some(Target { ..target, cleaning: :spoiled(Spoiled { at: as_of.now, by: washed }) })
+          some(Target {
+            ..target,
+            cleaning: :spoiled(Spoiled { reported_at: as_of.now, by: washed }),
+          })
         } else {
           was
         }
@@ -72,71 +75,13 @@ fn spoil_below(edit state: State, as_of: AsOf, washed: Str) -> List<Text> {
 
     var target = state.targets.get((as_of.season, id)) else continue
     if target.cleaning is not :done(_) { continue }
-    target.cleaning = :spoiled(Spoiled { at: as_of.now, by: washed })
+    target.cleaning = :spoiled(Spoiled { reported_at: as_of.now, by: washed })
     state.targets.put((as_of.season, id), target)
     spoiled.push(id)
   }
 
   spoiled
 }
-
-// Keeps the wash for the cleanings that were done before it, and haven't been reported yet.
-fn record_wash(edit state: State, as_of: AsOf, washed: Str, done_at: Moment) {
-  claim if succeeds {
-    state.network.pipes.row(washed) is some(pipe) and any tie: Int {
-      key = (done_at, pipe.downstream, tie)
-      state.washes.differs_only_at((old state).washes, key)
-        and (old state).washes.row(key) is none
-        and state.washes.row(key) == some(Spoiled { at: as_of.now, by: washed })
-    }
-  }
-
-  claim identical(state, State { ..old state, washes: state.washes })
-
-  outlet = error.found(state.network.pipes.get(washed)).downstream
-  tie = state.washes.count_under((done_at, outlet))
-  state.washes.insert((done_at, outlet, tie), Spoiled { at: as_of.now, by: washed })
-}
-
-// Returns the first wash to have sent debris to the manhole where the pipe starts, after that time.
-// Its own don't count, though they ran into that manhole if the pipe was mapped backward then.
-fn first_wash_after(state: State, pipe: Str, start: Str, time: Moment) -> Spoiled? {
-  claim if result is none {
-    every key: WashKey { not state.is_later_wash(key, pipe, start, time) }
-  }
-
-  claim if result is some(wash) {
-    any key: WashKey {
-      state.is_later_wash(key, pipe, start, time) and state.washes.row(key) == some(wash)
-    }
-  }
-
-  above = state.network.at_or_above(start)
-  later = state.washes.all().after(time)
-  prove every key: WashKey {
-    if state.washes.row(key) is not none and key.0 > time { later.rows_left().get(key) is not none }
-  } by {
-    time_comes_first(time, key)
-  }
-
-  for row in later {
-    invariant every key: WashKey {
-      if state.is_later_wash(key, pipe, start, time) { _rest.rows_left().get(key) is not none }
-    }
-
-    proof time_comes_first(time, row.key())
-    if above.has(row.key().1) and row.value().by != pipe { return row.value() }
-  }
-
-  none
-}
-
-spec fn is_past(bound: store.Prefix<WashKey>, key: WashKey) -> Bool {
-  not bound.follows(key) and not bound.covers(key)
-}
-
-// A walk of the washes from after a time has just the later ones.
-proof fn time_comes_first(time: Moment, key: WashKey) { claim is_past(time, key) == (key.0 > time) }
 
 data WashResult is Json { spoiled: List<Text> }
 data CleaningReport is Json { cleaned_at: Moment? }
@@ -196,7 +141,7 @@ fn report_cleaning(
         } {
           saved.cleaning is :spoiled(_)
         } else {
-          saved.cleaning is :done(done) and done.at == (stated else tx.now)
+          saved.cleaning is :done(done) and done.done_at == (stated else tx.now)
         }
     }
 
@@ -208,17 +153,22 @@ fn report_cleaning(
     }
 
     at = time_done(state, as_of, stated)
-    cleaned = Cleaned { at, crew: access.crew(state, tx.user_id).name }
+    cleaned = Cleaned { done_at: at, crew: access.crew(state, tx.user_id).name }
     later = if stated is none {
       none
     } else {
-      first_wash_after(state, id, target.pipe.upstream, at)
+      wash_record.first_wash_after(state, id, target.pipe.upstream, at)
     }
 
-    target.cleaning = if later is some(wash) { :spoiled(wash) } else { :done(cleaned) }
+    target.cleaning = if later is some(wash) {
+      :spoiled(Spoiled { reported_at: wash.reported_at, by: wash.pipe })
+    } else {
+      :done(cleaned)
+    }
+
     target.hold = none
     state.targets.put((as_of.season, id), target)
-    record_wash(edit state, as_of, id, at)
+    wash_record.add(edit state, as_of, id, at)
     http.json_of(200, WashResult { spoiled: spoil_below(edit state, as_of, id) })
   })
 }
@@ -239,7 +189,7 @@ fn report_other_wash(caller: SignedIn<Text>, request: Request, id: Str) -> Respo
 
     access.check_may_wash(state, tx.user_id, tx.role)
     as_of = state.as_of_or_refuse(tx.now)
-    record_wash(edit state, as_of, id, tx.now)
+    wash_record.add(edit state, as_of, id, tx.now)
     http.json_of(200, WashResult { spoiled: spoil_below(edit state, as_of, id) })
   })
 }

@@ -17,7 +17,7 @@ fn guard_cleanings(before: State, after: State, edit tx: Tx) {
 
   dated_by_now = targets.all_changes(before.targets, (_, was, now) => {
     cleaned = now?.cleaned() else return true
-    now?.cleaning == was?.cleaning or cleaned.at <= tx.now
+    now?.cleaning == was?.cleaning or cleaned.done_at <= tx.now
   })
 
   tx.guard_rule("a cleaning is never dated later than its report", dated_by_now)

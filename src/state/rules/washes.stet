@@ -17,19 +17,20 @@ fn guard_washes(before: State, after: State, edit tx: Tx) {
 }
 
 // Whether the record says that this pipe was washed into that manhole at that time.
-pub spec fn State.has_wash(self, pipe: Str, time: Moment, outlet: Text) -> Bool {
+pub spec fn State.has_wash(self, pipe: Str, done_at: Moment, outlet: Text) -> Bool {
   any tie: Int {
-    @washes.row((time, outlet, tie)) is some(wash) and wash.by == pipe
+    @washes.row((done_at, outlet, tie)) is some(wash) and wash.pipe == pipe
   }
 }
 
 // Whether another pipe's wash is on record with this key, and was done after that time and above
 // the manhole where this pipe starts.
 pub spec fn State.is_later_wash(self, key: WashKey, pipe: Str, start: Str, time: Moment) -> Bool {
+  (done_at, outlet, _) = key
   @washes.row(key) is some(wash)
-    and wash.by != pipe
-    and key.0 > time
-    and @network.drains_to(key.1, start)
+    and wash.pipe != pipe
+    and done_at > time
+    and @network.drains_to(outlet, start)
 }
 
 // Whether a cleaning crew's job has ended in a cleaning, though that may have been spoiled at once.
@@ -60,13 +61,15 @@ spec fn cleanings_spoil_below(before: State, after: State, season: Int) -> Bool 
 // cleaning has just been reported, and that wash is on record above it.
 spec fn spoils_only_from_above(before: State, after: State, season: Int) -> Bool {
   every id: Text {
-    if after.targets.row((season, id)) is some(target) and target.cleaning is :spoiled(wash) {
+    if after.targets.row((season, id)) is some(target) and target.cleaning is :spoiled(spoiled) {
       before.targets.row((season, id)) is some(was)
         and (was.cleaning == target.cleaning
-          or (was.cleaning is :done(_) and before.network.is_above(wash.by, id))
+          or (was.cleaning is :done(_) and before.network.is_above(spoiled.by, id))
           or (is_job_reported(was, target) and any key: WashKey {
-            before.washes.row(key) == some(wash)
-              and before.network.drains_to(key.1, was.pipe.upstream)
+            (_, outlet, _) = key
+            before.washes.row(key)
+                == some(Wash { reported_at: spoiled.reported_at, pipe: spoiled.by })
+              and before.network.drains_to(outlet, was.pipe.upstream)
           }))
     }
   }
@@ -75,8 +78,9 @@ spec fn spoils_only_from_above(before: State, after: State, season: Int) -> Bool
 // No pipe comes to be spoiled by a wash of its own, however the map has changed since.
 spec fn none_spoils_itself(before: State, after: State) -> Bool {
   every key: (Int, Text) {
-    if after.targets.row(key) is some(target) and target.cleaning is :spoiled(wash) {
-      wash.by != key.1 or before.targets.row(key)?.cleaning == some(target.cleaning)
+    if after.targets.row(key) is some(target) and target.cleaning is :spoiled(spoiled) {
+      (_, id) = key
+      spoiled.by != id or before.targets.row(key)?.cleaning == some(target.cleaning)
     }
   }
 }
@@ -87,9 +91,9 @@ spec fn cleanings_follow_washes(before: State, after: State, as_of: AsOf) -> Boo
     if after.targets.row((as_of.season, id)) is some(target)
         and target.cleaning is :done(cleaned)
         and before.targets.row((as_of.season, id))?.cleaning != some(target.cleaning) {
-      after.has_wash(id, cleaned.at, target.pipe.downstream)
-        and (cleaned.at == as_of.now or every key: WashKey {
-          not before.is_later_wash(key, id, target.pipe.upstream, cleaned.at)
+      after.has_wash(id, cleaned.done_at, target.pipe.downstream)
+        and (cleaned.done_at == as_of.now or every key: WashKey {
+          not before.is_later_wash(key, id, target.pipe.upstream, cleaned.done_at)
         })
     }
   }

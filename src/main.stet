@@ -18,14 +18,14 @@ import ./network_routes
 import ./reports
 import ./season_routes
 import ./state { database }
-import ./washing
+import ./washing_routes
 
 fn add_routes(edit router: http.Router<Text>) {
   accounts.add_routes(edit router)
   network_routes.add_routes(edit router)
   season_routes.add_routes(edit router)
   job_routes.add_routes(edit router)
-  washing.add_routes(edit router)
+  washing_routes.add_routes(edit router)
   filming.add_routes(edit router)
   reports.add_routes(edit router)
   router.health("/healthz", () => true)

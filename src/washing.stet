@@ -1,24 +1,12 @@
 // Washing a pipe, and what that does to the pipes below it.
 import error
-import json { Json }
-import server/http { Request, Response, SignedIn }
-import server/verbs { Verbs }
-import ./access { Supervisor }
-import ./api
+import ./access
+import ./cleaning_body { bad_time }
 import ./dispatch
 import ./season { AsOf }
-import ./state { database, State }
+import ./state { State }
 import ./target { Cleaned, Spoiled, Target }
 import ./wash_record { WashKey }
-
-pub fn add_routes(edit router: http.Router<Text>) {
-  router.with(api.sweeping, group => {
-    group.write("POST /targets/:id/cleaning", report_cleaning)
-    group.write("POST /pipes/:id/washes", report_other_wash)
-  })
-
-  router.write("DELETE /targets/:id/cleaning", strike_cleaning)
-}
 
 // Whether the pipe has a cleaning this season that a wash of `washed` would spoil.
 spec fn is_exposed(state: State, as_of: AsOf, washed: Text, id: Text) -> Bool {
@@ -46,7 +34,7 @@ spec fn spoils_just(before: State, after: State, as_of: AsOf, washed: Text, pipe
 }
 
 // Spoils every cleaning below the pipe that was washed, and returns the pipes that it spoiled.
-fn spoil_below(edit state: State, as_of: AsOf, washed: Str) -> List<Text> {
+pub fn spoil_below(edit state: State, as_of: AsOf, washed: Str) -> List<Text> {
   claim succeeds == (old state).network.pipes.has(washed)
 
   // No cleaning is left standing below the wash, however far down.
@@ -83,25 +71,6 @@ fn spoil_below(edit state: State, as_of: AsOf, washed: Str) -> List<Text> {
   spoiled
 }
 
-data WashResult is Json { spoiled: List<Text> }
-data CleaningReport is Json { cleaned_at: Moment? }
-
-fn bad_time(reason: error.Sentence) -> error.Error {
-  error.with_field(error.bad_request(reason), "cleaned_at")
-}
-
-// A report needs no body. But any that it has may be meant to give a time, so it's read strictly.
-fn stated_time(body: http.Body, as_json: http.Later<CleaningReport>) -> Moment? {
-  if body.bytes.is_empty() { return none }
-  report = as_json.read() catch e {
-    if e.status != 400 or e.client_code() == "unknown_name" { fail e }
-    fail bad_time("must be a time in a JSON body, such as 2027-03-01T04:00:00-05:00")
-  }
-
-  // The server's clock counts whole milliseconds, so a finer time could seem to be ahead of it.
-  (try report.cleaned_at).round_down(1ms)
-}
-
 // Returns when a cleaning that's reported now counts as done.
 fn time_done(state: State, as_of: AsOf, stated: Moment?) -> Moment {
   claim if succeeds { result == (stated else as_of.now) }
@@ -116,94 +85,60 @@ fn time_done(state: State, as_of: AsOf, stated: Moment?) -> Moment {
   at
 }
 
-// This is accepted even if a target above has come up since the claim. The crew has washed the
-// pipe by now, and refusing would hide the debris that it pushed down.
-fn report_cleaning(
-  caller: SignedIn<Text>,
-  request: Request,
+// Whether the cleaning is saved as done at the stated time, unless another pipe's later wash has
+// spoiled it.
+pub spec fn is_saved_as_reported(
+  before: State,
+  after: State,
   id: Str,
-  body: http.Body,
-  as_json: http.Later<CleaningReport>,
-) -> Response {
-  stated = stated_time(body, as_json)
-  database.write(request, caller, (state, tx) => {
-    claim if succeeds {
-      any spoil_below(_, when, washed) returned _ {
-        washed == id and when == state.as_of_or_empty(tx.now)
-      }
-    }
-
-    // It's saved as done at the stated time, unless another pipe's later wash has spoiled it.
-    claim if succeeds and (old state).is_valid() {
-      state.targets.row((state.current_season(), id)) is some(saved)
-        and if stated is some(time) and any key: WashKey {
-          (old state).is_later_wash(key, id, saved.pipe.upstream, time)
-        } {
+  stated: Moment?,
+  now: Moment,
+) -> Bool {
+  after.targets.row((after.current_season(), id)) is some(saved)
+    and if stated is some(time)
+        and any key: WashKey { before.is_later_wash(key, id, saved.pipe.upstream, time) } {
           saved.cleaning is :spoiled(_)
         } else {
-          saved.cleaning is :done(done) and done.done_at == (stated else tx.now)
+          saved.cleaning is :done(done) and done.done_at == (stated else now)
         }
-    }
-
-    as_of = state.as_of_or_refuse(tx.now)
-    var target = state.target(as_of, id)
-    hold = access.hold_to_report(target, tx.user_id, :cleaning)
-    if dispatch.left_in_claim(state, as_of.season, hold.claim_id)[0].1 != id {
-      fail error.conflict("the stretch has to be cleaned from the top down", code: "out_of_order")
-    }
-
-    at = time_done(state, as_of, stated)
-    cleaned = Cleaned { done_at: at, crew: access.crew(state, tx.user_id).name }
-    later = if stated is none {
-      none
-    } else {
-      wash_record.first_wash_after(state, id, target.pipe.upstream, at)
-    }
-
-    target.cleaning = if later is some(wash) {
-      :spoiled(Spoiled { reported_at: wash.reported_at, by: wash.pipe })
-    } else {
-      :done(cleaned)
-    }
-
-    target.hold = none
-    state.targets.put((as_of.season, id), target)
-    wash_record.add(edit state, as_of, id, at)
-    http.json_of(200, WashResult { spoiled: spoil_below(edit state, as_of, id) })
-  })
 }
 
-// A wash that wasn't a whole cleaning job, such as clearing a backup or a job that was given up
-// halfway. It pushes debris down, and doesn't count as the pipe's cleaning.
-fn report_other_wash(caller: SignedIn<Text>, request: Request, id: Str) -> Response {
-  database.write(request, caller, (state, tx) => {
-    claim if succeeds {
-      any spoil_below(_, when, washed) returned _ {
-        washed == id and when == state.as_of_or_empty(tx.now)
-      }
-    }
+// Saves a crew's report of its cleaning job, and returns the pipes that the wash spoiled. It's
+// accepted even if a target above has come up since the claim. The crew has washed the pipe by now,
+// and refusing would hide the debris that it pushed down.
+pub fn accept_cleaning(
+  edit state: State,
+  now: Moment,
+  user_id: Str,
+  id: Str,
+  stated: Moment?,
+) -> List<Text> {
+  as_of = state.as_of_or_refuse(now)
+  var target = state.target(as_of, id)
+  hold = access.hold_to_report(target, user_id, :cleaning)
+  (_, first_left) = dispatch.left_in_claim(state, as_of.season, hold.claim_id)[0]
+  if first_left != id {
+    fail error.conflict("the stretch has to be cleaned from the top down", code: "out_of_order")
+  }
 
-    claim if succeeds {
-      state.network.pipes.row(id) is some(pipe) and state.has_wash(id, tx.now, pipe.downstream)
-    }
+  done_at = time_done(state, as_of, stated)
+  target.cleaning = :done(Cleaned { done_at, crew: access.crew(state, user_id).name })
 
-    access.check_may_wash(state, tx.user_id, tx.role)
-    as_of = state.as_of_or_refuse(tx.now)
-    wash_record.add(edit state, as_of, id, tx.now)
-    http.json_of(200, WashResult { spoiled: spoil_below(edit state, as_of, id) })
-  })
-}
+  // A report with no time is of work that has just been done, after every wash on record. One of
+  // those could only seem later if the clock had been set back, so they aren't searched.
+  if stated is not none
+      and wash_record.first_wash_after(state, id, target.pipe.upstream, done_at) is some(wash) {
+    target.cleaning = :spoiled(Spoiled { reported_at: wash.reported_at, by: wash.pipe })
+  }
 
-// For a cleaning that was reported wrongly.
-fn strike_cleaning(caller: Supervisor, request: Request, id: Str) -> Response {
-  database.write(request, caller, (state, tx) => {
-    remove_cleaning(edit state, state.as_of_or_empty(tx.now), id)
-    http.empty(204)
-  })
+  target.hold = none
+  state.targets.put((as_of.season, id), target)
+  wash_record.add(edit state, as_of, id, done_at)
+  spoil_below(edit state, as_of, id)
 }
 
 // What the cleaning spoiled stays spoiled, since the debris may really have moved.
-fn remove_cleaning(edit state: State, as_of: AsOf, id: Str) {
+pub fn remove_cleaning(edit state: State, as_of: AsOf, id: Str) {
   spec was = (old state).targets.row((as_of.season, id))
   claim succeeds
     == (was is some(target)

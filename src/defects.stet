@@ -1,4 +1,5 @@
-// Making one list of defects from all of a pipe's surveys.
+// Defects, and merging the sightings of them that a pipe's surveys made. defect_list.stet gathers
+// those from the stored rows.
 import json { Json }
 import ./footage { Distance }
 import ./network { Remark }

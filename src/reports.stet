@@ -4,7 +4,8 @@ import json { Json }
 import server/http { Request, SignedIn }
 import server/verbs { Verbs }
 import ./api { Listing, Paging }
-import ./defects { Defect, Observation, Sighting }
+import ./defect_list
+import ./defects { Defect }
 import ./dispatch
 import ./footage { Feet, Meeting, Span, Survey }
 import ./season { AsOf }
@@ -126,85 +127,6 @@ fn list_repeats(
   })
 }
 
-// Whether the sighting is what the survey saw, measured from the upstream manhole.
-spec fn is_sighting_of(
-  sighting: Sighting,
-  seen: Observation,
-  survey: Survey,
-  target: Target,
-) -> Bool {
-  sighting.survey == survey.id
-    and sighting.distance_ft == seen.distance_ft
-    and sighting.code == seen.code
-    and sighting.grade == seen.grade
-    and sighting.note == seen.note
-    and sighting.position.units == target.tenths_along(survey, seen.distance_ft)
-}
-
-// What the crew reported with the survey.
-spec fn reported(state: State, survey: Survey) -> [Observation] {
-  state.findings.row(survey.id)?.observations else []
-}
-
-// Returns what the target's surveys saw, oldest first.
-fn sightings_of(state: State, target: Target) -> List<Sighting> {
-  claim every survey in target.surveys {
-    every seen in reported(state, survey) {
-      any sighting in result { is_sighting_of(sighting, seen, survey, target) }
-    }
-  }
-
-  claim every sighting in result {
-    any survey in target.surveys {
-      any seen in reported(state, survey) { is_sighting_of(sighting, seen, survey, target) }
-    }
-  }
-
-  claim result.size == target.surveys.sum(survey => reported(state, survey).size)
-
-  var sightings = List<Sighting>()
-  for survey in target.surveys {
-    findings = state.findings.get(survey.id) else panic("a survey is saved with its findings")
-    for seen in findings.observations {
-      sightings.push(Sighting {
-        survey: survey.id,
-        position: target.position(survey, seen.distance_ft),
-        distance_ft: seen.distance_ft,
-        code: seen.code,
-        grade: seen.grade,
-        note: seen.note,
-      })
-    }
-  }
-
-  sightings
-}
-
-fn defect_list(state: State, target: Target) -> List<Defect> {
-  // Each defect that a crew reported is listed at its place on the pipe, once, and nothing else is.
-  claim every survey in target.surveys {
-    every seen in reported(state, survey) {
-      any defect in result {
-        any sighting in defect.sightings { is_sighting_of(sighting, seen, survey, target) }
-      }
-    }
-  }
-
-  claim every defect in result {
-    every sighting in defect.sightings {
-      any survey in target.surveys {
-        any seen in reported(state, survey) { is_sighting_of(sighting, seen, survey, target) }
-      }
-    }
-  }
-
-  claim result.sum(defect => defect.sightings.size)
-    == target.surveys.sum(survey => reported(state, survey).size)
-  claim defects.has_none_twice(result) and every defect in result { defects.is_well_merged(defect) }
-
-  defects.merge(sightings_of(state, target))
-}
-
 // It says what's unseen too, so that a short list isn't taken for a sound pipe.
 data PipeDefects is Json {
   pipe: Text,
@@ -230,7 +152,7 @@ fn list_defects(
         measured_from: target.pipe.upstream,
         measured_ft: target.measurement()?.length,
         unseen_ft: target.unseen_feet(),
-        defects: defect_list(state, target),
+        defects: defect_list.of_target(state, target),
       }
     }))
   })
@@ -366,7 +288,7 @@ fn show_target(_: SignedIn<Text>, request: Request, id: Str, which: WhichSeason)
       target: format.Flat(target_view(id, target, as_of)),
       waits_for: dispatch.waits_for(state, as_of, target),
       surveys: target.surveys.map(survey => survey_view(target, survey)),
-      defects: defect_list(state, target),
+      defects: defect_list.of_target(state, target),
     }
   })
 }

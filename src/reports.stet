@@ -24,6 +24,23 @@ pub fn add_routes(edit router: http.Router<Text>) {
 
 data WhichSeason is http.Query { season: Int? }
 
+// Returns a page of the season's targets, each as `view` shows it. One that gets none is left out.
+fn target_page<Item: Copy + Owned>(
+  request: Request,
+  which: WhichSeason,
+  paging: Paging,
+  view: pure fn(State, AsOf, Str, Target) -> Item?,
+) -> Listing<Item> {
+  now = Clock.now()
+  database.read(request, state => {
+    as_of = state.as_of_or_refuse(now, which.season)
+    rows = state.targets.all().under(as_of.season)
+    api.listing(
+      rows.page(paging.from, paging.limit, ((_, id), target) => view(state, as_of, id, target))
+    )
+  })
+}
+
 data TargetView is Json {
   pipe: Text,
   upstream: Text,
@@ -63,14 +80,9 @@ fn list_targets(
   wanted: WhichStage,
   paging: Paging,
 ) -> Listing<TargetView> {
-  now = Clock.now()
-  database.read(request, state => {
-    as_of = state.as_of_or_refuse(now, which.season)
-    rows = state.targets.all().under(as_of.season)
-    api.listing(rows.page(paging.from, paging.limit, ((_, id), target) => {
-      if wanted.stage is some(stage) and target.stage(as_of) != stage { return none }
-      target_view(id, target, as_of)
-    }))
+  target_page(request, which, paging, (_, as_of, id, target) => {
+    if wanted.stage is some(stage) and target.stage(as_of) != stage { return none }
+    target_view(id, target, as_of)
   })
 }
 
@@ -117,14 +129,7 @@ fn list_repeats(
   which: WhichSeason,
   paging: Paging,
 ) -> Listing<Repeat> {
-  now = Clock.now()
-  database.read(request, state => {
-    as_of = state.as_of_or_refuse(now, which.season)
-    rows = state.targets.all().under(as_of.season)
-    api.listing(
-      rows.page(paging.from, paging.limit, ((_, id), target) => repeat_view(id, target, as_of))
-    )
-  })
+  target_page(request, which, paging, (_, as_of, id, target) => repeat_view(id, target, as_of))
 }
 
 // It says what's unseen too, so that a short list isn't taken for a sound pipe.
@@ -142,19 +147,15 @@ fn list_defects(
   which: WhichSeason,
   paging: Paging,
 ) -> Listing<PipeDefects> {
-  now = Clock.now()
-  database.read(request, state => {
-    rows = state.targets.all().under(state.as_of_or_refuse(now, which.season).season)
-    api.listing(rows.page(paging.from, paging.limit, ((_, id), target) => {
-      if target.surveys.is_empty() { return none }
-      PipeDefects {
-        pipe: id,
-        measured_from: target.pipe.upstream,
-        measured_ft: target.measurement()?.length,
-        unseen_ft: target.unseen_feet(),
-        defects: defect_list.of_target(state, target),
-      }
-    }))
+  target_page(request, which, paging, (state, _, id, target) => {
+    if target.surveys.is_empty() { return none }
+    PipeDefects {
+      pipe: id,
+      measured_from: target.pipe.upstream,
+      measured_ft: target.measurement()?.length,
+      unseen_ft: target.unseen_feet(),
+      defects: defect_list.of_target(state, target),
+    }
   })
 }
 
@@ -165,14 +166,9 @@ fn list_unseen(
   which: WhichSeason,
   paging: Paging,
 ) -> Listing<TargetView> {
-  now = Clock.now()
-  database.read(request, state => {
-    as_of = state.as_of_or_refuse(now, which.season)
-    rows = state.targets.all().under(as_of.season)
-    api.listing(rows.page(paging.from, paging.limit, ((_, id), target) => {
-      if target.unseen() is none { return none }
-      target_view(id, target, as_of)
-    }))
+  target_page(request, which, paging, (_, as_of, id, target) => {
+    if target.unseen() is none { return none }
+    target_view(id, target, as_of)
   })
 }
 
@@ -190,19 +186,15 @@ fn list_lengths(
   which: WhichSeason,
   paging: Paging,
 ) -> Listing<MeasuredPipe> {
-  now = Clock.now()
-  database.read(request, state => {
-    rows = state.targets.all().under(state.as_of_or_refuse(now, which.season).season)
-    api.listing(rows.page(paging.from, paging.limit, ((_, id), target) => {
-      survey = try target.surveys.last()
-      MeasuredPipe {
-        pipe: id,
-        length_ft: target.pipe.length,
-        measured_ft: (try survey.measurement).length,
-        survey: survey.id,
-        is_disputed: target.is_disputed(),
-      }
-    }))
+  target_page(request, which, paging, (_, _, id, target) => {
+    survey = try target.surveys.last()
+    MeasuredPipe {
+      pipe: id,
+      length_ft: target.pipe.length,
+      measured_ft: (try survey.measurement).length,
+      survey: survey.id,
+      is_disputed: target.is_disputed(),
+    }
   })
 }
 

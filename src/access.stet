@@ -1,4 +1,5 @@
-// Who may do what. One server is one county, and everyone who is signed in may read all of it.
+// Who may do what. One server is one county, and everyone who is signed in may read its map and its
+// seasons. Only a supervisor lists the accounts, or every crew's claims.
 import error
 import server/http
 import ./crew { Crew, Trade }

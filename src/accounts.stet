@@ -17,7 +17,7 @@ pub fn add_routes(edit router: http.Router<Text>) {
   router.read("GET /supervisors", list_supervisors)
   router.write("DELETE /supervisors/:id", remove_supervisor)
   router.read("GET /crews", list_crews)
-  router.with(api.sweeping, group => group.write("DELETE /crews/:id", remove_crew))
+  router.with(api.saves_every_target, group => group.write("DELETE /crews/:id", remove_crew))
 
   // These hash a password, so they get a longer time limit.
   router.with(members.slow, group => {

@@ -5,15 +5,16 @@ import system
 import server/http
 import server/store
 
-// For a route that loads many rows at once.
-pub const bulk = http.Options { max_body: 4 << 20, cpu: 5s }
+// For a route that takes many rows in one body.
+pub const takes_batch = http.Options { max_body: 4 << 20, cpu: 5s }
 
-// For a change that may visit the whole map, which takes about half a second at its largest.
-pub const far_reaching = http.Options { cpu: 5s }
+// For a change that may walk the whole map, but saves few rows. That takes about half a second at
+// its largest.
+pub const walks_map = http.Options { cpu: 5s }
 
-// For a change that may also save every target, with all of its surveys. The map's size limits that
+// For a change that may save every target, with all of its surveys. The map's size limits that
 // work, and a refusal could hide a wash, so it gets the most CPU time that a route can have.
-pub const sweeping = http.Options { cpu: 60s, time_limit: 2m, memory: system.no_limit }
+pub const saves_every_target = http.Options { cpu: 60s, time_limit: 2m, memory: system.no_limit }
 
 pub const max_batch = 10_000
 

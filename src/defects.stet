@@ -98,7 +98,7 @@ pub fn merge(sightings: [Sighting]) -> List<Defect> {
     // Those at one position go in order of grade, however their crew listed them.
     defects.sort_by(defect => (defect.code, defect.position.units, defect.grade))
     in_order = survey.value.sorted_by(seen => (seen.code, seen.position.units, seen.grade))
-    add_survey(edit defects, in_order)
+    merge_survey(edit defects, in_order)
   }
 
   defects.sort_by(defect => defect.position.units)
@@ -116,8 +116,9 @@ spec fn was_seen_by(defect: Defect, survey: Text) -> Bool {
 fn Sighting.mark(self) -> Mark { (@code, @position.units, @grade) }
 fn Defect.mark(self) -> Mark { (@code, @position.units, @grade) }
 
-// What one survey reports twice is two defects, however close they are.
-fn add_survey(edit defects: List<Defect>, sightings: [Sighting]) {
+// Merges one survey's sightings into the known defects. What it reports twice is two defects,
+// however close they are.
+fn merge_survey(edit defects: List<Defect>, sightings: [Sighting]) {
   spec id = sightings.first()?.survey else ""
   proved require pairing.is_in_order(sightings.map(sighting => sighting.mark()))
   proved require pairing.is_in_order(defects.map(defect => defect.mark()))

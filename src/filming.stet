@@ -13,7 +13,7 @@ import ./state { database, Findings }
 import ./target { Stage, Target }
 
 pub fn add_routes(edit router: http.Router<Text>) {
-  router.with(api.bulk, group => group.write("POST /targets/:id/surveys", report_survey))
+  router.with(api.takes_batch, group => group.write("POST /targets/:id/surveys", report_survey))
   router.write("DELETE /targets/:id/surveys/:survey", strike_survey)
   router.write("DELETE /targets/:id/obstructions", clear_obstructions)
 }
@@ -49,7 +49,7 @@ fn report_survey(caller: SignedIn<Text>, request: Request, id: Str, new: NewSurv
     var target = state.target(as_of, id)
     _ = access.hold_to_report(target, tx.user_id, :camera)
     survey_id = tx.new_id()
-    add_survey(edit target, as_of, new, survey_id, access.crew(state, tx.user_id).name)
+    accept_survey(edit target, as_of, new, survey_id, access.crew(state, tx.user_id).name)
     state.findings.insert(survey_id, Findings { observations: new.defects })
     state.targets.put((as_of.season, id), target)
     Created(SurveyResult {
@@ -80,7 +80,7 @@ spec fn has_fitting_reach(target: Target, new: NewSurvey) -> Bool {
 }
 
 // Adds the survey to the target, and ends the crew's hold.
-fn add_survey(edit target: Target, as_of: AsOf, new: NewSurvey, id: Str, crew: Str) {
+fn accept_survey(edit target: Target, as_of: AsOf, new: NewSurvey, id: Str, crew: Str) {
   spec was = old target
   spec from_above = new.from == was.pipe.upstream
 

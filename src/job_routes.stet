@@ -16,7 +16,7 @@ import ./target { Target }
 pub fn add_routes(edit router: http.Router<Text>) {
   router.read("GET /jobs/:trade", list_offers)
   router.read("GET /claims", list_held_jobs)
-  router.with(api.far_reaching, group => group.write("POST /claims", claim_stretch))
+  router.with(api.walks_map, group => group.write("POST /claims", claim_stretch))
   router.write("DELETE /claims/:id", release_claim)
 }
 

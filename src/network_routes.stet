@@ -10,15 +10,19 @@ import ./network { AssetId, Loop, Manhole, Pipe, Remark }
 import ./state { database, State }
 import ./target { Target }
 
+// A batch of pipes is as large as any other, but it also saves the target of each that it corrects.
+const pipe_batch_limits = http.Options {
+  ..api.saves_every_target,
+  max_body: api.takes_batch.max_body,
+}
+
 pub fn add_routes(edit router: http.Router<Text>) {
   router.read("GET /manholes", list_manholes)
   router.read("GET /pipes", list_pipes)
   router.write("DELETE /manholes/:id", remove_manhole)
   router.write("DELETE /pipes/:id", remove_pipe)
-  router.with(api.bulk, group => {
-    group.write("POST /manholes", load_manholes)
-    group.with(api.sweeping, inner => inner.write("POST /pipes", load_pipes))
-  })
+  router.with(api.takes_batch, group => group.write("POST /manholes", load_manholes))
+  router.with(pipe_batch_limits, group => group.write("POST /pipes", load_pipes))
 }
 
 data ManholeRow is Json { id: AssetId, location: Remark? }

@@ -13,7 +13,7 @@ import ./target { Target }
 pub fn add_routes(edit router: http.Router<Text>) {
   router.read("GET /seasons", list_seasons)
   router.write("POST /seasons", start_season)
-  router.with(api.bulk, group => group.write("POST /targets", load_targets))
+  router.with(api.takes_batch, group => group.write("POST /targets", load_targets))
   router.write("DELETE /targets/:id", remove_target)
   router.write("PUT /targets/:id/waiver", waive)
   router.write("DELETE /targets/:id/waiver", reinstate)

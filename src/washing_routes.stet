@@ -10,7 +10,7 @@ import ./wash_record
 import ./washing
 
 pub fn add_routes(edit router: http.Router<Text>) {
-  router.with(api.sweeping, group => {
+  router.with(api.saves_every_target, group => {
     group.write("POST /targets/:id/cleaning", report_cleaning)
     group.write("POST /pipes/:id/washes", report_other_wash)
   })

@@ -113,8 +113,8 @@ spec fn was_seen_by(defect: Defect, survey: Text) -> Bool {
   any sighting in defect.sightings { sighting.survey == survey }
 }
 
-fn Sighting.mark(self) -> Mark { (@code, @position.units, @grade) }
-fn Defect.mark(self) -> Mark { (@code, @position.units, @grade) }
+fn Sighting.mark(self) -> Mark { Mark { code: @code, tenths: @position.units, grade: @grade } }
+fn Defect.mark(self) -> Mark { Mark { code: @code, tenths: @position.units, grade: @grade } }
 
 // Merges one survey's sightings into the known defects. What it reports twice is two defects,
 // however close they are.

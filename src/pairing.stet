@@ -2,17 +2,22 @@
 // with its nearest defect won't do, since that can take the only defect that the next one could be.
 part proofs/pairing
 
-// A defect's code, its position in tenths of a foot, and its grade.
-pub type Mark = (Text, Int, Int)
+// What pairing needs of a defect. Its position is in tenths of a foot. Marks sort by their fields,
+// in this order.
+pub data Mark { code: Text, tenths: Int, grade: Int }
+pub Mark is Ordered
 
 // Two cameras' counters seldom agree exactly.
 const tolerance = 10
 
 // How good a pairing is: its number of pairs, and then their gaps and their differences in grade,
-// each as a total below 0. A later part only settles a tie in the earlier ones.
-type Score = (Int, Int, Int)
+// each as a total below 0. A later field only settles a tie in the earlier ones.
+data Score { pairs: Int, gaps: Int, grades: Int }
+Score is Ordered
 
-pub spec fn are_near(a: Mark, b: Mark) -> Bool { a.0 == b.0 and -10 <= a.1 - b.1 <= 10 }
+pub spec fn are_near(a: Mark, b: Mark) -> Bool {
+  a.code == b.code and -10 <= a.tenths - b.tenths <= 10
+}
 
 pub spec fn is_in_order(marks: [Mark]) -> Bool {
   every j in 0..marks.size {
@@ -108,7 +113,7 @@ fn score_rows(seen: [Mark], known: [Mark]) -> List<Row> {
   proved require is_in_order(seen) and is_in_order(known)
   claim result.size == seen.size + 1 and every i, row in result { is_row(row, seen, known, i) }
 
-  var rows: List<Row> = [Row { first: 0, scores: [(0, 0, 0)] }]
+  var rows: List<Row> = [Row { first: 0, scores: [Score { pairs: 0, gaps: 0, grades: 0 }] }]
   for i in 0..seen.size { rows.push(next_row(seen, known, i, rows[i])) }
 
   rows
@@ -120,9 +125,9 @@ fn next_row(seen: [Mark], known: [Mark], i: Size, last: Row) -> Row {
   proved require i < seen.size and is_row(last, seen, known, i)
   claim is_row(result, seen, known, i + 1)
 
-  (code, tenths, grade) = seen[i]
-  first = known.partition_point(mark => (mark.0, mark.1) < (code, tenths - tolerance))
-  end = known.partition_point(mark => (mark.0, mark.1) <= (code, tenths + tolerance))
+  Mark { code, tenths, grade } = seen[i]
+  first = known.partition_point(mark => (mark.code, mark.tenths) < (code, tenths - tolerance))
+  end = known.partition_point(mark => (mark.code, mark.tenths) <= (code, tenths + tolerance))
 
   // No known mark outside first..end can be this one's partner.
   prove every k in 0..first { is_well_before(known[k], seen[i]) }
@@ -132,10 +137,15 @@ fn next_row(seen: [Mark], known: [Mark], i: Size, last: Row) -> Row {
   var scores: List<Score> = [last.score(first)]
   for j in first..end {
     invariant scores.size == j - first + 1
-    invariant every k in first..j + 1 { scores[k - first] == best(seen, known, i + 1, k) }
+    invariant every k in first..j + 1 { as_spec(scores[k - first]) == best(seen, known, i + 1, k) }
 
-    (pairs, gaps, grades) = last.score(j)
-    paired = (pairs + 1, gaps - (tenths - known[j].1).abs(), grades - (grade - known[j].2).abs())
+    earlier = last.score(j)
+    paired = Score {
+      pairs: earlier.pairs + 1,
+      gaps: earlier.gaps - (tenths - known[j].tenths).abs(),
+      grades: earlier.grades - (grade - known[j].grade).abs(),
+    }
+
     scores.push(max(paired, max(last.score(j + 1), scores[j - first])))
   }
 

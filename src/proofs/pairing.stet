@@ -1,20 +1,35 @@
 // Why the pairing with the best score leaves no two near marks unpaired.
 part of pairing
 
-spec fn with_pair(score: (Int, Int, Int), a: Mark, b: Mark) -> (Int, Int, Int) {
-  (score.0 + 1, score.1 - (a.1 - b.1).abs(), score.2 - (a.2 - b.2).abs())
+// A Score whose numbers have no limit, so that these proofs needn't show that each sum fits.
+spec data SpecScore { pairs: Int, gaps: Int, grades: Int }
+SpecScore is Ordered
+
+spec fn as_spec(score: Score) -> SpecScore {
+  SpecScore { pairs: score.pairs, gaps: score.gaps, grades: score.grades }
 }
 
-spec fn better(a: (Int, Int, Int), b: (Int, Int, Int)) -> (Int, Int, Int) {
+spec fn with_pair(score: SpecScore, a: Mark, b: Mark) -> SpecScore {
+  SpecScore {
+    pairs: score.pairs + 1,
+    gaps: score.gaps - (a.tenths - b.tenths).abs(),
+    grades: score.grades - (a.grade - b.grade).abs(),
+  }
+}
+
+spec fn better(a: SpecScore, b: SpecScore) -> SpecScore {
   if a < b { b } else { a }
 }
 
 // The best score for the first i seen marks and the first j known ones.
-spec fn best(seen: [Mark], known: [Mark], i: Int, j: Int) -> (Int, Int, Int) {
-  claim result >= (0, 0, 0)
+spec fn best(seen: [Mark], known: [Mark], i: Int, j: Int) -> SpecScore {
+  claim result >= SpecScore { pairs: 0, gaps: 0, grades: 0 }
   decreases i + j
 
-  if not (0 < i <= seen.size and 0 < j <= known.size) { return (0, 0, 0) }
+  if not (0 < i <= seen.size and 0 < j <= known.size) {
+    return SpecScore { pairs: 0, gaps: 0, grades: 0 }
+  }
+
   unpaired = better(best(seen, known, i - 1, j), best(seen, known, i, j - 1))
   if not are_near(seen[i - 1], known[j - 1]) { return unpaired }
   better(unpaired, with_pair(best(seen, known, i - 1, j - 1), seen[i - 1], known[j - 1]))
@@ -26,12 +41,14 @@ spec fn is_row(row: Row, seen: [Mark], known: [Mark], i: Int) -> Bool {
     and row.first <= known.size
     and row.scores.size > 0
     and (every j in row.first..known.size + 1 {
-      row.scores[min(j - row.first, row.scores.size - 1)] == best(seen, known, i, j)
+      as_spec(row.scores[min(j - row.first, row.scores.size - 1)]) == best(seen, known, i, j)
     })
     and every k in 0..row.first { i > 0 and is_well_before(known[k], seen[i - 1]) }
 }
 
-spec fn is_well_before(a: Mark, b: Mark) -> Bool { a.0 < b.0 or (a.0 == b.0 and a.1 < b.1 - 10) }
+spec fn is_well_before(a: Mark, b: Mark) -> Bool {
+  a.code < b.code or (a.code == b.code and a.tenths < b.tenths - 10)
+}
 
 proof fn more_marks_score_no_less(
   seen: [Mark],
@@ -79,7 +96,7 @@ proof fn far_known_marks_add_nothing(seen: [Mark], known: [Mark], i: Int, end: I
 spec fn seen_cannot_gain(seen: [Mark], known: [Mark], i: Int, j: Int, later: Mark) -> Bool {
   every k in 0..j {
     if k < known.size and are_near(later, known[k]) {
-      best(seen, known, i, k).0 < best(seen, known, i, j).0
+      best(seen, known, i, k).pairs < best(seen, known, i, j).pairs
     }
   }
 }
@@ -87,7 +104,7 @@ spec fn seen_cannot_gain(seen: [Mark], known: [Mark], i: Int, j: Int, later: Mar
 spec fn known_cannot_gain(seen: [Mark], known: [Mark], i: Int, j: Int, later: Mark) -> Bool {
   every l in 0..i {
     if l < seen.size and are_near(seen[l], later) {
-      best(seen, known, l, j).0 < best(seen, known, i, j).0
+      best(seen, known, l, j).pairs < best(seen, known, i, j).pairs
     }
   }
 }
@@ -126,7 +143,7 @@ proof fn seen_still_cannot_gain(
 
   prove every k in 0..to_j {
     if are_near(seen[at], known[k]) {
-      best(seen, known, to_i, k).0 < best(seen, known, to_i, to_j).0
+      best(seen, known, to_i, k).pairs < best(seen, known, to_i, to_j).pairs
     }
   } by {
     more_marks_score_no_less(seen, known, i, k + 1, i, to_j)
@@ -154,7 +171,7 @@ proof fn known_still_cannot_gain(
 
   prove every l in 0..to_i {
     if are_near(seen[l], known[at]) {
-      best(seen, known, l, to_j).0 < best(seen, known, to_i, to_j).0
+      best(seen, known, l, to_j).pairs < best(seen, known, to_i, to_j).pairs
     }
   } by {
     more_marks_score_no_less(seen, known, l + 1, j, to_i, j)

@@ -176,6 +176,9 @@ pub fn cleaned_trunk(season: Str = open_season) -> Team {
 
 // These types are the tests' own, so that a slip in the server's can't hide in both.
 pub type Tenths = Decimal(1)
+
+pub fn whole_feet(feet: Int) -> Tenths { Tenths.units(feet * 10) }
+
 pub data MeetingBody { survey: Text, at_ft: Tenths }
 pub data DefectBody { distance_ft: Tenths, code: Text, grade: Int, note: Text? = none }
 

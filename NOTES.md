@@ -66,6 +66,8 @@ These are the ones that neither SPEC.md nor README.md gives.
   spoils what's below it, and its time may be earlier than the crew's claim.
 
 ### Surveys
+- A camera job names the upstream manhole, unless that end is blocked. If two surveys from the
+  opposite end got equally far, its `meet` is the newer.
 - A survey may start from either end, whichever the job named, and may meet any of the pipe's
   surveys from the opposite end. It ends the crew's hold, so any camera crew may take the reversal.
 - A survey that stops short with no obstruction makes no reversal.

@@ -1,19 +1,30 @@
 # Clean Downstream, Then Film
 
-An HTTP service that dispatches a county's sewer crews. It offers cleaning from the top of the sewer
-down, sends cameras into pipes that are still clean, and sends them back from the other end when
-they're blocked. It reports one defect list for each pipe, the footage that's still unseen, and the
-cleanings that have to be repeated. NOTES.md has the rules, and the choices made where SPEC.md is
-silent.
+This is an HTTP service that dispatches one county's sewer crews. Each season, a supervisor chooses
+the pipes to be cleaned and then filmed, which are called *targets*. Washing a pipe pushes debris
+down the sewer, and *spoils* any cleaning below it. So the service offers cleaning from the top
+down, and sends cameras only into pipes that are still clean. When a camera is blocked, it sends one
+in from the other end. It reports one defect list for each pipe, the footage that's still unseen,
+and the cleanings that have to be repeated.
+
+**The main decisions are proved:** which pipes may be cleaned or filmed, what a wash spoils, which
+footage is unseen, and that a pipe's list loses no defect. Reading requests, writing replies,
+signing in and surviving crashes are only tested. "What's proved, and what's only tested", below,
+says more. NOTES.md has the rules that must always hold, and the finer ones that this page leaves
+out.
 
 ## Running it
+Build the server, and start it with the first supervisor's name and password:
 
     stet build
     SUPERVISOR_NAME=boss SUPERVISOR_PASSWORD='a long password' tmp/main
 
 It listens on `HOST` and `PORT` (127.0.0.1:8080), and keeps its data in the folder `DATA` (data/).
-A supervisor's account is made the first time that its name is given, and never again. To replace
-one, restart with a new name, and have the new supervisor remove the old. In another shell:
+A supervisor's account is made only at startup, the first time that its name is given, and never
+again. To replace one, restart with a new name, and have the new supervisor remove the old.
+
+This example takes two pipes through a season. Run it in another shell, against a new server. The
+replies that matter follow `#>`, with `…` for what's left out.
 
 ```sh
 api() { curl -s "127.0.0.1:8080$2" -H "Authorization: Bearer $1" ${3:+--json "$3"}; echo; }
@@ -22,7 +33,7 @@ login() {
     sed 's/.*"token":"\([^"]*\)".*/\1/'
 }
 
-# The supervisor loads the map, the season's targets and the crews.
+# The supervisor loads the map, the season's targets and the crews. AB drains into BC.
 boss=$(login boss)
 api $boss /manholes '{"manholes":[{"id":"A"},{"id":"B"},{"id":"C"}]}'
 api $boss /pipes '{"pipes":[{"id":"AB","upstream":"A","downstream":"B","length_ft":300},
@@ -32,37 +43,47 @@ api $boss /targets '{"pipes":["AB","BC"]}'
 api $boss /crews '{"name":"jet1","password":"a long password","trade":"cleaning"}'
 api $boss /crews '{"name":"cam1","password":"a long password","trade":"camera"}'
 
-# Only AB is offered. The cleaning crew claims the stretch from there, and works down it.
+# Only AB is offered for cleaning. The crew claims the stretch from there, and works down it.
 jet=$(login jet1)
 api $jet /jobs/cleaning
+#> {"total":1,"jobs":[{"pipe":"AB","upstream":"A","downstream":"B","length_ft":300.0}]}
 api $jet /claims '{"start":"AB","max_pipes":5}'
-api $jet /targets/AB/cleaning '{"cleaned_at":"'$(date -u +%FT%T.%3NZ)'"}'
+#> {"id":"…","jobs":[{"pipe":"AB",…},{"pipe":"BC",…}]}
+api $jet /targets/AB/cleaning '{}'
 api $jet /targets/BC/cleaning '{}'
 
-# The camera is stopped 120 ft from A, so AB is offered again from B, with that survey to meet.
+# Roots stop the camera 120 ft from A, just after it sees a crack.
 cam=$(login cam1)
 api $cam /claims '{"start":"AB"}'
 api $cam /targets/AB/surveys '{"from":"A","reached_ft":120,"obstruction":"roots",
                                "defects":[{"distance_ft":118,"code":"CL","grade":2}]}'
-meet=$(api $cam /claims '{"start":"AB"}' | sed 's/.*"meet":"\([^"]*\)".*/\1/')
-api $cam /targets/AB/surveys '{"from":"B","reached_ft":190,"met":{"survey":"'$meet'","at_ft":184},
-                               "defects":[{"distance_ft":186.3,"code":"CL","grade":3}]}'
+#> {"id":"…","stage":"to_film","unseen_ft":180.0}
 
-# It gets through BC. Both pipes are done, though they measured 304 and 246 ft.
-api $cam /claims '{"start":"BC"}'
-api $cam /targets/BC/surveys '{"from":"B","reached_ft":246,"through":true}'
-api $boss /reports/lengths
+# So the next job on AB is from B. That camera passes the roots, and sees the same crack.
+api $cam /claims '{"start":"AB"}'
+#> {…"filming":{"from":"B","is_reversal":true,"reach_ft":180.0,"meet":"…","valid_until":"…"}}]}
+api $cam /targets/AB/surveys '{"from":"B","reached_ft":185,
+                               "defects":[{"distance_ft":182.3,"code":"CL","grade":3}]}'
+#> {"id":"…","stage":"done","unseen_ft":0.0}
 
-# Both of AB's surveys saw one crack, at 118 ft. An emergency wash of AB then spoils BC.
+# The crack is listed once, 118 ft from A, with the worse of its two grades.
 api $boss /reports/defects
+#> {"items":[{"pipe":"AB","measured_from":"A","unseen_ft":0.0,"defects":[
+#>   {"position_ft":118.0,"code":"CL","grade":3,"sightings":[
+#>     {"survey":"…","position_ft":118.0,"distance_ft":118.0,"code":"CL","grade":2},
+#>     {"survey":"…","position_ft":117.7,"distance_ft":182.3,"code":"CL","grade":3}]}]}]}
+
+# An emergency wash of AB spoils BC, which has to be cleaned again before it can be filmed.
 api $jet /pipes/AB/washes '{}'
+#> {"spoiled":["BC"]}
 api $boss /reports/repeats
+#> {"items":[{"pipe":"BC","reason":"spoiled","since":"…","spoiled_by":"AB"}]}
 api $boss /reports/unseen
+#> {"items":[{"pipe":"BC",…"stage":"to_clean",…"unseen":{"from_ft":0.0,"to_ft":250.0}}]}
 ```
 
 ## Routes
-Everyone who is logged in may use the reads, except `GET /crews` and `GET /supervisors`. A `?` marks
-an optional field.
+Everyone who is logged in may use the routes marked "Read". A `?` marks an optional field.
 
 | Who | Route | What it does |
 |-|-|-|
@@ -71,8 +92,8 @@ an optional field.
 | Supervisor | `GET /supervisors`, `DELETE /supervisors/:id` | Lists each `{id, name}`, and removes one. Removing yourself is refused as `own_account` |
 | Supervisor | `POST /crews`, `GET /crews`, `DELETE /crews/:id` | `{name, password, trade}`, where the trade is `cleaning` or `camera` |
 | Supervisor | `POST /manholes`, `DELETE /manholes/:id` | Adds or replaces `{manholes: [{id, location?}]}` |
-| Supervisor | `POST /pipes`, `DELETE /pipes/:id` | Adds or corrects `{pipes: [{id, upstream, downstream, length_ft}]}` |
-| Supervisor | `POST /seasons` | `{name, cleaning_valid_days?}` starts a season, and ends the last |
+| Supervisor | `POST /pipes`, `DELETE /pipes/:id` | Adds or corrects `{pipes: [{id, upstream, downstream, length_ft}]}`. A map that flows in a loop is refused |
+| Supervisor | `POST /seasons` | `{name, cleaning_valid_days?}` starts a season, and ends the last for good. With no days, only a wash ends a cleaning |
 | Supervisor | `POST /targets`, `DELETE /targets/:pipe` | `{pipes: [id]}` are to be cleaned and filmed this season |
 | Supervisor | `PUT`, `DELETE /targets/:pipe/waiver` | `{reason}` drops a target's remaining work, and `DELETE` restores it |
 | Supervisor | `DELETE /targets/:pipe/cleaning` | Strikes a cleaning that was reported wrongly. It's refused as `not_cleaned` if there's none, or else as `held` if a cleaning crew has the pipe |
@@ -82,7 +103,7 @@ an optional field.
 | Its crew, supervisor | `DELETE /claims/:id` | Releases what's left of a claim |
 | Its crew | `POST /targets/:pipe/cleaning` | `{cleaned_at?}` reports a cleaning, and returns what it spoiled below |
 | Its crew | `POST /targets/:pipe/surveys` | `{from, reached_ft, through?, met?: {survey, at_ft}, obstruction?, defects?: [{distance_ft, code, grade, note?}]}` |
-| Cleaning crew, supervisor | `POST /pipes/:id/washes` | Reports any other wash, such as an emergency or half a job |
+| Cleaning crew, supervisor | `POST /pipes/:id/washes` | Reports any other wash, such as an emergency or half a job. It doesn't clean its own pipe, and its body is ignored |
 | Read | `GET /manholes`, `/pipes`, `/seasons` | Lists them |
 | Read | `GET /jobs/cleaning`, `/jobs/camera` | The offers. They're paged by `offset` and `limit` |
 | Read | `GET /claims` | Your crew's jobs, or for a supervisor all: `ready`, `waiting` or `withdrawn` |
@@ -91,16 +112,6 @@ an optional field.
 | Read | `GET /reports/defects`, `/reports/unseen`, `/reports/repeats`, `/reports/summary` | The season's results |
 | Read | `GET /reports/lengths` | Each measured target, as `{pipe, length_ft, measured_ft, survey, is_disputed}` |
 
-- A cleaning that's reported late should say when the crew finished the pipe, as in
-  `{"cleaned_at":"2027-03-01T04:00:00-05:00"}`. That's an RFC 3339 time with `Z` or an offset, kept
-  to the millisecond, from the season's start up to the server's clock. The season's days count from
-  it, so the cleaning may be stale at once. Without it, the cleaning is dated by its report.
-- A cleaning report's body is empty, or is a JSON object with no field but `cleaned_at`, which may
-  be null. The content type doesn't matter. A body that's compressed by its `Content-Encoding` gets
-  415, as on other routes, and any other gets 400. The crew then keeps the job.
-- **Crews: report each pipe as you finish it, or else give every pipe its `cleaned_at`.** If a pipe
-  above was washed after that time, the cleaning is accepted, and is spoiled at once. A late report
-  with no time counts as valid, and sends a camera into a dirty pipe.
 - Crews give distances in feet, to a tenth, from the manhole where the camera went in. A
   `position_ft`, and the ends of what's `unseen`, are feet from the upstream manhole. A sighting
   also has the crew's own `distance_ft`.
@@ -111,8 +122,27 @@ an optional field.
 - A refusal is `{error, message, field?}`, and saves nothing. A write that's repeated with the same
   `Idempotency-Key` header is done once.
 - The map holds 100,000 manholes and 100,000 pipes, loaded up to 10,000 and 4 MiB at a time. A claim
-  has up to 100 pipes, a survey up to 500 defects, and a pipe up to 50 surveys a season.
+  has up to 100 pipes, a survey up to 500 defects, and a pipe up to 50 surveys a season. A page has
+  up to 1,000 items, and 100 by default.
 - **A wash is limited only by the server's memory and time.** See "Very large washes".
+
+## Reporting a cleaning late
+**Crews should report each pipe as they finish it, or else give every pipe its `cleaned_at`.** A
+report with no time is dated by its arrival. If it's really late, a wash above may have come in
+between, and a camera is then sent into a dirty pipe.
+
+The time is when the crew finished the pipe, as in `{"cleaned_at":"2027-03-01T04:00:00-05:00"}`.
+That's an RFC 3339 time with `Z` or an offset, which is kept to the millisecond. It has to lie
+between the season's start and the server's clock. The season's days count from it, so the cleaning
+may be *stale* at once, which means that its days have run out.
+
+If another pipe above was washed after that time, the cleaning is accepted, and is spoiled at once.
+So a crew that dates a pipe earlier than the one above it, or leaves the time off just the upper
+one, has to clean the lower one again.
+
+The report's body is empty, or is a JSON object with no field but `cleaned_at`, which may be null.
+The content type doesn't matter. A body that's compressed by its `Content-Encoding` gets 415, and
+any other gets 400. The crew then keeps the job.
 
 ## Measuring a pipe
 A camera's counter never quite agrees with the map, so a survey may measure the pipe in one of two
@@ -125,7 +155,7 @@ ways. Either may run past the mapped length, and the target then shows its `meas
   `filming.meet` is the id of the furthest such survey.
 
 **A survey with neither still goes by the map.** A longer one is refused, and a shorter one leaves
-footage unseen.
+footage unseen, until a supervisor corrects the length.
 
 The lengths agree if they differ by at most 5 ft or 3% of the mapped length, whichever is more. The
 whole pipe is then seen, and all of its defects and obstructions are placed by the measured length.
@@ -137,9 +167,11 @@ supervisor settles it by correcting the pipe's length or striking the survey. A 
 start a dispute.
 
 ## Merging defects
-Sightings of one code within a foot, from different surveys, are listed as one defect with the worst
-of their grades. Each survey is paired with as many known defects as it can be, in order along the
-pipe, then with the nearest, and only then with the closest in grade.
+Sightings of one code within a foot, from different surveys, are listed as one defect. It stays at
+its first sighting, which later ones are compared with, and has the worst of their grades. Each
+survey is paired with as many known defects as it can be, in order along the pipe, then with the
+nearest, and only then with the closest in grade. So cracks at 10 and 11 ft in one survey, and at 11
+and 12 ft in the next, are listed as two and not three.
 
 **Order and distance outrank grade, so close defects can still be mispaired.** Say that one survey
 sees a grade 2 at 118 ft and a grade 5 at 118.5 ft, and the next sees just the grade 5, at 118 ft.
@@ -171,117 +203,78 @@ The first row is tested by a script that takes about five minutes, so the gate d
     (export PROGRAM=$PWD/tmp/main PORT=8080 URL=http://127.0.0.1:8080
      script=$PWD/tmp/large_wash; cd "$(mktemp -d)" && "$script" 2> log && echo passed)
 
-## What's proved, and what isn't
-The rules below use these words:
-- A cleaning is *valid* until a wash above *spoils* it, or the season's days run out and it's
-  *stale*.
-- Unseen footage is *in reach* unless the pipe is blocked at both ends, has had its 50 surveys, or
-  has its length in dispute.
-- A target is *due for cleaning* if it has no cleaning, a spoiled one, or a stale one and footage in
-  reach. It's also due for as long as a cleaning crew holds it.
-- It's *due for filming* if it has a valid cleaning and footage in reach, and isn't due for
-  cleaning. A waived target is never due for either.
-- The *record of washes* has the time and pipe of each cleaning or other wash, and the manhole that
-  it ran into. It's kept to judge cleanings that are reported late.
+## What's proved, and what's only tested
+`stet prove` checks the proofs, which cover every map and every input. `stet test --scripts` runs
+the tests, which cover the inputs that they try.
 
-Proved of the functions that make each decision, for every map:
-- **Offers.** A pipe is offered for cleaning exactly when it's due, nobody holds it, and no target
-  that drains into it, by any route, is due for cleaning. It's offered for filming exactly when it's
-  due and nobody holds it.
-- **Stretches.** Every offer can start a stretch, which is connected and has only pipes that are due
-  and not held. A cleaning stretch has a pipe only after every target above it that's due. A stretch
-  is shorter than was asked only if no pipe could be added.
-- **Washes.** A cleaning or any other wash spoils every cleaning that has been reported below it,
-  however far down. The spoiling changes nothing else, and names just those pipes.
-- **Repeats.** A target that's due for cleaning because it's spoiled or stale is a repeat. No target
-  is a repeat unless it has been cleaned and is due again.
-- **Dated cleanings.** A `cleaned_at` is allowed exactly when it lies between the season's start and
-  the server's clock. If another pipe's later wash on record drains to the pipe, the cleaning is
-  spoiled at once. Otherwise it's saved with that time, and its days count from there. A report with
-  no time is never spoiled at once, and its days count from its arrival. Finding the time in the
-  report's body is only tested.
-- **Struck cleanings.** A strike is accepted exactly when the target has a cleaning, even a stale or
-  spoiled one, and no cleaning crew holds it. It removes that cleaning, and changes nothing else, so
-  its wash stays on record. The pipe isn't then offered for filming, and unless it's waived, none
-  below it is offered for cleaning.
-- **Surveys.** The holder's survey is accepted exactly when the pipe is due for filming, and the
-  manhole, the distances and any `through` or `met` fit it. It's saved as reported, with all of its
-  defects and the length that it measures. A blocked one opens a job from the opposite end, if a
-  camera could reach more from there.
-- **Camera jobs.** A job names the upstream manhole unless that end is blocked, and never a blocked
-  one. Its `reach_ft` is just enough to pass all that's unseen. The survey to meet is the furthest
-  from the opposite end, and then the newest.
-- **Footage.** The unseen part of a pipe is exactly the part that none of its surveys passed, from
-  either end. A measuring survey counts as passing all of it while its length agrees with the map's
-  present one, and otherwise none.
-- **Disputes.** A target is `disputed` exactly when those lengths disagree, and it isn't waived or
-  due for cleaning. While they disagree, it's never `done`, and no camera is offered it.
-- **Corrections.** A target's length can be corrected exactly when no survey that goes by the map
-  reached further. That changes nothing else that's saved, but the unseen footage, the defects'
-  positions and any dispute are worked out again from the new length.
-- **Defects.** A pipe's list has a sighting for each reported defect, and no others. A sighting has
-  its crew's distance, and is placed from the upstream manhole by the length that "Measuring a pipe"
-  gives. Each is under a defect that has its code, is within a foot of it, and has the worst grade
-  of its sightings. Two defects with one code are within a foot of each other only if one survey saw
-  both. That each survey gets the best pairing, by number, distance and grade, is only tested.
+### Proved
+Here, a target *needs cleaning* if it isn't waived, and it has no cleaning, has a spoiled one, has a
+stale one and more that a camera could film, or is held by a cleaning crew.
 
-Proved of every route that saves, including any that's added later:
-- A cleaning crew gets a pipe only if each target above it that's due is earlier in the same claim.
-- Once a cleaning is reported, none that was reported below it before is still valid.
-- A saved cleaning is spoiled only by a pipe above it. A new one is spoiled at once only by a wash
-  on record that drains to it. No pipe comes to be spoiled by its own wash.
-- A cleaning that's saved unspoiled goes on record as a wash of its pipe, even if another has the
-  same time and manhole. If it's dated before its report, no other pipe's later wash on record
-  drains to it.
-- The map has no loops, and every survey keeps its defects, none of them beyond its reach.
-- A measured length is what the saved readings add up to, so a survey that was met stays for as long
-  as the one that met it.
+These are proved of the functions that make each decision:
+- **Offers.** A pipe is offered for cleaning exactly when it needs cleaning, nobody holds it, and no
+  target above it needs cleaning. It's offered for filming only while it's clean and unheld, and its
+  length isn't in dispute.
+- **Stretches.** Every offer can start a stretch, which is connected, and is shorter than was asked
+  only if no pipe could be added.
+- **Washes.** A wash spoils every cleaning that's been reported below it, however far down. Each is
+  then a repeat unless it's waived, and so is a stale cleaning where there's more to film.
+- **Late reports.** A cleaning is saved with its stated time, unless another pipe's later wash above
+  it spoils it at once. That time is allowed exactly when it's within the season so far.
+- **Surveys.** The holder's survey is accepted exactly when the pipe is ready to film and the survey
+  fits it, and is saved as reported. A blocked one opens a job from the opposite end, if a camera
+  could see more from there. A job's `reach_ft` is just enough to pass all that's unseen.
+- **Footage.** The unseen part of a pipe is exactly the part that no survey passed, counting one
+  that measures the pipe as "Measuring a pipe" says. A pipe is never `done` while its length is
+  disputed.
+- **Defects.** A pipe's list has a sighting for each reported defect, and no others, placed from the
+  upstream manhole. Each is under a defect that has its code, lies within a foot of it, and has the
+  worst grade of its sightings. Two defects of one code are that close only if one survey saw both.
+- **Corrections.** Striking a cleaning removes just that cleaning, and correcting a target's length
+  changes no crew's readings.
 
-Proved of every such route, and also checked on each write, which is undone if the check fails:
-- A crew claims only for itself, and only what's due for its trade. Nobody takes over a hold that
-  hasn't been withdrawn. A cleaning or a survey comes only from the crew that held the job, and a
-  survey only while the cleaning is valid.
-- A cleaning is never dated later than its report, and a wash is never taken off the record.
-- A target that has a cleaning or a survey, or is in a claim, isn't removed or moved. This season's
-  targets match the map, and a pipe has a manhole at each end.
-- Only a supervisor strikes a cleaning, and its target keeps all else, including its surveys.
-- Only a supervisor changes the map, the crews, the targets, the waivers or a saved survey, and an
-  ended season never changes.
+These are proved of every route that saves, including any that's added later:
+- A crew claims only for itself, and only what needs its trade. A cleaning crew gets a pipe only if
+  each target above it that needs cleaning comes earlier in the same claim.
+- Nobody takes over a job that hasn't been withdrawn. A cleaning or a survey comes only from the
+  crew that held the job, and a survey only while the cleaning is valid.
+- Once a cleaning is reported, none that was reported below it before is still valid. A cleaning is
+  spoiled only by a wash above it, and never by its own pipe's.
+- A cleaning is never dated later than its report, and a wash is never taken back.
+- A target that's claimed, cleaned or filmed is never removed or given other manholes. The map has
+  no loops, and every survey keeps its defects.
+- Only a supervisor changes the map, the crews, the targets, the waivers or a saved survey, or
+  strikes a cleaning. An ended season never changes.
 
-Where the proofs stop:
-- They're about calls that return, and take the word of the store and the graph library, of sign-in
-  for who is calling, and of the clock.
-- Several rely on `State.is_valid`, in src/state/invariants.stet. It's proved of a new server and after every
-  change, but isn't checked of the rows that are on disk at startup.
+### Only tested
+- Reading each request, calling the right function and sending its answer are mostly only tested.
+  That includes finding the time in a cleaning report's body, and refusing a write's query.
+- That each survey's defects get the best pairing, by number, distance and grade, is tested against
+  a slow model.
+- Generated seasons are run on the server and on a plain model. They test the lists and totals, the
+  order of camera offers, which side of a split a stretch takes, that a stretch is reported from the
+  top, which wash a late report's repeat names, and the rest of what a supervisor can do to a
+  season.
+- Who may call each route, races and crashes are tested in simulations.
+- The built server is tested on the largest map, where each request took under a second and it used
+  under 200 MB, and on writes that each save over 64 MiB.
+
+Two rules aren't proved, but are checked as the server runs, which undoes a write that breaks one:
+that the map stays within its size, and that removing a supervisor leaves another.
+
+### Where the proofs stop
 - They don't show that a pipe is really clean. They go by the washes that have been reported, and by
-  the map as it is at each report. Changing the map spoils nothing, and can change which washes on
-  record drain to a pipe. Washes from before the server took `cleaned_at` aren't on record.
-  Earlier builds also kept just the first of the washes that shared a millisecond and a manhole, so
-  if that pipe is then turned and reported late, the others don't spoil it.
-- The first list is about the functions, and not the routes. That each route reads its request,
-  calls the right function and sends what it returns is mostly only tested.
-- That a wash which isn't a cleaning job spoils what's below it, and goes on record, is proved for
-  today's route alone.
-- The limit of 100,000 manholes and pipes is only checked on each write.
-- That a supervisor is left is only checked on each removal, which is undone if its caller isn't one.
+  the map as it is at each report.
+- They're about calls that return, and take the word of the store, the graph library, sign-in and
+  the clock.
+- Several assume that the stored rows are consistent, as src/state/invariants.stet defines. That's
+  proved of a new server and after every change, but isn't checked of the rows on disk at startup.
+- That a wash which isn't a cleaning job spoils what's below it is proved for today's route alone.
 
-Only tested:
-- Against a plain model of two seasons, on one fixed map and on generated ones: the replies that
-  list offers, targets, repeats, defects, lengths and unseen footage, and the totals; that loading a
-  pipe takes effect, and is refused as a loop only if it makes one; the order of the camera offers,
-  and that each names its survey to meet; which side of a split a stretch takes; that a holder's
-  report gets through; that a cleaning which is spoiled at once goes on record as a wash, and names
-  the first wash after it; that a stretch is reported from the top; a held job's status;
-  `waits_for`; and what releasing a claim, removing a crew, waiving, striking a survey, clearing
-  obstructions, correcting a pipe and starting a season each do.
-- By examples and generated input: that a survey is paired with as many known defects as it can be,
-  then with the nearest, and then with the closest in grade; reading or refusing a cleaning report's
-  body; who may call each route; races; and crashes.
-- By examples: the list of supervisors, and that a removed one is
-  shut out, even after a restart with their name; and that a pipe's record shows its measurement,
-  and places its obstructions.
-- On every route that writes: that a query parameter is refused, and nothing is saved.
-- That the walks of the map stay quick where 30,000 pipes meet.
-- On the built program: the largest map, as one trunk. There, each request took under a second, and
-  the server used under 200 MB. Also a wash above 99,000 filmed targets, and a cleaning report, a
-  batch of pipes and a crew's removal that each save over 64 MiB.
+## Upgrading
+**Take a backup before you upgrade.** A newer build opens older data, but an older build won't open
+newer data. Some of what earlier builds did can't be made good:
+- A late report is judged only by the washes on record. Builds from before `cleaned_at` recorded
+  none, and some later ones kept just the first of those that shared a millisecond and a manhole.
+- A pipe that an earlier build listed as spoiled by itself stays so, until its cleaning is struck or
+  done again.

@@ -1,5 +1,5 @@
 // A dispatcher for a county's sewer cleaning and camera crews. NOTES.md has the rules that must
-// always hold, and README.md says how each one is checked.
+// always hold, and README.md says what's proved and what's only tested.
 
 import cores
 import error
